@@ -1,0 +1,21 @@
+expect Stop.all.size == stop_count
+
+test "a bay covers its two ends, and nothing beyond them" {
+  stop = each(Stop.all)
+  expect bay_at(stop.bay_start()) == stop and bay_at(stop.bay_end()) == stop
+  expect bay_at(spot_at(stop.bay_start() - 1)) is none and bay_at(stop.bay_end() + 1) is none
+}
+
+test "a stop is still to come until its bay has been left" {
+  expect coming_stop(Stop.serena.bay_end()) == :serena
+  expect coming_stop(Stop.serena.bay_end() + 1) == :kencom
+}
+
+test "distances go forward round the loop" {
+  expect distance(5, 7) == 2 and distance(7, 7) == 0 and distance(7, 5) == loop_length - 2
+}
+
+test "a fare is 20 shillings, and 10 more for each stop" {
+  expect fare(:kencom, :community) == 30
+  expect fare(:serena, :prestige) == 60
+}
