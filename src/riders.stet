@@ -1,0 +1,127 @@
+// Every rider of a shift, and the rules for who gets on and off. This module knows nothing about
+// driving or time. It's told which buses are standing at which stops.
+import ./fleet { Bus, seats }
+import ./route { Stop }
+
+pub type Place = waiting | aboard(Bus)
+
+pub data Rider { name: Text, from: Stop, to: Stop, place: Place = :waiting }
+
+// A bus that's standing at a stop, with its door open.
+pub data Call { bus: Bus, stop: Stop }
+
+// `riders` is in the order that they arrived, and a rider's ticket is their position in it. `calls`
+// is in the order that the buses stopped.
+pub type Service { pub readonly riders: List<Rider> = [], pub readonly calls: List<Call> = [] }
+  // No bus carries more riders than it has seats.
+  claim every bus: Bus { @riders.count(rider => rider.place == :aboard(bus)) <= seats }
+
+  // Nobody is left waiting at a stop while someone who came later has boarded there.
+  claim every early in 0..@riders.size {
+    every late in early..@riders.size {
+      if @riders[early].from == @riders[late].from and @riders[early].place == :waiting {
+        @riders[late].place == :waiting
+      }
+    }
+  }
+
+  // A bus stands at one stop at most.
+  claim every i in 0..@calls.size {
+    every j in 0..i { @calls[i].bus != @calls[j].bus }
+  }
+
+pub fn Service.new() -> Service { Service {} }
+
+pub fn Service.load(self, bus: Bus) -> Int { @riders.count(rider => rider.place == :aboard(bus)) }
+
+pub fn Service.has_room(self, bus: Bus) -> Bool { @load(bus) < seats }
+
+pub fn Rider.is_waiting_at(self, stop: Stop) -> Bool { @place == :waiting and @from == stop }
+
+pub fn Service.queue_size(self, stop: Stop) -> Int {
+  @riders.count(rider => rider.is_waiting_at(stop))
+}
+
+pub fn Service.standing_at(self, bus: Bus) -> Stop? {
+  @calls.first_where(call => call.bus == bus)?.stop
+}
+
+// The bus that riders at this stop are boarding.
+pub fn Service.first_with_room(self, stop: Stop) -> Bus? {
+  @calls.first_where(call => call.stop == stop and @has_room(call.bus))?.bus
+}
+
+pub fn Service.arrive(edit self, name: Str, from: Stop, to: Stop) {
+  require from != to
+
+  claim @riders == old @riders + [Rider { name, from, to }]
+
+  @riders.push(Rider { name, from, to })
+}
+
+// The bus takes its turn behind any that have stopped there already.
+pub fn Service.pull_in(edit self, bus: Bus, stop: Stop) {
+  require @standing_at(bus) is none
+
+  claim @calls == old @calls + [Call { bus, stop }]
+
+  @calls.push(Call { bus, stop })
+}
+
+pub fn Service.pull_out(edit self, bus: Bus) {
+  claim @calls == (old @calls).filter(call => call.bus != bus)
+
+  @calls.retain(call => call.bus != bus)
+}
+
+// The ticket of the rider who would board this bus next.
+pub fn Service.next_on(self, bus: Bus) -> Size? {
+  stop = try @standing_at(bus)
+  if @first_with_room(stop) != bus { return none }
+  @riders.find_where(rider => rider.is_waiting_at(stop))
+}
+
+// Boards one rider, if it's this bus's turn, and returns their ticket.
+pub fn Service.board(edit self, bus: Bus) -> Size? {
+  // Someone boards exactly when this is the first stopped bus with room where they're waiting.
+  claim (result is not none) == any rider in old @riders {
+    rider.place == :waiting and is_first_with_room(old self, bus, rider.from)
+  }
+
+  claim if result is some(ticket) {
+    (old @riders)[ticket].place == :waiting
+      and is_first_with_room(old self, bus, (old @riders)[ticket].from)
+      and @riders[ticket] == Rider { ..(old @riders)[ticket], place: :aboard(bus) }
+  }
+
+  claim changes_only(old self, self, result)
+
+  ticket = try @next_on(bus)
+  @riders[ticket].place = :aboard(bus)
+  ticket
+}
+
+// The bus is standing at the stop with a free seat, and every bus that stopped there before it is
+// full.
+spec fn is_first_with_room(service: Service, bus: Bus, stop: Stop) -> Bool {
+  any turn in 0..service.calls.size {
+    service.calls[turn] == Call { bus, stop }
+      and not is_full(service.riders, bus)
+      and every earlier in service.calls[..turn] {
+        earlier.stop != stop or is_full(service.riders, earlier.bus)
+      }
+  }
+}
+
+spec fn is_full(riders: [Rider], bus: Bus) -> Bool {
+  riders.count(rider => rider.place == :aboard(bus)) >= seats
+}
+
+// Nothing has changed but the rider with this ticket.
+spec fn changes_only(was: Service, now: Service, ticket: Size?) -> Bool {
+  now.calls == was.calls
+    and now.riders.size == was.riders.size
+    and every other in 0..was.riders.size {
+      ticket == some(other) or now.riders[other] == was.riders[other]
+    }
+}
