@@ -3,9 +3,15 @@
 import ./fleet { Bus, seats }
 import ./route { Stop }
 
-pub type Place = waiting | aboard(Bus)
+pub type Place = waiting | aboard(Bus) | let_off(Bus, Stop)
 
-pub data Rider { name: Text, from: Stop, to: Stop, place: Place = :waiting }
+pub data Rider {
+  name: Text,
+  from: Stop,
+  to: Stop,
+  place: Place = :waiting,
+  was_carried_past: Bool = false,
+}
 
 // A bus that's standing at a stop, with its door open.
 pub data Call { bus: Bus, stop: Stop }
@@ -25,6 +31,20 @@ pub type Service { pub readonly riders: List<Rider> = [], pub readonly calls: Li
     }
   }
 
+  // Nobody is put off at the wrong stop unless they were carried past their own.
+  claim every rider in @riders {
+    if rider.place is :let_off(_, stop) { stop == rider.to or rider.was_carried_past }
+  }
+
+  // No rider vanishes or changes their trip, and one who has been let off stays as they are. So a
+  // fare can't be earned twice, or taken back.
+  claim every method { only_moves_on((old self).riders, @riders) }
+
+  // Only letting a rider off earns anything.
+  claim every method except [let_off] {
+    every bus: Bus { earned(@riders, bus) == earned((old self).riders, bus) }
+  }
+
   // A bus stands at one stop at most.
   claim every i in 0..@calls.size {
     every j in 0..i { @calls[i].bus != @calls[j].bus }
@@ -37,6 +57,20 @@ pub fn Service.load(self, bus: Bus) -> Int { @riders.count(rider => rider.place 
 pub fn Service.has_room(self, bus: Bus) -> Bool { @load(bus) < seats }
 
 pub fn Rider.is_waiting_at(self, stop: Stop) -> Bool { @place == :waiting and @from == stop }
+
+// A rider who has been carried too far gets off wherever they can.
+pub fn Rider.wants_off_at(self, stop: Stop) -> Bool { @to == stop or @was_carried_past }
+
+pub fn Rider.fare(self) -> Int { route.fare(@from, @to) }
+
+pub fn Rider.has_paid(self, bus: Bus) -> Bool { @place == :let_off(bus, @to) }
+
+// The takings aren't stored, so they can't disagree with what happened to the riders.
+pub fn Service.takings(self, bus: Bus) -> Int {
+  claim result == earned(@riders, bus)
+
+  @riders.sum(rider => if rider.has_paid(bus) { rider.fare() } else { 0 })
+}
 
 pub fn Service.queue_size(self, stop: Stop) -> Int {
   @riders.count(rider => rider.is_waiting_at(stop))
@@ -99,6 +133,82 @@ pub fn Service.board(edit self, bus: Bus) -> Size? {
   ticket = try @next_on(bus)
   @riders[ticket].place = :aboard(bus)
   ticket
+}
+
+// The ticket of the rider who would get off this bus next.
+pub fn Service.next_off(self, bus: Bus) -> Size? {
+  stop = try @standing_at(bus)
+  @riders.find_where(rider => rider.place == :aboard(bus) and rider.wants_off_at(stop))
+}
+
+// Lets one rider off, if the bus is standing where one wants to leave, and returns their ticket.
+pub fn Service.let_off(edit self, bus: Bus) -> Size? {
+  claim (result is not none) == any call in @calls {
+    call.bus == bus and any rider in old @riders {
+      rider.place == :aboard(bus) and (rider.to == call.stop or rider.was_carried_past)
+    }
+  }
+
+  claim if result is some(ticket) {
+    (old @riders)[ticket].place == :aboard(bus) and any call in @calls {
+      call.bus == bus
+        and @riders[ticket] == Rider { ..(old @riders)[ticket], place: :let_off(bus, call.stop) }
+    }
+  }
+
+  // This bus earns the rider's fare if it's standing at the stop they asked for. Nothing else is
+  // earned.
+  claim every earner: Bus {
+    earned(@riders, earner)
+      == earned(old @riders, earner) + match result {
+        some(ticket) if earner == bus => fare_due(@riders[ticket], bus, @calls)
+        else => 0
+      }
+  }
+
+  claim changes_only(old self, self, result)
+
+  stop = try @standing_at(bus)
+  ticket = try @next_off(bus)
+  @riders[ticket].place = :let_off(bus, stop)
+  ticket
+}
+
+// Records that the bus has driven out of the far end of a stop's bay.
+pub fn Service.pass(edit self, bus: Bus, stop: Stop) {
+  claim every ticket, was in old @riders {
+    @riders[ticket].place == was.place
+      and @riders[ticket].was_carried_past
+        == (was.was_carried_past or (was.place == :aboard(bus) and was.to == stop))
+  }
+
+  for edit rider in @riders {
+    if rider.place == :aboard(bus) and rider.to == stop { rider.was_carried_past = true }
+  }
+}
+
+// One fare for each rider whom this bus let off at the stop they asked for.
+spec fn earned(riders: [Rider], bus: Bus) -> Int {
+  riders.sum(rider => {
+    if rider.place == :let_off(bus, rider.to) { route.fare(rider.from, rider.to) } else { 0 }
+  })
+}
+
+spec fn fare_due(rider: Rider, bus: Bus, calls: [Call]) -> Int {
+  if calls.has(Call { bus, stop: rider.to }) { route.fare(rider.from, rider.to) } else { 0 }
+}
+
+spec fn only_moves_on(before: [Rider], after: [Rider]) -> Bool {
+  before.size <= after.size and every ticket, was in before {
+    after[ticket].from == was.from and after[ticket].to == was.to and match was.place {
+      :waiting => after[ticket].place is :waiting | :aboard(_)
+      :aboard(bus) => match after[ticket].place {
+        :waiting => false
+        :aboard(same) | :let_off(same, _) => same == bus
+      }
+      :let_off(_, _) => after[ticket] == was
+    }
+  }
 }
 
 // The bus is standing at the stop with a free seat, and every bus that stopped there before it is

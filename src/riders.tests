@@ -40,3 +40,59 @@ test "a bus that pulls out and stops again has lost its turn" {
   expect service.board(:player) is none
   expect service.board(:simba) == 0
 }
+
+// The player's bus has just left Adams with one rider, who asked for Valley Rd.
+fn with_one_aboard() -> Service {
+  var service = with_queue(:adams, 1)
+  service.pull_in(:player, :adams)
+  expect service.board(:player) == 0
+  service.pull_out(:player)
+  service.pass(:player, :adams)
+  service
+}
+
+test "a fare is earned at the requested stop, and only once" {
+  var service = with_one_aboard()
+  service.pull_in(:player, :yaya)
+  expect service.let_off(:player) is none and service.takings(:player) == 0
+
+  service.pull_out(:player)
+  service.pull_in(:player, :valley_road)
+  expect service.let_off(:player) == 0 and service.takings(:player) == 40
+  expect service.let_off(:player) is none and service.takings(:player) == 40
+  expect service.takings(:simba) == 0 and service.load(:player) == 0
+}
+
+test "a rider who is carried too far gets off at the next chance, and pays nothing" {
+  var service = with_one_aboard()
+  service.pass(:player, :valley_road)
+  service.pull_in(:player, :serena)
+  expect service.let_off(:player) == 0 and service.takings(:player) == 0
+  expect service.riders[0].was_carried_past
+}
+
+test "a rider who is carried all the way round to their own stop still pays" {
+  var service = with_one_aboard()
+  service.pass(:player, :valley_road)
+  service.pull_in(:player, :valley_road)
+  expect service.let_off(:player) == 0 and service.takings(:player) == 40
+}
+
+test "another bus passing a stop carries nobody too far" {
+  var service = with_one_aboard()
+  service.pass(:simba, :valley_road)
+  expect not service.riders[0].was_carried_past
+}
+
+test "a full bus that frees a seat is first again" {
+  var service = with_queue(:adams, 14)
+  service.pull_in(:simba, :adams)
+  while service.board(:simba) is not none {}
+  service.pull_out(:simba)
+  service.arrive("Njeri", :valley_road, :kencom)
+  service.pull_in(:simba, :valley_road)
+  service.pull_in(:player, :valley_road)
+  expect service.first_with_room(:valley_road) == :player
+  expect service.let_off(:simba) == 0
+  expect service.first_with_room(:valley_road) == :simba
+}
