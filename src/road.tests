@@ -1,0 +1,56 @@
+fn road_with(vehicles: [Vehicle]) -> Road {
+  var road = Road.new()
+  for vehicle in vehicles { expect road.add(vehicle) }
+  road
+}
+
+fn matatu(lane: Lane, nose: Spot, speed: Speed) -> Vehicle {
+  Vehicle { kind: :matatu(:player), lane, nose, speed }
+}
+
+test "a vehicle that brakes stops exactly where it was said to" {
+  speed = each(0..=top_speed)
+  var road = road_with([matatu(:kerb, 0, speed)])
+  for _ in 0..40 { road.drive(0, Controls { lane: :kerb, speed: 0 }) }
+  expect road.vehicles[0].speed == 0 and road.vehicles[0].nose == stopping_distance(speed)
+}
+
+test "a vehicle takes two seconds to reach top speed" {
+  var road = road_with([matatu(:kerb, 0, 0)])
+  for _ in 0..36 { road.drive(0, Controls { lane: :kerb, speed: top_speed }) }
+  expect road.vehicles[0].speed == 108
+}
+
+test "a vehicle brakes smoothly behind a parked one, even across the start of the loop" {
+  lorry = Vehicle { kind: :lorry, lane: :kerb, nose: 5 * meter }
+  var road = road_with([matatu(:kerb, loop_length - 80 * meter, top_speed), lorry])
+  for _ in 0..200 {
+    before = road.vehicles[0].speed
+    road.drive(0, Controls { lane: :kerb, speed: top_speed })
+    expect before - road.vehicles[0].speed <= braking
+  }
+
+  expect gap(road.vehicles[0], lorry) == clearance
+}
+
+test "a lane change waits until the vehicle has cleared the one alongside" {
+  lorry = Vehicle { kind: :lorry, lane: :kerb, nose: 20 * meter }
+  var road = road_with([matatu(:outer, 10 * meter, 50), lorry])
+  while road.vehicles[0].lane == :outer { road.drive(0, Controls { lane: :kerb, speed: 50 }) }
+
+  // It changed lanes when its tail was level with the lorry's nose, and has driven for one tick.
+  expect gap(lorry, road.vehicles[0]) == 50
+}
+
+test "nobody pulls out in front of a vehicle that couldn't stop" {
+  car = Vehicle { kind: :car, lane: :outer, nose: 30 * meter, speed: top_speed }
+  var road = road_with([matatu(:kerb, 50 * meter, 0), car])
+  road.drive(0, Controls { lane: :outer, speed: 0 })
+  expect road.vehicles[0].lane == :kerb
+}
+
+test "a vehicle can't be put on top of another" {
+  var road = road_with([matatu(:kerb, 0, 0)])
+  expect not road.add(matatu(:kerb, loop_length - 5 * meter, 0))
+  expect road.add(matatu(:outer, 0, 0))
+}
