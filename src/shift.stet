@@ -1,0 +1,132 @@
+// One shift, a tick at a time: riders arrive, vehicles move, and stopped buses work their doors.
+// The same seed and the same driving always give the same shift.
+import random { Rng }
+import ./demand
+import ./fleet { Bus }
+import ./riders { Service }
+import ./road { Controls, Lane, Road, Speed, Vehicle, ticks_per_second }
+import ./route { Stop, meter }
+
+pub const shift_ticks = 5 * 60 * ticks_per_second
+
+// Riders have been gathering for this long when the shift begins.
+const gathering_ticks = 20 * ticks_per_second
+
+const speed_lost_per_rider = 2
+const slow_speed = 45
+
+// What the player is asking of the engine.
+pub type Pace = halt | slow | fast
+
+// What a rider is doing in a doorway, and how long that holds the bus up.
+pub table Errand | ticks: Int {
+  boarding       | 24
+  paying         | 8
+  storming_off   | 40
+}
+
+pub data Doorway { ticket: Size, errand: Errand, ticks_left: Int }
+
+// A bus's position in `Bus.all` is also its position in `road.vehicles` and in `doorways`.
+pub type Shift {
+  pub readonly ticks: Size = 0,
+  pub readonly road: Road,
+  pub readonly service: Service,
+  pub readonly pace: Pace = :halt,
+  pub readonly wanted_lane: Lane = :kerb,
+  doorways: List<Doorway?>,
+  rng: Rng,
+}
+
+// The buses begin empty and evenly spaced, each standing at a stop.
+pub fn Shift.new(seed: Int) -> Shift {
+  var rng = random.new(seed), service = Service.new(), street = Road.new()
+  for _ in 0..gathering_ticks { demand.add_arrivals(edit service, edit rng) }
+  for at, bus in Bus.all {
+    stop = Stop.kencom.after(at * route.stop_count / Bus.all.size)
+    vehicle = Vehicle { kind: :matatu(bus), lane: :kerb, nose: stop.bay_end() - 2 * meter }
+    if not street.add(vehicle) { panic("each bus starts at a stop of its own") }
+    service.pull_in(bus, stop)
+  }
+
+  Shift { road: street, service, doorways: Bus.all.map(_ => none), rng }
+}
+
+pub fn Shift.is_over(self) -> Bool { @ticks >= shift_ticks }
+
+pub fn Shift.vehicle(self, bus: Bus) -> Vehicle { @road.vehicles[Int(bus)] }
+
+pub fn Shift.doorway(self, bus: Bus) -> Doorway? { @doorways[Int(bus)] }
+
+pub fn Shift.speed_up(edit self) {
+  @pace = if @pace == :halt { :slow } else { :fast }
+}
+
+pub fn Shift.slow_down(edit self) {
+  @pace = if @pace == :fast { :slow } else { :halt }
+}
+
+pub fn Shift.brake(edit self) { @pace = :halt }
+
+// The bus changes lanes as soon as there's room.
+pub fn Shift.steer(edit self, lane: Lane) { @wanted_lane = lane }
+
+pub fn Shift.tick(edit self) {
+  require not @is_over()
+
+  @ticks += 1
+  demand.add_arrivals(edit @service, edit @rng)
+  @drive_bus(:player, @player_controls())
+  for bus in Bus.all { @work_door(bus) }
+}
+
+fn Shift.player_controls(self) -> Controls {
+  match @pace {
+    // Signaling to pull out doesn't shut the door.
+    :halt if @service.standing_at(:player) is not none => Controls { lane: :kerb, speed: 0 }
+    :halt => Controls { lane: @wanted_lane, speed: 0 }
+    :slow => Controls { lane: @wanted_lane, speed: slow_speed }
+    :fast => Controls { lane: @wanted_lane, speed: road.top_speed }
+  }
+}
+
+fn loaded_top_speed(load: Int) -> Speed { road.top_speed - speed_lost_per_rider * load }
+
+// Moves a bus, unless someone is in its doorway, and tells the riders what it did.
+fn Shift.drive_bus(edit self, bus: Bus, controls: Controls) {
+  if edit @doorways[Int(bus)] is some(doorway) {
+    doorway.ticks_left -= 1
+    if doorway.ticks_left > 0 { return }
+    @doorways[Int(bus)] = none
+  }
+
+  old_bay = route.bay_at(@vehicle(bus).nose)
+  speed = min(controls.speed, loaded_top_speed(@service.load(bus)))
+  @road.drive(Int(bus), Controls { ..controls, speed })
+
+  vehicle = @vehicle(bus)
+  bay = route.bay_at(vehicle.nose)
+  if old_bay is some(stop) and bay is none { @service.pass(bus, stop) }
+  if vehicle.speed == 0 and vehicle.lane == :kerb and bay is some(stop) {
+    if @service.standing_at(bus) is none { @service.pull_in(bus, stop) }
+  } else {
+    @service.pull_out(bus)
+  }
+}
+
+// Starts the next rider through a free doorway. Everyone gets off before anyone gets on.
+fn Shift.work_door(edit self, bus: Bus) {
+  if @doorway(bus) is not none { return }
+  if @service.let_off(bus) is some(ticket) {
+    errand: Errand = if @service.riders[ticket].has_paid(bus) { :paying } else { :storming_off }
+    @doorways[Int(bus)] = Doorway { ticket, errand, ticks_left: errand.ticks }
+  } else if @service.board(bus) is some(ticket) {
+    @doorways[Int(bus)] = Doorway { ticket, errand: :boarding, ticks_left: Errand.boarding.ticks }
+  }
+}
+
+// Riders ring from when the bus leaves the stop before theirs, until they're let off.
+pub fn Shift.ringing(self, bus: Bus) -> List<riders.Rider> {
+  stop = route.coming_stop(@vehicle(bus).nose)
+  @service.riders.filter(rider => rider.place == :aboard(bus) and rider.wants_off_at(stop))
+}
