@@ -6,6 +6,7 @@ import ./fleet { Bus }
 import ./riders { Service }
 import ./road { Controls, Lane, Road, Speed, Vehicle, ticks_per_second }
 import ./route { Stop, meter }
+import ./traffic
 
 pub const shift_ticks = 5 * 60 * ticks_per_second
 
@@ -27,7 +28,8 @@ pub table Errand | ticks: Int {
 
 pub data Doorway { ticket: Size, errand: Errand, ticks_left: Int }
 
-// A bus's position in `Bus.all` is also its position in `road.vehicles` and in `doorways`.
+// A bus's position in `Bus.all` is also its position in `road.vehicles` and in `doorways`. The
+// other traffic comes after the buses.
 pub type Shift {
   pub readonly ticks: Size = 0,
   pub readonly road: Road,
@@ -49,6 +51,7 @@ pub fn Shift.new(seed: Int) -> Shift {
     service.pull_in(bus, stop)
   }
 
+  traffic.scatter(edit street, edit rng)
   Shift { road: street, service, doorways: Bus.all.map(_ => none), rng }
 }
 
@@ -77,6 +80,10 @@ pub fn Shift.tick(edit self) {
   @ticks += 1
   demand.add_arrivals(edit @service, edit @rng)
   @drive_bus(:player, @player_controls())
+  for index in Bus.all.size..@road.vehicles.size {
+    @road.drive(index, traffic.controls(@road, index))
+  }
+
   for bus in Bus.all { @work_door(bus) }
 }
 

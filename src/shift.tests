@@ -1,8 +1,10 @@
-// The player's bus is alone at Kencom, where these riders are waiting.
+// The player's bus is alone at Kencom, where these riders are waiting. There's no other traffic.
 fn with_queue(destinations: [Stop]) -> Shift {
   var shift = Shift.new(1)
-  shift.service = Service.new()
+  buses = Bus.all.map(bus => shift.vehicle(bus))
+  (shift.road, shift.service) = (Road.new(), Service.new())
   for bus in Bus.all {
+    expect shift.road.add(buses[Int(bus)])
     shift.service.pull_in(bus, route.coming_stop(shift.vehicle(bus).nose))
   }
 
