@@ -4,7 +4,7 @@ import ./riders { Service }
 import ./route { Stop }
 
 // In each tick, a rider arrives at a stop with a chance of its busyness in this many.
-const arrival_odds = 520
+const arrival_odds = 850
 
 const longest_trip = 3
 

@@ -8,4 +8,6 @@ pub table Bus | title: Str {
   baraka      | "Baraka"
 }
 
+pub const rivals: List<Bus> = [:simba, :moxie, :baraka]
+
 pub const seats = 14

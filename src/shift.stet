@@ -4,6 +4,7 @@ import random { Rng }
 import ./demand
 import ./fleet { Bus }
 import ./riders { Service }
+import ./rivals { Driver }
 import ./road { Controls, Lane, Road, Speed, Vehicle, ticks_per_second }
 import ./route { Stop, meter }
 import ./traffic
@@ -37,6 +38,7 @@ pub type Shift {
   pub readonly pace: Pace = :halt,
   pub readonly wanted_lane: Lane = :kerb,
   doorways: List<Doorway?>,
+  drivers: List<Driver>,
   rng: Rng,
 }
 
@@ -52,7 +54,8 @@ pub fn Shift.new(seed: Int) -> Shift {
   }
 
   traffic.scatter(edit street, edit rng)
-  Shift { road: street, service, doorways: Bus.all.map(_ => none), rng }
+  drivers = fleet.rivals.map(bus => Driver.new(bus))
+  Shift { road: street, service, doorways: Bus.all.map(_ => none), drivers, rng }
 }
 
 pub fn Shift.is_over(self) -> Bool { @ticks >= shift_ticks }
@@ -79,7 +82,11 @@ pub fn Shift.tick(edit self) {
 
   @ticks += 1
   demand.add_arrivals(edit @service, edit @rng)
-  @drive_bus(:player, @player_controls())
+  if @clear_doorway(:player) { @drive_bus(:player, @player_controls()) }
+  for at, bus in fleet.rivals {
+    if @clear_doorway(bus) { @drive_bus(bus, @drivers[at].controls(@road, @service)) }
+  }
+
   for index in Bus.all.size..@road.vehicles.size {
     @road.drive(index, traffic.controls(@road, index))
   }
@@ -99,14 +106,17 @@ fn Shift.player_controls(self) -> Controls {
 
 fn loaded_top_speed(load: Int) -> Speed { road.top_speed - speed_lost_per_rider * load }
 
-// Moves a bus, unless someone is in its doorway, and tells the riders what it did.
-fn Shift.drive_bus(edit self, bus: Bus, controls: Controls) {
-  if edit @doorways[Int(bus)] is some(doorway) {
-    doorway.ticks_left -= 1
-    if doorway.ticks_left > 0 { return }
-    @doorways[Int(bus)] = none
-  }
+// Gives a tick to whoever is in the doorway, and returns whether it's now clear.
+fn Shift.clear_doorway(edit self, bus: Bus) -> Bool {
+  edit doorway = @doorways[Int(bus)] else return true
+  doorway.ticks_left -= 1
+  if doorway.ticks_left > 0 { return false }
+  @doorways[Int(bus)] = none
+  true
+}
 
+// Moves a bus, and tells the riders what it did.
+fn Shift.drive_bus(edit self, bus: Bus, controls: Controls) {
   old_bay = route.bay_at(@vehicle(bus).nose)
   speed = min(controls.speed, loaded_top_speed(@service.load(bus)))
   @road.drive(Int(bus), Controls { ..controls, speed })

@@ -1,4 +1,5 @@
-// The player's bus is alone at Kencom, where these riders are waiting. There's no other traffic.
+// The player's bus is alone at Kencom, where these riders are waiting. There's no traffic but the
+// other buses.
 fn with_queue(destinations: [Stop]) -> Shift {
   var shift = Shift.new(1)
   buses = Bus.all.map(bus => shift.vehicle(bus))

@@ -1,0 +1,121 @@
+// How the other matatus are driven. They stop wherever there's someone to let off or pick up, and
+// never think about the gap, which is why they bunch.
+import ./fleet { Bus }
+import ./riders { Service }
+import ./road { Controls, Lane, Road, Vehicle, speed_to_stop_in }
+import ./route { Stop, meter }
+import ./traffic
+
+// How far before a bay a driver starts to line up for it.
+const approach = 45 * meter
+
+// A vehicle that's slower than this is in the way.
+const crawl = 30
+
+// A driver who can't get to the kerb gives up on the stop after this long. Otherwise the bus could
+// box in the very one that it's waiting for.
+const longest_double_parking = 25 * road.ticks_per_second
+
+// How many ticks a driver waits at a stop once nobody is getting on or off.
+table patience(bus: Bus) -> Int {
+  :simba  => 4
+  :moxie  => 16
+  :baraka => 36
+  :player => 16
+}
+
+// `last_served` keeps a driver from stopping twice in one bay.
+pub type Driver { bus: Bus, idle_ticks: Size = 0, last_served: Stop? = none }
+
+pub fn Driver.new(bus: Bus) -> Driver { Driver { bus } }
+
+// Decides what to do in a tick when the doorway is clear.
+pub fn Driver.controls(edit self, street: Road, service: Service) -> Controls {
+  index = Int(@bus)
+  vehicle = street.vehicles[index]
+  stop = route.coming_stop(vehicle.nose)
+  if @last_served != stop { @last_served = none }
+
+  if vehicle.speed > 0 { @idle_ticks = 0 }
+
+  if service.standing_at(@bus) is not none {
+    is_busy = service.next_off(@bus) is not none or service.next_on(@bus) is not none
+    if not is_busy { @idle_ticks += 1 }
+    if is_busy or @idle_ticks <= patience(@bus) { return Controls { lane: :kerb, speed: 0 } }
+    @last_served = stop
+  } else if @last_served is none and @should_call_at(stop, vehicle, service) {
+    if vehicle.lane == :outer { @idle_ticks += 1 } else { @idle_ticks = 0 }
+    if @idle_ticks < longest_double_parking { return pull_in(street, index, stop) }
+    @last_served = stop
+  }
+
+  Controls { lane: traffic.lane_for(street, index, road.top_speed), speed: road.top_speed }
+}
+
+fn Driver.should_call_at(self, stop: Stop, vehicle: Vehicle, service: Service) -> Bool {
+  if service.riders.any(rider => rider.place == :aboard(@bus) and rider.wants_off_at(stop)) {
+    return true
+  }
+
+  // There's no point in stopping behind a bus that will take everyone.
+  service.has_room(@bus)
+    and service.queue_size(stop) > 0
+    and service.first_with_room(stop) is none
+    and road.stopping_distance(vehicle.speed) <= route.distance(vehicle.nose, stop.bay_end())
+}
+
+// Heads for the far end of the bay, or for as far along it as there's room.
+fn pull_in(street: Road, index: Size, stop: Stop) -> Controls {
+  vehicle = street.vehicles[index]
+  to_end = route.distance(vehicle.nose, stop.bay_end())
+  if to_end > route.bay_length + approach {
+    return Controls { lane: traffic.lane_for(street, index, road.top_speed), speed: road.top_speed }
+  }
+
+  // The bus could stop at the kerb anywhere short of this.
+  kerb_room = match street.leader(index, :kerb) {
+    some(leader) if leader.speed < crawl => road.gap(vehicle, leader) - road.clearance
+    else => route.loop_length
+  }
+
+  can_reach_bay = kerb_room >= 0 and to_end - kerb_room < route.bay_length
+  if can_reach_bay and vehicle.lane == :kerb {
+    is_held_up = to_end < route.bay_length and kerb_room < 2 * meter
+    return Controls {
+      lane: :kerb,
+      speed: if is_held_up { 0 } else { speed_to_stop_in(to_end - 2 * meter) },
+    }
+  }
+
+  if free_berth(street, index, stop) is some(to_berth) {
+    return Controls {
+      lane: if can_reach_bay { :kerb } else { :outer },
+      speed: speed_to_stop_in(to_berth),
+    }
+  }
+
+  // It waits far enough back to let the buses in the bay pull out.
+  to_wait = to_end - route.bay_length - road.length(vehicle.kind) - 2 * meter
+  Controls { lane: :kerb, speed: speed_to_stop_in(to_wait) }
+}
+
+// How far it is to the furthest place in the bay where this bus could still stop, and would fit.
+fn free_berth(street: Road, index: Size, stop: Stop) -> Int? {
+  vehicle = street.vehicles[index]
+  obstacles = street.vehicles.filter(other => {
+    other.kind != vehicle.kind and other.lane == :kerb and other.speed < crawl
+  })
+
+  for short_of_end in 2 * meter..route.bay_length by meter {
+    to_berth = route.distance(vehicle.nose, stop.bay_end()) - short_of_end
+    if to_berth < road.stopping_distance(vehicle.speed) { break }
+    parked = Vehicle { ..vehicle, nose: stop.bay_end() - short_of_end }
+    is_free = obstacles.all(other => {
+      min(road.gap(parked, other), road.gap(other, parked)) >= road.clearance
+    })
+
+    if is_free { return to_berth }
+  }
+
+  none
+}

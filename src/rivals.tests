@@ -1,0 +1,44 @@
+// These tests run whole shifts, since the rivals' driving only shows against each other and the
+// player.
+import ./bots
+import ./shift { Shift }
+
+test "rivals aren't stuck for long, wherever the player parks" {
+  offset = each(-30, -16, -4, 2, 10, 18, 26, 34, 46) * meter
+  var day = Shift.new(offset), last_busy = fleet.rivals.map(_ => 0)
+  day.steer(each(:kerb, :outer))
+  day.speed_up()
+  while not day.is_over() {
+    if day.vehicle(:player).nose >= Stop.community.bay_start() + offset { day.brake() }
+    day.tick()
+    for at, bus in fleet.rivals {
+      if day.vehicle(bus).speed > 0 or day.doorway(bus) is not none { last_busy[at] = day.ticks }
+      expect day.ticks - last_busy[at] < 40 * road.ticks_per_second
+    }
+  }
+
+  expect fleet.rivals.all(bus => day.service.takings(bus) > 500)
+}
+
+test "on a working route, rivals let everyone off at the right stop" {
+  day = bots.play(each(0..10), :like_a_rival)
+  expect day.service.riders.all(rider => not rider.was_carried_past)
+}
+
+test "the bus in front gets the riders, so following it earns far less than overtaking" {
+  takings = bots.Style.all.map(style => {
+    [1, 2, 3, 4, 5].sum(seed => bots.play(seed, style).service.takings(:player))
+  })
+
+  expect takings[Int(bots.Style.follower)] * 3 < takings[Int(bots.Style.like_a_rival)] * 2
+}
+
+test "a rival doesn't stop behind a bus that will take everyone" {
+  var service = Service.new()
+  service.arrive("Moraa", :yaya, :serena)
+  vehicle = Vehicle { kind: :matatu(:simba), lane: :kerb, nose: Stop.yaya.bay_start() - meter }
+  expect Driver.new(:simba).should_call_at(:yaya, vehicle, service)
+
+  service.pull_in(:player, :yaya)
+  expect not Driver.new(:simba).should_call_at(:yaya, vehicle, service)
+}
