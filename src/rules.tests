@@ -1,0 +1,105 @@
+// Watches whole shifts from the pavement, and checks NOTES.md's rules after every tick. The watcher
+// keeps its own books from where the buses are, and uses none of the game's rules.
+import random
+import ./bots
+import ./fleet { Bus }
+import ./riders { Rider }
+import ./rivals { Driver }
+import ./route { Stop }
+import ./shift { Shift }
+
+// `stopped` is in the order that the buses stopped.
+type Watcher { stopped: List<(Bus, Stop)>, fares: Map<Bus, Int> = Map(), passed: Set<Int> = Set() }
+
+fn bay_of(day: Shift, bus: Bus) -> Stop? {
+  nose = day.vehicle(bus).nose
+  if nose % 16_000 < 3400 { Stop.all[nose / 16_000] } else { none }
+}
+
+fn stopped_buses(day: Shift) -> List<(Bus, Stop)> {
+  Bus.all.filter_map(bus => {
+    if day.vehicle(bus).speed > 0 or day.vehicle(bus).lane == :outer { return none }
+    (bus, try bay_of(day, bus))
+  })
+}
+
+fn aboard(day: Shift, bus: Bus) -> Int {
+  day.service.riders.count(rider => rider.place == :aboard(bus))
+}
+
+fn Watcher.watch(edit self, before: Shift, after: Shift) {
+  stopped = stopped_buses(after)
+  @stopped.retain(call => stopped.has(call))
+  for call in stopped { @stopped.push_unique(call) }
+
+  for ticket, rider in after.service.riders {
+    was = before.service.riders.get(ticket)?.place else :waiting
+    if was is :aboard(bus) and bay_of(before, bus) == rider.to and bay_of(after, bus) is none {
+      @passed.add(ticket)
+    }
+
+    expect rider.was_carried_past == @passed.has(ticket)
+    if rider.place == was { continue }
+    match (was, rider.place) {
+      (:waiting, :aboard(bus)) => @watch_boarding(before, after, ticket, bus)
+      (:aboard(bus), :let_off(same, stop)) if same == bus => @watch_leaving(rider, bus, stop)
+      else => panic("{rider.name} went from {was} to {rider.place}")
+    }
+  }
+
+  for bus in Bus.all {
+    expect aboard(after, bus) <= 14
+    expect after.service.takings(bus) == (@fares.get(bus) else 0)
+    if before.doorway(bus) is some(doorway) and doorway.ticks_left > 1 {
+      expect after.vehicle(bus) == before.vehicle(bus)
+    }
+  }
+}
+
+fn Watcher.watch_boarding(self, before: Shift, after: Shift, ticket: Int, bus: Bus) {
+  stop = after.service.riders[ticket].from
+  turn = @stopped.find((bus, stop)) else panic("{bus} isn't stopped at {stop}")
+  for (earlier, at) in @stopped[..turn] {
+    // The earlier bus may have filled up, or freed a seat, in this same tick.
+    expect at != stop or aboard(before, earlier) == 14 or aboard(after, earlier) == 14
+  }
+
+  expect after.service.riders[..ticket].all(rider => rider.from != stop or rider.place != :waiting)
+}
+
+fn Watcher.watch_leaving(edit self, rider: Rider, bus: Bus, stop: Stop) {
+  expect @stopped.has((bus, stop))
+  expect stop == rider.to or rider.was_carried_past
+  if stop == rider.to {
+    @fares.get_or_insert(bus, 0) += 20 + 10 * ((Int(stop) - Int(rider.from) + 8) % 8)
+  }
+}
+
+test "the rules hold for a player who drives well, with fits of mashing the keys" {
+  set_time_limit(120s)
+  seed = each(0..8)
+  var day = Shift.new(seed), driver = Driver.new(:player), rng = random.new(seed)
+  var watcher = Watcher { stopped: stopped_buses(day) }, is_mashing = false
+  while not day.is_over() {
+    if rng.below(200) == 0 { is_mashing = not is_mashing }
+    if is_mashing {
+      match rng.below(60) {
+        0..=3 => day.speed_up()
+        4 => day.slow_down()
+        5 => day.brake()
+        6 => day.steer(:kerb)
+        7 => day.steer(:outer)
+        else => {}
+      }
+    } else {
+      bots.take_turn(edit day, edit driver, :like_a_rival)
+    }
+
+    before = day
+    day.tick()
+    watcher.watch(before, day)
+  }
+
+  // The shift had both kinds of ending for the watcher to see.
+  expect day.service.takings(:player) > 0 and not watcher.passed.is_empty()
+}
