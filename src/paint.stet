@@ -1,0 +1,32 @@
+// The game's colors, which are all from the 256 that most terminals have.
+import extra/tui { Frame, Style }
+import ./fleet { Bus }
+
+pub const black: u8 = 16
+pub const white: u8 = 231
+pub const gray: u8 = 245
+pub const yellow: u8 = 220
+pub const red: u8 = 203
+pub const green: u8 = 84
+pub const tarmac: u8 = 236
+
+pub data Livery { body: u8, trim: u8 }
+
+pub table livery(bus: Bus) -> Livery {
+  :player => Livery { body: 226, trim: 196 }
+  :simba  => Livery { body: 208, trim: 46 }
+  :moxie  => Livery { body: 207, trim: 51 }
+  :baraka => Livery { body: 45, trim: 226 }
+}
+
+pub fn ink(color: u8, background: u8 = black) -> Style {
+  Style { color: :numbered(color), background: :numbered(background) }
+}
+
+pub fn bold(color: u8, background: u8 = black) -> Style {
+  Style { ..ink(color, background), bold: true }
+}
+
+pub fn fill_row(edit frame: Frame, row: Int, background: u8) {
+  frame.put(0, row, " ".repeat(frame.columns), ink(white, background))
+}

@@ -1,0 +1,144 @@
+// The view of the road around the player's bus. Traffic goes to the right, and Kenya drives on the
+// left, so the kerb is at the top.
+import extra/tui { Frame }
+import ./fleet { Bus }
+import ./paint { black, bold, gray, green, ink, tarmac, white, yellow }
+import ./road { Lane, Vehicle }
+import ./route { Spot, Stop, loop_length, meter }
+import ./shift { Shift }
+import ./sprites
+
+const pavement: u8 = 180
+const skin: u8 = 52
+const clothes: List<u8> = [160, 21, 28, 90, 202, 25, 125]
+
+// The player's nose stays in `column`. The pavement is the two rows above `kerb_row`.
+data Camera { spot: Spot, column: Int, kerb_row: Int }
+
+// The nearer way round the loop to a spot, which is negative if that's behind.
+fn Camera.offset(self, spot: Int) -> Int {
+  (spot - @spot + loop_length / 2).floor_mod(loop_length) - loop_length / 2
+}
+
+// Everything that's standing still scrolls in the same frame.
+fn Camera.column_of(self, spot: Int) -> Int {
+  @column + (@offset(spot) + @spot % meter).floor_div(meter)
+}
+
+// A moving vehicle is placed from the player and not from the ground, or else one that's keeping
+// pace would jitter.
+fn Camera.tail_column(self, vehicle: Vehicle) -> Int {
+  nose = if vehicle.speed == 0 {
+    @column_of(vehicle.nose)
+  } else {
+    @column + @offset(vehicle.nose).floor_div(meter)
+  }
+
+  nose + 1 - road.length(vehicle.kind) / meter
+}
+
+fn Camera.top_of(self, lane: Lane) -> Int { @kerb_row + Int(lane) * sprites.height }
+
+pub fn draw(edit frame: Frame, day: Shift) {
+  camera = Camera {
+    spot: day.vehicle(:player).nose,
+    column: frame.columns * 3 / 8,
+    kerb_row: frame.rows - 2 * sprites.height,
+  }
+
+  draw_road(edit frame, camera)
+  for stop in Stop.all { draw_stop(edit frame, camera, day, stop) }
+  draw_driving_aids(edit frame, camera, day)
+  for vehicle in day.road.vehicles {
+    (left, top) = (camera.tail_column(vehicle), camera.top_of(vehicle.lane))
+    sprites.draw(edit frame, vehicle.kind, left, top)
+    if vehicle.kind is :matatu(bus) {
+      is_door_open = day.service.standing_at(bus) is not none
+      sprites.draw_details(edit frame, bus, day.service.load(bus), is_door_open, left, top)
+      draw_doorway(edit frame, camera, day, bus)
+    }
+  }
+}
+
+fn draw_road(edit frame: Frame, camera: Camera) {
+  for row in camera.kerb_row - 2..frame.rows {
+    paint.fill_row(edit frame, row, if row < camera.kerb_row { pavement } else { tarmac })
+  }
+
+  for column in 0..frame.columns {
+    meters = camera.spot / meter + column - camera.column
+    frame.put(
+      column,
+      camera.kerb_row,
+      "▔",
+      ink(if meters.floor_mod(8) < 4 { white } else { black }, tarmac),
+    )
+    if meters.floor_mod(10) < 4 {
+      frame.put(column, camera.top_of(:outer), "━", ink(gray, tarmac))
+    }
+  }
+}
+
+fn draw_stop(edit frame: Frame, camera: Camera, day: Shift, stop: Stop) {
+  start = camera.column_of(stop.bay_start())
+  width = route.bay_length / meter
+  frame.put(start, camera.kerb_row, "▀".repeat(width), ink(yellow, tarmac))
+  for row in 1..sprites.height {
+    frame.put(start, camera.kerb_row + row, "▏{" /".repeat(width / 2 - 1)}▕", ink(136, tarmac))
+  }
+
+  frame.put(start, camera.kerb_row - 3, " {stop.title.upper_ascii()} ", bold(white, 19))
+  for row in 1..=2 {
+    frame.put(start, camera.kerb_row - row, "▌", ink(238, pavement))
+  }
+
+  // The queue runs back from the far end of the bay.
+  var place = 0
+  for ticket, rider in day.service.riders {
+    if not rider.is_waiting_at(stop) { continue }
+    draw_person(edit frame, camera, queue_column(camera, stop) - 2 * place, ticket)
+    place += 1
+  }
+}
+
+fn queue_column(camera: Camera, stop: Stop) -> Int { camera.column_of(stop.bay_end()) - 4 }
+
+fn draw_person(edit frame: Frame, camera: Camera, column: Int, ticket: Size) {
+  frame.put(column, camera.kerb_row - 2, "●", ink(skin, pavement))
+  frame.put(column, camera.kerb_row - 1, "▲", ink(clothes[ticket % clothes.size], pavement))
+}
+
+// Shows a rider walking from the queue to the door, or what one who has got off paid.
+fn draw_doorway(edit frame: Frame, camera: Camera, day: Shift, bus: Bus) {
+  doorway = day.doorway(bus) else return
+  rider = day.service.riders[doorway.ticket]
+  door = camera.tail_column(day.vehicle(bus)) + sprites.door_column
+  if doorway.errand == :boarding {
+    walk = queue_column(camera, rider.from) + 2 - door
+    column = door + walk * doorway.ticks_left / doorway.errand.ticks
+    return draw_person(edit frame, camera, column, doorway.ticket)
+  }
+
+  draw_person(edit frame, camera, door, doorway.ticket)
+  if doorway.errand == :paying {
+    frame.put(door - 2, camera.kerb_row - 3, " +{rider.fare()} ", bold(black, green))
+  } else {
+    frame.put(door - 2, camera.kerb_row - 3, " #@!% ", bold(white, 160))
+  }
+}
+
+// Marks where the bus would stop if it braked now, and the lane that it's waiting to move into.
+fn draw_driving_aids(edit frame: Frame, camera: Camera, day: Shift) {
+  bus = day.vehicle(:player)
+  if bus.speed > 0 {
+    ahead = road.stopping_distance(bus.speed)
+    is_in_bay = bus.lane == :kerb and route.bay_at(route.spot_at(bus.nose + ahead)) is not none
+    style = if is_in_bay { bold(black, green) } else { ink(white, tarmac) }
+    frame.put(camera.column + ahead / meter, camera.top_of(bus.lane) + 2, "◆", style)
+  }
+
+  if day.wanted_lane != bus.lane and day.ticks / 5 % 2 == 0 {
+    arrow = if day.wanted_lane == :kerb { "▲" } else { "▼" }
+    frame.put(camera.column + 1, camera.top_of(bus.lane) + 1, arrow, bold(208, tarmac))
+  }
+}
