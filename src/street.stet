@@ -6,6 +6,7 @@ import ./paint { black, bold, gray, green, ink, tarmac, white, yellow }
 import ./road { Lane, Vehicle }
 import ./route { Spot, Stop, loop_length, meter }
 import ./shift { Shift }
+import ./skyline
 import ./sprites
 
 const pavement: u8 = 180
@@ -44,6 +45,17 @@ pub fn draw(edit frame: Frame, day: Shift) {
     spot: day.vehicle(:player).nose,
     column: frame.columns * 3 / 8,
     kerb_row: frame.rows - 2 * sprites.height,
+  }
+
+  horizon = camera.kerb_row - 2
+  skyline.draw(
+    edit frame,
+    horizon,
+    day.vehicle(:player).travelled,
+    100 * day.ticks / shift.shift_ticks,
+  )
+  for stop in Stop.all {
+    skyline.draw_roadside(edit frame, horizon, camera.column_of(stop.bay_end()), stop)
   }
 
   draw_road(edit frame, camera)

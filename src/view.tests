@@ -59,3 +59,9 @@ test "a screen of any size can be drawn" (columns: u8, rows: u8) {
   var rig = Rig.new((Int(columns), Int(rows)))
   _ = rig.press(right, ticks: 2)
 }
+
+test "the roadside goes by as the bus drives" {
+  var rig = Rig.new()
+  expect not rig.screen().contains("M-PESA")
+  expect rig.press(right + right, ticks: 50).contains("M-PESA")
+}
