@@ -30,3 +30,12 @@ pub fn bold(color: u8, background: u8 = black) -> Style {
 pub fn fill_row(edit frame: Frame, row: Int, background: u8) {
   frame.put(0, row, " ".repeat(frame.columns), ink(white, background))
 }
+
+// Lists keys along a row, each with what it does.
+pub fn draw_keys(edit frame: Frame, row: Int, keys: [(Str, Str)]) {
+  frame.put(0, row, " ", ink(gray))
+  for (key, action) in keys {
+    frame.append(key, bold(white))
+    frame.append(" {action}   ", ink(gray))
+  }
+}

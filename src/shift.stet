@@ -1,6 +1,7 @@
 // One shift, a tick at a time: riders arrive, vehicles move, and stopped buses work their doors.
 // The same seed and the same driving always give the same shift.
 import random { Rng }
+import ./bunching { Spacing }
 import ./demand
 import ./fleet { Bus }
 import ./riders { Service }
@@ -63,6 +64,8 @@ pub fn Shift.is_over(self) -> Bool { @ticks >= shift_ticks }
 pub fn Shift.vehicle(self, bus: Bus) -> Vehicle { @road.vehicles[Int(bus)] }
 
 pub fn Shift.doorway(self, bus: Bus) -> Doorway? { @doorways[Int(bus)] }
+
+pub fn Shift.spacing(self) -> Spacing { Spacing { noses: Bus.all.map(bus => @vehicle(bus).nose) } }
 
 pub fn Shift.speed_up(edit self) {
   @pace = if @pace == :halt { :slow } else { :fast }

@@ -99,9 +99,10 @@ fn draw_stop(edit frame: Frame, camera: Camera, day: Shift, stop: Stop) {
     frame.put(start, camera.kerb_row + row, "▏{" /".repeat(width / 2 - 1)}▕", ink(136, tarmac))
   }
 
-  frame.put(start, camera.kerb_row - 3, " {stop.title.upper_ascii()} ", bold(white, 19))
+  pole = start + 3
+  frame.put(pole, camera.kerb_row - 3, " {stop.title.upper_ascii()} ", bold(white, 19))
   for row in 1..=2 {
-    frame.put(start, camera.kerb_row - row, "▌", ink(238, pavement))
+    frame.put(pole, camera.kerb_row - row, "▌", ink(238, pavement))
   }
 
   // The queue runs back from the far end of the bay.

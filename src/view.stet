@@ -1,7 +1,9 @@
 // What the screen shows, and what each key does.
 import extra/term_ui as ui
 import ./app { App }
+import ./dashboard
 import ./road
+import ./route_map
 import ./shift { Shift }
 import ./street
 
@@ -12,7 +14,14 @@ pub fn show(edit game: App) {
   if ui.every("tick", tick_time) { game.tick() }
   driving_keys(edit game.day)
   if is_letter_pressed('q') { ui.quit() }
-  ui.canvas((edit frame) => street.draw(edit frame, game.day))
+  show_driving(game.day)
+}
+
+fn show_driving(day: Shift) {
+  ui.canvas(height: :fixed(1), (edit frame) => dashboard.draw_header(edit frame, day))
+  ui.canvas(height: :fixed(route_map.height), (edit frame) => route_map.draw(edit frame, day))
+  ui.canvas((edit frame) => street.draw(edit frame, day))
+  ui.canvas(height: :fixed(dashboard.height), (edit frame) => dashboard.draw(edit frame, day))
 }
 
 // A terminal doesn't say when a key is released, so the pace and the lane stay as they were set.

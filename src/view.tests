@@ -65,3 +65,25 @@ test "the roadside goes by as the bus drives" {
   expect not rig.screen().contains("M-PESA")
   expect rig.press(right + right, ticks: 50).contains("M-PESA")
 }
+
+test "the dashboard shows the clock, the seats and both gaps" {
+  var rig = Rig.new()
+  screen = rig.press("", ticks: 21)
+  expect screen.contains("4:59 left") and screen.contains("KSh 0")
+  expect screen.contains("Seats ●············· 1/14") and screen.contains("DOOR OPEN")
+  expect screen.contains("m behind") and screen.contains("m ahead")
+}
+
+test "a rider rings, and bangs on the roof once the bus has passed their stop" {
+  var rig = Rig.new()
+  _ = rig.press("", ticks: 1)
+  rider = rig.game.day.service.riders.first_where(rider => rider.place == :aboard(:player))
+    else panic("someone is waiting at Kencom")
+
+  var screen = rig.press(right + right + down)
+  while not screen.contains("DING! 1 off") { screen = rig.press("", ticks: 1) }
+  expect screen.contains("{rider.name} rings for {rider.to.title}. Get to the kerb")
+
+  while not screen.contains("Seats !") { screen = rig.press("", ticks: 1) }
+  expect screen.contains("{rider.name} bangs on the roof: \"You've passed {rider.to.title}!\"")
+}

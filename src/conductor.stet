@@ -1,0 +1,72 @@
+// What the conductor calls out, which is the most pressing thing that the player should know.
+import ./route { Stop, meter }
+import ./shift { Shift }
+
+pub type Mood = calm | good | urgent | angry
+
+pub data Remark { mood: Mood, text: Text }
+
+// With less than this to the bus in front, there's little left to pick up.
+const close_gap = 130 * meter
+
+pub fn remark(day: Shift) -> Remark {
+  if day.service.standing_at(:player) is some(stop) { at_stop(day, stop) } else { on_the_road(day) }
+}
+
+fn say(mood: Mood, text: Str) -> Remark { Remark { mood, text } }
+
+fn at_stop(day: Shift, stop: Stop) -> Remark {
+  if day.doorway(:player) is some(doorway) {
+    rider = day.service.riders[doorway.ticket]
+    return match doorway.errand {
+      :boarding => say(:calm, "Ingia! {rider.name} gets on for {rider.to.title}.")
+      :paying => say(:good, "Asante! {rider.name} pays {rider.fare()} bob.")
+      :storming_off =>
+        say(:angry, "{rider.name}: \"I said {rider.to.title}! You get nothing from me.\"")
+    }
+  }
+
+  if not day.service.has_room(:player) { return say(:good, "Imejaa! We're full. Press → to go.") }
+  if day.service.first_with_room(stop) is some(first) and first != :player {
+    return say(:urgent, "{first.title} stopped first, and gets the queue. Overtake, or let it go?")
+  }
+
+  ahead = day.spacing().ahead_of(:player)
+  if ahead.distance < close_gap {
+    return say(:calm, "{ahead.bus.title} is just ahead. Wait here, and let the queues grow?")
+  }
+
+  say(:calm, "Nobody's waiting. Twende! Press → to go.")
+}
+
+fn on_the_road(day: Shift) -> Remark {
+  bus = day.vehicle(:player)
+  stop = route.coming_stop(bus.nose)
+  ringing = day.ringing(:player)
+  if bus.speed == 0 and day.pace == :halt {
+    is_beside_bay = route.bay_at(bus.nose) is not none
+    advice = if is_beside_bay { "Press ↑ to reach the kerb." } else { "Press → to go on." }
+    return say(:urgent, "The door only opens in a yellow bay. {advice}")
+  }
+
+  if ringing.first_where(rider => rider.was_carried_past) is some(rider) {
+    return say(:angry, "{rider.name} bangs on the roof: \"You've passed {rider.to.title}!\"")
+  }
+
+  if ringing.first() is some(rider) {
+    advice = if bus.lane == :outer { "Get to the kerb ↑" } else { "Brake when ◆ is in the bay." }
+    return say(:urgent, "Shukisha! {rider.name} rings for {stop.title}. {advice}")
+  }
+
+  if not day.service.has_room(:player) {
+    return say(:calm, "We're full, and nobody's ringing. Drive on.")
+  }
+
+  ahead = day.spacing().ahead_of(:player)
+  if ahead.distance < close_gap {
+    return say(:urgent, "{ahead.bus.title} is taking our riders! Overtake, or hang back.")
+  }
+
+  if day.service.queue_size(stop) == 0 { return say(:calm, "Nobody at {stop.title} so far.") }
+  say(:good, "Beba, beba! Riders at {stop.title}. Brake when ◆ is in the bay.")
+}

@@ -1,0 +1,107 @@
+// The bar above the map, and the instruments below the street.
+import extra/tui { Frame, Style }
+import ./bunching { Neighbor }
+import ./conductor { Mood }
+import ./fleet { Bus, seats }
+import ./paint { black, bold, gray, green, ink, red, white, yellow }
+import ./road
+import ./route { meter }
+import ./shift { Shift }
+
+pub const height = 4
+
+const bar: u8 = 235
+
+pub fn draw_header(edit frame: Frame, day: Shift) {
+  paint.fill_row(edit frame, 0, bar)
+  seconds = (shift.shift_ticks - day.ticks).ceil_div(road.ticks_per_second)
+  clock = "{seconds / 60}:{(seconds % 60).zero_pad(2)} left"
+  frame.put(1, 0, clock, bold(if seconds <= 30 { red } else { white }, bar))
+  frame.put(
+    13,
+    0,
+    " KSh {day.service.takings(:player).with_commas()} ",
+    bold(black, paint.livery(:player).body),
+  )
+  for at, bus in fleet.rivals {
+    takings = day.service.takings(bus).with_commas()
+    column = frame.columns - 15 * (fleet.rivals.size - at)
+    frame.put(column, 0, "{bus.title} {takings}", ink(paint.livery(bus).body, bar))
+  }
+}
+
+pub fn draw(edit frame: Frame, day: Shift) {
+  for row in 0..height { paint.fill_row(edit frame, row, black) }
+  draw_gaps(edit frame, day)
+  draw_cabin(edit frame, day)
+  draw_next_stop(edit frame, day)
+  remark = conductor.remark(day)
+  frame.put(1, 2, remark.text, style_for(remark.mood))
+  paint.draw_keys(edit frame, 3, [
+    ("→", "faster"),
+    ("←", "slower"),
+    ("Space", "brake"),
+    ("↑↓", "lane"),
+    ("Q", "quit"),
+  ])
+}
+
+table style_for(mood: Mood) -> Style {
+  :calm   => ink(white)
+  :good   => bold(green)
+  :urgent => bold(yellow)
+  :angry  => bold(red)
+}
+
+fn draw_gaps(edit frame: Frame, day: Shift) {
+  (behind, ahead) = (day.spacing().behind(:player), day.spacing().ahead_of(:player))
+  frame.put(1, 0, "◀ {gap_text(behind)} behind", ink(paint.livery(behind.bus).body))
+  text = "{gap_text(ahead)} ahead ▶"
+  frame.put(frame.columns - 1 - text.char_count(), 0, text, ink(paint.livery(ahead.bus).body))
+
+  km_per_hour = (day.vehicle(:player).speed * road.ticks_per_second * 3600 + 50_000) / 100_000
+  frame.put(frame.columns / 2 - 14, 0, "{km_per_hour}".pad_start(2) + " km/h", bold(white))
+  for at, pace in shift.Pace.all {
+    style = if pace == day.pace { bold(black, white) } else { ink(240) }
+    label = if pace == day.pace { "[{pace.name}]" } else { " {pace.name} " }
+    frame.put(frame.columns / 2 - 6 + 6 * at, 0, label, style)
+  }
+}
+
+fn gap_text(neighbor: Neighbor) -> Text { "{neighbor.bus.title} {neighbor.distance / meter} m" }
+
+// One mark for each seat, with the riders who are ringing first.
+fn draw_cabin(edit frame: Frame, day: Shift) {
+  (ringing, load) = (day.ringing(:player), day.service.load(:player))
+  angry = ringing.count(rider => rider.was_carried_past)
+  frame.put(1, 1, "Seats ", ink(gray))
+  frame.append("!".repeat(angry), bold(red))
+  frame.append("♪".repeat(ringing.size - angry), bold(yellow))
+  frame.append("●".repeat(load - ringing.size), ink(white))
+  frame.append("·".repeat(seats - load) + " {load}/{seats}", ink(gray))
+}
+
+fn draw_next_stop(edit frame: Frame, day: Shift) {
+  nose = day.vehicle(:player).nose
+  stop = route.coming_stop(nose)
+  place = if route.bay_at(nose) is none {
+    "{stop.title} in {route.distance(nose, stop.bay_start()).ceil_div(meter)} m"
+  } else {
+    "At {stop.title}"
+  }
+
+  frame.put(30, 1, place, bold(white))
+  frame.put(50, 1, "{day.service.queue_size(stop)} waiting", ink(white))
+  ringing = day.ringing(:player).size
+  if ringing > 0 {
+    is_lit = day.ticks / 6 % 2 == 0
+    frame.put(
+      63,
+      1,
+      " ♪ DING! {ringing} off ",
+      if is_lit { bold(black, yellow) } else { bold(yellow) },
+    )
+  } else if day.service.standing_at(:player) is not none {
+    frame.put(63, 1, " DOOR OPEN ", bold(black, green))
+  }
+}

@@ -1,0 +1,41 @@
+// The whole loop, unrolled: each stop and its queue, and each bus.
+import extra/tui { Frame }
+import ./fleet { Bus }
+import ./paint { black, bold, gray, ink, white, yellow }
+import ./route { Stop, meter }
+import ./shift { Shift }
+
+pub const height = 3
+
+pub fn draw(edit frame: Frame, day: Shift) {
+  for row in 0..height { paint.fill_row(edit frame, row, black) }
+  frame.put(0, 1, "─".repeat(frame.columns), ink(240))
+  coming = route.coming_stop(day.vehicle(:player).nose)
+  for stop in Stop.all {
+    column = column_of(frame, stop.bay_start())
+    frame.put(column, 0, stop.title, if stop == coming { bold(white) } else { ink(gray) })
+    frame.put(column + 1, 1, "○", ink(white))
+    draw_queue(edit frame, column, day.service.queue_size(stop))
+  }
+
+  // Buses that would share a cell are drawn nose to tail, so that a bunch shows as one.
+  var taken = Set<Int>()
+  for bus in Bus.all.sorted_by(bus => -day.vehicle(bus).nose) {
+    var column = column_of(frame, day.vehicle(bus).nose)
+    while column > 0 and taken.has(column) { column -= 1 }
+    while taken.has(column) { column += 1 }
+    taken.add(column)
+    frame.put(column, 1, marker(bus), bold(black, paint.livery(bus).body))
+  }
+}
+
+fn column_of(frame: Frame, spot: route.Spot) -> Int { spot * frame.columns / route.loop_length }
+
+fn marker(bus: Bus) -> Str {
+  if bus == :player { "▶" } else { bus.title[..1] }
+}
+
+fn draw_queue(edit frame: Frame, column: Int, size: Int) {
+  text = if size <= 8 { "•".repeat(size) } else { "•••••• {size}" }
+  frame.put(column, 2, text, ink(if size >= 5 { yellow } else { 180 }))
+}
