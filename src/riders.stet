@@ -93,13 +93,17 @@ pub fn Service.arrive(edit self, name: Str, from: Stop, to: Stop) {
   @riders.push(Rider { name, from, to })
 }
 
-// The bus takes its turn behind any that have stopped there already.
+// The bus takes its turn behind any that have stopped there already. One that's still standing
+// keeps its turn.
 pub fn Service.pull_in(edit self, bus: Bus, stop: Stop) {
-  require @standing_at(bus) is none
+  claim @calls
+    == if (old @calls).any(call => call.bus == bus) {
+      old @calls
+    } else {
+      old @calls + [Call { bus, stop }]
+    }
 
-  claim @calls == old @calls + [Call { bus, stop }]
-
-  @calls.push(Call { bus, stop })
+  if @standing_at(bus) is none { @calls.push(Call { bus, stop }) }
 }
 
 pub fn Service.pull_out(edit self, bus: Bus) {

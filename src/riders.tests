@@ -31,6 +31,12 @@ test "the first bus to stop takes everyone until it's full, and then the second 
   expect service.board(:player) == 14
 }
 
+test "a bus that's still standing keeps its turn" {
+  var service = with_queue(:yaya, 1)
+  for bus in [Bus.player, Bus.simba, Bus.player] { service.pull_in(bus, :yaya) }
+  expect service.calls.size == 2 and service.first_with_room(:yaya) == :player
+}
+
 test "a bus that pulls out and stops again has lost its turn" {
   var service = with_queue(:yaya, 2)
   service.pull_in(:player, :yaya)

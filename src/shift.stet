@@ -128,7 +128,7 @@ fn Shift.drive_bus(edit self, bus: Bus, controls: Controls) {
   bay = route.bay_at(vehicle.nose)
   if old_bay is some(stop) and bay is none { @service.pass(bus, stop) }
   if vehicle.speed == 0 and vehicle.lane == :kerb and bay is some(stop) {
-    if @service.standing_at(bus) is none { @service.pull_in(bus, stop) }
+    @service.pull_in(bus, stop)
   } else {
     @service.pull_out(bus)
   }
