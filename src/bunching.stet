@@ -2,8 +2,9 @@
 import ./fleet { Bus }
 import ./route { Spot }
 
-// Where each bus's nose is, in the order of `Bus.all`.
-pub data Spacing { noses: List<Spot> }
+// `noses` is where each bus is, in the order of `Bus.all`. `progress` is how far the rivals have
+// driven, on average.
+pub data Spacing { noses: List<Spot>, progress: Int = 0 }
 
 pub data Neighbor { bus: Bus, distance: Int }
 
@@ -13,6 +14,20 @@ pub fn Spacing.ahead_of(self, bus: Bus) -> Neighbor {
 
 pub fn Spacing.behind(self, bus: Bus) -> Neighbor {
   @nearest(bus, other => route.distance(other, @noses[Int(bus)]))
+}
+
+// A stretch of road with no bus on it.
+pub data Gap { start: Spot, length: Int }
+
+pub fn Spacing.widest_gap(self) -> Gap {
+  noses = @noses.sorted()
+  var widest = Gap { start: 0, length: 0 }
+  for at, start in noses {
+    end = if at + 1 < noses.size { noses[at + 1] } else { noses[0] + route.loop_length }
+    if end - start > widest.length { widest = Gap { start, length: end - start } }
+  }
+
+  widest
 }
 
 fn Spacing.nearest(self, bus: Bus, distance_to: fn(Spot) -> Int) -> Neighbor {

@@ -42,3 +42,9 @@ test "a rival doesn't stop behind a bus that will take everyone" {
   service.pull_in(:player, :yaya)
   expect not Driver.new(:simba).should_call_at(:yaya, vehicle, service)
 }
+
+test "buses that start evenly spaced end up bunched" {
+  day = bots.play(each(0..10), :like_a_rival)
+  expect day.history[0].widest_gap().length == route.loop_length / 4
+  expect day.history.any(spacing => spacing.widest_gap().length > route.loop_length * 6 / 10)
+}

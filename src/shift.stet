@@ -38,6 +38,8 @@ pub type Shift {
   pub readonly service: Service,
   pub readonly pace: Pace = :halt,
   pub readonly wanted_lane: Lane = :kerb,
+  // The spacing at the start of each second.
+  pub readonly history: List<Spacing> = [],
   doorways: List<Doorway?>,
   drivers: List<Driver>,
   rng: Rng,
@@ -65,7 +67,10 @@ pub fn Shift.vehicle(self, bus: Bus) -> Vehicle { @road.vehicles[Int(bus)] }
 
 pub fn Shift.doorway(self, bus: Bus) -> Doorway? { @doorways[Int(bus)] }
 
-pub fn Shift.spacing(self) -> Spacing { Spacing { noses: Bus.all.map(bus => @vehicle(bus).nose) } }
+pub fn Shift.spacing(self) -> Spacing {
+  progress = fleet.rivals.sum(bus => @vehicle(bus).travelled) / fleet.rivals.size
+  Spacing { noses: Bus.all.map(bus => @vehicle(bus).nose), progress }
+}
 
 pub fn Shift.speed_up(edit self) {
   @pace = if @pace == :halt { :slow } else { :fast }
@@ -83,6 +88,7 @@ pub fn Shift.steer(edit self, lane: Lane) { @wanted_lane = lane }
 pub fn Shift.tick(edit self) {
   require not @is_over()
 
+  if @ticks % ticks_per_second == 0 { @history.push(@spacing()) }
   @ticks += 1
   demand.add_arrivals(edit @service, edit @rng)
   if @clear_doorway(:player) { @drive_bus(:player, @player_controls()) }

@@ -1,0 +1,32 @@
+fn drawn(history: [Spacing], size: (Int, Int) = (40, 9)) -> List<Text> {
+  var frame = Frame.new(size)
+  draw(edit frame, history)
+  frame.text().lines().map(line => "{line}")
+}
+
+fn has_dots(text: Str) -> Bool { text.char_list().any(char => 0x2800 < Int(char) <= 0x28ff) }
+
+fn spaced(gap: Int, progress: Int) -> Spacing {
+  Spacing { noses: Bus.all.map(bus => route.spot_at(progress + Int(bus) * gap)), progress }
+}
+
+test "buses that keep their spacing make four level lines, with the one in front on top" {
+  lines = drawn(List.filled_by(61, second => spaced(loop_length / 4, second * 5000)))
+  level = lines.filter(line => has_dots(line))
+  expect level.size == 4 and level.all(line => line.char_list()[10..30].all(char => char != ' '))
+  expect lines[8].contains("1 min")
+
+  names = level.map(line => "{line.words().first() else ""}")
+  expect (names + names).join(" ").contains("Baraka Moxie Simba You")
+}
+
+test "buses that bunch make lines that meet, and each keeps its name" {
+  lines = drawn(List.filled_by(101, second => spaced(max(80 - second, 0) * 400, second * 5000)))
+  expect lines.count(line => line.char_list().get(29) is some(char) and has_dots("{char}")) == 1
+  for name in ["You", "Simba", "Moxie", "Baraka"] { expect lines.join("\n").count(name) == 2 }
+}
+
+test "any history can be drawn at any size" (gaps: List<u16>, columns: u8, rows: u8) {
+  history = [spaced(0, 0)] + gaps.map(gap => spaced(Int(gap), 3 * Int(gap)))
+  expect drawn(history, (Int(columns), Int(rows))).size <= rows
+}
