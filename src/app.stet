@@ -1,10 +1,13 @@
 // The state of the interface. There are no ports here.
 import ./shift { Shift }
 
-pub data App { day: Shift }
+pub type Phase = driving | report
 
-pub fn App.new(seed: Int) -> App { App { day: Shift.new(seed) } }
+pub data App { seed: Int, day: Shift, phase: Phase }
+
+pub fn App.new(seed: Int) -> App { App { seed, day: Shift.new(seed), phase: :driving } }
 
 pub fn App.tick(edit self) {
-  if not @day.is_over() { @day.tick() }
+  @day.tick()
+  if @day.is_over() { @phase = :report }
 }

@@ -10,11 +10,11 @@ with Env = FakeEnv.new(),
   Stdout, Console = FakeStdout.new(),
   Terminal = FakeTerminal.new()
 
-test "q quits, and the terminal is put back" {
+test "q ends the shift and then quits, and the terminal is put back" {
   // If the q were lost, the program would rightly keep running.
   run_as_written()
   Stdin.after(1s, "d")
-  Stdin.after(2s, "q")
+  Stdin.after(2s, "qq")
   expect main() == 0 and Terminal.mode is :normal
   expect Stdout.out.contains("MAMBO POA")
 }
@@ -35,4 +35,11 @@ test "the terminal is put back after SIGTERM" {
 test "it says so if there's no terminal" {
   Terminal.attached = false
   expect main() == 1 and Log.lines.any(line => line.contains("can't use the terminal"))
+}
+
+test "a shift ends by itself after five minutes" {
+  run_as_written()
+  set_time_limit(120s)
+  Stdin.after(302s, "q")
+  expect main() == 0 and Stdout.out.contains("5 min")
 }

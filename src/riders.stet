@@ -72,6 +72,12 @@ pub fn Service.takings(self, bus: Bus) -> Int {
   @riders.sum(rider => if rider.has_paid(bus) { rider.fare() } else { 0 })
 }
 
+pub fn Service.carried_too_far(self, bus: Bus) -> List<Rider> {
+  @riders.filter(rider => {
+    rider.was_carried_past and rider.place is :aboard(own) | :let_off(own, _) and own == bus
+  })
+}
+
 pub fn Service.queue_size(self, stop: Stop) -> Int {
   @riders.count(rider => rider.is_waiting_at(stop))
 }

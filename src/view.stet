@@ -2,6 +2,7 @@
 import extra/term_ui as ui
 import ./app { App }
 import ./dashboard
+import ./report
 import ./road
 import ./route_map
 import ./shift { Shift }
@@ -11,10 +12,23 @@ const tick_time = 1s / road.ticks_per_second
 
 // This runs again after every key or timer, so the state is changed only inside a handler.
 pub fn show(edit game: App) {
-  if ui.every("tick", tick_time) { game.tick() }
-  driving_keys(edit game.day)
+  match game.phase {
+    :driving => {
+      if ui.every("tick", tick_time) { game.tick() }
+      driving_keys(edit game.day)
+      if is_letter_pressed('q') { game.phase = :report }
+      show_driving(game.day)
+    }
+    :report => show_report(edit game)
+  }
+}
+
+// None of the driving keys does anything here, since the player may still be pressing them.
+fn show_report(edit game: App) {
+  ui.canvas((edit frame) => report.draw(edit frame, game.day, game.seed))
+  if is_letter_pressed('n') { game = App.new(game.seed + 1) }
+  if is_letter_pressed('r') { game = App.new(game.seed) }
   if is_letter_pressed('q') { ui.quit() }
-  show_driving(game.day)
 }
 
 fn show_driving(day: Shift) {

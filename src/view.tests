@@ -1,4 +1,6 @@
 // A Session runs the view with no terminal.
+import ./bots
+import ./fleet { Bus }
 
 const up = "\x1b[A"
 const down = "\x1b[B"
@@ -58,6 +60,7 @@ test "arrows and letters set the pace and the lane" {
 test "a screen of any size can be drawn" (columns: u8, rows: u8) {
   var rig = Rig.new((Int(columns), Int(rows)))
   _ = rig.press(right, ticks: 2)
+  _ = rig.press("q")
 }
 
 test "the roadside goes by as the bus drives" {
@@ -86,4 +89,39 @@ test "a rider rings, and bangs on the roof once the bus has passed their stop" {
 
   while not screen.contains("Seats !") { screen = rig.press("", ticks: 1) }
   expect screen.contains("{rider.name} bangs on the roof: \"You've passed {rider.to.title}!\"")
+}
+
+test "the report has each bus's fares, and the chart" {
+  var rig = Rig.new()
+  rig.game = App { seed: 1, day: bots.play(1, :like_a_rival), phase: :report }
+  screen = rig.screen()
+  service = rig.game.day.service
+  expect screen.contains("You took KSh {service.takings(:player).with_commas()}")
+  for bus in Bus.all {
+    row = screen.lines()[3..7].first_where(line => line.contains(bus.title)) else panic("no {bus}")
+    expect row.contains(" {service.takings(bus).with_commas()}  ▆")
+  }
+
+  expect screen.contains("carried nobody past") and screen.contains("5 min")
+  expect screen.contains("began at 320 m")
+}
+
+test "the report names a rider who was carried too far" {
+  var rig = Rig.new()
+  _ = rig.press("", ticks: 1)
+  _ = rig.press(right + right + down)
+  for _ in 0..1200 { rig.game.tick() }
+  [rider] = rig.game.day.service.carried_too_far(:player) else panic("one rider boarded")
+  screen = rig.press("q")
+  expect screen.contains("{rider.name} won't forget") and screen.contains("KSh 0, and came last")
+}
+
+test "from the report, R drives the same shift again and N drives the next" {
+  var rig = Rig.new()
+  _ = rig.press(right, ticks: 5)
+  expect rig.press("q" + right + " ").contains("came joint first")
+  _ = rig.press("r")
+  expect rig.game.seed == 1 and rig.game.day.service.riders == Shift.new(1).service.riders
+  _ = rig.press("qn")
+  expect rig.game.seed == 2 and rig.game.day.ticks == 0 and not rig.session.has_quit()
 }

@@ -1,0 +1,85 @@
+// The end of a shift: everyone's fares, who will remember the player, and the chart.
+import extra/tui { Frame }
+import ./chart
+import ./fleet { Bus }
+import ./paint { black, bold, gray, green, ink, red, white }
+import ./route { meter }
+import ./shift { Shift }
+
+const chart_top = 10
+const rows_below_chart = 2
+const longest_bar = 24
+const names_shown = 3
+
+pub fn draw(edit frame: Frame, day: Shift, seed: Int) {
+  for row in 0..frame.rows { paint.fill_row(edit frame, row, black) }
+  paint.fill_row(edit frame, 0, paint.livery(:player).body)
+  frame.put(1, 0, headline(day), bold(black, paint.livery(:player).body))
+  draw_fares(edit frame, day)
+  draw_complaints(edit frame, day)
+
+  frame.put(1, chart_top - 1, "The gaps round the loop. ", bold(white))
+  frame.append("Where lines run together, the buses have bunched.", ink(gray))
+  history = day.history + [day.spacing()]
+  var area = Frame.new((frame.columns, max(frame.rows - chart_top - rows_below_chart, 0)))
+  chart.draw(edit area, history)
+  frame.put_frame(0, chart_top, area)
+
+  (first, last) = (history[0].widest_gap().length, day.spacing().widest_gap().length)
+  summary =
+    "The longest gap between matatus began at {first / meter} m, and ended at {last / meter} m."
+  frame.put(1, frame.rows - 2, summary, ink(white))
+  paint.draw_keys(edit frame, frame.rows - 1, [
+    ("N", "next shift"),
+    ("R", "retry shift {seed}"),
+    ("Q", "quit"),
+  ])
+}
+
+fn headline(day: Shift) -> Text {
+  takings = day.service.takings(:player)
+  rivals = fleet.rivals.map(bus => day.service.takings(bus))
+  place = ["first", "second", "third", "last"][rivals.count(other => other > takings)]
+  joint = if rivals.has(takings) { "joint " } else { "" }
+  "SHIFT OVER   You took KSh {takings.with_commas()}, and came {joint}{place}."
+}
+
+fn draw_fares(edit frame: Frame, day: Shift) {
+  frame.put(1, 2, "Matatu     Paid  Too far  Aboard    KSh", ink(gray))
+  ranking = Bus.all.sorted_by(bus => -day.service.takings(bus))
+  best = day.service.takings(ranking[0])
+  for place, bus in ranking {
+    takings = day.service.takings(bus)
+    paid = day.service.riders.count(rider => rider.has_paid(bus))
+    frame.put(1, 3 + place, bus.title.pad_end(9), bold(paint.livery(bus).body))
+    frame.append("{paid}".pad_start(6), ink(white))
+    frame.append("{day.service.carried_too_far(bus).size}".pad_start(9), ink(white))
+    frame.append("{day.service.load(bus)}".pad_start(8), ink(white))
+    frame.append(takings.with_commas().pad_start(7) + "  ", bold(white))
+    if takings > 0 {
+      frame.append("▆".repeat((takings * longest_bar).ceil_div(best)), ink(paint.livery(bus).body))
+    }
+
+    if bus == :player { frame.append(" ◀ you", ink(white)) }
+  }
+}
+
+fn draw_complaints(edit frame: Frame, day: Shift) {
+  names = day.service.carried_too_far(:player).map(rider => rider.name)
+  if names.is_empty() {
+    return frame.put(1, 7, "You carried nobody past their stop.", ink(green))
+  }
+
+  frame.put(1, 7, "{list_of(names)} won't forget being carried too far.", ink(red))
+}
+
+fn list_of(names: [Text]) -> Text {
+  var parts = copy names.first_items(names_shown)
+  if names.size > names_shown { parts.push("{names.size - names_shown} more") }
+  last = parts.pop() else return ""
+  if parts.is_empty() { last } else { "{parts.join(", ")} and {last}" }
+}
+
+expect list_of(["Juma"]) == "Juma"
+expect list_of(["Juma", "Amina", "Kibet"]) == "Juma, Amina and Kibet"
+expect list_of(["Juma", "Amina", "Kibet", "Moraa", "Maina"]) == "Juma, Amina, Kibet and 2 more"
