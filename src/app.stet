@@ -1,11 +1,11 @@
 // The state of the interface. There are no ports here.
 import ./shift { Shift }
 
-pub type Phase = driving | report
+pub type Phase = briefing | driving | paused | report
 
 pub data App { seed: Int, day: Shift, phase: Phase }
 
-pub fn App.new(seed: Int) -> App { App { seed, day: Shift.new(seed), phase: :driving } }
+pub fn App.new(seed: Int, phase: Phase) -> App { App { seed, day: Shift.new(seed), phase } }
 
 pub fn App.tick(edit self) {
   @day.tick()

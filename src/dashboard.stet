@@ -42,7 +42,7 @@ pub fn draw(edit frame: Frame, day: Shift) {
     ("←", "slower"),
     ("Space", "brake"),
     ("↑↓", "lane"),
-    ("Q", "end shift"),
+    ("P", "pause"),
   ])
 }
 

@@ -35,7 +35,7 @@ fn run_on_screen(edit app: App) -> ui.Ending {
 
 fn main() -> u8 {
   options = cli.read<Options>("matatu") catch e { return cli.report(e) }
-  var app = App.new(options.seed.map(seed => Int(seed)) else Random.below(100_000))
+  var app = App.new(options.seed.map(seed => Int(seed)) else Random.below(100_000), :briefing)
   ending = run_on_screen(edit app) catch e {
     return io.report(1, "matatu: can't use the terminal: {e}")
   }

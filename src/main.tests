@@ -10,13 +10,13 @@ with Env = FakeEnv.new(),
   Stdout, Console = FakeStdout.new(),
   Terminal = FakeTerminal.new()
 
-test "q ends the shift and then quits, and the terminal is put back" {
+test "q pauses and then quits, and the terminal is put back" {
   // If the q were lost, the program would rightly keep running.
   run_as_written()
-  Stdin.after(1s, "d")
+  Stdin.after(1s, "\r")
   Stdin.after(2s, "qq")
   expect main() == 0 and Terminal.mode is :normal
-  expect Stdout.out.contains("MAMBO POA")
+  expect Stdout.out.contains("5:00 left")
 }
 
 test "Ctrl-C isn't a success" {
@@ -40,6 +40,7 @@ test "it says so if there's no terminal" {
 test "a shift ends by itself after five minutes" {
   run_as_written()
   set_time_limit(120s)
+  Stdin.after(1s, "\r")
   Stdin.after(302s, "q")
   expect main() == 0 and Stdout.out.contains("5 min")
 }

@@ -10,7 +10,7 @@ const left = "\x1b[D"
 type Rig { game: App, session: ui.Session }
 
 fn Rig.new(size: (Int, Int) = (80, 24)) -> Rig {
-  Rig { game: App.new(1), session: ui.Session.new(size) }
+  Rig { game: App.new(1, :driving), session: ui.Session.new(size) }
 }
 
 fn Rig.screen(edit self) -> Text {
@@ -60,7 +60,7 @@ test "arrows and letters set the pace and the lane" {
 test "a screen of any size can be drawn" (columns: u8, rows: u8) {
   var rig = Rig.new((Int(columns), Int(rows)))
   _ = rig.press(right, ticks: 2)
-  _ = rig.press("q")
+  _ = rig.press("pf")
 }
 
 test "the roadside goes by as the bus drives" {
@@ -112,16 +112,45 @@ test "the report names a rider who was carried too far" {
   _ = rig.press(right + right + down)
   for _ in 0..1200 { rig.game.tick() }
   [rider] = rig.game.day.service.carried_too_far(:player) else panic("one rider boarded")
-  screen = rig.press("q")
+  screen = rig.press("pf")
   expect screen.contains("{rider.name} won't forget") and screen.contains("KSh 0, and came last")
 }
 
 test "from the report, R drives the same shift again and N drives the next" {
   var rig = Rig.new()
   _ = rig.press(right, ticks: 5)
-  expect rig.press("q" + right + " ").contains("came joint first")
+  expect rig.press("pf" + right + " ").contains("came joint first")
   _ = rig.press("r")
   expect rig.game.seed == 1 and rig.game.day.service.riders == Shift.new(1).service.riders
-  _ = rig.press("qn")
+  _ = rig.press("pfn")
   expect rig.game.seed == 2 and rig.game.day.ticks == 0 and not rig.session.has_quit()
+}
+
+test "the clock waits for Enter at the briefing" {
+  var rig = Rig.new()
+  rig.game.phase = :briefing
+  expect rig.press("", ticks: 5).contains("Press Enter") and rig.game.day.ticks == 0
+  expect rig.press("\r", ticks: 5).contains("5:00 left") and rig.game.day.ticks == 5
+}
+
+test "a pause stops the clock and the driving keys" {
+  var rig = Rig.new()
+  expect rig.press(each("p", "q") + right, ticks: 5).contains("Paused")
+  expect rig.game.day.ticks == 0 and rig.game.day.pace == :halt and not rig.session.has_quit()
+  expect not rig.press("p", ticks: 5).contains("Paused") and rig.game.day.ticks == 5
+}
+
+test "a window that's too small holds the shift until it's enlarged" {
+  var rig = Rig.new(each((79, 24), (80, 23)))
+  expect rig.press("", ticks: 5).contains("at least 80 by 24") and rig.game.day.ticks == 0
+  rig.session.resize((80, 24))
+  expect rig.press("", ticks: 5).contains("KENCOM") and rig.game.day.ticks == 5
+}
+
+test "a pause in the last moment of a shift still leads to the report" {
+  var rig = Rig.new()
+  for _ in 1..shift.shift_ticks { rig.game.tick() }
+  _ = rig.screen()
+  rig.session.advance(tick_time)
+  expect rig.press("pp", ticks: 3).contains("SHIFT OVER")
 }

@@ -29,10 +29,12 @@ fn main() {
   :started(child) = exec.start(program, options) else panic("it didn't start")
   terminal = Exec.stream(child, :input) else panic("it has no terminal")
   var screen = tui.Pane.new(80, 24, 0)
-  wait_for(terminal, edit screen, "MAMBO POA")
+  wait_for(terminal, edit screen, "Press Enter")
+  terminal.add("\r".bytes)
+  wait_for(terminal, edit screen, "KENCOM")
   terminal.add("dd".bytes)
   wait_for(terminal, edit screen, "COMMUNITY")
-  terminal.add("q".bytes)
+  terminal.add("pf".bytes)
   wait_for(terminal, edit screen, "SHIFT OVER")
   terminal.add("q".bytes)
 
