@@ -20,6 +20,8 @@ fn at_stop(day: Shift, stop: Stop) -> Remark {
     rider = day.service.riders[doorway.ticket]
     return match doorway.errand {
       :boarding => say(:calm, "Ingia! {rider.name} gets on for {rider.to.title}.")
+      :scolding =>
+        say(:angry, "{rider.name}: \"You again! This time you stop at {rider.to.title}.\"")
       :paying => say(:good, "Asante! {rider.name} pays {rider.fare()} bob.")
       :storming_off =>
         say(:angry, "{rider.name}: \"I said {rider.to.title}! You get nothing from me.\"")

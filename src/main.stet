@@ -11,7 +11,7 @@ import ./view
 
 // Drive a Nairobi minibus round its route, and mind the gap.
 data Options {
-  seed: u32?,  // play the shift with this number, which always has the same riders and traffic
+  seed: u32?,  // drive the shift that has this number, and not a random one
 }
 
 Options is cli.Cli { seed as "--seed N" }

@@ -11,6 +11,8 @@ pub data Rider {
   to: Stop,
   place: Place = :waiting,
   was_carried_past: Bool = false,
+  // The bus that carried them too far on an earlier trip.
+  grudge: Bus? = none,
 }
 
 // A bus that's standing at a stop, with its door open.
@@ -91,12 +93,12 @@ pub fn Service.first_with_room(self, stop: Stop) -> Bus? {
   @calls.first_where(call => call.stop == stop and @has_room(call.bus))?.bus
 }
 
-pub fn Service.arrive(edit self, name: Str, from: Stop, to: Stop) {
+pub fn Service.arrive(edit self, name: Str, from: Stop, to: Stop, grudge: Bus? = none) {
   require from != to
 
-  claim @riders == old @riders + [Rider { name, from, to }]
+  claim @riders == old @riders + [Rider { name, from, to, grudge }]
 
-  @riders.push(Rider { name, from, to })
+  @riders.push(Rider { name, from, to, grudge })
 }
 
 // The bus takes its turn behind any that have stopped there already. One that's still standing

@@ -1,8 +1,8 @@
 // One shift, a tick at a time: riders arrive, vehicles move, and stopped buses work their doors.
 // The same seed and the same driving always give the same shift.
-import random { Rng }
+import random
 import ./bunching { Spacing }
-import ./demand
+import ./demand { Demand }
 import ./fleet { Bus }
 import ./riders { Service }
 import ./rivals { Driver }
@@ -24,6 +24,7 @@ pub type Pace = halt | slow | fast
 // What a rider is doing in a doorway, and how long that holds the bus up.
 pub table Errand | ticks: Int {
   boarding       | 24
+  scolding       | 50
   paying         | 8
   storming_off   | 40
 }
@@ -42,13 +43,12 @@ pub type Shift {
   pub readonly history: List<Spacing> = [],
   doorways: List<Doorway?>,
   drivers: List<Driver>,
-  rng: Rng,
+  arrivals: Demand,
 }
 
 // The buses begin empty and evenly spaced, each standing at a stop.
 pub fn Shift.new(seed: Int) -> Shift {
   var rng = random.new(seed), service = Service.new(), street = Road.new()
-  for _ in 0..gathering_ticks { demand.add_arrivals(edit service, edit rng) }
   for at, bus in Bus.all {
     stop = Stop.kencom.after(at * route.stop_count / Bus.all.size)
     vehicle = Vehicle { kind: :matatu(bus), lane: :kerb, nose: stop.bay_end() - 2 * meter }
@@ -57,8 +57,10 @@ pub fn Shift.new(seed: Int) -> Shift {
   }
 
   traffic.scatter(edit street, edit rng)
+  var arrivals = Demand.new(rng)
+  for _ in 0..gathering_ticks { arrivals.add_arrivals(edit service) }
   drivers = fleet.rivals.map(bus => Driver.new(bus))
-  Shift { road: street, service, doorways: Bus.all.map(_ => none), drivers, rng }
+  Shift { road: street, service, doorways: Bus.all.map(_ => none), drivers, arrivals }
 }
 
 pub fn Shift.is_over(self) -> Bool { @ticks >= shift_ticks }
@@ -90,7 +92,7 @@ pub fn Shift.tick(edit self) {
 
   if @ticks % ticks_per_second == 0 { @history.push(@spacing()) }
   @ticks += 1
-  demand.add_arrivals(edit @service, edit @rng)
+  @arrivals.add_arrivals(edit @service)
   if @clear_doorway(:player) { @drive_bus(:player, @player_controls()) }
   for at, bus in fleet.rivals {
     if @clear_doorway(bus) { @drive_bus(bus, @drivers[at].controls(@road, @service)) }
@@ -144,11 +146,21 @@ fn Shift.drive_bus(edit self, bus: Bus, controls: Controls) {
 fn Shift.work_door(edit self, bus: Bus) {
   if @doorway(bus) is not none { return }
   if @service.let_off(bus) is some(ticket) {
-    errand: Errand = if @service.riders[ticket].has_paid(bus) { :paying } else { :storming_off }
-    @doorways[Int(bus)] = Doorway { ticket, errand, ticks_left: errand.ticks }
+    rider = @service.riders[ticket]
+    if rider.has_paid(bus) { return @occupy_doorway(bus, ticket, :paying) }
+    @arrivals.walk_back(rider, bus)
+    @occupy_doorway(bus, ticket, :storming_off)
   } else if @service.board(bus) is some(ticket) {
-    @doorways[Int(bus)] = Doorway { ticket, errand: :boarding, ticks_left: Errand.boarding.ticks }
+    @occupy_doorway(
+      bus,
+      ticket,
+      if @service.riders[ticket].grudge == bus { :scolding } else { :boarding },
+    )
   }
+}
+
+fn Shift.occupy_doorway(edit self, bus: Bus, ticket: Size, errand: Errand) {
+  @doorways[Int(bus)] = Doorway { ticket, errand, ticks_left: errand.ticks }
 }
 
 // Riders ring from when the bus leaves the stop before theirs, until they're let off.

@@ -107,3 +107,23 @@ test "a full bus is slower than an empty one" {
   shift.run(50)
   expect shift.vehicle(:player).speed == if riders == 0 { 111 } else { 83 }
 }
+
+test "a rider who was carried too far walks back, and remembers the bus" {
+  var shift = with_queue([:community])
+  shift.tick()
+  shift.stop_at(:kenyatta)
+  while shift.doorway(:player)?.errand != :storming_off { shift.tick() }
+  shift.run(demand.walk_back_ticks + 100)
+  [rider] =
+    shift.service.riders.filter(rider => rider.grudge is not none) else panic("they come back once")
+
+  expect rider.name == "Juma" and rider.from == :community and rider.grudge == :player
+}
+
+test "a rider with a grudge holds up the bus that earned it, and no other" {
+  grudge = each(Bus.player, Bus.simba)
+  var shift = with_queue([])
+  shift.service.arrive("Juma", :kencom, :adams, grudge: grudge)
+  shift.tick()
+  expect shift.doorway(:player)?.errand == if grudge == :player { :scolding } else { :boarding }
+}

@@ -109,7 +109,12 @@ fn draw_stop(edit frame: Frame, camera: Camera, day: Shift, stop: Stop) {
   var place = 0
   for ticket, rider in day.service.riders {
     if not rider.is_waiting_at(stop) { continue }
-    draw_person(edit frame, camera, queue_column(camera, stop) - 2 * place, ticket)
+    column = queue_column(camera, stop) - 2 * place
+    draw_person(edit frame, camera, column, ticket)
+    if rider.grudge == :player {
+      frame.put(column, camera.kerb_row - 3, "!", bold(white, 160))
+    }
+
     place += 1
   }
 }
@@ -121,23 +126,23 @@ fn draw_person(edit frame: Frame, camera: Camera, column: Int, ticket: Size) {
   frame.put(column, camera.kerb_row - 1, "▲", ink(clothes[ticket % clothes.size], pavement))
 }
 
-// Shows a rider walking from the queue to the door, or what one who has got off paid.
+// Shows a rider walking from the queue to the door, or what one at the door has to say.
 fn draw_doorway(edit frame: Frame, camera: Camera, day: Shift, bus: Bus) {
   doorway = day.doorway(bus) else return
   rider = day.service.riders[doorway.ticket]
   door = camera.tail_column(day.vehicle(bus)) + sprites.door_column
-  if doorway.errand == :boarding {
-    walk = queue_column(camera, rider.from) + 2 - door
-    column = door + walk * doorway.ticks_left / doorway.errand.ticks
-    return draw_person(edit frame, camera, column, doorway.ticket)
+  match doorway.errand {
+    :boarding => {
+      walk = queue_column(camera, rider.from) + 2 - door
+      column = door + walk * doorway.ticks_left / doorway.errand.ticks
+      return draw_person(edit frame, camera, column, doorway.ticket)
+    }
+    :paying => frame.put(door - 2, camera.kerb_row - 3, " +{rider.fare()} ", bold(black, green))
+    :scolding => frame.put(door - 5, camera.kerb_row - 3, " YOU AGAIN! ", bold(white, 160))
+    :storming_off => frame.put(door - 2, camera.kerb_row - 3, " #@!% ", bold(white, 160))
   }
 
   draw_person(edit frame, camera, door, doorway.ticket)
-  if doorway.errand == :paying {
-    frame.put(door - 2, camera.kerb_row - 3, " +{rider.fare()} ", bold(black, green))
-  } else {
-    frame.put(door - 2, camera.kerb_row - 3, " #@!% ", bold(white, 160))
-  }
 }
 
 // Marks where the bus would stop if it braked now, and the lane that it's waiting to move into.
