@@ -1,4 +1,5 @@
 // What the conductor calls out, which is the most pressing thing that the player should know.
+import ./fleet { Bus }
 import ./route { Stop, meter }
 import ./shift { Shift }
 
@@ -14,6 +15,12 @@ pub fn remark(day: Shift) -> Remark {
 }
 
 fn say(mood: Mood, text: Str) -> Remark { Remark { mood, text } }
+
+// A full bus takes nobody, so it doesn't count.
+fn rival_just_ahead(day: Shift) -> Bus? {
+  ahead = day.spacing().ahead_of(:player)
+  if ahead.distance < close_gap and day.service.has_room(ahead.bus) { ahead.bus } else { none }
+}
 
 fn at_stop(day: Shift, stop: Stop) -> Remark {
   if day.doorway(:player) is some(doorway) {
@@ -33,9 +40,8 @@ fn at_stop(day: Shift, stop: Stop) -> Remark {
     return say(:urgent, "{first.title} stopped first, and gets the queue. Overtake, or let it go?")
   }
 
-  ahead = day.spacing().ahead_of(:player)
-  if ahead.distance < close_gap {
-    return say(:calm, "{ahead.bus.title} is just ahead. Wait here, and let the queues grow?")
+  if rival_just_ahead(day) is some(rival) {
+    return say(:calm, "{rival.title} is just ahead. Wait here, and let the queues grow?")
   }
 
   say(:calm, "Nobody's waiting. Twende! Press → to go.")
@@ -55,20 +61,19 @@ fn on_the_road(day: Shift) -> Remark {
     return say(:angry, "{rider.name} bangs on the roof: \"You've passed {rider.to.title}!\"")
   }
 
+  how_to_stop = if bus.lane == :outer { "Get to the kerb ↑" } else { "Brake when ◆ is in the bay." }
   if ringing.first() is some(rider) {
-    advice = if bus.lane == :outer { "Get to the kerb ↑" } else { "Brake when ◆ is in the bay." }
-    return say(:urgent, "Shukisha! {rider.name} rings for {stop.title}. {advice}")
+    return say(:urgent, "Shukisha! {rider.name} rings for {stop.title}. {how_to_stop}")
   }
 
   if not day.service.has_room(:player) {
     return say(:calm, "We're full, and nobody's ringing. Drive on.")
   }
 
-  ahead = day.spacing().ahead_of(:player)
-  if ahead.distance < close_gap {
-    return say(:urgent, "{ahead.bus.title} is taking our riders! Overtake, or hang back.")
+  if rival_just_ahead(day) is some(rival) {
+    return say(:urgent, "{rival.title} is taking our riders! Overtake, or hang back.")
   }
 
   if day.service.queue_size(stop) == 0 { return say(:calm, "Nobody at {stop.title} so far.") }
-  say(:good, "Beba, beba! Riders at {stop.title}. Brake when ◆ is in the bay.")
+  say(:good, "Beba, beba! Riders at {stop.title}. {how_to_stop}")
 }

@@ -8,7 +8,11 @@ test "over a shift, the conductor covers each situation, and fits the narrowest 
     while not day.is_over() {
       bots.take_turn(edit day, edit driver, style)
       day.tick()
-      said.add(remark(day).text)
+      text = remark(day).text
+      said.add(text)
+      for bus in fleet.rivals {
+        expect day.service.has_room(bus) or not text.contains("{bus.title} is taking")
+      }
     }
   }
 

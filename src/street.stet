@@ -60,7 +60,6 @@ pub fn draw(edit frame: Frame, day: Shift) {
 
   draw_road(edit frame, camera)
   for stop in Stop.all { draw_stop(edit frame, camera, day, stop) }
-  draw_driving_aids(edit frame, camera, day)
   for vehicle in day.road.vehicles {
     (left, top) = (camera.tail_column(vehicle), camera.top_of(vehicle.lane))
     sprites.draw(edit frame, vehicle.kind, left, top)
@@ -70,6 +69,8 @@ pub fn draw(edit frame: Frame, day: Shift) {
       draw_doorway(edit frame, camera, day, bus)
     }
   }
+
+  draw_driving_aids(edit frame, camera, day)
 }
 
 fn draw_road(edit frame: Frame, camera: Camera) {
@@ -131,15 +132,16 @@ fn draw_doorway(edit frame: Frame, camera: Camera, day: Shift, bus: Bus) {
   doorway = day.doorway(bus) else return
   rider = day.service.riders[doorway.ticket]
   door = camera.tail_column(day.vehicle(bus)) + sprites.door_column
+  bubble_row = camera.kerb_row - 4
   match doorway.errand {
     :boarding => {
       walk = queue_column(camera, rider.from) + 2 - door
       column = door + walk * doorway.ticks_left / doorway.errand.ticks
       return draw_person(edit frame, camera, column, doorway.ticket)
     }
-    :paying => frame.put(door - 2, camera.kerb_row - 3, " +{rider.fare()} ", bold(black, green))
-    :scolding => frame.put(door - 5, camera.kerb_row - 3, " YOU AGAIN! ", bold(white, 160))
-    :storming_off => frame.put(door - 2, camera.kerb_row - 3, " #@!% ", bold(white, 160))
+    :paying => frame.put(door - 2, bubble_row, " +{rider.fare()} ", bold(black, green))
+    :scolding => frame.put(door - 5, bubble_row, " YOU AGAIN! ", bold(white, 160))
+    :storming_off => frame.put(door - 2, bubble_row, " #@!% ", bold(white, 160))
   }
 
   draw_person(edit frame, camera, door, doorway.ticket)
@@ -152,7 +154,7 @@ fn draw_driving_aids(edit frame: Frame, camera: Camera, day: Shift) {
     ahead = road.stopping_distance(bus.speed)
     is_in_bay = bus.lane == :kerb and route.bay_at(route.spot_at(bus.nose + ahead)) is not none
     style = if is_in_bay { bold(black, green) } else { ink(white, tarmac) }
-    frame.put(camera.column + ahead / meter, camera.top_of(bus.lane) + 2, "◆", style)
+    frame.put(camera.column + max(ahead / meter, 1), camera.top_of(bus.lane) + 2, "◆", style)
   }
 
   if day.wanted_lane != bus.lane and day.ticks / 5 % 2 == 0 {
