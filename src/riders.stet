@@ -47,6 +47,20 @@ pub type Service { pub readonly riders: List<Rider> = [], pub readonly calls: Li
     every bus: Bus { earned(@riders, bus) == earned((old self).riders, bus) }
   }
 
+  // Riders get on only through `board`, and buses take their turns only by pulling in and out.
+  claim every method except [board] {
+    every ticket, was in (old self).riders { was.place != :waiting or @riders[ticket] == was }
+  }
+
+  claim every method except [pull_in, pull_out] { @calls == (old self).calls }
+
+  // Only passing a stop carries anyone too far.
+  claim every method except [pass] {
+    every ticket, was in (old self).riders {
+      @riders[ticket].was_carried_past == was.was_carried_past
+    }
+  }
+
   // A bus stands at one stop at most.
   claim every i in 0..@calls.size {
     every j in 0..i { @calls[i].bus != @calls[j].bus }

@@ -1,6 +1,7 @@
 // A Session runs the view with no terminal.
 import ./bots
 import ./fleet { Bus }
+import ./rivals { Driver }
 
 const up = "\x1b[A"
 const down = "\x1b[B"
@@ -153,4 +154,28 @@ test "a pause in the last moment of a shift still leads to the report" {
   _ = rig.screen()
   rig.session.advance(tick_time)
   expect rig.press("pp", ticks: 3).contains("SHIFT OVER")
+}
+
+test "every screen can be drawn in any window that's large enough" (wider: u8, taller: u8) {
+  var rig = Rig.new((min_columns + wider, min_rows + taller))
+  rig.game.phase = :briefing
+  expect rig.screen().contains("Press Enter")
+  expect rig.press("\r", ticks: 1).contains("KENCOM")
+  expect rig.press("p").contains("Paused")
+  expect rig.press("f").contains("SHIFT OVER")
+}
+
+test "the player's bus and the dashboard are on the screen all through a shift" {
+  var rig = Rig.new(), driver = Driver.new(:player)
+  while not rig.game.day.is_over() {
+    if rig.game.day.ticks % 23 == 0 {
+      screen = rig.screen()
+      expect screen.contains("MAMBO POA")
+      expect screen.contains(" {rig.game.day.service.load(:player)}/14 ")
+      expect screen.contains("KSh {rig.game.day.service.takings(:player).with_commas()} ")
+    }
+
+    bots.take_turn(edit rig.game.day, edit driver, :like_a_rival)
+    rig.game.tick()
+  }
 }
