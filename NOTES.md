@@ -12,3 +12,14 @@
 5. No rider vanishes, and none is put off at the wrong stop unless the bus has carried them past their own.
 6. Nothing on the road drives through anything else.
 7. No bus moves while someone is in its doorway.
+
+## Other rules
+- Everyone gets off before anyone gets on, one at a time. Boarding takes 1.2 s, paying 0.4 s and storming off 2 s.
+- Riders ring from when the bus leaves the stop before theirs. They've been carried too far once its nose leaves their stop's bay with them aboard.
+- A rider who stormed off turns up 40 s later at the stop they wanted, marked with a ! if it was the player's doing. They board by the usual rules, but take 2.5 s to scold the bus that wronged them.
+- A bus that moves at all, even within the bay, loses its turn. Buses that stop in the same tick take their turns in the order Mambo Poa, Simba, Moxie, Baraka.
+- Riders never give up waiting, and travel one to three stops. Those still aboard when the shift ends pay nothing.
+- Each rider aboard takes about 1.4 km/h off a bus's top speed of 80.
+- There are no crashes. Every vehicle brakes for what's in front, and a lane change waits until there's room.
+- Rivals stop to let someone off, or for a queue that no stopped bus has room for. One that's kept from the kerb for 25 s gives up on that stop.
+- The shift stands still while the window is smaller than 80 by 24. Nothing is saved between runs.
