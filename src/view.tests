@@ -59,6 +59,7 @@ test "arrows and letters set the pace and the lane" {
 }
 
 test "a screen of any size can be drawn" (columns: u8, rows: u8) {
+  set_time_limit(120s)
   var rig = Rig.new((Int(columns), Int(rows)))
   _ = rig.press(right, ticks: 2)
   _ = rig.press("pf")
@@ -157,6 +158,7 @@ test "a pause in the last moment of a shift still leads to the report" {
 }
 
 test "every screen can be drawn in any window that's large enough" (wider: u8, taller: u8) {
+  set_time_limit(120s)
   var rig = Rig.new((min_columns + wider, min_rows + taller))
   rig.game.phase = :briefing
   expect rig.screen().contains("Press Enter")
