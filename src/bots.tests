@@ -1,4 +1,5 @@
 // Players for tests, who use only the controls that a person has.
+import random { Rng }
 import ./fleet
 import ./rivals { Driver }
 import ./route { meter }
@@ -32,4 +33,24 @@ pub fn play(seed: Int, style: Style) -> Shift {
   }
 
   day
+}
+
+// A player who drives well, with fits of mashing the keys.
+pub type Erratic { driver: Driver, rng: Rng, is_mashing: Bool = false }
+
+pub fn Erratic.new(seed: Int) -> Erratic {
+  Erratic { driver: Driver.new(:player), rng: random.new(seed) }
+}
+
+pub fn Erratic.take_turn(edit self, edit day: Shift) {
+  if @rng.below(200) == 0 { @is_mashing = not @is_mashing }
+  if not @is_mashing { return take_turn(edit day, edit @driver, :like_a_rival) }
+  match @rng.below(60) {
+    0..=3 => day.speed_up()
+    4 => day.slow_down()
+    5 => day.brake()
+    6 => day.steer(:kerb)
+    7 => day.steer(:outer)
+    else => {}
+  }
 }

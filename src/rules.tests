@@ -1,10 +1,8 @@
 // Watches whole shifts from the pavement, and checks NOTES.md's rules after every tick. The watcher
 // keeps its own books from where the buses are, and uses none of the game's rules.
-import random
 import ./bots
 import ./fleet { Bus }
 import ./riders { Rider }
-import ./rivals { Driver }
 import ./route { Stop }
 import ./shift { Shift }
 
@@ -78,23 +76,10 @@ fn Watcher.watch_leaving(edit self, rider: Rider, bus: Bus, stop: Stop) {
 test "the rules hold for a player who drives well, with fits of mashing the keys" {
   set_time_limit(120s)
   seed = each(0..8)
-  var day = Shift.new(seed), driver = Driver.new(:player), rng = random.new(seed)
-  var watcher = Watcher { stopped: stopped_buses(day) }, is_mashing = false
+  var day = Shift.new(seed), player = bots.Erratic.new(seed)
+  var watcher = Watcher { stopped: stopped_buses(day) }
   while not day.is_over() {
-    if rng.below(200) == 0 { is_mashing = not is_mashing }
-    if is_mashing {
-      match rng.below(60) {
-        0..=3 => day.speed_up()
-        4 => day.slow_down()
-        5 => day.brake()
-        6 => day.steer(:kerb)
-        7 => day.steer(:outer)
-        else => {}
-      }
-    } else {
-      bots.take_turn(edit day, edit driver, :like_a_rival)
-    }
-
+    player.take_turn(edit day)
     before = day
     day.tick()
     watcher.watch(before, day)

@@ -1,14 +1,23 @@
+import ./bots
+import ./model { Model }
+
+// Each bus is standing empty in a bay, with its nose at the spot that's listed for it. There's no
+// other traffic, and nobody is waiting.
+fn with_buses_at(noses: [Int]) -> Shift {
+  var shift = Shift.new(1)
+  (shift.road, shift.service) = (Road.new(), Service.new())
+  for at, bus in Bus.all {
+    expect shift.road.add(Vehicle { kind: :matatu(bus), lane: :kerb, nose: noses[at] })
+    shift.service.pull_in(bus, route.coming_stop(noses[at]))
+  }
+
+  shift
+}
+
 // The player's bus is alone at Kencom, where these riders are waiting. There's no traffic but the
 // other buses.
 fn with_queue(destinations: [Stop]) -> Shift {
-  var shift = Shift.new(1)
-  buses = Bus.all.map(bus => shift.vehicle(bus))
-  (shift.road, shift.service) = (Road.new(), Service.new())
-  for bus in Bus.all {
-    expect shift.road.add(buses[Int(bus)])
-    shift.service.pull_in(bus, route.coming_stop(shift.vehicle(bus).nose))
-  }
-
+  var shift = with_buses_at(Shift.new(1).spacing().noses)
   for to in destinations { shift.service.arrive("Juma", :kencom, to) }
   shift
 }
@@ -126,4 +135,83 @@ test "a rider with a grudge holds up the bus that earned it, and no other" {
   shift.service.arrive("Juma", :kencom, :adams, grudge: grudge)
   shift.tick()
   expect shift.doorway(:player)?.errand == if grudge == :player { :scolding } else { :boarding }
+}
+
+test "riders get on and off just when the model says, over whole shifts" {
+  set_time_limit(120s)
+  seed = each(0..8)
+  var day = Shift.new(seed), player = bots.Erratic.new(seed), books = Model.new(day)
+  while not day.is_over() {
+    player.take_turn(edit day)
+    books.tick(edit day)
+  }
+
+  expect [Errand.boarding, :paying, :storming_off].all(errand => {
+    books.errands.has((:player, errand))
+  })
+}
+
+// An ordinary shift seldom fills a bus.
+test "the model agrees in a rush hour, when every bus fills up" {
+  set_time_limit(120s)
+  var day = Shift.new(each(0..4)), driver = Driver.new(:player), filled = Set<Bus>()
+  for stop in Stop.all {
+    for place in 0..24 { day.service.arrive("Juma", stop, stop.after(1 + place % 3)) }
+  }
+
+  var books = Model.new(day)
+  while day.ticks < 120 * ticks_per_second {
+    bots.take_turn(edit day, edit driver, :like_a_rival)
+    books.tick(edit day)
+    if day.ticks > 30 * ticks_per_second {
+      filled.extend(Bus.all.filter(bus => books.load(bus) == 14))
+    }
+  }
+
+  expect filled.size == 4
+}
+
+// The rivals hardly ever miss a stop by themselves.
+test "the model agrees when a rider storms off any bus, and later scolds it" {
+  bus = each(Bus.all)
+  var day = with_queue([])
+  stop = route.coming_stop(day.vehicle(bus).nose)
+  day.service.arrive("Juma", stop, stop.after(3))
+  expect day.service.board(bus) == 0
+  day.service.pass(bus, stop.after(3))
+  day.service.arrive("Amina", stop, stop.after(1), grudge: bus)
+
+  var books = Model.new(day)
+  for _ in 0..41 * ticks_per_second { books.tick(edit day) }
+  expect books.errands.filter(errand => errand.0 == bus)[..2]
+    == [(bus, :storming_off), (bus, :scolding)]
+  expect books.riders.any(rider => rider.from == stop.after(3) and rider.grudge == bus)
+}
+
+type Key = faster | slower | brake | to_kerb | to_outer
+type Crowd = Int where 0 <= it <= 45
+type Presses = List<(Key, u8)> where it.size <= 12
+
+test "the model agrees for any keys, with three buses in one crowded bay" (
+  crowd: Crowd,
+  presses: Presses,
+) {
+  set_time_limit(120s)
+  var day = with_buses_at([0, 15 * meter, 30 * meter, Stop.adams.bay_start()])
+  for place in 0..crowd {
+    day.service.arrive("Juma", :kencom, Stop.kencom.after(1 + place % 3))
+  }
+
+  var books = Model.new(day)
+  for (key, ticks) in presses {
+    match key {
+      :faster => day.speed_up()
+      :slower => day.slow_down()
+      :brake => day.brake()
+      :to_kerb => day.steer(:kerb)
+      :to_outer => day.steer(:outer)
+    }
+
+    for _ in 0..ticks { books.tick(edit day) }
+  }
 }

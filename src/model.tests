@@ -1,0 +1,162 @@
+// A plain model of the riders, written from SPEC.md and NOTES.md. It's told only where the vehicles
+// are and which new riders turn up. It works out everything else that must happen, and when, with
+// none of the game's rules or numbers.
+import ./fleet { Bus }
+import ./riders { Rider }
+import ./road { Vehicle }
+import ./route { Stop }
+import ./shift { Errand, Shift }
+
+const tick_ms = 50
+const walk_back_ms = 40_000
+const seats = 14
+
+table duration_ms(errand: Errand) -> Int {
+  :boarding     => 1200
+  :scolding     => 2500
+  :paying       => 400
+  :storming_off => 2000
+}
+
+pub data Door { ticket: Int, errand: Errand, until_ms: Int }
+
+data Walker { name: Text, stop: Stop, grudge: Bus, due_ms: Int }
+
+// `stopped` is in the order that the buses stopped. `errands` lists all that there have been.
+pub data Model {
+  now_ms: Int = 0,
+  riders: List<Rider>,
+  stopped: List<(Bus, Stop)>,
+  vehicles: List<Vehicle>,
+  doors: Map<Bus, Door> = Map(),
+  walkers: List<Walker> = [],
+  fares: Map<Bus, Int> = Map(),
+  errands: List<(Bus, Errand)> = [],
+}
+
+pub fn fare(rider: Rider) -> Int { 20 + 10 * stops_between(rider.from, rider.to) }
+
+fn stops_between(from: Stop, to: Stop) -> Int { (Int(to) - Int(from) + 8) % 8 }
+
+fn bay_of(vehicle: Vehicle) -> Stop? {
+  if vehicle.nose % 16_000 < 3400 { Stop.all[vehicle.nose / 16_000] } else { none }
+}
+
+// Starts from a shift that hasn't had a tick yet.
+pub fn Model.new(day: Shift) -> Model {
+  stopped = Bus.all.map(bus => (bus, bay_of(day.vehicle(bus)) else panic("it starts in a bay")))
+  Model { riders: day.service.riders, stopped, vehicles: day.road.vehicles }
+}
+
+pub fn Model.load(self, bus: Bus) -> Int { @riders.count(rider => rider.place == :aboard(bus)) }
+
+pub fn Model.takings(self, bus: Bus) -> Int { @fares.get(bus) else 0 }
+
+pub fn Model.queue(self, stop: Stop) -> List<Rider> {
+  @riders.filter(rider => rider.from == stop and rider.place == :waiting)
+}
+
+// A stop is the next one from the end of the bay before it to the end of its own.
+pub fn Model.next_stop(self, bus: Bus) -> Stop {
+  Stop.all[(@vehicles[Int(bus)].nose + 16_000 - 3400) / 16_000 % 8]
+}
+
+pub fn Model.ringing(self, bus: Bus) -> List<Rider> {
+  @riders.filter(rider => {
+    rider.place == :aboard(bus) and (rider.was_carried_past or rider.to == @next_stop(bus))
+  })
+}
+
+// Gives the shift and the model a tick each, and expects them to agree.
+pub fn Model.tick(edit self, edit day: Shift) {
+  day.tick()
+  @now_ms += tick_ms
+  @add_riders(day.service.riders[@riders.size..])
+  for bus in Bus.all { @move_bus(bus, day.vehicle(bus)) }
+  @vehicles = day.road.vehicles
+
+  // The order matters only in a tick when the first bus at a stop fills up or frees a seat.
+  for bus in Bus.all { @work_door(bus) }
+  @expect_same(day)
+}
+
+fn Model.add_riders(edit self, newcomers: [Rider]) {
+  for rider in newcomers {
+    expect 1 <= stops_between(rider.from, rider.to) <= 3
+    @riders.push(Rider { ..rider, place: :waiting, was_carried_past: false })
+  }
+
+  returned = newcomers.filter_map(rider => {
+    Walker { name: rider.name, stop: rider.from, grudge: try rider.grudge, due_ms: @now_ms }
+  })
+
+  expect returned == @walkers.filter(walker => walker.due_ms == @now_ms)
+}
+
+fn Model.move_bus(edit self, bus: Bus, now: Vehicle) {
+  was = @vehicles[Int(bus)]
+  expect now.speed <= 111 - 2 * @load(bus)
+  if @doors.get(bus)?.until_ms == @now_ms { _ = @doors.swap_remove(bus) }
+  if @doors.has(bus) { expect now == was }
+
+  if now.nose != was.nose or now.lane != was.lane { @stopped.retain(call => call.0 != bus) }
+  if now.nose == was.nose and now.lane == :kerb and bay_of(now) is some(stop) {
+    @stopped.push_unique((bus, stop))
+  }
+
+  if bay_of(was) is some(stop) and bay_of(now) != stop {
+    for edit rider in @riders {
+      if rider.place == :aboard(bus) and rider.to == stop { rider.was_carried_past = true }
+    }
+  }
+}
+
+fn Model.work_door(edit self, bus: Bus) {
+  if @doors.has(bus) { return }
+  stop = @stopped.first_where(call => call.0 == bus)?.1 else return
+  leaving = @riders.find_where(rider => {
+    rider.place == :aboard(bus) and (rider.to == stop or rider.was_carried_past)
+  })
+
+  if leaving is some(ticket) { return @let_off(ticket, bus, stop) }
+
+  if @stopped.first_where(call => call.1 == stop and @load(call.0) < seats)?.0 != bus { return }
+  ticket = @riders.find_where(rider => rider.from == stop and rider.place == :waiting) else return
+  @riders[ticket].place = :aboard(bus)
+  @start(bus, ticket, if @riders[ticket].grudge == bus { :scolding } else { :boarding })
+}
+
+fn Model.let_off(edit self, ticket: Int, bus: Bus, stop: Stop) {
+  @riders[ticket].place = :let_off(bus, stop)
+  rider = @riders[ticket]
+  if rider.to == stop {
+    @fares.get_or_insert(bus, 0) += fare(rider)
+    return @start(bus, ticket, :paying)
+  }
+
+  due_ms = @now_ms + walk_back_ms
+  @walkers.push(Walker { name: rider.name, stop: rider.to, grudge: bus, due_ms })
+  @start(bus, ticket, :storming_off)
+}
+
+fn Model.start(edit self, bus: Bus, ticket: Int, errand: Errand) {
+  @doors[bus] = Door { ticket, errand, until_ms: @now_ms + duration_ms(errand) }
+  @errands.push((bus, errand))
+}
+
+fn Model.expect_same(self, day: Shift) {
+  expect day.service.calls.map(call => (call.bus, call.stop)) == @stopped
+  for bus in Bus.all {
+    door = day.doorway(bus).map(doorway => {
+      until_ms = @now_ms + doorway.ticks_left * tick_ms
+      Door { ticket: doorway.ticket, errand: doorway.errand, until_ms }
+    })
+
+    expect door == @doors.get(bus)
+    expect day.service.takings(bus) == @takings(bus)
+  }
+
+  expect day.service.riders == @riders
+  expect day.ringing(:player) == @ringing(:player)
+  expect day.is_over() == (@now_ms == 300_000)
+}
