@@ -1,0 +1,71 @@
+// The figures that these tests expect are the model's, and not the shift's.
+import ./bots
+import ./model { Model }
+
+// The words on a row, with one space between them.
+fn words_on(frame: Frame, row: Int) -> Text { frame.text().lines()[row].words().list().join(" ") }
+
+fn expect_header(day: Shift, books: Model) {
+  var frame = Frame.new((80, 1))
+  draw_header(edit frame, day)
+  seconds = (300_000 - books.now_ms).ceil_div(1000)
+  takings = Bus.all.map(bus => books.takings(bus).with_commas())
+  expect words_on(frame, 0)
+    == "{seconds / 60}:{(seconds % 60).zero_pad(2)} left KSh {takings[0]} "
+      + "Simba {takings[1]} Moxie {takings[2]} Baraka {takings[3]}"
+}
+
+fn expect_instruments(day: Shift, books: Model) {
+  var frame = Frame.new((80, height))
+  draw(edit frame, day)
+  (ringing, load) = (books.ringing(:player), books.load(:player))
+  angry = ringing.count(rider => rider.was_carried_past)
+  marks = "!".repeat(angry) + "♪".repeat(ringing.size - angry) + "●".repeat(load - ringing.size)
+  stop = books.next_stop(:player)
+  cabin = words_on(frame, 1)
+  expect cabin.starts_with("Seats {marks}{"·".repeat(14 - load)} {load}/14 ")
+  expect cabin.contains(stop.title)
+
+  sign = if not ringing.is_empty() {
+    " ♪ DING! {ringing.size} off"
+  } else if books.stopped.has((:player, stop)) {
+    " DOOR OPEN"
+  } else {
+    ""
+  }
+
+  expect cabin.ends_with(" {books.queue(stop).size} waiting{sign}")
+  km_per_hour = (F64(books.vehicles[0].speed) * 0.72).round()
+  expect words_on(frame, 0).contains(" behind {km_per_hour} km/h ")
+
+  if books.doors.get(:player) is some(door) {
+    rider = books.riders[door.ticket]
+    expect words_on(frame, 2) == match door.errand {
+      :boarding => "Ingia! {rider.name} gets on for {rider.to.title}."
+      :scolding => "{rider.name}: \"You again! This time you stop at {rider.to.title}.\""
+      :paying => "Asante! {rider.name} pays {model.fare(rider)} bob."
+      :storming_off => "{rider.name}: \"I said {rider.to.title}! You get nothing from me.\""
+    }
+  }
+}
+
+test "the takings, the clock, the seats and the fare that's called are right all through a shift" {
+  set_time_limit(120s)
+  var errands = Set<(Bus, shift.Errand)>()
+  for seed in 0..3 {
+    var day = Shift.new(seed), player = bots.Erratic.new(seed), books = Model.new(day)
+    while not day.is_over() {
+      player.take_turn(edit day)
+      books.tick(edit day)
+
+      // Nobody is in a doorway for less than 8 ticks.
+      if day.ticks % 7 != 0 { continue }
+      expect_header(day, books)
+      expect_instruments(day, books)
+    }
+
+    errands.extend(books.errands)
+  }
+
+  expect shift.Errand.all.all(errand => errands.has((:player, errand)))
+}
