@@ -22,6 +22,16 @@ fn with_queue(destinations: [Stop]) -> Shift {
   shift
 }
 
+// The same, with a rider for each of these grudges.
+pub fn with_grudges(grudges: [Bus?]) -> Shift {
+  var shift = with_queue([])
+  for grudge in grudges {
+    shift.service.arrive("Juma", :kencom, :adams, grudge: grudge)
+  }
+
+  shift
+}
+
 fn Shift.run(edit self, ticks: Int) {
   for _ in 0..ticks { @tick() }
 }
