@@ -19,6 +19,15 @@ test "q pauses and then quits, and the terminal is put back" {
   expect Stdout.out.contains("5:00 left")
 }
 
+test "--seed chooses the shift" {
+  run_as_written()
+  Env.arguments = ["--seed", "7"]
+  Stdin.after(1s, "\r")
+  Stdin.after(2s, "pf")
+  Stdin.after(3s, "q")
+  expect main() == 0 and Stdout.out.contains("retry shift 7 ")
+}
+
 test "Ctrl-C isn't a success" {
   run_as_written()
   Stdin.after(1s, "\x03")

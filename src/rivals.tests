@@ -53,3 +53,52 @@ test "buses that start evenly spaced bunch, until a gap has more than doubled" {
   expect day.history[0].widest_gap().length == route.loop_length / 4
   expect day.history.any(spacing => spacing.widest_gap().length > route.loop_length / 2)
 }
+
+// Fills a bus at Adams with riders for this stop.
+fn fill(edit service: Service, bus: Bus, to: Stop) {
+  service.pull_in(bus, :adams)
+  for _ in 0..fleet.seats {
+    service.arrive("Juma", :adams, to)
+    expect service.board(bus) is not none
+  }
+
+  service.pull_out(bus)
+}
+
+test "a rival stops to let someone off, or for a queue that no stopped bus has room for" {
+  var service = Service.new()
+  riders_for: Stop? = each(none, :yaya, :serena)
+  if riders_for is some(to) { fill(edit service, :simba, to) }
+
+  (has_queue, is_player_full, is_player_there) =
+    (each(false, true), each(false, true), each(false, true))
+
+  if has_queue { service.arrive("Moraa", :yaya, :serena) }
+  if is_player_full { fill(edit service, :player, :serena) }
+  if is_player_there { service.pull_in(:player, :yaya) }
+
+  vehicle = Vehicle { kind: :matatu(:simba), lane: :kerb, nose: Stop.yaya.bay_start() - meter }
+  expect Driver.new(:simba).should_call_at(:yaya, vehicle, service) == match riders_for {
+    some(to) => to == :yaya
+    none => has_queue and (is_player_full or not is_player_there)
+  }
+}
+
+test "a rival that's kept from the kerb gives up on the stop after 25 s" {
+  var street = Road.new(), service = Service.new(), driver = Driver.new(:simba)
+  fill(edit service, :simba, :yaya)
+  nose = Stop.yaya.bay_start() + 10 * meter
+  expect street.add(Vehicle { kind: :matatu(:player), lane: :kerb, nose })
+  expect street.add(Vehicle { kind: :matatu(:simba), lane: :outer, nose })
+  for lorry in 1..=2 {
+    expect street.add(Vehicle { kind: :lorry, lane: :kerb, nose: nose + lorry * 16 * meter })
+  }
+
+  var ticks = 0
+  while street.vehicles[1].speed == 0 and ticks < 1000 {
+    street.drive(1, driver.controls(street, service))
+    ticks += 1
+  }
+
+  expect ticks == 25 * 20
+}

@@ -88,3 +88,9 @@ test "the rules hold for a player who drives well, with fits of mashing the keys
   // The shift had both kinds of ending for the watcher to see.
   expect day.service.takings(:player) > 0 and not watcher.passed.is_empty()
 }
+
+test "riders travel one, two or three stops, from every stop" {
+  riders = bots.play(1, :like_a_rival).service.riders
+  trips = Set.of(riders.map(rider => (Int(rider.to) - Int(rider.from) + 8) % 8))
+  expect trips == Set.of([1, 2, 3]) and Set.of(riders.map(rider => rider.from)).size == 8
+}

@@ -118,13 +118,43 @@ test "a rider who is driven past their stop keeps ringing, and storms off at the
   expect shift.doorway(:player)?.errand == :storming_off and shift.service.takings(:player) == 0
 }
 
-test "a full bus is slower than an empty one" {
-  riders = each(0, 14)
+test "each rider aboard takes 1.44 km/h off the top speed" {
+  riders = each(0..=14)
   var shift = with_queue(List.filled(riders, Stop.adams))
   shift.run(riders * Errand.boarding.ticks)
   shift.go()
   shift.run(50)
-  expect shift.vehicle(:player).speed == if riders == 0 { 111 } else { 83 }
+
+  // One centimeter a tick is 0.72 km/h.
+  expect shift.vehicle(:player).speed == 111 - 2 * riders
+}
+
+test "a bus that creeps forward within the bay goes behind the one that stopped after it" {
+  var shift = with_buses_at([20 * meter, 5 * meter, 64_000, 96_000])
+  shift.speed_up()
+  shift.tick()
+  shift.brake()
+  shift.service.arrive("Juma", :kencom, :adams)
+  shift.tick()
+  expect shift.service.standing_at(:player) == :kencom and shift.vehicle(:player).travelled == 3
+  expect shift.service.load(:simba) == 1 and shift.service.load(:player) == 0
+}
+
+test "a rider who is driven all the way round pays at their own stop, and doesn't walk back" {
+  var shift = with_queue([:community]), books = Model.new(shift)
+  books.tick(edit shift)
+  shift.go()
+  shift.steer(:outer)
+  while shift.vehicle(:player).travelled < route.loop_length + route.stop_spacing - 30 * meter {
+    books.tick(edit shift)
+  }
+
+  shift.brake()
+  shift.steer(:kerb)
+  for _ in 0..45 * ticks_per_second { books.tick(edit shift) }
+  expect shift.service.riders[0].was_carried_past
+  expect shift.service.riders[0].place == :let_off(:player, :community)
+  expect shift.service.takings(:player) == 30
 }
 
 test "a rider who was carried too far walks back, and remembers the bus" {
