@@ -20,6 +20,6 @@
 - A bus that moves at all, even within the bay, loses its turn. Buses that stop in the same tick take their turns in the order Mambo Poa, Simba, Moxie, Baraka.
 - Riders never give up waiting, and travel one to three stops. Those still aboard when the shift ends pay nothing.
 - Each rider aboard takes about 1.4 km/h off a bus's top speed of 80.
-- There are no crashes. Every vehicle brakes for what's in front, and a lane change waits until there's room.
+- There are no crashes. Every vehicle brakes for what's in front, and a lane change waits until there's room for everyone to slow down by their brakes alone.
 - Rivals stop to let someone off, or for a queue that no stopped bus has room for. One that's kept from the kerb for 25 s gives up on that stop.
 - The shift stands still while the window is smaller than 80 by 24. Nothing is saved between runs.

@@ -47,11 +47,19 @@ test "a rival doesn't stop behind a bus that will take everyone" {
   expect not Driver.new(:simba).should_call_at(:yaya, vehicle, service)
 }
 
-test "buses that start evenly spaced bunch, until a gap has more than doubled" {
+// About one shift in 200 never gets as far as doubling, so a change to the driving can upset this
+// for one seed. The average is the steadier sign.
+test "buses that start evenly spaced bunch, until a gap has doubled, and on average tripled" {
   set_time_limit(120s)
-  day = bots.play(each(0..40), :like_a_rival)
-  expect day.history[0].widest_gap().length == route.loop_length / 4
-  expect day.history.any(spacing => spacing.widest_gap().length > route.loop_length / 2)
+  var total = 0
+  for seed in 0..40 {
+    gaps = bots.play(seed, :like_a_rival).history.map(spacing => spacing.widest_gap().length)
+    widest = gaps.max() else panic("a shift has a history")
+    expect gaps[0] == route.loop_length / 4 and widest >= route.loop_length / 2
+    total += widest
+  }
+
+  expect total / 40 > 3 * route.loop_length / 4
 }
 
 // Fills a bus at Adams with riders for this stop.

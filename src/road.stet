@@ -71,8 +71,11 @@ fn room_behind(follower: Vehicle, leader: Vehicle) -> Int {
   gap(follower, leader) - clearance + stopping_distance(leader.speed)
 }
 
+// However fast the leader is going, the follower may have to move first, so its next tick's travel
+// has to fit in the gap too.
 fn can_follow(follower: Vehicle, leader: Vehicle) -> Bool {
-  gap(follower, leader) >= 0 and stopping_distance(follower.speed) <= room_behind(follower, leader)
+  gap(follower, leader) >= follower.speed
+    and stopping_distance(follower.speed) <= room_behind(follower, leader)
 }
 
 // Whether the vehicle could be in this lane without hitting anything, or making it brake harder

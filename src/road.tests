@@ -49,6 +49,18 @@ test "nobody pulls out in front of a vehicle that couldn't stop" {
   expect road.vehicles[0].lane == :kerb
 }
 
+test "nobody swerves in so close behind a faster vehicle that they're stopped dead" {
+  car = Vehicle { kind: :car, lane: :outer, nose: 59 * meter + 2, speed: 103 }
+  var road = road_with([matatu(:kerb, 50 * meter, 92), car])
+  road.drive(0, Controls { lane: :outer, speed: 92 })
+  expect road.vehicles[0].speed == 92 and road.vehicles[0].lane == :kerb
+
+  road.drive(1, Controls { lane: :outer, speed: 103 })
+  road.drive(1, Controls { lane: :outer, speed: 103 })
+  road.drive(0, Controls { lane: :outer, speed: 92 })
+  expect road.vehicles[0].speed == 92 and road.vehicles[0].lane == :outer
+}
+
 test "a vehicle can't be put on top of another" {
   var road = road_with([matatu(:kerb, 0, 0)])
   expect not road.add(matatu(:kerb, loop_length - 5 * meter, 0))

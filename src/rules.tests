@@ -94,3 +94,16 @@ test "riders travel one, two or three stops, from every stop" {
   trips = Set.of(riders.map(rider => (Int(rider.to) - Int(rider.from) + 8) % 8))
   expect trips == Set.of([1, 2, 3]) and Set.of(riders.map(rider => rider.from)).size == 8
 }
+
+// The road would stop a vehicle dead sooner than let it crash, which no proof would notice.
+test "no vehicle ever has to stop faster than its brakes allow" {
+  set_time_limit(120s)
+  seed = each(0..20)
+  var day = Shift.new(seed), player = bots.Erratic.new(seed)
+  while not day.is_over() {
+    player.take_turn(edit day)
+    before = day.road.vehicles
+    day.tick()
+    for at, vehicle in day.road.vehicles { expect -4 <= vehicle.speed - before[at].speed <= 3 }
+  }
+}
