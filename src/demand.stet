@@ -35,13 +35,19 @@ pub fn Demand.walk_back(edit self, rider: Rider, bus: Bus) {
 // Adds one tick's riders. Those who walked back use no random numbers, so how a shift is driven
 // doesn't change who else turns up.
 pub fn Demand.add_arrivals(edit self, edit service: Service) {
+  claim only_adds_riders(old service, service)
+
   for stop in Stop.all {
+    invariant only_adds_riders(old service, service)
+
     if @rng.below(arrival_odds) >= stop.busyness { continue }
     name = names[@rng.below(names.size)]
     service.arrive(name, stop, stop.after(@rng.between(1, longest_trip)))
   }
 
   for edit walker in @walkers {
+    invariant only_adds_riders(old service, service)
+
     walker.ticks_left -= 1
     if walker.ticks_left > 0 { continue }
     stop = walker.rider.to
@@ -49,4 +55,16 @@ pub fn Demand.add_arrivals(edit self, edit service: Service) {
   }
 
   @walkers.retain(walker => walker.ticks_left > 0)
+}
+
+pub spec fn only_adds_riders(before: Service, after: Service) -> Bool {
+  after.calls == before.calls
+    and after.riders.size >= before.riders.size
+    and every ticket, rider in after.riders {
+      if ticket < before.riders.size {
+        rider == before.riders[ticket]
+      } else {
+        rider.place == :waiting and not rider.was_carried_past
+      }
+    }
 }

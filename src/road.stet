@@ -126,6 +126,11 @@ fn Road.safe_speed(self, index: Size, vehicle: Vehicle, wanted: Speed) -> Speed 
 pub fn Road.drive(edit self, index: Size, controls: Controls) {
   require index < @vehicles.size
 
+  // No other vehicle moves, and none leaves the road.
+  claim @vehicles.size == (old @vehicles).size
+    and @vehicles[index].kind == (old @vehicles)[index].kind
+  claim every at, was in old @vehicles { at == index or @vehicles[at] == was }
+
   // It moves by its speed, which is less than any vehicle's length, so it can't jump over one.
   claim distance((old @vehicles)[index].nose, @vehicles[index].nose) == @vehicles[index].speed
 

@@ -41,7 +41,13 @@ pub fn Stop.bay_end(self) -> Spot { @bay_start() + bay_length - 1 }
 
 pub fn Stop.after(self, stops: Size) -> Stop { Stop.all[(Int(self) + stops) % stop_count] }
 
+pub spec fn is_in_bay(spot: Spot, stop: Stop) -> Bool {
+  Int(stop) * stop_spacing <= spot < Int(stop) * stop_spacing + bay_length
+}
+
 pub fn bay_at(spot: Spot) -> Stop? {
+  claim every stop: Stop { (result == stop) == is_in_bay(spot, stop) }
+
   if spot % stop_spacing < bay_length { Stop.all[spot / stop_spacing] } else { none }
 }
 

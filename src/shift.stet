@@ -4,7 +4,7 @@ import random
 import ./bunching { Spacing }
 import ./demand { Demand }
 import ./fleet { Bus }
-import ./riders { Service }
+import ./riders { Call, Rider, Service }
 import ./rivals { Driver }
 import ./road { Controls, Lane, Road, Speed, Vehicle, ticks_per_second }
 import ./route { Stop, meter }
@@ -45,11 +45,52 @@ pub type Shift {
   drivers: List<Driver>,
   arrivals: Demand,
 }
+  claim @doorways.size == Bus.all.size and @road.vehicles.size >= Bus.all.size
+  claim every bus: Bus { @road.vehicles[Int(bus)].kind == :matatu(bus) }
+
+  // The riders' books list a bus at a stop exactly when it's still, at the kerb and in that bay.
+  claim every bus: Bus {
+    every stop: Stop {
+      @service.calls.has(Call { bus, stop }) == is_stopped_at(@road.vehicles[Int(bus)], stop)
+    }
+  }
+
+  // Whoever is in a doorway is getting on or off that bus, at the stop where it's standing.
+  claim every bus: Bus {
+    if @doorways[Int(bus)] is some(doorway) {
+      1 <= doorway.ticks_left <= doorway.errand.ticks
+        and doorway.ticket < @service.riders.size
+        and is_doing(@service.riders[doorway.ticket], doorway.errand, bus, @road.vehicles[Int(bus)])
+    }
+  }
+
+spec fn is_stopped_at(vehicle: Vehicle, stop: Stop) -> Bool {
+  vehicle.speed == 0 and vehicle.lane == :kerb and route.is_in_bay(vehicle.nose, stop)
+}
+
+spec fn is_doing(rider: Rider, errand: Errand, bus: Bus, vehicle: Vehicle) -> Bool {
+  match rider.place {
+    :waiting => false
+    :aboard(own) => own == bus
+      and is_stopped_at(vehicle, rider.from)
+      and errand == if rider.grudge == bus { :scolding } else { :boarding }
+    :let_off(own, stop) => own == bus
+      and is_stopped_at(vehicle, stop)
+      and errand == if stop == rider.to { :paying } else { :storming_off }
+  }
+}
 
 // The buses begin empty and evenly spaced, each standing at a stop.
 pub fn Shift.new(seed: Int) -> Shift {
   var rng = random.new(seed), service = Service.new(), street = Road.new()
   for at, bus in Bus.all {
+    invariant street.vehicles.size == at and service.calls.size == at
+    invariant every done in 0..at {
+      street.vehicles[done].kind == :matatu(Bus.all[done])
+        and service.calls[done].bus == Bus.all[done]
+        and is_stopped_at(street.vehicles[done], service.calls[done].stop)
+    }
+
     stop = Stop.kencom.after(at * route.stop_count / Bus.all.size)
     vehicle = Vehicle { kind: :matatu(bus), lane: :kerb, nose: stop.bay_end() - 2 * meter }
     if not street.add(vehicle) { panic("each bus starts at a stop of its own") }
@@ -128,11 +169,13 @@ fn Shift.clear_doorway(edit self, bus: Bus) -> Bool {
 
 // Moves a bus, and tells the riders what it did.
 fn Shift.drive_bus(edit self, bus: Bus, controls: Controls) {
+  proved require @doorways[Int(bus)] is none
+
   old_bay = route.bay_at(@vehicle(bus).nose)
   speed = min(controls.speed, loaded_top_speed(@service.load(bus)))
   @road.drive(Int(bus), Controls { ..controls, speed })
 
-  vehicle = @vehicle(bus)
+  vehicle = @road.vehicles[Int(bus)]
   bay = route.bay_at(vehicle.nose)
   if old_bay is some(stop) and bay is none { @service.pass(bus, stop) }
   if vehicle.speed == 0 and vehicle.lane == :kerb and bay is some(stop) {
@@ -160,11 +203,14 @@ fn Shift.work_door(edit self, bus: Bus) {
 }
 
 fn Shift.occupy_doorway(edit self, bus: Bus, ticket: Size, errand: Errand) {
+  proved require ticket < @service.riders.size
+    and is_doing(@service.riders[ticket], errand, bus, @road.vehicles[Int(bus)])
+
   @doorways[Int(bus)] = Doorway { ticket, errand, ticks_left: errand.ticks }
 }
 
 // Riders ring from when the bus leaves the stop before theirs, until they're let off.
-pub fn Shift.ringing(self, bus: Bus) -> List<riders.Rider> {
+pub fn Shift.ringing(self, bus: Bus) -> List<Rider> {
   stop = route.coming_stop(@vehicle(bus).nose)
   @service.riders.filter(rider => rider.place == :aboard(bus) and rider.wants_off_at(stop))
 }
