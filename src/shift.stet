@@ -64,21 +64,13 @@ pub type Shift {
     }
   }
 
-spec fn is_stopped_at(vehicle: Vehicle, stop: Stop) -> Bool {
-  vehicle.speed == 0 and vehicle.lane == :kerb and route.is_in_bay(vehicle.nose, stop)
-}
-
-spec fn is_doing(rider: Rider, errand: Errand, bus: Bus, vehicle: Vehicle) -> Bool {
-  match rider.place {
-    :waiting => false
-    :aboard(own) => own == bus
-      and is_stopped_at(vehicle, rider.from)
-      and errand == if rider.grudge == bus { :scolding } else { :boarding }
-    :let_off(own, stop) => own == bus
-      and is_stopped_at(vehicle, stop)
-      and errand == if stop == rider.to { :paying } else { :storming_off }
+  // The keys only say what the player wants. Nothing happens but in a tick.
+  claim every pub method except [tick] {
+    @ticks == old @ticks
+      and @road == old @road
+      and @service == old @service
+      and @doorways == old @doorways
   }
-}
 
 // The buses begin empty and evenly spaced, each standing at a stop.
 pub fn Shift.new(seed: Int) -> Shift {
@@ -131,19 +123,69 @@ pub fn Shift.steer(edit self, lane: Lane) { @wanted_lane = lane }
 pub fn Shift.tick(edit self) {
   require not @is_over()
 
+  // No bus moves while someone is in its doorway, and they stay there until their time is up.
+  claim every bus: Bus {
+    if (old self).doorway(bus) is some(doorway) and doorway.ticks_left > 1 {
+      @vehicle(bus) == (old self).vehicle(bus)
+        and @doorway(bus) == Doorway { ..doorway, ticks_left: doorway.ticks_left - 1 }
+    }
+  }
+
+  // A bus has moved by its speed, so one that's listed at a stop hasn't moved at all.
+  claim every bus: Bus { moves_by_speed((old self).vehicle(bus), @vehicle(bus)) }
+
+  // Buses are listed in the order that they stopped.
+  claim keeps_turns((old @service).calls, @service.calls)
+
+  // A rider is carried too far exactly when their bus's nose leaves their stop's bay.
+  claim @service.riders.size >= (old @service).riders.size
+  claim every ticket, rider in @service.riders {
+    rider.was_carried_past
+      == ((old @service).riders.get(ticket) is some(was) and is_carried_past(was, old self, self))
+  }
+
   if @ticks % ticks_per_second == 0 { @history.push(@spacing()) }
   @ticks += 1
   @arrivals.add_arrivals(edit @service)
+  @drive_vehicles()
+  @work_doors()
+}
+
+fn Shift.drive_vehicles(edit self) {
+  claim have_moved(old self, self, Bus.all.size)
+  claim marks_carried_past(old self, self)
+  claim keeps_turns((old @service).calls, @service.calls)
+
   if @clear_doorway(:player) { @drive_bus(:player, @player_controls()) }
   for at, bus in fleet.rivals {
-    if @clear_doorway(bus) { @drive_bus(bus, @drivers[at].controls(@road, @service)) }
+    invariant have_moved(old self, self, at + 1)
+    invariant marks_carried_past(old self, self)
+    invariant keeps_turns((old @service).calls, @service.calls)
+    invariant every call in @service.calls { Int(call.bus) <= at or (old @service).calls.has(call) }
+
+    if not @clear_doorway(bus) { continue }
+    spec calls = @service.calls
+    @drive_bus(bus, @drivers[at].controls(@road, @service))
+    proof one_more_keeps_turns((old @service).calls, calls, @service.calls, bus)
   }
 
+  spec driven = self
   for index in Bus.all.size..@road.vehicles.size {
+    invariant @service == driven.service and @doorways == driven.doorways
+    invariant every bus: Bus { @vehicle(bus) == driven.vehicle(bus) }
+
     @road.drive(index, traffic.controls(@road, index))
   }
+}
 
-  for bus in Bus.all { @work_door(bus) }
+fn Shift.work_doors(edit self) {
+  claim have_worked_doors(old self, self)
+
+  for bus in Bus.all {
+    invariant have_worked_doors(old self, self)
+
+    @work_door(bus)
+  }
 }
 
 fn Shift.player_controls(self) -> Controls {
@@ -170,6 +212,12 @@ fn Shift.clear_doorway(edit self, bus: Bus) -> Bool {
 // Moves a bus, and tells the riders what it did.
 fn Shift.drive_bus(edit self, bus: Bus, controls: Controls) {
   proved require @doorways[Int(bus)] is none
+
+  claim @doorways == old @doorways and moves_by_speed((old self).vehicle(bus), @vehicle(bus))
+  claim every other: Bus { other == bus or @vehicle(other) == (old self).vehicle(other) }
+  claim marks_carried_past(old self, self)
+  claim keeps_turns((old @service).calls, @service.calls)
+  claim every call in @service.calls { call.bus == bus or (old @service).calls.has(call) }
 
   old_bay = route.bay_at(@vehicle(bus).nose)
   speed = min(controls.speed, loaded_top_speed(@service.load(bus)))
@@ -213,4 +261,104 @@ fn Shift.occupy_doorway(edit self, bus: Bus, ticket: Size, errand: Errand) {
 pub fn Shift.ringing(self, bus: Bus) -> List<Rider> {
   stop = route.coming_stop(@vehicle(bus).nose)
   @service.riders.filter(rider => rider.place == :aboard(bus) and rider.wants_off_at(stop))
+}
+
+spec fn is_stopped_at(vehicle: Vehicle, stop: Stop) -> Bool {
+  vehicle.speed == 0 and vehicle.lane == :kerb and route.is_in_bay(vehicle.nose, stop)
+}
+
+spec fn is_doing(rider: Rider, errand: Errand, bus: Bus, vehicle: Vehicle) -> Bool {
+  match rider.place {
+    :waiting => false
+    :aboard(own) => own == bus
+      and is_stopped_at(vehicle, rider.from)
+      and errand == if rider.grudge == bus { :scolding } else { :boarding }
+    :let_off(own, stop) => own == bus
+      and is_stopped_at(vehicle, stop)
+      and errand == if stop == rider.to { :paying } else { :storming_off }
+  }
+}
+
+spec fn moves_by_speed(before: Vehicle, after: Vehicle) -> Bool {
+  after.nose == (before.nose + after.speed) % route.loop_length
+}
+
+// Buses that were already standing keep their order, and the rest come after them, in the order of
+// `Bus.all`.
+spec fn keeps_turns(before: [Call], after: [Call]) -> Bool {
+  every late in 0..after.size {
+    every early in 0..late {
+      turn_of(after[early].bus, before) < turn_of(after[late].bus, before)
+    }
+  }
+}
+
+spec fn turn_of(bus: Bus, calls: [Call]) -> Int {
+  calls.find_where(call => call.bus == bus) else (calls.size + Int(bus))
+}
+
+// `bus` is the next to move, and takes the list of stopped buses from `middle` to `last`.
+proof fn one_more_keeps_turns(first: [Call], middle: [Call], last: [Call], bus: Bus) {
+  require keeps_turns(first, middle) and keeps_turns(middle, last)
+  require every call in middle { Int(call.bus) < Int(bus) or first.has(call) }
+  require every call in last { call.bus == bus or middle.has(call) }
+  require every call in first { call.bus != bus or middle.has(call) }
+
+  claim keeps_turns(first, last)
+
+  prove every late in 0..last.size {
+    every early in 0..late {
+      turn_of(last[early].bus, first) < turn_of(last[late].bus, first)
+    }
+  } by {
+    (a, b) = (turn_of(last[early].bus, middle), turn_of(last[late].bus, middle))
+    prove a < b
+    prove a < middle.size and middle[a].bus == last[early].bus
+    if b < middle.size {
+      prove middle[b].bus == last[late].bus
+    } else {
+      prove turn_of(last[late].bus, first) == first.size + Int(bus)
+    }
+  }
+}
+
+spec fn is_carried_past(rider: Rider, before: Shift, after: Shift) -> Bool {
+  rider.was_carried_past
+    or (rider.place is :aboard(bus)
+      and route.is_in_bay(before.vehicle(bus).nose, rider.to)
+      and not route.is_in_bay(after.vehicle(bus).nose, rider.to))
+}
+
+spec fn marks_carried_past(before: Shift, after: Shift) -> Bool {
+  after.service.riders.size == before.service.riders.size
+    and every ticket, rider in before.service.riders {
+      after.service.riders[ticket]
+        == Rider { ..rider, was_carried_past: is_carried_past(rider, before, after) }
+    }
+}
+
+// The first `done` buses have had their move in this tick, and the others haven't.
+spec fn have_moved(before: Shift, after: Shift, done: Int) -> Bool {
+  every bus: Bus {
+    if Int(bus) >= done {
+      after.vehicle(bus) == before.vehicle(bus) and after.doorway(bus) == before.doorway(bus)
+    } else if before.doorway(bus) is some(doorway) and doorway.ticks_left > 1 {
+      after.vehicle(bus) == before.vehicle(bus)
+        and after.doorway(bus) == Doorway { ..doorway, ticks_left: doorway.ticks_left - 1 }
+    } else {
+      moves_by_speed(before.vehicle(bus), after.vehicle(bus)) and after.doorway(bus) is none
+    }
+  }
+}
+
+spec fn have_worked_doors(before: Shift, after: Shift) -> Bool {
+  after.road == before.road
+    and after.service.calls == before.service.calls
+    and every bus: Bus {
+      before.doorway(bus) is none or after.doorway(bus) == before.doorway(bus)
+    }
+    and after.service.riders.size == before.service.riders.size
+    and every ticket, rider in before.service.riders {
+      after.service.riders[ticket].was_carried_past == rider.was_carried_past
+    }
 }
