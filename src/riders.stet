@@ -38,6 +38,11 @@ pub type Service { pub readonly riders: List<Rider> = [], pub readonly calls: Li
     if rider.place is :let_off(_, stop) { stop == rider.to or rider.was_carried_past }
   }
 
+  // Nobody boards a bus only to get straight off it.
+  claim every rider in @riders {
+    rider.from != rider.to and not (rider.place == :waiting and rider.was_carried_past)
+  }
+
   // No rider vanishes or changes their trip, and one who has been let off stays as they are. So a
   // fare can't be earned twice, or taken back.
   claim every method { only_moves_on((old self).riders, @riders) }
@@ -46,6 +51,9 @@ pub type Service { pub readonly riders: List<Rider> = [], pub readonly calls: Li
   claim every method except [let_off] {
     every bus: Bus { earned(@riders, bus) == earned((old self).riders, bus) }
   }
+
+  // A bus fills up or frees a seat only at its door.
+  claim every method except [board, let_off] { keeps_totals(old self, self) }
 
   // Riders get on only through `board`, and buses take their turns only by pulling in and out.
   claim every method except [board] {
@@ -214,7 +222,7 @@ pub fn Service.pass(edit self, bus: Bus, stop: Stop) {
 }
 
 // One fare for each rider whom this bus let off at the stop they asked for.
-spec fn earned(riders: [Rider], bus: Bus) -> Int {
+pub spec fn earned(riders: [Rider], bus: Bus) -> Int {
   riders.sum(rider => {
     if rider.place == :let_off(bus, rider.to) { route.fare(rider.from, rider.to) } else { 0 }
   })
@@ -249,8 +257,16 @@ spec fn is_first_with_room(service: Service, bus: Bus, stop: Stop) -> Bool {
   }
 }
 
-spec fn is_full(riders: [Rider], bus: Bus) -> Bool {
+pub spec fn is_full(riders: [Rider], bus: Bus) -> Bool {
   riders.count(rider => rider.place == :aboard(bus)) >= seats
+}
+
+// No bus has earned anything, filled up or stopped being full.
+pub spec fn keeps_totals(before: Service, after: Service) -> Bool {
+  every bus: Bus {
+    earned(after.riders, bus) == earned(before.riders, bus)
+      and is_full(after.riders, bus) == is_full(before.riders, bus)
+  }
 }
 
 // Nothing has changed but the rider with this ticket.

@@ -4,7 +4,7 @@ import random
 import ./bunching { Spacing }
 import ./demand { Demand }
 import ./fleet { Bus }
-import ./riders { Call, Rider, Service }
+import ./riders { Call, Rider, Service, earned, is_full, keeps_totals }
 import ./rivals { Driver }
 import ./road { Controls, Lane, Road, Speed, Vehicle, ticks_per_second }
 import ./route { Stop, meter }
@@ -74,9 +74,13 @@ pub type Shift {
 
 // The buses begin empty and evenly spaced, each standing at a stop.
 pub fn Shift.new(seed: Int) -> Shift {
+  claim every rider in result.service.riders {
+    rider.place == :waiting and not rider.was_carried_past
+  }
+
   var rng = random.new(seed), service = Service.new(), street = Road.new()
   for at, bus in Bus.all {
-    invariant street.vehicles.size == at and service.calls.size == at
+    invariant street.vehicles.size == at and service.calls.size == at and service.riders.is_empty()
     invariant every done in 0..at {
       street.vehicles[done].kind == :matatu(Bus.all[done])
         and service.calls[done].bus == Bus.all[done]
@@ -91,7 +95,13 @@ pub fn Shift.new(seed: Int) -> Shift {
 
   traffic.scatter(edit street, edit rng)
   var arrivals = Demand.new(rng)
-  for _ in 0..gathering_ticks { arrivals.add_arrivals(edit service) }
+  spec empty = service
+  for _ in 0..gathering_ticks {
+    invariant demand.only_adds_riders(empty, service)
+
+    arrivals.add_arrivals(edit service)
+  }
+
   drivers = fleet.rivals.map(bus => Driver.new(bus))
   Shift { road: street, service, doorways: Bus.all.map(_ => none), drivers, arrivals }
 }
@@ -144,6 +154,19 @@ pub fn Shift.tick(edit self) {
       == ((old @service).riders.get(ticket) is some(was) and is_carried_past(was, old self, self))
   }
 
+  // Riders get on and off only through a doorway, and a bus earns just the fare of one who has
+  // stepped into it to pay.
+  claim use_doorways((old @service).riders, self)
+  claim every bus: Bus {
+    earned(@service.riders, bus) == earned((old @service).riders, bus) + fare_at_door(self, bus)
+  }
+
+  // Nobody gets on out of turn, and nobody is left standing at a free doorway.
+  claim every turn in 0..@service.calls.size {
+    boards_fairly((old @service).riders, self, turn)
+      and keeps_nobody_waiting((old @service).riders, self, turn)
+  }
+
   if @ticks % ticks_per_second == 0 { @history.push(@spacing()) }
   @ticks += 1
   @arrivals.add_arrivals(edit @service)
@@ -153,13 +176,13 @@ pub fn Shift.tick(edit self) {
 
 fn Shift.drive_vehicles(edit self) {
   claim have_moved(old self, self, Bus.all.size)
-  claim marks_carried_past(old self, self)
+  claim marks_carried_past(old self, self) and keeps_totals(old @service, @service)
   claim keeps_turns((old @service).calls, @service.calls)
 
   if @clear_doorway(:player) { @drive_bus(:player, @player_controls()) }
   for at, bus in fleet.rivals {
     invariant have_moved(old self, self, at + 1)
-    invariant marks_carried_past(old self, self)
+    invariant marks_carried_past(old self, self) and keeps_totals(old @service, @service)
     invariant keeps_turns((old @service).calls, @service.calls)
     invariant every call in @service.calls { Int(call.bus) <= at or (old @service).calls.has(call) }
 
@@ -179,10 +202,41 @@ fn Shift.drive_vehicles(edit self) {
 }
 
 fn Shift.work_doors(edit self) {
-  claim have_worked_doors(old self, self)
+  proved require every bus: Bus { not has_just_stepped_in(self, bus) }
 
-  for bus in Bus.all {
+  claim have_worked_doors(old self, self)
+  claim use_doorways((old @service).riders, self)
+  claim every bus: Bus {
+    earned(@service.riders, bus) == earned((old @service).riders, bus) + fare_at_door(self, bus)
+  }
+
+  claim every turn in 0..@service.calls.size {
+    boards_fairly((old @service).riders, self, turn)
+      and keeps_nobody_waiting((old @service).riders, self, turn)
+  }
+
+  for at, bus in Bus.all {
     invariant have_worked_doors(old self, self)
+    invariant every later: Bus {
+      if Int(later) >= at {
+        @doorway(later) == (old self).doorway(later)
+          and is_full(@service.riders, later) == is_full((old @service).riders, later)
+      }
+    }
+
+    invariant use_doorways((old @service).riders, self)
+    invariant every any_bus: Bus {
+      earned(@service.riders, any_bus)
+        == earned((old @service).riders, any_bus) + fare_at_door(self, any_bus)
+    }
+
+    invariant every turn, call in @service.calls {
+      Int(call.bus) >= at or boards_fairly((old @service).riders, self, turn)
+    }
+
+    invariant every turn, call in @service.calls {
+      Int(call.bus) >= at or keeps_nobody_waiting((old @service).riders, self, turn)
+    }
 
     @work_door(bus)
   }
@@ -215,7 +269,7 @@ fn Shift.drive_bus(edit self, bus: Bus, controls: Controls) {
 
   claim @doorways == old @doorways and moves_by_speed((old self).vehicle(bus), @vehicle(bus))
   claim every other: Bus { other == bus or @vehicle(other) == (old self).vehicle(other) }
-  claim marks_carried_past(old self, self)
+  claim marks_carried_past(old self, self) and keeps_totals(old @service, @service)
   claim keeps_turns((old @service).calls, @service.calls)
   claim every call in @service.calls { call.bus == bus or (old @service).calls.has(call) }
 
@@ -235,6 +289,31 @@ fn Shift.drive_bus(edit self, bus: Bus, controls: Controls) {
 
 // Starts the next rider through a free doorway. Everyone gets off before anyone gets on.
 fn Shift.work_door(edit self, bus: Bus) {
+  claim every other: Bus {
+    other == bus
+      or (@doorway(other) == (old self).doorway(other)
+        and is_full(@service.riders, other) == is_full((old @service).riders, other))
+  }
+
+  claim every call in @service.calls {
+    call.bus == bus
+      or has_rider_for(@service.riders, call) == has_rider_for((old @service).riders, call)
+  }
+
+  claim every stop: Stop {
+    has_queue((old @service).riders, stop) or not has_queue(@service.riders, stop)
+  }
+
+  claim every turn, call in @service.calls {
+    if call.bus == bus and (old self).doorway(bus) is none {
+      boards_fairly(@service.riders, self, turn)
+    }
+  }
+
+  claim every turn, call in @service.calls {
+    if call.bus == bus { keeps_nobody_waiting(@service.riders, self, turn) }
+  }
+
   if @doorway(bus) is not none { return }
   if @service.let_off(bus) is some(ticket) {
     rider = @service.riders[ticket]
@@ -361,4 +440,79 @@ spec fn have_worked_doors(before: Shift, after: Shift) -> Bool {
     and every ticket, rider in before.service.riders {
       after.service.riders[ticket].was_carried_past == rider.was_carried_past
     }
+}
+
+spec fn has_just_stepped_in(shift: Shift, bus: Bus) -> Bool {
+  shift.doorway(bus) is some(doorway) and doorway.ticks_left == doorway.errand.ticks
+}
+
+// A rider has moved on exactly when they've just stepped into a doorway, and then by one step: from
+// the queue onto that bus, or off it.
+spec fn use_doorways(before: [Rider], after: Shift) -> Bool {
+  every ticket, rider in after.service.riders {
+    was = before.get(ticket)?.place else :waiting
+    match rider.place {
+      :waiting => was == :waiting
+      :aboard(bus) => was == if steps_in(after, bus, ticket) { :waiting } else { rider.place }
+      :let_off(bus, _) => was
+        == if steps_in(after, bus, ticket) { :aboard(bus) } else { rider.place }
+    }
+  }
+}
+
+spec fn steps_in(shift: Shift, bus: Bus, ticket: Int) -> Bool {
+  has_just_stepped_in(shift, bus)
+    and shift.doorway(bus) is some(doorway)
+    and doorway.ticket == ticket
+}
+
+spec fn fare_at_door(shift: Shift, bus: Bus) -> Int {
+  doorway = shift.doorway(bus) else return 0
+  rider = shift.service.riders[doorway.ticket]
+  if has_just_stepped_in(shift, bus) and doorway.errand == :paying {
+    route.fare(rider.from, rider.to)
+  } else {
+    0
+  }
+}
+
+spec fn has_queue(everyone: [Rider], stop: Stop) -> Bool {
+  any rider in everyone { rider.place == :waiting and rider.from == stop }
+}
+
+spec fn has_rider_for(everyone: [Rider], call: Call) -> Bool {
+  any rider in everyone {
+    rider.place == :aboard(call.bus) and (rider.to == call.stop or rider.was_carried_past)
+  }
+}
+
+// If someone has just got on the bus that has this turn, then nobody has still to get off it, and
+// each bus that stopped there earlier was full. One of those may have filled up, or freed a seat,
+// in the same tick.
+spec fn boards_fairly(before: [Rider], after: Shift, turn: Int) -> Bool {
+  call = after.service.calls.get(turn) else return false
+  if has_just_stepped_in(after, call.bus)
+      and after.doorway(call.bus)?.errand is :boarding | :scolding {
+    not has_rider_for(after.service.riders, call) and every earlier in after.service.calls[..turn] {
+      earlier.stop != call.stop
+        or is_full(before, earlier.bus)
+        or is_full(after.service.riders, earlier.bus)
+    }
+  } else {
+    true
+  }
+}
+
+// If the bus that has this turn has a free doorway, then nobody aboard wants to get off. And either
+// it's full, or nobody is waiting, or a bus that stopped there earlier had room in this tick.
+spec fn keeps_nobody_waiting(before: [Rider], after: Shift, turn: Int) -> Bool {
+  call = after.service.calls.get(turn) else return false
+  if after.doorway(call.bus) is not none { return true }
+  not has_rider_for(after.service.riders, call)
+    and (is_full(after.service.riders, call.bus)
+      or not has_queue(after.service.riders, call.stop)
+      or any earlier in after.service.calls[..turn] {
+        earlier.stop == call.stop
+          and not (is_full(before, earlier.bus) and is_full(after.service.riders, earlier.bus))
+      })
 }
