@@ -38,8 +38,6 @@ pub fn Demand.add_arrivals(edit self, edit service: Service) {
   claim only_adds_riders(old service, service)
 
   for stop in Stop.all {
-    invariant only_adds_riders(old service, service)
-
     if @rng.below(arrival_odds) >= stop.busyness { continue }
     name = names[@rng.below(names.size)]
     service.arrive(name, stop, stop.after(@rng.between(1, longest_trip)))

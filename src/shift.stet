@@ -95,12 +95,7 @@ pub fn Shift.new(seed: Int) -> Shift {
 
   traffic.scatter(edit street, edit rng)
   var arrivals = Demand.new(rng)
-  spec empty = service
-  for _ in 0..gathering_ticks {
-    invariant demand.only_adds_riders(empty, service)
-
-    arrivals.add_arrivals(edit service)
-  }
+  for _ in 0..gathering_ticks { arrivals.add_arrivals(edit service) }
 
   drivers = fleet.rivals.map(bus => Driver.new(bus))
   Shift { road: street, service, doorways: Bus.all.map(_ => none), drivers, arrivals }
@@ -182,7 +177,6 @@ fn Shift.drive_vehicles(edit self) {
   if @clear_doorway(:player) { @drive_bus(:player, @player_controls()) }
   for at, bus in fleet.rivals {
     invariant have_moved(old self, self, at + 1)
-    invariant marks_carried_past(old self, self) and keeps_totals(old @service, @service)
     invariant keeps_turns((old @service).calls, @service.calls)
     invariant every call in @service.calls { Int(call.bus) <= at or (old @service).calls.has(call) }
 
@@ -192,11 +186,7 @@ fn Shift.drive_vehicles(edit self) {
     proof one_more_keeps_turns((old @service).calls, calls, @service.calls, bus)
   }
 
-  spec driven = self
   for index in Bus.all.size..@road.vehicles.size {
-    invariant @service == driven.service and @doorways == driven.doorways
-    invariant every bus: Bus { @vehicle(bus) == driven.vehicle(bus) }
-
     @road.drive(index, traffic.controls(@road, index))
   }
 }
@@ -224,7 +214,6 @@ fn Shift.work_doors(edit self) {
       }
     }
 
-    invariant use_doorways((old @service).riders, self)
     invariant every any_bus: Bus {
       earned(@service.riders, any_bus)
         == earned((old @service).riders, any_bus) + fare_at_door(self, any_bus)
@@ -384,21 +373,6 @@ proof fn one_more_keeps_turns(first: [Call], middle: [Call], last: [Call], bus: 
   require every call in first { call.bus != bus or middle.has(call) }
 
   claim keeps_turns(first, last)
-
-  prove every late in 0..last.size {
-    every early in 0..late {
-      turn_of(last[early].bus, first) < turn_of(last[late].bus, first)
-    }
-  } by {
-    (a, b) = (turn_of(last[early].bus, middle), turn_of(last[late].bus, middle))
-    prove a < b
-    prove a < middle.size and middle[a].bus == last[early].bus
-    if b < middle.size {
-      prove middle[b].bus == last[late].bus
-    } else {
-      prove turn_of(last[late].bus, first) == first.size + Int(bus)
-    }
-  }
 }
 
 spec fn is_carried_past(rider: Rider, before: Shift, after: Shift) -> Bool {

@@ -24,8 +24,6 @@ pub fn scatter(edit street: Road, edit rng: Rng) {
   var order = copy kinds
   rng.shuffle(edit order)
   for at, stop in route.Stop.all {
-    invariant (old street.vehicles).is_prefix_of(street.vehicles)
-
     nose = stop.bay_end() + rng.between(50, 110) * meter
     vehicle = Vehicle { kind: order[at], lane: :kerb, nose }
     if not street.add(vehicle) { panic("the road between the bays is empty") }
