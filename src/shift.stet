@@ -1,5 +1,7 @@
 // One shift, a tick at a time: riders arrive, vehicles move, and stopped buses work their doors.
 // The same seed and the same driving always give the same shift.
+part shift_terms
+
 import random
 import ./bunching { Spacing }
 import ./demand { Demand }
@@ -169,6 +171,7 @@ pub fn Shift.tick(edit self) {
   @work_doors()
 }
 
+// Gives each vehicle its move, except for a bus that has someone in its doorway.
 fn Shift.drive_vehicles(edit self) {
   claim have_moved(old self, self, Bus.all.size)
   claim marks_carried_past(old self, self) and keeps_totals(old @service, @service)
@@ -207,6 +210,8 @@ fn Shift.work_doors(edit self) {
 
   for at, bus in Bus.all {
     invariant have_worked_doors(old self, self)
+
+    // The buses that are still to come are as they were.
     invariant every later: Bus {
       if Int(later) >= at {
         @doorway(later) == (old self).doorway(later)
@@ -214,9 +219,9 @@ fn Shift.work_doors(edit self) {
       }
     }
 
-    invariant every any_bus: Bus {
-      earned(@service.riders, any_bus)
-        == earned((old @service).riders, any_bus) + fare_at_door(self, any_bus)
+    invariant every earner: Bus {
+      earned(@service.riders, earner)
+        == earned((old @service).riders, earner) + fare_at_door(self, earner)
     }
 
     invariant every turn, call in @service.calls {
@@ -329,164 +334,4 @@ fn Shift.occupy_doorway(edit self, bus: Bus, ticket: Size, errand: Errand) {
 pub fn Shift.ringing(self, bus: Bus) -> List<Rider> {
   stop = route.coming_stop(@vehicle(bus).nose)
   @service.riders.filter(rider => rider.place == :aboard(bus) and rider.wants_off_at(stop))
-}
-
-spec fn is_stopped_at(vehicle: Vehicle, stop: Stop) -> Bool {
-  vehicle.speed == 0 and vehicle.lane == :kerb and route.is_in_bay(vehicle.nose, stop)
-}
-
-spec fn is_doing(rider: Rider, errand: Errand, bus: Bus, vehicle: Vehicle) -> Bool {
-  match rider.place {
-    :waiting => false
-    :aboard(own) => own == bus
-      and is_stopped_at(vehicle, rider.from)
-      and errand == if rider.grudge == bus { :scolding } else { :boarding }
-    :let_off(own, stop) => own == bus
-      and is_stopped_at(vehicle, stop)
-      and errand == if stop == rider.to { :paying } else { :storming_off }
-  }
-}
-
-spec fn moves_by_speed(before: Vehicle, after: Vehicle) -> Bool {
-  after.nose == (before.nose + after.speed) % route.loop_length
-}
-
-// Buses that were already standing keep their order, and the rest come after them, in the order of
-// `Bus.all`.
-spec fn keeps_turns(before: [Call], after: [Call]) -> Bool {
-  every late in 0..after.size {
-    every early in 0..late {
-      turn_of(after[early].bus, before) < turn_of(after[late].bus, before)
-    }
-  }
-}
-
-spec fn turn_of(bus: Bus, calls: [Call]) -> Int {
-  calls.find_where(call => call.bus == bus) else (calls.size + Int(bus))
-}
-
-// `bus` is the next to move, and takes the list of stopped buses from `middle` to `last`.
-proof fn one_more_keeps_turns(first: [Call], middle: [Call], last: [Call], bus: Bus) {
-  require keeps_turns(first, middle) and keeps_turns(middle, last)
-  require every call in middle { Int(call.bus) < Int(bus) or first.has(call) }
-  require every call in last { call.bus == bus or middle.has(call) }
-  require every call in first { call.bus != bus or middle.has(call) }
-
-  claim keeps_turns(first, last)
-}
-
-spec fn is_carried_past(rider: Rider, before: Shift, after: Shift) -> Bool {
-  rider.was_carried_past
-    or (rider.place is :aboard(bus)
-      and route.is_in_bay(before.vehicle(bus).nose, rider.to)
-      and not route.is_in_bay(after.vehicle(bus).nose, rider.to))
-}
-
-spec fn marks_carried_past(before: Shift, after: Shift) -> Bool {
-  after.service.riders.size == before.service.riders.size
-    and every ticket, rider in before.service.riders {
-      after.service.riders[ticket]
-        == Rider { ..rider, was_carried_past: is_carried_past(rider, before, after) }
-    }
-}
-
-// The first `done` buses have had their move in this tick, and the others haven't.
-spec fn have_moved(before: Shift, after: Shift, done: Int) -> Bool {
-  every bus: Bus {
-    if Int(bus) >= done {
-      after.vehicle(bus) == before.vehicle(bus) and after.doorway(bus) == before.doorway(bus)
-    } else if before.doorway(bus) is some(doorway) and doorway.ticks_left > 1 {
-      after.vehicle(bus) == before.vehicle(bus)
-        and after.doorway(bus) == Doorway { ..doorway, ticks_left: doorway.ticks_left - 1 }
-    } else {
-      moves_by_speed(before.vehicle(bus), after.vehicle(bus)) and after.doorway(bus) is none
-    }
-  }
-}
-
-spec fn have_worked_doors(before: Shift, after: Shift) -> Bool {
-  after.road == before.road
-    and after.service.calls == before.service.calls
-    and every bus: Bus {
-      before.doorway(bus) is none or after.doorway(bus) == before.doorway(bus)
-    }
-    and after.service.riders.size == before.service.riders.size
-    and every ticket, rider in before.service.riders {
-      after.service.riders[ticket].was_carried_past == rider.was_carried_past
-    }
-}
-
-spec fn has_just_stepped_in(shift: Shift, bus: Bus) -> Bool {
-  shift.doorway(bus) is some(doorway) and doorway.ticks_left == doorway.errand.ticks
-}
-
-// A rider has moved on exactly when they've just stepped into a doorway, and then by one step: from
-// the queue onto that bus, or off it.
-spec fn use_doorways(before: [Rider], after: Shift) -> Bool {
-  every ticket, rider in after.service.riders {
-    was = before.get(ticket)?.place else :waiting
-    match rider.place {
-      :waiting => was == :waiting
-      :aboard(bus) => was == if steps_in(after, bus, ticket) { :waiting } else { rider.place }
-      :let_off(bus, _) => was
-        == if steps_in(after, bus, ticket) { :aboard(bus) } else { rider.place }
-    }
-  }
-}
-
-spec fn steps_in(shift: Shift, bus: Bus, ticket: Int) -> Bool {
-  has_just_stepped_in(shift, bus)
-    and shift.doorway(bus) is some(doorway)
-    and doorway.ticket == ticket
-}
-
-spec fn fare_at_door(shift: Shift, bus: Bus) -> Int {
-  doorway = shift.doorway(bus) else return 0
-  rider = shift.service.riders[doorway.ticket]
-  if has_just_stepped_in(shift, bus) and doorway.errand == :paying {
-    route.fare(rider.from, rider.to)
-  } else {
-    0
-  }
-}
-
-spec fn has_queue(everyone: [Rider], stop: Stop) -> Bool {
-  any rider in everyone { rider.place == :waiting and rider.from == stop }
-}
-
-spec fn has_rider_for(everyone: [Rider], call: Call) -> Bool {
-  any rider in everyone {
-    rider.place == :aboard(call.bus) and (rider.to == call.stop or rider.was_carried_past)
-  }
-}
-
-// If someone has just got on the bus that has this turn, then nobody has still to get off it, and
-// each bus that stopped there earlier was full. One of those may have filled up, or freed a seat,
-// in the same tick.
-spec fn boards_fairly(before: [Rider], after: Shift, turn: Int) -> Bool {
-  call = after.service.calls.get(turn) else return false
-  if has_just_stepped_in(after, call.bus)
-      and after.doorway(call.bus)?.errand is :boarding | :scolding {
-    not has_rider_for(after.service.riders, call) and every earlier in after.service.calls[..turn] {
-      earlier.stop != call.stop
-        or is_full(before, earlier.bus)
-        or is_full(after.service.riders, earlier.bus)
-    }
-  } else {
-    true
-  }
-}
-
-// If the bus that has this turn has a free doorway, then nobody aboard wants to get off. And either
-// it's full, or nobody is waiting, or a bus that stopped there earlier had room in this tick.
-spec fn keeps_nobody_waiting(before: [Rider], after: Shift, turn: Int) -> Bool {
-  call = after.service.calls.get(turn) else return false
-  if after.doorway(call.bus) is not none { return true }
-  not has_rider_for(after.service.riders, call)
-    and (is_full(after.service.riders, call.bus)
-      or not has_queue(after.service.riders, call.stop)
-      or any earlier in after.service.calls[..turn] {
-        earlier.stop == call.stop
-          and not (is_full(before, earlier.bus) and is_full(after.service.riders, earlier.bus))
-      })
 }
