@@ -232,7 +232,7 @@ spec fn fare_due(rider: Rider, bus: Bus, calls: [Call]) -> Int {
   if calls.has(Call { bus, stop: rider.to }) { route.fare(rider.from, rider.to) } else { 0 }
 }
 
-spec fn only_moves_on(before: [Rider], after: [Rider]) -> Bool {
+pub spec fn only_moves_on(before: [Rider], after: [Rider]) -> Bool {
   before.size <= after.size and every ticket, was in before {
     after[ticket].from == was.from and after[ticket].to == was.to and match was.place {
       :waiting => after[ticket].place is :waiting | :aboard(_)

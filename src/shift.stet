@@ -130,11 +130,13 @@ pub fn Shift.steer(edit self, lane: Lane) { @wanted_lane = lane }
 pub fn Shift.tick(edit self) {
   require not @is_over()
 
-  // No bus moves while someone is in its doorway, and they stay there until their time is up.
+  // No bus moves while someone is in its doorway, and they stay there for just their time.
   claim every bus: Bus {
     if (old self).doorway(bus) is some(doorway) and doorway.ticks_left > 1 {
       @vehicle(bus) == (old self).vehicle(bus)
         and @doorway(bus) == Doorway { ..doorway, ticks_left: doorway.ticks_left - 1 }
+    } else {
+      @doorway(bus) is none or has_just_stepped_in(self, bus)
     }
   }
 
@@ -144,8 +146,10 @@ pub fn Shift.tick(edit self) {
   // Buses are listed in the order that they stopped.
   claim keeps_turns((old @service).calls, @service.calls)
 
+  // No rider vanishes or changes their trip, and one who has been let off stays as they are.
+  claim riders.only_moves_on((old @service).riders, @service.riders)
+
   // A rider is carried too far exactly when their bus's nose leaves their stop's bay.
-  claim @service.riders.size >= (old @service).riders.size
   claim every ticket, rider in @service.riders {
     rider.was_carried_past
       == ((old @service).riders.get(ticket) is some(was) and is_carried_past(was, old self, self))
@@ -283,6 +287,7 @@ fn Shift.drive_bus(edit self, bus: Bus, controls: Controls) {
 
 // Starts the next rider through a free doorway. Everyone gets off before anyone gets on.
 fn Shift.work_door(edit self, bus: Bus) {
+  claim have_worked_doors(old self, self)
   claim every other: Bus {
     other == bus
       or (@doorway(other) == (old self).doorway(other)

@@ -75,16 +75,20 @@ spec fn have_moved(before: Shift, after: Shift, done: Int) -> Bool {
   }
 }
 
-// Working the doors moves no vehicle, hurries nobody out of a doorway and carries nobody too far.
+// Working the doors moves no vehicle, hurries nobody out of a doorway, and changes nothing about a
+// rider but their place.
 spec fn have_worked_doors(before: Shift, after: Shift) -> Bool {
   after.road == before.road
     and after.service.calls == before.service.calls
     and every bus: Bus {
-      before.doorway(bus) is none or after.doorway(bus) == before.doorway(bus)
+      after.doorway(bus) == before.doorway(bus)
+        or (before.doorway(bus) is none and has_just_stepped_in(after, bus))
     }
     and after.service.riders.size == before.service.riders.size
     and every ticket, rider in before.service.riders {
-      after.service.riders[ticket].was_carried_past == rider.was_carried_past
+      now = after.service.riders[ticket]
+      now == Rider { ..rider, place: now.place }
+        and (rider.place is not :let_off(_, _) or now.place == rider.place)
     }
 }
 
