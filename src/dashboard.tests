@@ -15,6 +15,12 @@ fn expect_header(day: Shift, books: Model) {
       + "Simba {takings[1]} Moxie {takings[2]} Baraka {takings[3]}"
 }
 
+// Each bus comes with how far off it is, which may be the long way round the loop.
+fn nearest(buses: [(Bus, Int)]) -> Text {
+  (bus, distance) = buses.min_by(other => other.1.floor_mod(128_000)) else panic("there are rivals")
+  "{bus.title} {distance.floor_mod(128_000) / 100} m"
+}
+
 fn expect_instruments(day: Shift, books: Model) {
   var frame = Frame.new((80, height))
   draw(edit frame, day)
@@ -36,7 +42,10 @@ fn expect_instruments(day: Shift, books: Model) {
 
   expect cabin.ends_with(" {books.queue(stop).size} waiting{sign}")
   km_per_hour = (F64(books.vehicles[0].speed) * 0.72).round()
-  expect words_on(frame, 0).contains(" behind {km_per_hour} km/h ")
+  rivals = fleet.rivals.map(bus => (bus, books.vehicles[Int(bus)].nose - books.vehicles[0].nose))
+  behind = nearest(rivals.map(((bus, lead)) => (bus, -lead)))
+  expect words_on(frame, 0).starts_with("◀ {behind} behind {km_per_hour} km/h ")
+  expect words_on(frame, 0).ends_with(" {nearest(rivals)} ahead ▶")
 
   if books.doors.get(:player) is some(door) {
     rider = books.riders[door.ticket]
@@ -49,7 +58,7 @@ fn expect_instruments(day: Shift, books: Model) {
   }
 }
 
-test "the takings, the clock, the seats and the fare that's called are right all through a shift" {
+test "the takings, clock, gaps, seats and the fare that's called are right all through a shift" {
   set_time_limit(120s)
   var errands = Set<(Bus, shift.Errand)>()
   for seed in 0..3 {

@@ -39,9 +39,18 @@ fn expect_report(day: Shift, books: Model) {
     } else {
       "{list_of(names)} won't forget being carried too far."
     }
+
+  noses = books.vehicles[..4].map(vehicle => vehicle.nose).sorted()
+  gaps = [
+    noses[1] - noses[0],
+    noses[2] - noses[1],
+    noses[3] - noses[2],
+    noses[0] + 128_000 - noses[3],
+  ]
+  expect lines[22].ends_with(" began at 320 m, and ended at {gaps.sorted()[3] / 100} m.")
 }
 
-test "the fares in the report are right, whenever the shift is finished" {
+test "the figures in the report are right, whenever the shift is finished" {
   set_time_limit(120s)
   seed = each(0..4)
   var day = Shift.new(seed), player = bots.Erratic.new(seed), books = Model.new(day)

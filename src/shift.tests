@@ -255,3 +255,14 @@ test "the model agrees for any keys, with three buses in one crowded bay" (
     for _ in 0..ticks { books.tick(edit day) }
   }
 }
+
+test "the chart's history has where each bus was at the start of each second" {
+  var shift = Shift.new(1), expected = List<List<Int>>()
+  shift.go()
+  for _ in 0..30 {
+    expected.push(shift.road.vehicles[..4].map(vehicle => Int(vehicle.nose)))
+    shift.run(20)
+  }
+
+  expect shift.history.map(spacing => spacing.noses.map(nose => Int(nose))) == expected
+}

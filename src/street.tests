@@ -78,3 +78,39 @@ test "the bay is painted where the door opens, and the ◆ is green when braking
 
   expect openings > 30
 }
+
+// Expects the rival's windows to show its riders, and returns whether its door is drawn open.
+fn check_windows(day: Shift, books: Model, bus: Bus) -> Bool {
+  (frame, top) = (drawn(day), kerb_row + 4 * Int(books.vehicles[Int(bus)].lane))
+  (before_name, some(_)) =
+    row_of(frame, top + 2).cut_text(bus.title.upper_ascii()) else panic("{bus} is in view")
+
+  // The windows begin one column before the name, and each shows two seats.
+  windows = copy row_of(frame, top + 1).char_list()[before_name.char_count() - 1..]
+  pairs = windows[..7].count(char => char == '●')
+  expect 2 * pairs + windows[..7].count(char => char == '•') == books.load(bus)
+  windows[7] == ' '
+}
+
+test "a rival's windows show its own riders, and its door is open just when it's at a stop" {
+  set_time_limit(120s)
+  var seen = Set<Bool>()
+  for seed in 0..4 {
+    var day = Shift.new(seed), player = bots.Erratic.new(seed), books = Model.new(day)
+    while not day.is_over() {
+      player.take_turn(edit day)
+      books.tick(edit day)
+      if day.ticks % 7 != 0 { continue }
+      for bus in fleet.rivals {
+        // Any closer, and the braking mark could be drawn over it.
+        ahead = route.distance(books.vehicles[0].nose, books.vehicles[Int(bus)].nose)
+        if ahead < 30 * meter or ahead > 45 * meter { continue }
+        is_at_stop = books.stopped.any(call => call.0 == bus)
+        expect check_windows(day, books, bus) == is_at_stop
+        seen.add(is_at_stop)
+      }
+    }
+  }
+
+  expect seen.size == 2
+}

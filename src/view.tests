@@ -181,3 +181,9 @@ test "the player's bus and the dashboard are on the screen all through a shift" 
     rig.game.tick()
   }
 }
+
+test "Esc pauses, and drives on" {
+  var rig = Rig.new()
+  expect rig.press("\x1b", ticks: 2).contains("Paused")
+  expect not rig.press("\x1b", ticks: 2).contains("Paused") and not rig.session.has_quit()
+}
