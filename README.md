@@ -20,15 +20,21 @@ It needs a terminal of at least 80 by 24, and looks best with 256 colors.
 Stop in the kerb lane with your nose in a yellow bay, and the door opens until you drive off. Riders board the first bus that stopped there with room, and there are 14 seats. They ring for their stop and pay when they're let off there: 20 shillings, and 10 more for each stop. One who is carried too far storms off at the next stop you make without paying, and remembers you.
 
 ## What's proved
-For the books that are kept of the riders (src/riders.stet):
-- Riders at a stop board in the order they arrived, and only onto the first bus that stopped there and has room. That bus is never refused a waiting rider.
-- No bus carries more riders than it has seats.
-- A bus earns a rider's fare when it lets them off at the stop they asked for, and in no other way. No fare is earned twice or taken back.
-- No rider vanishes, and none is let off at the wrong stop unless the bus has passed their own.
+These hold in the shift that the game runs (src/shift.stet, on src/riders.stet and src/road.stet), for every seed and whatever keys are pressed.
 
-On the road (src/road.stet), no two vehicles are ever in the same place.
+- A bus counts as stopped at a stop exactly when it hasn't moved forward in this tick, is in the kerb lane and has its nose in that bay. Buses take their turns in the order they stopped, and one that moves loses its turn.
+- Riders at a stop board in the order they arrived, and only onto the first bus that stopped there and has room. Nobody gets on a bus while someone still has to get off it.
+- Whenever a stopped bus's doorway is free, a rider who wants to get off does so in that tick. If there's none, and it's the first bus with room, the next in the queue gets on.
+- No bus carries more riders than it has seats.
+- A bus earns a rider's fare when it lets them off, stopped at the stop they asked for, and in no other way. No fare is earned twice or taken back.
+- No rider vanishes or changes their trip. A rider has been carried too far exactly when their bus's nose has left their stop's bay with them aboard, and nobody else is let off at the wrong stop.
+- Riders get on and off through the doorway, one at a time, and no bus moves until its doorway is clear. A rider there is paying if it's their stop and storming off if it isn't. One who is getting on scolds just the bus that they have a grudge against.
+- No two vehicles are ever in the same place, and none moves further in a tick than its speed.
+
+The proofs stop at the shift. They take the game's numbers as given: the seats, the fares, where the bays are, and how long each thing takes in a doorway. They don't say that a bus ever moves or that a rider ever turns up, or anything about what's drawn. Nor do they rule out a panic: indexes and arithmetic that the compiler can't prove safe are checked at run time.
 
 ## What's only tested
-Those books are told when a bus stops, leaves or passes a stop, and when to let the next rider through the door. That they're told the truth is only tested, by a watcher who follows whole shifts and keeps books of its own (src/rules.tests). It also checks that no bus moves with someone in its doorway.
-
-The size of a fare, the braking, the rivals' driving, the bunching, the grudges, the keys, the screens and the chart are only tested too. Indexes and arithmetic that the compiler can't prove safe are checked at run time.
+- **The numbers, the grudges and the ringing.** A plain model, which has its own numbers (src/model.tests), says who must get on, get off, ring or walk back in each tick, and the shift has to agree. It's run on whole shifts, rush hours and generated keys. A watcher (src/rules.tests) checks the main rules a second way.
+- **The screens.** The takings, the fares that are shown and called, the seats, the clock, the gaps and the report's figures are compared with the model's. The ! on a rider with a grudge, the braking mark, the map's queues and the chart have examples.
+- **The driving.** That covers braking and top speeds, that no vehicle has to stop faster than its brakes allow, when rivals stop or give up, and that the buses bunch.
+- **The keys,** the pause, small windows, and putting the terminal back.
