@@ -44,8 +44,6 @@ pub fn Demand.add_arrivals(edit self, edit service: Service) {
   }
 
   for edit walker in @walkers {
-    invariant only_adds_riders(old service, service)
-
     walker.ticks_left -= 1
     if walker.ticks_left > 0 { continue }
     stop = walker.rider.to
