@@ -24,12 +24,12 @@ These hold in the shift that the game runs (src/shift.stet, on src/riders.stet a
 
 - A bus counts as stopped at a stop exactly when it hasn't moved forward in this tick, is in the kerb lane and has its nose in that bay. Buses take their turns in the order they stopped, and one that moves loses its turn.
 - Riders at a stop board in the order they arrived, and only onto the first bus that stopped there and has room. Nobody gets on a bus while someone still has to get off it.
-- Whenever a stopped bus's doorway is free, a rider who wants to get off does so in that tick. If there's none, and it's the first bus with room, the next in the queue gets on.
+- Whenever a stopped bus's doorway is free, a rider who wants to get off does so in that tick. If there's none, and it's the first bus with room, the next in the queue gets on. In the one tick when an earlier bus fills up or frees a seat, that bus may count as full or not.
 - No bus carries more riders than it has seats.
 - A bus earns a rider's fare when it lets them off, stopped at the stop they asked for, and in no other way. No fare is earned twice or taken back.
 - No rider vanishes or changes their trip. A rider has been carried too far exactly when their bus's nose has left their stop's bay with them aboard, and nobody else is let off at the wrong stop.
 - Riders get on and off through the doorway, one at a time, and no bus moves until its doorway is clear. A rider there is paying if it's their stop and storming off if it isn't. One who is getting on scolds just the bus that they have a grudge against.
-- No two vehicles are ever in the same place, and none moves further in a tick than its speed.
+- No two vehicles are ever in the same place, and a bus moves in each tick by just its speed.
 
 The proofs stop at the shift. They take the game's numbers as given: the seats, the fares, where the bays are, and how long each thing takes in a doorway. They don't say that a bus ever moves or that a rider ever turns up, or anything about what's drawn. Nor do they rule out a panic: indexes and arithmetic that the compiler can't prove safe are checked at run time.
 
