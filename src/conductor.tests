@@ -21,3 +21,8 @@ test "over a shift, the conductor covers each situation, and fits the narrowest 
     expect said.any(text => text.contains(words))
   }
 }
+
+test "the conductor doesn't give up on a queue that the bus in front can't take" {
+  expect remark(shift.behind_simba(14)).text.contains("Simba stopped first, and gets the queue")
+  expect not remark(shift.behind_simba(15)).text.contains("gets the queue")
+}

@@ -110,3 +110,13 @@ test "a rival that's kept from the kerb gives up on the stop after 25 s" {
 
   expect ticks == 25 * 20
 }
+
+test "a rival stops for a queue of eleven, behind a bus that has two free seats" {
+  var service = Service.new()
+  service.pull_in(:player, :yaya)
+  for _ in 0..12 + 11 { service.arrive("Moraa", :yaya, :serena) }
+  for _ in 0..12 { expect service.board(:player) is not none }
+
+  vehicle = Vehicle { kind: :matatu(:simba), lane: :kerb, nose: Stop.yaya.bay_start() - meter }
+  expect Driver.new(:simba).should_call_at(:yaya, vehicle, service)
+}

@@ -32,6 +32,15 @@ pub fn with_grudges(grudges: [Bus?]) -> Shift {
   shift
 }
 
+// The player's bus has stopped at Kencom behind Simba, which is empty, and this many are waiting.
+pub fn behind_simba(crowd: Int) -> Shift {
+  var shift = with_buses_at([5 * meter, 20 * meter, 64_000, 96_000])
+  shift.service.pull_out(:player)
+  shift.service.pull_in(:player, :kencom)
+  for _ in 0..crowd { shift.service.arrive("Juma", :kencom, :adams) }
+  shift
+}
+
 fn Shift.run(edit self, ticks: Int) {
   for _ in 0..ticks { @tick() }
 }
