@@ -102,3 +102,18 @@ test "a full bus that frees a seat is first again" {
   expect service.let_off(:simba) == 0
   expect service.first_with_room(:valley_road) == :simba
 }
+
+// What the stopped buses would be carrying, and who'd be left, if they stayed until nobody else got
+// on or off.
+pub fn played_out(take service: Service) -> Service {
+  stopped = service.calls.map(call => call.bus)
+  for bus in stopped {
+    while service.let_off(bus) is not none {}
+  }
+
+  for bus in stopped {
+    while service.board(bus) is not none {}
+  }
+
+  service
+}

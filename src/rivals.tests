@@ -120,3 +120,31 @@ test "a rival stops for a queue of eleven, behind a bus that has two free seats"
   vehicle = Vehicle { kind: :matatu(:simba), lane: :kerb, nose: Stop.yaya.bay_start() - meter }
   expect Driver.new(:simba).should_call_at(:yaya, vehicle, service)
 }
+
+type Load = Int where 0 <= it <= 14
+type Queue = Int where 0 <= it <= 45
+data Visitor { load: Load, getting_off: Load, is_at_yaya: Bool }
+
+test "a rival stops for a queue exactly when stopping would get it a rider" (
+  visitors: [Visitor; 3],
+  queue: Queue,
+) {
+  var service = Service.new()
+  for at, bus in [Bus.player, Bus.moxie, Bus.baraka] {
+    service.pull_in(bus, :adams)
+    for seat in 0..visitors[at].load {
+      service.arrive("Juma", :adams, if seat < visitors[at].getting_off { :yaya } else { :serena })
+      expect service.board(bus) is not none
+    }
+
+    service.pull_out(bus)
+    service.pull_in(bus, if visitors[at].is_at_yaya { :yaya } else { :kencom })
+  }
+
+  for _ in 0..queue { service.arrive("Moraa", :yaya, :serena) }
+  vehicle = Vehicle { kind: :matatu(:simba), lane: :kerb, nose: Stop.yaya.bay_start() - meter }
+  stops = Driver.new(:simba).should_call_at(:yaya, vehicle, service)
+
+  service.pull_in(:simba, :yaya)
+  expect stops == (riders.played_out(service).load(:simba) > 0)
+}
