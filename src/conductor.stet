@@ -36,6 +36,10 @@ fn at_stop(day: Shift, stop: Stop) -> Remark {
   }
 
   if not day.service.has_room(:player) { return say(:good, "Imejaa! We're full. Press → to go.") }
+  if day.service.has_riders_left_for(:player, stop) {
+    return say(:good, "Ngoja! There are riders here for us. Keep the door open.")
+  }
+
   if day.service.first_with_room(stop) is some(first) and first != :player {
     return say(:urgent, "{first.title} stopped first, and gets the queue. Overtake, or let it go?")
   }

@@ -115,6 +115,21 @@ pub fn Service.first_with_room(self, stop: Stop) -> Bus? {
   @calls.first_where(call => call.stop == stop and @has_room(call.bus))?.bus
 }
 
+// Whether anyone who is waiting at this stop will be left for this bus, once the buses that stopped
+// there before it have let their riders off and filled their seats.
+pub fn Service.has_riders_left_for(self, bus: Bus, stop: Stop) -> Bool {
+  var left = @queue_size(stop)
+  for call in @calls {
+    if call.stop != stop { continue }
+    if call.bus == bus { break }
+    staying =
+      @riders.count(rider => rider.place == :aboard(call.bus) and not rider.wants_off_at(stop))
+    left -= seats - staying
+  }
+
+  left > 0
+}
+
 pub fn Service.arrive(edit self, name: Str, from: Stop, to: Stop, grudge: Bus? = none) {
   require from != to
 

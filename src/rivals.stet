@@ -59,8 +59,7 @@ fn Driver.should_call_at(self, stop: Stop, vehicle: Vehicle, service: Service) -
 
   // There's no point in stopping behind a bus that will take everyone.
   service.has_room(@bus)
-    and service.queue_size(stop) > 0
-    and service.first_with_room(stop) is none
+    and service.has_riders_left_for(@bus, stop)
     and road.stopping_distance(vehicle.speed) <= route.distance(vehicle.nose, stop.bay_end())
 }
 
