@@ -114,3 +114,25 @@ test "a rival's windows show its own riders, and its door is open just when it's
 
   expect seen.size == 2
 }
+
+// Whether the ◆ is drawn in a painted bay, and whether braking now would open the door.
+fn mark_and_outcome(day: Shift) -> (Bool, Bool) {
+  frame = drawn(day)
+  column = row_of(frame, kerb_row + 2).char_list().find('◆') else panic("the bus is moving")
+
+  var braked = copy day
+  braked.brake()
+  while braked.vehicle(:player).speed > 0 { braked.tick() }
+  (
+    row_of(frame, kerb_row).char_list()[column] == '▀',
+    braked.service.standing_at(:player) is not none,
+  )
+}
+
+test "the ◆ has left Community's bay once braking would overshoot it by half a meter" {
+  var day = shift.with_grudges([])
+  day.speed_up()
+  day.speed_up()
+  for _ in 0..151 { day.tick() }
+  expect mark_and_outcome(day) == (false, false)
+}
