@@ -136,3 +136,29 @@ test "the ◆ has left Community's bay once braking would overshoot it by half a
   for _ in 0..151 { day.tick() }
   expect mark_and_outcome(day) == (false, false)
 }
+
+test "at any speed, the ◆ is in a painted bay exactly when braking would open the door" {
+  set_time_limit(120s)
+  speed = each(5, 12, 20, 33, 45, 58, 70, 83, 97, 111)
+  var day = shift.with_grudges([]), seen = Set<Bool>()
+  for _ in 0..3000 {
+    day.brake()
+    if day.vehicle(:player).speed < speed {
+      for _ in 0..2 { day.speed_up() }
+    }
+
+    day.tick()
+
+    // This looks only near the ends of the bays, and not where a bus in front may hide the paint.
+    bus = day.vehicle(:player)
+    end = (bus.nose + road.stopping_distance(bus.speed)) % route.stop_spacing
+    if bus.speed == 0 or [0, 3400, 16_000].all(edge => (end - edge).abs() > 3 * meter) { continue }
+    if day.road.leader(0, :kerb) is some(leader) and road.gap(bus, leader) < 18 * meter { continue }
+
+    (is_in_bay, opens) = mark_and_outcome(day)
+    expect is_in_bay == opens
+    seen.add(opens)
+  }
+
+  expect seen.size == 2
+}
