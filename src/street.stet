@@ -38,6 +38,14 @@ fn Camera.tail_column(self, vehicle: Vehicle) -> Int {
   nose + 1 - road.length(vehicle.kind) / meter
 }
 
+// The braking mark is placed from the player too, and clear of the bumper. That can be a column
+// out, so it's placed from the ground wherever it would be on the wrong side of a bay's end.
+fn Camera.mark_column(self, spot: Spot) -> Int {
+  meters = max(@offset(spot) / meter, 1)
+  shown = route.spot_at(@spot + meters * meter)
+  if route.bay_at(shown) == route.bay_at(spot) { @column + meters } else { @column_of(spot) }
+}
+
 fn Camera.top_of(self, lane: Lane) -> Int { @kerb_row + Int(lane) * sprites.height }
 
 pub fn draw(edit frame: Frame, day: Shift) {
@@ -151,10 +159,10 @@ fn draw_doorway(edit frame: Frame, camera: Camera, day: Shift, bus: Bus) {
 fn draw_driving_aids(edit frame: Frame, camera: Camera, day: Shift) {
   bus = day.vehicle(:player)
   if bus.speed > 0 {
-    ahead = road.stopping_distance(bus.speed)
-    is_in_bay = bus.lane == :kerb and route.bay_at(route.spot_at(bus.nose + ahead)) is not none
+    end = route.spot_at(bus.nose + road.stopping_distance(bus.speed))
+    is_in_bay = bus.lane == :kerb and route.bay_at(end) is not none
     style = if is_in_bay { bold(black, green) } else { ink(white, tarmac) }
-    frame.put(camera.column + max(ahead / meter, 1), camera.top_of(bus.lane) + 2, "◆", style)
+    frame.put(camera.mark_column(end), camera.top_of(bus.lane) + 2, "◆", style)
   }
 
   if day.wanted_lane != bus.lane and day.ticks / 5 % 2 == 0 {
