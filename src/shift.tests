@@ -14,6 +14,22 @@ fn with_buses_at(noses: [Int]) -> Shift {
   shift
 }
 
+// The buses are at these spots, and in the outer lane if there's no room at the kerb. There's
+// nothing else on the road.
+pub fn with_noses(noses: [route.Spot]) -> Shift {
+  var shift = Shift.new(1)
+  (shift.road, shift.service) = (Road.new(), Service.new())
+  for at, bus in Bus.all {
+    vehicle = Vehicle { kind: :matatu(bus), lane: :kerb, nose: noses[at] }
+    expect shift.road.add(vehicle) or shift.road.add(Vehicle { ..vehicle, lane: :outer })
+    if shift.vehicle(bus).lane == :kerb and route.bay_at(vehicle.nose) is some(stop) {
+      shift.service.pull_in(bus, stop)
+    }
+  }
+
+  shift
+}
+
 // The player's bus is alone at Kencom, where these riders are waiting. There's no traffic but the
 // other buses.
 fn with_queue(destinations: [Stop]) -> Shift {
