@@ -15,3 +15,21 @@ test "a bus at the back of Kencom's bay isn't drawn in front of the one that it'
   row = loop_drawn([15 * meter, 0, 64_000, 96_000], 80)
   expect row[0] == '▶' and row[1] == '○' and row[79] == 'S'
 }
+
+test "wherever a bunch is, the map has every bus near its place, and in its order round the loop" {
+  set_time_limit(120s)
+  (columns, gap) = (each(80, 133), each(8, 15, 20, 300) * meter)
+  places = each([0, 1, 2, 3], [3, 2, 1, 0], [2, 0, 3, 1])
+  for start in 0..route.loop_length by 7 * meter {
+    noses = places.map(place => route.spot_at(start + place * gap))
+    row = loop_drawn(noses, columns)
+    drawn = ['▶', 'S', 'M', 'B'].map(char => row.find(char) else panic("{char} isn't on the map"))
+    for bus in 0..4 {
+      expect (noses[bus] * columns / 128_000 - drawn[bus]).floor_mod(columns) <= 3
+    }
+
+    // Going round the map from the last of the bunch meets the others in turn.
+    order = [0, 1, 2, 3].sorted_by(bus => places[bus])
+    expect order.map(bus => (drawn[bus] - drawn[order[0]]).floor_mod(columns)).is_sorted()
+  }
+}
