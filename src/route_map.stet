@@ -8,6 +8,8 @@ import ./shift { Shift }
 pub const height = 3
 
 pub fn draw(edit frame: Frame, day: Shift) {
+  require frame.columns >= Bus.all.size
+
   for row in 0..height { paint.fill_row(edit frame, row, black) }
   frame.put(0, 1, "─".repeat(frame.columns), ink(240))
   coming = route.coming_stop(day.vehicle(:player).nose)
@@ -18,12 +20,13 @@ pub fn draw(edit frame: Frame, day: Shift) {
     draw_queue(edit frame, column, day.service.queue_size(stop))
   }
 
-  // Buses that would share a cell are drawn nose to tail, so that a bunch shows as one.
+  // Buses that would share a cell are drawn nose to tail, so that a bunch shows as one. They're
+  // placed from the front of the bunch, and its tail may go round to the map's other end.
+  front = day.spacing().widest_gap().start
   var taken = Set<Int>()
-  for bus in Bus.all.sorted_by(bus => -day.vehicle(bus).nose) {
+  for bus in Bus.all.sorted_by(bus => route.distance(day.vehicle(bus).nose, front)) {
     var column = column_of(frame, day.vehicle(bus).nose)
-    while column > 0 and taken.has(column) { column -= 1 }
-    while taken.has(column) { column += 1 }
+    while taken.has(column) { column = (column - 1).floor_mod(frame.columns) }
     taken.add(column)
     frame.put(column, 1, marker(bus), bold(black, paint.livery(bus).body))
   }
