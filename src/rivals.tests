@@ -148,3 +148,24 @@ test "a rival stops for a queue exactly when stopping would get it a rider" (
   service.pull_in(:simba, :yaya)
   expect stops == (riders.played_out(service).load(:simba) > 0)
 }
+
+test "a rival that has stopped doesn't leave while staying would get it a rider" {
+  set_time_limit(120s)
+  var waits = 0
+  for seed in 0..20 {
+    var day = Shift.new(seed), player = bots.Erratic.new(seed)
+    while not day.is_over() {
+      player.take_turn(edit day)
+      idle = fleet.rivals.filter(bus => {
+        day.service.standing_at(bus) is not none and day.doorway(bus) is none
+      })
+
+      due = idle.filter(bus => riders.played_out(day.service).load(bus) > day.service.load(bus))
+      day.tick()
+      for bus in due { expect day.service.standing_at(bus) is not none }
+      waits += due.size
+    }
+  }
+
+  expect waits > 100
+}
