@@ -21,5 +21,5 @@
 - Riders never give up waiting, and travel one to three stops. Those still aboard when the shift ends pay nothing.
 - Each rider aboard takes about 1.4 km/h off a bus's top speed of 80.
 - There are no crashes. Every vehicle brakes for what's in front, and a lane change waits until there's room for everyone to slow down by their brakes alone.
-- Rivals stop to let someone off, or for a queue that's more than the buses stopped there can take, counting the seats that are about to be freed. One that's kept from the kerb for 25 s gives up on that stop.
+- Rivals stop to let someone off, or for a queue that's more than the buses stopped there can take, counting the seats that are about to be freed. They wait their turn for the rest of it. One that's kept from the kerb for 25 s gives up on that stop.
 - The shift stands still while the window is smaller than 80 by 24. Nothing is saved between runs.

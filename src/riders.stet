@@ -158,7 +158,7 @@ pub fn Service.pull_out(edit self, bus: Bus) {
 }
 
 // The ticket of the rider who would board this bus next.
-pub fn Service.next_on(self, bus: Bus) -> Size? {
+fn Service.next_on(self, bus: Bus) -> Size? {
   stop = try @standing_at(bus)
   if @first_with_room(stop) != bus { return none }
   @riders.find_where(rider => rider.is_waiting_at(stop))

@@ -16,7 +16,7 @@ const crawl = 30
 // box in the very one that it's waiting for.
 const longest_double_parking = 25 * road.ticks_per_second
 
-// How many ticks a driver waits at a stop once nobody is getting on or off.
+// How many ticks a driver waits at a stop once there's nobody to let off or pick up.
 table patience(bus: Bus) -> Int {
   :simba  => 4
   :moxie  => 16
@@ -39,7 +39,7 @@ pub fn Driver.controls(edit self, street: Road, service: Service) -> Controls {
   if vehicle.speed > 0 { @idle_ticks = 0 }
 
   if service.standing_at(@bus) is not none {
-    is_busy = service.next_off(@bus) is not none or service.next_on(@bus) is not none
+    is_busy = service.next_off(@bus) is not none or @can_pick_up(stop, service)
     if not is_busy { @idle_ticks += 1 }
     if is_busy or @idle_ticks <= patience(@bus) { return Controls { lane: :kerb, speed: 0 } }
     @last_served = stop
@@ -57,10 +57,13 @@ fn Driver.should_call_at(self, stop: Stop, vehicle: Vehicle, service: Service) -
     return true
   }
 
-  // There's no point in stopping behind a bus that will take everyone.
-  service.has_room(@bus)
-    and service.has_riders_left_for(@bus, stop)
+  @can_pick_up(stop, service)
     and road.stopping_distance(vehicle.speed) <= route.distance(vehicle.nose, stop.bay_end())
+}
+
+// There's no point in stopping, or staying, behind a bus that will take everyone.
+fn Driver.can_pick_up(self, stop: Stop, service: Service) -> Bool {
+  service.has_room(@bus) and service.has_riders_left_for(@bus, stop)
 }
 
 // Heads for the far end of the bay, or for as far along it as there's room.
