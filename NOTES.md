@@ -3,6 +3,8 @@
 ## Open questions
 - **Does a rider who was carried too far still pay?** The spec earns a fare only at the requested stop. So they get off at the next stop that the bus makes, and pay nothing. If that happens to be their own, a lap later, they pay.
 - **Is the "first stopped bus" the first to stop, or the one in front?** It's taken to be the first to stop. A bus's door opens by itself when it stands at a stop, so there's no stopped bus that riders can't board.
+- **Should the player be able to cost the rivals fares by parking in a bay?** They can: traffic backs up behind the bus, and a rival that's kept from the kerb carries its riders past. The alternative is for rivals to wait without limit, which can jam the road for good.
+- **Is someone who is carried too far twice one complaint or two?** The report counts trips, so it can name the same rider twice. The alternative is to count people.
 
 ## Rules that must always hold
 1. Nobody jumps the queue: riders at a stop board in the order they arrived.

@@ -31,10 +31,10 @@ These hold in the shift that the game runs (src/shift.stet, on src/riders.stet a
 - Riders get on and off through the doorway, one at a time, and no bus moves until its doorway is clear. A rider there is paying if it's their stop and storming off if it isn't. One who is getting on scolds just the bus that they have a grudge against.
 - No two vehicles are ever in the same place, and a bus moves in each tick by just its speed.
 
-The proofs stop at the shift. They take the game's numbers as given: the seats, the fares, where the bays are, and how long each thing takes in a doorway. They don't say that a bus ever moves or that a rider ever turns up, or anything about what's drawn. Nor do they rule out a panic: indexes and arithmetic that the compiler can't prove safe are checked at run time.
+The proofs stop at the shift. They take the game's numbers as given: the seats, the fares, where the bays are, the vehicles' lengths, and how long each thing takes in a doorway. They don't say that a bus ever moves or that a rider ever turns up, or anything about what's drawn. Nor do they rule out a panic: indexes and arithmetic that the compiler can't prove safe are checked at run time.
 
 ## What's only tested
 - **The numbers, the grudges and the ringing.** A plain model, which has its own numbers (src/model.tests), says who must get on, get off, ring or walk back in each tick, and the shift has to agree. It's run on whole shifts, rush hours and generated keys. A watcher (src/rules.tests) checks the main rules a second way.
-- **The screens.** The takings, the fares that are shown and called, the seats, the clock, the gaps and the report's figures are compared with the model's. The ! on a rider with a grudge, the braking mark, the map's queues and the chart have examples.
-- **The driving.** That covers braking and top speeds, that no vehicle has to stop faster than its brakes allow, when rivals stop or give up, and that the buses bunch.
+- **The screens.** The takings, the fares that are shown and called, the seats, the clock, the gaps and the report's figures are compared with the model's. The braking mark is compared with really braking, and the conductor's advice to wait with what waiting would get. The ! on a rider with a grudge, the map's queues and order of buses, and the chart have examples.
+- **The driving.** That covers braking and top speeds, that no vehicle has to stop faster than its brakes allow, when rivals stop, wait or give up, and that the buses bunch.
 - **The keys,** the pause, small windows, and putting the terminal back.
