@@ -1,10 +1,7 @@
 # Notes
 
 ## Open questions
-- **Does a rider who was carried too far still pay?** The spec earns a fare only at the requested stop. So they get off at the next stop that the bus makes, and pay nothing. If that happens to be their own, a lap later, they pay.
-- **Is the "first stopped bus" the first to stop, or the one in front?** It's taken to be the first to stop. A bus's door opens by itself when it stands at a stop, so there's no stopped bus that riders can't board.
-- **Should the player be able to cost the rivals fares by parking in a bay?** They can: traffic backs up behind the bus, and a rival that's kept from the kerb carries its riders past. The alternative is for rivals to wait without limit, which can jam the road for good.
-- **Is someone who is carried too far twice one complaint or two?** The report counts trips, so it can name the same rider twice. The alternative is to count people.
+None.
 
 ## Rules that must always hold
 1. Nobody jumps the queue: riders at a stop board in the order they arrived.
@@ -14,14 +11,25 @@
 5. No rider vanishes, and none is put off at the wrong stop unless the bus has carried them past their own.
 6. Nothing on the road drives through anything else.
 7. No bus moves while someone is in its doorway.
+8. A boarding earns a bonus at most once, only for the bus boarded, and only as that bus leaves that bay well spaced, with no complaint. No bonus is ever taken back.
+9. Bonuses never change a fare, or who boards which bus.
 
 ## Other rules
 - Everyone gets off before anyone gets on, one at a time. Boarding takes 1.2 s, paying 0.4 s and storming off 2 s.
 - Riders ring from when the bus leaves the stop before theirs. They've been carried too far once its nose leaves their stop's bay with them aboard.
+- A rider who was carried too far gets off at the next stop that the bus makes, and pays only if that's their own. The report counts trips, so it can name the same rider twice.
 - A rider who stormed off turns up 40 s later at the stop they wanted, marked with a ! if it was the player's doing. They board by the usual rules, but take 2.5 s to scold the bus that wronged them.
-- A bus that moves at all, even within the bay, loses its turn. Buses that stop in the same tick take their turns in the order Mambo Poa, Simba, Moxie, Baraka.
+- The first bus at a stop is the first in time, and not the one in front. A bus that moves at all, even within the bay, loses its turn. Buses that stop in the same tick take their turns in the order Mambo Poa, Simba, Moxie, Baraka.
 - Riders never give up waiting, and travel one to three stops. Those still aboard when the shift ends pay nothing.
 - Each rider aboard takes about 1.4 km/h off a bus's top speed of 80.
 - There are no crashes. Every vehicle brakes for what's in front, and a lane change waits until there's room for everyone to slow down by their brakes alone.
-- Rivals stop to let someone off, or for a queue that's more than the buses stopped there can take, counting the seats that are about to be freed. They wait their turn for the rest of it. One that's kept from the kerb for 25 s gives up on that stop.
+- Rivals stop to let someone off, or for a queue that's more than the buses stopped there can take, counting the seats that are about to be freed. They wait their turn for the rest of it. One that's kept from the kerb for 25 s gives up on that stop, and parking in a bay to cause that is fair play. They take no notice of the marshals.
+- A pass is one trip through a bay, however often the bus stops in it. The marshal judges it once, in the tick when the bus's nose leaves the bay, in either lane, after every bus has moved. One that's unfinished when the shift ends, early or not, earns nothing and isn't counted.
+- A bus is well spaced if the nearest matatus ahead and behind are each at least 160 m away, nose to nose round the loop. Other traffic doesn't count. Any of the four then gets KSh 20 for each rider who boarded it on that pass, unless one of them has a grudge against that bus, and complains.
+- A bonus isn't a fare. It's kept even if its riders are carried too far, or are still aboard at the end. The top bar, and the report's headline, places, ties and bars, go by the total of fares and bonuses.
+- Each of the player's gaps is marked while it's under 160 m. From the first boarding of a pass, the player sees what the marshal would pay now.
+- For three seconds of play after a pass with boarders, the player sees the amount, or who complained first, or else which matatu was too close. If both were, it's the nearer, and on a tie the one ahead. That never hides the bell or the conductor's call.
+- The conductor suggests waiting for the marshal just when the player stands at a stop and only the gap ahead is costing the bonus, even if the bus is full. His calls about the doorway and about keeping the door open come first.
+- The report says how many of the player's passes with boarders were paid, unless there were none, and marks each paid one on the chart's time axis.
+- Everything about the marshals can be read at 80 by 24, and without color.
 - The shift stands still while the window is smaller than 80 by 24. Nothing is saved between runs.
