@@ -107,3 +107,26 @@ test "no vehicle ever has to stop faster than its brakes allow" {
     for at, vehicle in day.road.vehicles { expect -4 <= vehicle.speed - before[at].speed <= 3 }
   }
 }
+
+// These figures are from the game as it was before there were marshals. Each has the number of
+// riders, how far each bus drove, and each bus's fares.
+test "the same seed and keys give the same driving, riders and fares as they always have" {
+  set_time_limit(120s)
+  (seed, riders, travelled, fares) = each(
+    (0, 232, [288_004, 354_202, 323_707, 288_000], [940, 1320, 1810, 1940]),
+    (1, 200, [392_082, 372_489, 335_456, 300_851], [220, 1450, 1530, 1860]),
+    (2, 223, [269_000, 369_164, 336_000, 313_298], [870, 1940, 2030, 1990]),
+    (3, 225, [348_420, 320_601, 288_000, 288_000], [570, 1910, 2350, 2160]),
+  )
+
+  var day = Shift.new(seed), player = bots.Erratic.new(seed)
+  while not day.is_over() {
+    player.take_turn(edit day)
+    day.tick()
+  }
+
+  expect day.service.riders.size == riders
+  for at, bus in Bus.all {
+    expect day.vehicle(bus).travelled == travelled[at] and day.service.takings(bus) == fares[at]
+  }
+}
