@@ -1,7 +1,8 @@
-// A plain model of the riders, written from SPEC.md and NOTES.md. It's told only where the vehicles
-// are and which new riders turn up. It works out everything else that must happen, and when, with
-// none of the game's rules or numbers.
+// A plain model of the riders and the marshals, written from SPEC.md and NOTES.md. It's told only
+// where the vehicles are and which new riders turn up. It works out everything else that must
+// happen, and when, with none of the game's rules or numbers.
 import ./fleet { Bus }
+import ./marshals { Verdict }
 import ./riders { Rider }
 import ./road { Vehicle }
 import ./route { Stop }
@@ -22,7 +23,11 @@ pub data Door { ticket: Int, errand: Errand, until_ms: Int }
 
 data Walker { name: Text, stop: Stop, grudge: Bus, due_ms: Int }
 
+// What a marshal made of a pass with boarders.
+pub data Judgment { bus: Bus, at_ms: Int, verdict: Verdict, amount: Int }
+
 // `stopped` is in the order that the buses stopped. `errands` lists all that there have been.
+// `boarders` has the tickets of those who got on each bus in the bay that it's in.
 pub data Model {
   now_ms: Int = 0,
   riders: List<Rider>,
@@ -32,6 +37,8 @@ pub data Model {
   walkers: List<Walker> = [],
   fares: Map<Bus, Int> = Map(),
   errands: List<(Bus, Errand)> = [],
+  boarders: Map<Bus, List<Size>> = Map(),
+  judgments: List<Judgment> = [],
 }
 
 pub fn fare(rider: Rider) -> Int { 20 + 10 * stops_between(rider.from, rider.to) }
@@ -51,6 +58,32 @@ pub fn Model.new(day: Shift) -> Model {
 pub fn Model.load(self, bus: Bus) -> Int { @riders.count(rider => rider.place == :aboard(bus)) }
 
 pub fn Model.takings(self, bus: Bus) -> Int { @fares.get(bus) else 0 }
+
+pub fn Model.bonus(self, bus: Bus) -> Int {
+  @judgments.filter(judgment => judgment.bus == bus).sum(judgment => judgment.amount)
+}
+
+pub fn Model.total(self, bus: Bus) -> Int { @takings(bus) + @bonus(bus) }
+
+// How far it is to each of the other matatus, going forward if `way` is 1 and back if it's -1.
+pub fn Model.gaps(self, bus: Bus, way: Int) -> List<(Bus, Int)> {
+  Bus.all.filter(other => other != bus).map(other => {
+    (other, (way * (@vehicles[Int(other)].nose - @vehicles[Int(bus)].nose)).floor_mod(128_000))
+  })
+}
+
+pub fn Model.judged_now(self, bus: Bus) -> Judgment? {
+  tickets = try @boarders.get(bus)
+  unpaid = Judgment { bus, at_ms: @now_ms, verdict: :paid, amount: 0 }
+  for ticket in tickets {
+    if @riders[ticket].grudge == bus { return Judgment { ..unpaid, verdict: :complaint(ticket) } }
+  }
+
+  // The sort is stable, so on a tie a bus that's ahead comes first.
+  (nearest, gap) = (@gaps(bus, 1) + @gaps(bus, -1)).sorted_by(other => other.1)[0]
+  if gap < 16_000 { return Judgment { ..unpaid, verdict: :too_close(nearest) } }
+  Judgment { ..unpaid, amount: 20 * tickets.size }
+}
 
 pub fn Model.queue(self, stop: Stop) -> List<Rider> {
   @riders.filter(rider => rider.from == stop and rider.place == :waiting)
@@ -73,7 +106,10 @@ pub fn Model.tick(edit self, edit day: Shift) {
   @now_ms += tick_ms
   @add_riders(day.service.riders[@riders.size..])
   for bus in Bus.all { @move_bus(bus, day.vehicle(bus)) }
-  @vehicles = day.road.vehicles
+  were = replace(edit @vehicles, day.road.vehicles)
+  for at, bus in Bus.all {
+    if bay_of(were[at]) is some(stop) and bay_of(@vehicles[at]) != stop { @end_pass(bus) }
+  }
 
   // The order matters only in a tick when the first bus at a stop fills up or frees a seat.
   for bus in Bus.all { @work_door(bus) }
@@ -111,6 +147,11 @@ fn Model.move_bus(edit self, bus: Bus, now: Vehicle) {
   }
 }
 
+fn Model.end_pass(edit self, bus: Bus) {
+  if @judged_now(bus) is some(judgment) { @judgments.push(judgment) }
+  _ = @boarders.swap_remove(bus)
+}
+
 fn Model.work_door(edit self, bus: Bus) {
   if @doors.has(bus) { return }
   stop = @stopped.first_where(call => call.0 == bus)?.1 else return
@@ -123,6 +164,7 @@ fn Model.work_door(edit self, bus: Bus) {
   if @stopped.first_where(call => call.1 == stop and @load(call.0) < seats)?.0 != bus { return }
   ticket = @riders.find_where(rider => rider.from == stop and rider.place == :waiting) else return
   @riders[ticket].place = :aboard(bus)
+  @boarders.get_or_insert(bus, []).push(ticket)
   @start(bus, ticket, if @riders[ticket].grudge == bus { :scolding } else { :boarding })
 }
 
@@ -144,6 +186,15 @@ fn Model.start(edit self, bus: Bus, ticket: Int, errand: Errand) {
   @errands.push((bus, errand))
 }
 
+fn as_judgment(pass: marshals.Pass) -> Judgment {
+  Judgment {
+    bus: pass.bus,
+    at_ms: pass.tick * tick_ms,
+    verdict: pass.verdict,
+    amount: pass.bonus(),
+  }
+}
+
 fn Model.expect_same(self, day: Shift) {
   expect day.service.calls.map(call => (call.bus, call.stop)) == @stopped
   for bus in Bus.all {
@@ -154,8 +205,11 @@ fn Model.expect_same(self, day: Shift) {
 
     expect door == @doors.get(bus)
     expect day.service.takings(bus) == @takings(bus)
+    expect day.total(bus) == @total(bus)
+    expect day.open_pass(bus).map(pass => as_judgment(pass)) == @judged_now(bus)
   }
 
+  expect day.marshals.passes.map(pass => as_judgment(pass)) == @judgments
   expect day.service.riders == @riders
   expect day.ringing(:player) == @ringing(:player)
   expect day.is_over() == (@now_ms == 300_000)

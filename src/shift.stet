@@ -1,15 +1,17 @@
-// One shift, a tick at a time: riders arrive, vehicles move, and stopped buses work their doors.
-// The same seed and the same driving always give the same shift.
+// One shift, a tick at a time: riders arrive, vehicles move, stopped buses work their doors, and
+// the marshals judge those that have left a bay. The same seed and the same driving always give the
+// same shift.
 part shift_terms
 
 import random
 import ./bunching { Spacing }
 import ./demand { Demand }
 import ./fleet { Bus }
+import ./marshals { Marshals, Pass }
 import ./riders { Call, Rider, Service, earned, is_full, keeps_totals }
 import ./rivals { Driver }
 import ./road { Controls, Lane, Road, Speed, Vehicle, ticks_per_second }
-import ./route { Stop, meter }
+import ./route { Spot, Stop, meter }
 import ./traffic
 
 pub const shift_ticks = 5 * 60 * ticks_per_second
@@ -39,6 +41,7 @@ pub type Shift {
   pub readonly ticks: Size = 0,
   pub readonly road: Road,
   pub readonly service: Service,
+  pub readonly marshals: Marshals = Marshals.new(),
   pub readonly pace: Pace = :halt,
   pub readonly wanted_lane: Lane = :kerb,
   // The spacing at the start of each second.
@@ -114,6 +117,14 @@ pub fn Shift.spacing(self) -> Spacing {
   Spacing { noses: Bus.all.map(bus => @vehicle(bus).nose), progress }
 }
 
+// A bus's fares and bonuses together.
+pub fn Shift.total(self, bus: Bus) -> Int { @service.takings(bus) + @marshals.bonus(bus) }
+
+// The bus's unfinished pass as it would be judged now, or none if nobody has boarded on it.
+pub fn Shift.open_pass(self, bus: Bus) -> Pass? {
+  @marshals.preview(bus, @service.riders, @spacing(), @ticks)
+}
+
 pub fn Shift.speed_up(edit self) {
   @pace = if @pace == :halt { :slow } else { :fast }
 }
@@ -168,11 +179,13 @@ pub fn Shift.tick(edit self) {
       and keeps_nobody_waiting((old @service).riders, self, turn)
   }
 
-  if @ticks % ticks_per_second == 0 { @history.push(@spacing()) }
+  before = @spacing()
+  if @ticks % ticks_per_second == 0 { @history.push(before) }
   @ticks += 1
   @arrivals.add_arrivals(edit @service)
   @drive_vehicles()
   @work_doors()
+  @judge_passes(before.noses)
 }
 
 // Gives each vehicle its move, except for a bus that has someone in its doorway.
@@ -237,6 +250,15 @@ fn Shift.work_doors(edit self) {
     }
 
     @work_door(bus)
+  }
+}
+
+// `noses` is where the buses were before they moved in this tick.
+fn Shift.judge_passes(edit self, noses: [Spot]) {
+  for at, bus in Bus.all {
+    if route.bay_at(noses[at]) is not none and route.bay_at(@vehicle(bus).nose) is none {
+      @marshals.judge(bus, @service.riders, @spacing(), @ticks)
+    }
   }
 }
 

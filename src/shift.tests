@@ -202,7 +202,7 @@ test "a rider with a grudge holds up the bus that earned it, and no other" {
   expect shift.doorway(:player)?.errand == if grudge == :player { :scolding } else { :boarding }
 }
 
-test "riders get on and off just when the model says, over whole shifts" {
+test "riders get on and off, and marshals pay, just when the model says, over whole shifts" {
   set_time_limit(120s)
   seed = each(0..8)
   var day = Shift.new(seed), player = bots.Erratic.new(seed), books = Model.new(day)
@@ -214,6 +214,9 @@ test "riders get on and off just when the model says, over whole shifts" {
   expect [Errand.boarding, :paying, :storming_off].all(errand => {
     books.errands.has((:player, errand))
   })
+
+  expect books.judgments.any(judgment => judgment.verdict == :paid)
+  expect books.judgments.any(judgment => judgment.verdict is :too_close(_))
 }
 
 // An ordinary shift seldom fills a bus.
@@ -251,6 +254,9 @@ test "the model agrees when a rider storms off any bus, and later scolds it" {
   expect books.errands.filter(errand => errand.0 == bus)[..2]
     == [(bus, :storming_off), (bus, :scolding)]
   expect books.riders.any(rider => rider.from == stop.after(3) and rider.grudge == bus)
+  expect (books.judgments.first_where(judgment => judgment.bus == bus)
+      else books.judged_now(bus))?.verdict
+    == marshals.Verdict.complaint(1)
 }
 
 type Key = faster | slower | brake | to_kerb | to_outer
