@@ -57,6 +57,81 @@ pub fn behind_simba(crowd: Int) -> Shift {
   shift
 }
 
+// Follows one bus along an empty road, where nobody turns up unasked. Two of the other buses are
+// held `ahead` and `behind` by just these distances, and the third is across the loop. For the
+// player, Simba is ahead and Baraka is behind.
+pub data Scene { day: Shift, bus: Bus, ahead: Int, behind: Int }
+
+// The bus is standing empty in the middle of this stop's bay.
+pub fn Scene.new(stop: Stop, ahead: Int, behind: Int, bus: Bus = :player) -> Scene {
+  nose = stop.bay_start() + 15 * meter
+  noses = Bus.all.map(other => route.spot_at(nose + 32_000 * (Int(other) - Int(bus))))
+  var scene = Scene { day: with_buses_at(noses.map(spot => Int(spot))), bus, ahead, behind }
+  scene.hold_gaps(ahead, behind)
+  scene
+}
+
+pub fn Scene.hold_gaps(edit self, ahead: Int, behind: Int) {
+  (@ahead, @behind) = (ahead, behind)
+  @place_others([0, 0, 0, 0])
+}
+
+// `slips` is how far each bus is about to gain on the one that's followed.
+fn Scene.place_others(edit self, slips: [Int]) {
+  own = @day.vehicle(@bus)
+  @day.road = Road.new()
+  for at, bus in Bus.all {
+    lead = [0, @ahead, 64_000, -@behind][(at - Int(@bus)).floor_mod(4)]
+    nose = route.spot_at(own.nose + lead - slips[at])
+    other = Vehicle { kind: :matatu(bus), lane: :outer, nose }
+    expect @day.road.add(if bus == @bus { own } else { other })
+    if bus != @bus { @day.service.pull_out(bus) }
+  }
+}
+
+pub fn Scene.tick(edit self) {
+  // Nobody arrives in the first tick from this seed.
+  @day.arrivals = Demand.new(random.new(1))
+  @hold_gaps(@ahead, @behind)
+  var trial = copy @day
+  trial.tick()
+  @place_others(Bus.all.map(bus => trial.vehicle(bus).speed - trial.vehicle(@bus).speed))
+  @day.tick()
+}
+
+// A rider turns up where the bus is standing, and steps into its doorway once that's free.
+pub fn Scene.take_on(edit self, name: Str, to: Stop, grudge: Bus? = none) {
+  stop = @day.service.standing_at(@bus) else panic("the bus is at a stop")
+  @day.service.arrive(name, stop, to, grudge: grudge)
+  while @day.service.queue_size(stop) > 0 { @tick() }
+}
+
+pub fn Scene.wait_for_door(edit self) {
+  while @day.doorway(@bus) is not none { @tick() }
+}
+
+// Drives on until the tick when the nose leaves the bay that it's in.
+pub fn Scene.leave_bay(edit self) {
+  if @bus == :player { @day.go() }
+  while route.bay_at(@day.vehicle(@bus).nose) is not none { @tick() }
+  spacing = @day.spacing()
+  expect (spacing.ahead_of(@bus).distance, spacing.behind(@bus).distance) == (@ahead, @behind)
+}
+
+// Drives the player on until the nose is in this stop's bay.
+pub fn Scene.reach(edit self, stop: Stop) {
+  @day.go()
+  while route.bay_at(@day.vehicle(:player).nose) != stop { @tick() }
+}
+
+// Drives the player on to this stop, and lets off whoever wants to leave.
+pub fn Scene.call_at(edit self, stop: Stop) {
+  @reach(stop)
+  @day.brake()
+  while @day.service.standing_at(:player) is none { @tick() }
+  @wait_for_door()
+}
+
 fn Shift.run(edit self, ticks: Int) {
   for _ in 0..ticks { @tick() }
 }
@@ -296,4 +371,89 @@ test "the chart's history has where each bus was at the start of each second" {
   }
 
   expect shift.history.map(spacing => spacing.noses.map(nose => Int(nose))) == expected
+}
+
+// A bus's fares, bonus and total.
+fn Scene.money(self) -> (Int, Int, Int) {
+  (@day.service.takings(@bus), @day.marshals.bonus(@bus), @day.total(@bus))
+}
+
+test "a bus that leaves with 160 m behind it gets KSh 20 a boarder, and with 159.99 m nothing" {
+  (behind, bonus) = each((16_000, 60), (15_999, 0))
+  var scene = Scene.new(:kenyatta, 20_000, behind)
+  stops: List<Stop> = [:prestige, :adams, :yaya]
+  for to in stops { scene.take_on("Amina", to) }
+  expect scene.money() == (0, 0, 0)
+
+  scene.leave_bay()
+  expect scene.money() == (0, bonus, bonus)
+
+  for stop in stops { scene.call_at(stop) }
+  scene.leave_bay()
+  expect scene.money() == (120, bonus, 120 + bonus)
+}
+
+test "two stops in one bay are one pass, which is judged only as the nose leaves, in either lane" {
+  var scene = Scene.new(:adams, 10_000, 40_000)
+  for _ in 0..2 { scene.take_on("Amina", :yaya) }
+  start = scene.day.vehicle(:player).nose
+  scene.day.speed_up()
+  while scene.day.vehicle(:player).nose < start + 3 * meter { scene.tick() }
+  scene.day.brake()
+  while scene.day.service.standing_at(:player) is none { scene.tick() }
+  scene.take_on("Kibet", :yaya)
+
+  lane = each(Lane.all)
+  scene.day.steer(lane)
+  scene.day.go()
+  while scene.day.vehicle(:player).nose < Stop.adams.bay_end() - 2 * meter { scene.tick() }
+  expect scene.day.open_pass(:player)?.bonus() == 0 and scene.day.marshals.passes.is_empty()
+
+  scene.hold_gaps(17_000, 33_000)
+  scene.leave_bay()
+  expect scene.money() == (0, 60, 60) and scene.day.vehicle(:player).lane == lane
+
+  // The same three are still aboard a lap later.
+  scene.reach(:adams)
+  expect scene.day.open_pass(:player) is none
+  scene.leave_bay()
+  expect scene.money() == (0, 60, 60) and scene.day.marshals.passes.size == 1
+}
+
+test "a grudge costs the whole pass, but only for the bus that it's against" {
+  (bus, gap, verdict, bonus) = each(
+    (Bus.player, 30_000, marshals.Verdict.complaint(1), 0),
+    (Bus.player, 5000, marshals.Verdict.complaint(1), 0),
+    (Bus.simba, 30_000, marshals.Verdict.paid, 60),
+  )
+
+  var scene = Scene.new(:yaya, gap, gap, bus)
+  scene.take_on("Amina", :serena)
+  scene.take_on("Juma", :serena, grudge: :player)
+  scene.take_on("Kibet", :serena)
+  scene.leave_bay()
+  expect scene.day.marshals.passes.map(pass => pass.verdict) == [verdict]
+  expect Bus.all.map(one => scene.day.total(one))
+    == Bus.all.map(one => if one == bus { bonus } else { 0 })
+}
+
+test "a bonus is kept when its rider is carried too far" {
+  var scene = Scene.new(:kencom, 30_000, 30_000)
+  scene.take_on("Amina", :community)
+  scene.call_at(:kenyatta)
+  expect scene.day.service.riders[0].place == :let_off(:player, :kenyatta)
+  expect scene.money() == (0, 20, 20)
+}
+
+test "a pass is judged in the shift's last tick, but not if it needs one more" {
+  var scene = Scene.new(:kencom, 30_000, 30_000)
+  scene.take_on("Amina", :community)
+  var trial = copy scene
+  trial.leave_bay()
+
+  (late, bonus) = each((0, 20), (1, 0))
+  scene.day.ticks += shift_ticks - trial.day.ticks + late
+  scene.day.go()
+  while not scene.day.is_over() { scene.tick() }
+  expect scene.money() == (0, bonus, bonus)
 }
