@@ -3,6 +3,7 @@ import extra/tui { Frame, Style }
 import ./bunching { Neighbor }
 import ./conductor { Mood }
 import ./fleet { Bus, seats }
+import ./marshals
 import ./paint { black, bold, gray, green, ink, red, white, yellow }
 import ./road
 import ./route { meter }
@@ -17,16 +18,16 @@ pub fn draw_header(edit frame: Frame, day: Shift) {
   seconds = (shift.shift_ticks - day.ticks).ceil_div(road.ticks_per_second)
   clock = "{seconds / 60}:{(seconds % 60).zero_pad(2)} left"
   frame.put(1, 0, clock, bold(if seconds <= 30 { red } else { white }, bar))
-  frame.put(
-    13,
-    0,
-    " KSh {day.service.takings(:player).with_commas()} ",
-    bold(black, paint.livery(:player).body),
-  )
+  total = " KSh {day.total(:player).with_commas()} "
+  frame.put(13, 0, total, bold(black, paint.livery(:player).body))
   for at, bus in fleet.rivals {
-    takings = day.service.takings(bus).with_commas()
     column = frame.columns - 15 * (fleet.rivals.size - at)
-    frame.put(column, 0, "{bus.title} {takings}", ink(paint.livery(bus).body, bar))
+    frame.put(
+      column,
+      0,
+      "{bus.title} {day.total(bus).with_commas()}",
+      ink(paint.livery(bus).body, bar),
+    )
   }
 }
 
@@ -55,9 +56,9 @@ table style_for(mood: Mood) -> Style {
 
 fn draw_gaps(edit frame: Frame, day: Shift) {
   (behind, ahead) = (day.spacing().behind(:player), day.spacing().ahead_of(:player))
-  frame.put(1, 0, "◀ {gap_text(behind)} behind", ink(paint.livery(behind.bus).body))
+  frame.put(1, 0, "◀ {gap_text(behind)} behind", gap_style(behind))
   text = "{gap_text(ahead)} ahead ▶"
-  frame.put(frame.columns - 1 - text.char_count(), 0, text, ink(paint.livery(ahead.bus).body))
+  frame.put(frame.columns - 1 - text.char_count(), 0, text, gap_style(ahead))
 
   km_per_hour = (day.vehicle(:player).speed * road.ticks_per_second * 3600 + 50_000) / 100_000
   frame.put(frame.columns / 2 - 14, 0, "{km_per_hour}".pad_start(2) + " km/h", bold(white))
@@ -68,7 +69,16 @@ fn draw_gaps(edit frame: Frame, day: Shift) {
   }
 }
 
-fn gap_text(neighbor: Neighbor) -> Text { "{neighbor.bus.title} {neighbor.distance / meter} m" }
+// A ! marks a gap that's too small for a bonus.
+fn gap_text(neighbor: Neighbor) -> Text {
+  mark = if marshals.is_too_close(neighbor) { "! " } else { "" }
+  "{mark}{neighbor.bus.title} {neighbor.distance / meter} m"
+}
+
+fn gap_style(neighbor: Neighbor) -> Style {
+  color = paint.livery(neighbor.bus).body
+  if marshals.is_too_close(neighbor) { bold(black, color) } else { ink(color) }
+}
 
 // One mark for each seat, with the riders who are ringing first.
 fn draw_cabin(edit frame: Frame, day: Shift) {

@@ -1,6 +1,7 @@
 // The figures that these tests expect are the model's, and not the shift's.
 import ./bots
 import ./model { Model }
+import ./shift { Scene }
 
 // The words on a row, with one space between them.
 fn words_on(frame: Frame, row: Int) -> Text { frame.text().lines()[row].words().list().join(" ") }
@@ -9,16 +10,17 @@ fn expect_header(day: Shift, books: Model) {
   var frame = Frame.new((80, 1))
   draw_header(edit frame, day)
   seconds = (300_000 - books.now_ms).ceil_div(1000)
-  takings = Bus.all.map(bus => books.takings(bus).with_commas())
+  totals = Bus.all.map(bus => books.total(bus).with_commas())
   expect words_on(frame, 0)
-    == "{seconds / 60}:{(seconds % 60).zero_pad(2)} left KSh {takings[0]} "
-      + "Simba {takings[1]} Moxie {takings[2]} Baraka {takings[3]}"
+    == "{seconds / 60}:{(seconds % 60).zero_pad(2)} left KSh {totals[0]} "
+      + "Simba {totals[1]} Moxie {totals[2]} Baraka {totals[3]}"
 }
 
 // Each bus comes with how far off it is, which may be the long way round the loop.
 fn nearest(buses: [(Bus, Int)]) -> Text {
   (bus, distance) = buses.min_by(other => other.1.floor_mod(128_000)) else panic("there are rivals")
-  "{bus.title} {distance.floor_mod(128_000) / 100} m"
+  meters = distance.floor_mod(128_000) / 100
+  "{if meters < 160 { "! " } else { "" }}{bus.title} {meters} m"
 }
 
 fn expect_instruments(day: Shift, books: Model) {
@@ -58,7 +60,7 @@ fn expect_instruments(day: Shift, books: Model) {
   }
 }
 
-test "the takings, clock, gaps, seats and the fare that's called are right all through a shift" {
+test "the totals, clock, gaps, seats and the fare that's called are right all through a shift" {
   set_time_limit(120s)
   var errands = Set<(Bus, shift.Errand)>()
   for seed in 0..3 {
@@ -77,4 +79,22 @@ test "the takings, clock, gaps, seats and the fare that's called are right all t
   }
 
   expect shift.Errand.all.all(errand => errands.has((:player, errand)))
+}
+
+fn shown(day: Shift, row: Int) -> Text {
+  var frame = Frame.new((80, height))
+  draw(edit frame, day)
+  words_on(frame, row)
+}
+
+test "a gap is marked while it's under 160 m" {
+  (ahead, behind, start, end) = each(
+    (20_000, 16_000, "◀ Baraka 160 m behind 0 km/h", "fast Simba 200 m ahead ▶"),
+    (20_000, 15_999, "◀ ! Baraka 159 m behind 0 km/h", "fast Simba 200 m ahead ▶"),
+    (16_000, 9000, "◀ ! Baraka 90 m behind 0 km/h", "fast Simba 160 m ahead ▶"),
+    (15_999, 9000, "◀ ! Baraka 90 m behind 0 km/h", "fast ! Simba 159 m ahead ▶"),
+  )
+
+  gaps = shown(Scene.new(:kenyatta, ahead, behind).day, 0)
+  expect gaps.starts_with(start) and gaps.ends_with(end)
 }

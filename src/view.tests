@@ -174,7 +174,7 @@ test "the player's bus and the dashboard are on the screen all through a shift" 
       screen = rig.screen()
       expect screen.contains("MAMBO POA")
       expect screen.contains(" {rig.game.day.service.load(:player)}/14 ")
-      expect screen.contains("KSh {rig.game.day.service.takings(:player).with_commas()} ")
+      expect screen.contains("KSh {rig.game.day.total(:player).with_commas()} ")
     }
 
     bots.take_turn(edit rig.game.day, edit driver, :like_a_rival)
