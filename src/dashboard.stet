@@ -3,15 +3,16 @@ import extra/tui { Frame, Style }
 import ./bunching { Neighbor }
 import ./conductor { Mood }
 import ./fleet { Bus, seats }
-import ./marshals
+import ./marshals { Pass }
 import ./paint { black, bold, gray, green, ink, red, white, yellow }
 import ./road
 import ./route { meter }
 import ./shift { Shift }
 
-pub const height = 4
+pub const height = 5
 
 const bar: u8 = 235
+const verdict_ticks = 3 * road.ticks_per_second
 
 pub fn draw_header(edit frame: Frame, day: Shift) {
   paint.fill_row(edit frame, 0, bar)
@@ -38,7 +39,8 @@ pub fn draw(edit frame: Frame, day: Shift) {
   draw_next_stop(edit frame, day)
   remark = conductor.remark(day)
   frame.put(1, 2, remark.text, style_for(remark.mood))
-  paint.draw_keys(edit frame, 3, [
+  draw_bonus(edit frame, day)
+  paint.draw_keys(edit frame, 4, [
     ("→", "faster"),
     ("←", "slower"),
     ("Space", "brake"),
@@ -113,5 +115,36 @@ fn draw_next_stop(edit frame: Frame, day: Shift) {
     )
   } else if day.service.standing_at(:player) is not none {
     frame.put(63, 1, " DOOR OPEN ", bold(black, green))
+  }
+}
+
+// The marshal has a row to himself. It takes longer to reach the next bay than a verdict stays up.
+fn draw_bonus(edit frame: Frame, day: Shift) {
+  if day.open_pass(:player) is some(pass) {
+    frame.put(1, 3, preview_text(day, pass), ink(if pass.verdict == :paid { green } else { white }))
+  }
+
+  pass = day.marshals.passes.last_where(pass => pass.bus == :player) else return
+  if day.ticks - pass.tick < verdict_ticks {
+    color = if pass.verdict == :paid { green } else { red }
+    frame.put(0, 3, " {verdict_text(day, pass)} ", bold(black, color))
+  }
+}
+
+fn preview_text(day: Shift, pass: Pass) -> Text {
+  reason = match pass.verdict {
+    :paid => ""
+    :complaint(ticket) => ": {day.service.riders[ticket].name} will complain"
+    :too_close(bus) => ": {bus.title} is too close"
+  }
+
+  "The marshal would pay KSh {pass.bonus()} now{reason}."
+}
+
+fn verdict_text(day: Shift, pass: Pass) -> Text {
+  match pass.verdict {
+    :paid => "BONUS! The marshal pays KSh {pass.bonus()}."
+    :complaint(ticket) => "NO BONUS. {day.service.riders[ticket].name} complained to the marshal."
+    :too_close(bus) => "NO BONUS. {bus.title} was too close."
   }
 }

@@ -23,6 +23,26 @@ fn nearest(buses: [(Bus, Int)]) -> Text {
   "{if meters < 160 { "! " } else { "" }}{bus.title} {meters} m"
 }
 
+fn marshal_row(books: Model) -> Text {
+  if books.judged_now(:player) is some(judgment) {
+    return "The marshal would pay KSh {judgment.amount} now" + match judgment.verdict {
+      :paid => "."
+      :complaint(ticket) => ": {books.riders[ticket].name} will complain."
+      :too_close(bus) => ": {bus.title} is too close."
+    }
+  }
+
+  judgment = books.judgments.first_where(judgment => {
+    judgment.bus == :player and books.now_ms < judgment.at_ms + 3000
+  }) else return ""
+
+  match judgment.verdict {
+    :paid => "BONUS! The marshal pays KSh {judgment.amount}."
+    :complaint(ticket) => "NO BONUS. {books.riders[ticket].name} complained to the marshal."
+    :too_close(bus) => "NO BONUS. {bus.title} was too close."
+  }
+}
+
 fn expect_instruments(day: Shift, books: Model) {
   var frame = Frame.new((80, height))
   draw(edit frame, day)
@@ -48,6 +68,7 @@ fn expect_instruments(day: Shift, books: Model) {
   behind = nearest(rivals.map(((bus, lead)) => (bus, -lead)))
   expect words_on(frame, 0).starts_with("◀ {behind} behind {km_per_hour} km/h ")
   expect words_on(frame, 0).ends_with(" {nearest(rivals)} ahead ▶")
+  expect words_on(frame, 3) == marshal_row(books)
 
   if books.doors.get(:player) is some(door) {
     rider = books.riders[door.ticket]
@@ -60,7 +81,7 @@ fn expect_instruments(day: Shift, books: Model) {
   }
 }
 
-test "the totals, clock, gaps, seats and the fare that's called are right all through a shift" {
+test "the totals, clock, gaps, seats, bonus and the fare that's called are right all through a shift" {
   set_time_limit(120s)
   var errands = Set<(Bus, shift.Errand)>()
   for seed in 0..3 {
@@ -97,4 +118,64 @@ test "a gap is marked while it's under 160 m" {
 
   gaps = shown(Scene.new(:kenyatta, ahead, behind).day, 0)
   expect gaps.starts_with(start) and gaps.ends_with(end)
+}
+
+test "the bonus shows from the first boarding, and the verdict for 3 s beside the bell and the call" {
+  (ahead, behind, grudge, preview, verdict) = each(
+    (20_000, 16_000, Bus.simba, "KSh 60 now.", "BONUS! The marshal pays KSh 60."),
+    (
+      20_000,
+      15_999,
+      Bus.simba,
+      "KSh 0 now: Baraka is too close.",
+      "NO BONUS. Baraka was too close.",
+    ),
+    (9000, 9000, Bus.simba, "KSh 0 now: Simba is too close.", "NO BONUS. Simba was too close."),
+    (
+      30_000,
+      30_000,
+      Bus.player,
+      "KSh 0 now: Juma will complain.",
+      "NO BONUS. Juma complained to the marshal.",
+    ),
+    (
+      5000,
+      5000,
+      Bus.player,
+      "KSh 0 now: Juma will complain.",
+      "NO BONUS. Juma complained to the marshal.",
+    ),
+  )
+
+  var scene = Scene.new(:kenyatta, ahead, behind)
+  expect shown(scene.day, 3) == ""
+  scene.take_on("Amina", :prestige)
+  expect shown(scene.day, 3).starts_with("The marshal would pay KSh ")
+  scene.take_on("Juma", :adams, grudge: grudge)
+  scene.take_on("Kibet", :yaya)
+  expect shown(scene.day, 3) == "The marshal would pay {preview}"
+
+  scene.leave_bay()
+  for _ in 0..60 {
+    expect shown(scene.day, 3) == verdict
+    expect shown(scene.day, 1).ends_with("DING! 1 off")
+      and shown(scene.day, 2).contains("Amina rings")
+    scene.tick()
+  }
+
+  expect shown(scene.day, 3) == ""
+}
+
+test "the bonus that's shown follows the gaps, and a pass with no boarders has no verdict" {
+  var scene = Scene.new(:adams, 10_000, 40_000)
+  for _ in 0..3 { scene.take_on("Amina", :yaya) }
+  expect shown(scene.day, 3).contains("would pay KSh 0 ")
+  scene.hold_gaps(17_000, 33_000)
+  expect shown(scene.day, 3).contains("would pay KSh 60 ")
+
+  scene.leave_bay()
+  scene.reach(:adams)
+  expect shown(scene.day, 3) == ""
+  scene.leave_bay()
+  expect shown(scene.day, 3) == ""
 }

@@ -2,11 +2,11 @@ import ./bots
 import ./model { Model }
 
 const nose_column = 30
-const kerb_row = 8
+const kerb_row = 7
 
 // The street as it is in the smallest window.
 fn drawn(day: Shift) -> Frame {
-  var frame = Frame.new((80, 16))
+  var frame = Frame.new((80, 15))
   draw(edit frame, day)
   frame
 }

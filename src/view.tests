@@ -2,6 +2,7 @@
 import ./bots
 import ./fleet { Bus }
 import ./rivals { Driver }
+import ./route
 
 const up = "\x1b[A"
 const down = "\x1b[B"
@@ -186,4 +187,16 @@ test "Esc pauses, and drives on" {
   var rig = Rig.new()
   expect rig.press("\x1b", ticks: 2).contains("Paused")
   expect not rig.press("\x1b", ticks: 2).contains("Paused") and not rig.session.has_quit()
+}
+
+test "the top bar has the bonus at once, and a pause doesn't use up the verdict's time" {
+  var scene = shift.Scene.new(:kenyatta, 20_000, 16_000), rig = Rig.new()
+  for to in [route.Stop.prestige, :adams, :yaya] { scene.take_on("Amina", to) }
+  scene.leave_bay()
+  rig.game.day = scene.day
+  expect rig.screen().lines()[0].contains(" KSh 60 ")
+
+  _ = rig.press("p", ticks: 100)
+  expect rig.press("p", ticks: 59).contains("The marshal pays KSh 60.")
+  expect not rig.press("", ticks: 1).contains("The marshal pays")
 }
