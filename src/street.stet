@@ -11,6 +11,7 @@ import ./sprites
 
 const pavement: u8 = 180
 const skin: u8 = 52
+const marshal_coat: u8 = 202
 const clothes: List<u8> = [160, 21, 28, 90, 202, 25, 125]
 
 // The player's nose stays in `column`. The pavement is the two rows above `kerb_row`.
@@ -114,6 +115,8 @@ fn draw_stop(edit frame: Frame, camera: Camera, day: Shift, stop: Stop) {
     frame.put(pole, camera.kerb_row - row, "▌", ink(238, pavement))
   }
 
+  draw_marshal(edit frame, camera, stop)
+
   // The queue runs back from the far end of the bay.
   var place = 0
   for ticket, rider in day.service.riders {
@@ -126,6 +129,14 @@ fn draw_stop(edit frame: Frame, camera: Camera, day: Shift, stop: Stop) {
 
     place += 1
   }
+}
+
+// He stands at the far end of the bay, in an orange coat, and his sign is clear of the queue.
+fn draw_marshal(edit frame: Frame, camera: Camera, stop: Stop) {
+  column = camera.column_of(stop.bay_end())
+  frame.put(column - 1, camera.kerb_row - 3, " MARSHAL ", bold(black, marshal_coat))
+  frame.put(column, camera.kerb_row - 2, "☻", ink(skin, pavement))
+  frame.put(column, camera.kerb_row - 1, "█", ink(marshal_coat, pavement))
 }
 
 fn queue_column(camera: Camera, stop: Stop) -> Int { camera.column_of(stop.bay_end()) - 4 }

@@ -162,3 +162,13 @@ test "at any speed, the ◆ is in a painted bay exactly when braking would open 
 
   expect seen.size == 2
 }
+
+test "a marshal stands at the far end of each bay, and no queue hides him" {
+  crowded = shift.with_grudges(List.filled(20, some(Bus.player)))
+  for day in [crowded] + Stop.all.map(stop => shift.Scene.new(stop, 30_000, 30_000).day) {
+    frame = drawn(day)
+    end = row_of(frame, kerb_row).char_list().find_last_where(char => char == '▀')
+    expect end is not none and row_of(frame, kerb_row - 2).char_list().find('☻') == end
+    expect row_of(frame, kerb_row - 3).contains(" MARSHAL ")
+  }
+}
