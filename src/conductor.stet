@@ -1,5 +1,6 @@
 // What the conductor calls out, which is the most pressing thing that the player should know.
 import ./fleet { Bus }
+import ./marshals
 import ./route { Stop, meter }
 import ./shift { Shift }
 
@@ -22,6 +23,12 @@ fn rival_just_ahead(day: Shift) -> Bus? {
   if ahead.distance < close_gap and day.service.has_room(ahead.bus) { ahead.bus } else { none }
 }
 
+// The bus in front, if nothing but the gap to it is costing the bonus.
+fn rival_to_wait_for(day: Shift) -> Bus? {
+  :too_close(rival) = (try day.open_pass(:player)).verdict else return none
+  if marshals.is_too_close(day.spacing().behind(:player)) { none } else { rival }
+}
+
 fn at_stop(day: Shift, stop: Stop) -> Remark {
   if day.doorway(:player) is some(doorway) {
     rider = day.service.riders[doorway.ticket]
@@ -35,11 +42,19 @@ fn at_stop(day: Shift, stop: Stop) -> Remark {
     }
   }
 
-  if not day.service.has_room(:player) { return say(:good, "Imejaa! We're full. Press → to go.") }
-  if day.service.has_riders_left_for(:player, stop) {
+  has_room = day.service.has_room(:player)
+  if has_room and day.service.has_riders_left_for(:player, stop) {
     return say(:good, "Ngoja! There are riders here for us. Keep the door open.")
   }
 
+  if rival_to_wait_for(day) is some(rival) {
+    return say(
+      :urgent,
+      "Pole pole! Let {rival.title} get away, and wait for the marshal to pay us.",
+    )
+  }
+
+  if not has_room { return say(:good, "Imejaa! We're full. Press → to go.") }
   if day.service.first_with_room(stop) is some(first) and first != :player {
     return say(:urgent, "{first.title} stopped first, and gets the queue. Overtake, or let it go?")
   }

@@ -1,6 +1,8 @@
 import ./bots
+import ./model { Model }
 import ./riders
 import ./rivals { Driver }
+import ./shift { Scene }
 
 test "over a shift, the conductor covers each situation, and fits the narrowest screen" {
   var said = Set<Text>()
@@ -18,7 +20,9 @@ test "over a shift, the conductor covers each situation, and fits the narrowest 
   }
 
   expect said.all(text => text.char_count() < 80)
-  for words in ["gets on for", "pays 30 bob", "rings for", "taking our riders", "Beba, beba"] {
+  for words in [
+    "gets on for", "pays 30 bob", "rings for", "taking our riders", "Beba, beba", "marshal",
+  ] {
     expect said.any(text => text.contains(words))
   }
 }
@@ -57,4 +61,74 @@ test "his advice holds all the while that the bus in front is boarding a crowd o
     _ = check_advice(day)
     day.tick()
   }
+}
+
+fn suggests_waiting(day: Shift) -> Bool { remark(day).text.contains("wait for the marshal") }
+
+test "he suggests waiting for the marshal when only the gap ahead is costing the bonus" {
+  (boarders, grudge, ahead, behind, suggests) = each(
+    (2, Bus.simba, 14_000, 40_000, true),
+    (2, Bus.simba, 15_999, 16_000, true),
+    (2, Bus.simba, 5000, 40_000, true),
+    (14, Bus.simba, 14_000, 40_000, true),
+    (2, Bus.simba, 14_000, 10_000, false),
+    (2, Bus.simba, 14_000, 15_999, false),
+    (2, Bus.simba, 40_000, 10_000, false),
+    (2, Bus.simba, 16_000, 40_000, false),
+    (0, Bus.simba, 14_000, 40_000, false),
+    (2, Bus.player, 14_000, 40_000, false),
+  )
+
+  var scene = Scene.new(:prestige, ahead, behind)
+  for _ in 0..boarders {
+    scene.take_on("Amina", :yaya, grudge: grudge)
+    expect not suggests_waiting(scene.day)
+  }
+
+  scene.wait_for_door()
+  expect suggests_waiting(scene.day) == suggests
+
+  scene.day.speed_up()
+  scene.tick()
+  expect not suggests_waiting(scene.day)
+}
+
+test "a full bus is never told to keep the door open for those that it can't take" {
+  (ahead, words) = each((14_000, "wait for the marshal"), (30_000, "We're full"))
+  var scene = Scene.new(:prestige, ahead, 40_000)
+  for _ in 0..14 { scene.take_on("Amina", :yaya) }
+  scene.wait_for_door()
+  scene.add_to_queue("Kibet", :yaya)
+  expect remark(scene.day).text.contains(words)
+}
+
+test "keeping the door open comes before waiting for the marshal" {
+  var scene = Scene.new(:prestige, 14_000, 40_000)
+  scene.take_on("Amina", :yaya)
+  scene.wait_for_door()
+  scene.add_to_queue("Kibet", :yaya)
+  expect remark(scene.day).text.contains("Keep the door open")
+}
+
+test "all through a shift, he mentions the marshal just when the model says" {
+  set_time_limit(120s)
+  var suggestions = 0
+  for seed in 0..4 {
+    var day = Shift.new(seed), player = bots.Erratic.new(seed), books = Model.new(day)
+    while not day.is_over() {
+      player.take_turn(edit day)
+      books.tick(edit day)
+      is_worth_waiting = books.stopped.any(call => call.0 == :player)
+        and books.boarders.get(:player) is some(tickets)
+        and tickets.all(ticket => books.riders[ticket].grudge != :player)
+        and books.gaps(:player, 1).any(other => other.1 < 16_000)
+        and books.gaps(:player, -1).all(other => other.1 >= 16_000)
+
+      expect remark(day).text.contains("marshal")
+        == (is_worth_waiting and check_advice(day) == false)
+      if suggests_waiting(day) { suggestions += 1 }
+    }
+  }
+
+  expect suggestions > 0
 }

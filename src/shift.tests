@@ -99,11 +99,16 @@ pub fn Scene.tick(edit self) {
   @day.tick()
 }
 
-// A rider turns up where the bus is standing, and steps into its doorway once that's free.
-pub fn Scene.take_on(edit self, name: Str, to: Stop, grudge: Bus? = none) {
+// A rider turns up where the bus is standing.
+pub fn Scene.add_to_queue(edit self, name: Str, to: Stop, grudge: Bus? = none) {
   stop = @day.service.standing_at(@bus) else panic("the bus is at a stop")
   @day.service.arrive(name, stop, to, grudge: grudge)
-  while @day.service.queue_size(stop) > 0 { @tick() }
+}
+
+// The same, and they step into its doorway once that's free.
+pub fn Scene.take_on(edit self, name: Str, to: Stop, grudge: Bus? = none) {
+  @add_to_queue(name, to, grudge)
+  while @day.service.riders.any(rider => rider.place == :waiting) { @tick() }
 }
 
 pub fn Scene.wait_for_door(edit self) {
