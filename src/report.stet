@@ -1,4 +1,4 @@
-// The end of a shift: everyone's fares, who will remember the player, and the chart.
+// The end of a shift: everyone's fares and bonuses, who will remember the player, and the chart.
 import extra/tui { Frame }
 import ./chart
 import ./fleet { Bus }
@@ -8,14 +8,14 @@ import ./shift { Shift }
 
 const chart_top = 10
 const rows_below_chart = 2
-const longest_bar = 24
+const longest_bar = 18
 const names_shown = 3
 
 pub fn draw(edit frame: Frame, day: Shift, seed: Int) {
   for row in 0..frame.rows { paint.fill_row(edit frame, row, black) }
   paint.fill_row(edit frame, 0, paint.livery(:player).body)
   frame.put(1, 0, headline(day), bold(black, paint.livery(:player).body))
-  draw_fares(edit frame, day)
+  draw_earnings(edit frame, day)
   draw_complaints(edit frame, day)
 
   frame.put(1, chart_top - 1, "The gaps round the loop. ", bold(white))
@@ -37,27 +37,29 @@ pub fn draw(edit frame: Frame, day: Shift, seed: Int) {
 }
 
 fn headline(day: Shift) -> Text {
-  takings = day.service.takings(:player)
-  rivals = fleet.rivals.map(bus => day.service.takings(bus))
-  place = ["first", "second", "third", "last"][rivals.count(other => other > takings)]
-  joint = if rivals.has(takings) { "joint " } else { "" }
-  "SHIFT OVER   You took KSh {takings.with_commas()}, and came {joint}{place}."
+  total = day.total(:player)
+  rivals = fleet.rivals.map(bus => day.total(bus))
+  place = ["first", "second", "third", "last"][rivals.count(other => other > total)]
+  joint = if rivals.has(total) { "joint " } else { "" }
+  "SHIFT OVER   You took KSh {total.with_commas()}, and came {joint}{place}."
 }
 
-fn draw_fares(edit frame: Frame, day: Shift) {
-  frame.put(1, 2, "Matatu     Paid  Too far  Aboard    KSh", ink(gray))
-  ranking = Bus.all.sorted_by(bus => -day.service.takings(bus))
-  best = day.service.takings(ranking[0])
+fn draw_earnings(edit frame: Frame, day: Shift) {
+  frame.put(1, 2, "Matatu     Paid  Too far  Aboard  Fares  Bonus  Total  (KSh)", ink(gray))
+  ranking = Bus.all.sorted_by(bus => -day.total(bus))
+  best = day.total(ranking[0])
   for place, bus in ranking {
-    takings = day.service.takings(bus)
+    total = day.total(bus)
     paid = day.service.riders.count(rider => rider.has_paid(bus))
     frame.put(1, 3 + place, bus.title.pad_end(9), bold(paint.livery(bus).body))
     frame.append("{paid}".pad_start(6), ink(white))
     frame.append("{day.service.carried_too_far(bus).size}".pad_start(9), ink(white))
     frame.append("{day.service.load(bus)}".pad_start(8), ink(white))
-    frame.append(takings.with_commas().pad_start(7) + "  ", bold(white))
-    if takings > 0 {
-      frame.append("▆".repeat((takings * longest_bar).ceil_div(best)), ink(paint.livery(bus).body))
+    frame.append(day.service.takings(bus).with_commas().pad_start(7), ink(white))
+    frame.append(day.marshals.bonus(bus).with_commas().pad_start(7), ink(white))
+    frame.append(total.with_commas().pad_start(7) + "  ", bold(white))
+    if total > 0 {
+      frame.append("▆".repeat((total * longest_bar).ceil_div(best)), ink(paint.livery(bus).body))
     }
 
     if bus == :player { frame.append(" ◀ you", ink(white)) }

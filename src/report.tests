@@ -10,25 +10,30 @@ fn carried_too_far(books: Model, bus: Bus) -> List<Rider> {
   })
 }
 
-fn expect_report(day: Shift, books: Model) {
+// The report in the smallest window, with one space between words.
+fn drawn(day: Shift) -> List<Text> {
   var frame = Frame.new((80, 24))
   draw(edit frame, day, 1)
-  lines = frame.text().lines().map(line => line.words().list().join(" "))
+  frame.text().lines().map(line => line.words().list().join(" "))
+}
 
-  own = books.takings(:player)
-  place = ["first", "second", "third", "last"][Bus.all.count(bus => books.takings(bus) > own)]
-  joint = if Bus.all.count(bus => books.takings(bus) == own) > 1 { "joint " } else { "" }
+fn expect_report(day: Shift, books: Model) {
+  lines = drawn(day)
+  own = books.total(:player)
+  place = ["first", "second", "third", "last"][Bus.all.count(bus => books.total(bus) > own)]
+  joint = if Bus.all.count(bus => books.total(bus) == own) > 1 { "joint " } else { "" }
   expect lines[0] == "SHIFT OVER You took KSh {own.with_commas()}, and came {joint}{place}."
 
-  expect lines[2] == "Matatu Paid Too far Aboard KSh"
-  ranking = Bus.all.sorted_by(bus => -books.takings(bus))
+  expect lines[2] == "Matatu Paid Too far Aboard Fares Bonus Total (KSh)"
+  ranking = Bus.all.sorted_by(bus => -books.total(bus))
   for row, bus in ranking {
-    takings = books.takings(bus)
+    total = books.total(bus)
     paid = books.errands.count(errand => errand == (bus, :paying))
     too_far = carried_too_far(books, bus).size
-    bar_length = (24 * takings).ceil_div(max(books.takings(ranking[0]), 1))
-    cells = "{bus.title} {paid} {too_far} {books.load(bus)} {takings.with_commas()}"
-    bar = if takings > 0 { " " + "▆".repeat(bar_length) } else { "" }
+    bar_length = (18 * total).ceil_div(max(books.total(ranking[0]), 1))
+    money = [books.takings(bus), books.bonus(bus), total].map(amount => amount.with_commas())
+    cells = "{bus.title} {paid} {too_far} {books.load(bus)} {money.join(" ")}"
+    bar = if total > 0 { " " + "▆".repeat(bar_length) } else { "" }
     expect lines[3 + row] == cells + bar + if bus == :player { " ◀ you" } else { "" }
   }
 
@@ -62,4 +67,13 @@ test "the figures in the report are right, whenever the shift is finished" {
   }
 
   expect books.errands.has((:player, :paying)) and books.errands.has((:player, :storming_off))
+}
+
+test "the headline, places, ties and bars go by fares and bonuses together" {
+  lines = drawn(shift.with_money([(1500, 400), (1800, 100), (1850, 0), (900, 60)]))
+  expect lines[0] == "SHIFT OVER You took KSh 1,900, and came joint first."
+  expect lines[3] == "Mambo Poa 30 0 0 1,500 400 1,900 {"▆".repeat(18)} ◀ you"
+  expect lines[4] == "Simba 36 0 0 1,800 100 1,900 {"▆".repeat(18)}"
+  expect lines[5] == "Moxie 37 0 0 1,850 0 1,850 {"▆".repeat(18)}"
+  expect lines[6] == "Baraka 18 0 0 900 60 960 {"▆".repeat(10)}"
 }

@@ -57,6 +57,34 @@ pub fn behind_simba(crowd: Int) -> Shift {
   shift
 }
 
+// Each bus has earned these fares and this bonus, from riders who paid KSh 50 each.
+pub fn with_money(amounts: [(Int, Int)]) -> Shift {
+  var shift = with_queue([])
+  var (service, book) = (shift.service, shift.marshals)
+  for at, bus in Bus.all {
+    (fares, bonus) = amounts[at]
+    home = route.coming_stop(shift.vehicle(bus).nose)
+    for trip in 0..fares / 50 {
+      service.arrive(
+        "Juma",
+        home,
+        home.after(3),
+        grudge: if trip < bonus / 20 { none } else { bus },
+      )
+      _ = service.board(bus)
+      book.judge(bus, service.riders, shift.spacing(), 0)
+      for stop in [home.after(3), home] {
+        service.pull_out(bus)
+        service.pull_in(bus, stop)
+        _ = service.let_off(bus)
+      }
+    }
+  }
+
+  (shift.service, shift.marshals) = (service, book)
+  shift
+}
+
 // Follows one bus along an empty road, where nobody turns up unasked. Two of the other buses are
 // held `ahead` and `behind` by just these distances, and the third is across the loop. For the
 // player, Simba is ahead and Baraka is behind.

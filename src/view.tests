@@ -94,15 +94,15 @@ test "a rider rings, and bangs on the roof once the bus has passed their stop" {
   expect screen.contains("{rider.name} bangs on the roof: \"You've passed {rider.to.title}!\"")
 }
 
-test "the report has each bus's fares, and the chart" {
+test "the report has each bus's total, and the chart" {
   var rig = Rig.new()
   rig.game = App { seed: 1, day: bots.play(1, :like_a_rival), phase: :report }
   screen = rig.screen()
-  service = rig.game.day.service
-  expect screen.contains("You took KSh {service.takings(:player).with_commas()}")
+  day = rig.game.day
+  expect screen.contains("You took KSh {day.total(:player).with_commas()}")
   for bus in Bus.all {
     row = screen.lines()[3..7].first_where(line => line.contains(bus.title)) else panic("no {bus}")
-    expect row.contains(" {service.takings(bus).with_commas()}  ▆")
+    expect row.contains(" {day.total(bus).with_commas()}  ▆")
   }
 
   expect screen.contains("carried nobody past") and screen.contains("5 min")
@@ -116,7 +116,10 @@ test "the report names a rider who was carried too far" {
   for _ in 0..1200 { rig.game.tick() }
   [rider] = rig.game.day.service.carried_too_far(:player) else panic("one rider boarded")
   screen = rig.press("pf")
-  expect screen.contains("{rider.name} won't forget") and screen.contains("KSh 0, and came last")
+  expect screen.contains("{rider.name} won't forget") and screen.contains("KSh 20, and came last")
+
+  // That's the bonus for boarding them, and no fare.
+  expect screen.contains("Mambo Poa     0        1       1      0     20     20  ▆")
 }
 
 test "from the report, R drives the same shift again and N drives the next" {
