@@ -4,11 +4,14 @@
 import extra/tui { Frame }
 import ./bunching { Spacing }
 import ./fleet { Bus }
-import ./paint { bold, gray, ink }
+import ./paint { bold, gray, green, ink }
+import ./road { ticks_per_second }
 import ./route { loop_length }
 
 // Room for a bus's name at each end of its line.
 const margin = 10
+
+pub const paid_mark = "▲"
 
 // A Braille character is a grid of 2 by 4 dots, with a bit for each.
 const blank_braille: u32 = 0x2800
@@ -25,12 +28,14 @@ fn Plot.dot_row(self, spacing: Spacing, bus: Bus) -> Int {
   @height - 1 - place * @height / loop_length
 }
 
-// `history` has a spacing for each second. The frame's last row is for the time axis.
-pub fn draw(edit frame: Frame, history: [Spacing]) {
+// `history` has a spacing for each second, and `paid_ticks` is when the player got a bonus. The
+// frame's last two rows are for the time axis and its labels.
+pub fn draw(edit frame: Frame, history: [Spacing], paid_ticks: [Size]) {
   require not history.is_empty()
+  require paid_ticks.all(tick => 0 < tick <= (history.size - 1) * ticks_per_second)
 
   for row in 0..frame.rows { paint.fill_row(edit frame, row, paint.black) }
-  (columns, rows) = (frame.columns - 2 * margin, frame.rows - 1)
+  (columns, rows) = (frame.columns - 2 * margin, frame.rows - 2)
   if columns < 1 or rows < Bus.all.size { return }
 
   // The loop is cut in its emptiest part, so that the final bunch is in the middle of the chart.
@@ -50,7 +55,7 @@ pub fn draw(edit frame: Frame, history: [Spacing]) {
 
   draw_names(edit frame, plot, history[0], 1)
   draw_names(edit frame, plot, last, margin + columns + 1)
-  draw_axis(edit frame, columns, history.size - 1)
+  draw_axis(edit frame, columns, history.size - 1, paid_ticks)
 }
 
 fn trace_lines(plot: Plot, history: [Spacing]) -> Map<(Int, Int), Cell> {
@@ -91,10 +96,18 @@ fn draw_names(edit frame: Frame, plot: Plot, spacing: Spacing, column: Int) {
   }
 }
 
-fn draw_axis(edit frame: Frame, columns: Int, seconds: Int) {
-  row = frame.rows - 1
+// The labels are below the line, so that they and the marks can't hide each other.
+fn draw_axis(edit frame: Frame, columns: Int, seconds: Int, paid_ticks: [Size]) {
+  row = frame.rows - 2
   frame.put(margin, row, "└{"─".repeat(columns - 1)}", ink(240))
   for minute in 1..=seconds / 60 {
-    frame.put(margin + (columns - 1) * minute * 60 / seconds, row, "┴ {minute} min ", ink(gray))
+    column = margin + (columns - 1) * minute * 60 / seconds
+    frame.put(column, row, "┬", ink(gray))
+    frame.put(column, row + 1, "{minute} min", ink(gray))
+  }
+
+  for tick in paid_ticks {
+    column = margin + (columns - 1) * tick / (seconds * ticks_per_second)
+    frame.put(column, row, paid_mark, bold(green))
   }
 }

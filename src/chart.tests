@@ -1,6 +1,6 @@
-fn drawn(history: [Spacing], size: (Int, Int) = (40, 9)) -> List<Text> {
+fn drawn(history: [Spacing], size: (Int, Int) = (40, 10), paid_ticks: [Size] = []) -> List<Text> {
   var frame = Frame.new(size)
-  draw(edit frame, history)
+  draw(edit frame, history, paid_ticks)
   frame.text().lines().map(line => "{line}")
 }
 
@@ -14,7 +14,7 @@ test "buses that keep their spacing make four level lines, with the one in front
   lines = drawn(List.filled_by(61, second => spaced(loop_length / 4, second * 5000)))
   level = lines.filter(line => has_dots(line))
   expect level.size == 4 and level.all(line => line.char_list()[10..30].all(char => char != ' '))
-  expect lines[8].contains("1 min")
+  expect lines[9].contains("1 min")
 
   names = level.map(line => "{line.words().first() else ""}")
   expect (names + names).join(" ").contains("Baraka Moxie Simba You")
@@ -29,4 +29,11 @@ test "buses that bunch make lines that meet, and each keeps its name" {
 test "any history can be drawn at any size" (gaps: List<u16>, columns: u8, rows: u8) {
   history = [spaced(0, 0)] + gaps.map(gap => spaced(Int(gap), 3 * Int(gap)))
   expect drawn(history, (Int(columns), Int(rows))).size <= rows
+}
+
+test "each bonus is marked at its time, and hides no label" {
+  history = List.filled_by(301, second => spaced(loop_length / 4, second * 5000))
+  lines = drawn(history, (80, 12), [1, 1200, 1400, 3000, 6000])
+  expect lines[10] == "          ▲──────────▲─▲─────────┬─────▲─────┬───────────┬───────────▲"
+  expect lines[11] == "                     1 min       2 min       3 min       4 min       5 min"
 }

@@ -17,12 +17,15 @@ pub fn draw(edit frame: Frame, day: Shift, seed: Int) {
   frame.put(1, 0, headline(day), bold(black, paint.livery(:player).body))
   draw_earnings(edit frame, day)
   draw_complaints(edit frame, day)
+  passes = day.marshals.passes.filter(pass => pass.bus == :player)
+  paid_ticks = passes.filter(pass => pass.verdict == :paid).map(pass => pass.tick)
+  draw_passes(edit frame, paid_ticks.size, passes.size)
 
   frame.put(1, chart_top - 1, "The gaps round the loop. ", bold(white))
   frame.append("Where lines run together, the buses have bunched.", ink(gray))
   history = day.history + [day.spacing()]
   var area = Frame.new((frame.columns, max(frame.rows - chart_top - rows_below_chart, 0)))
-  chart.draw(edit area, history)
+  chart.draw(edit area, history, paid_ticks)
   frame.put_frame(0, chart_top, area)
 
   (first, last) = (history[0].widest_gap().length, day.spacing().widest_gap().length)
@@ -73,6 +76,14 @@ fn draw_complaints(edit frame: Frame, day: Shift) {
   }
 
   frame.put(1, 7, "{list_of(names)} won't forget being carried too far.", ink(red))
+}
+
+fn draw_passes(edit frame: Frame, paid: Int, passes: Int) {
+  if passes == 0 { return }
+  frame.put(1, 8, "Your passes with boarders: {paid} of {passes} paid.", ink(white))
+  if paid > 0 {
+    frame.append(" Each {chart.paid_mark} below marks a paid one.", ink(gray))
+  }
 }
 
 fn list_of(names: [Text]) -> Text {

@@ -45,6 +45,7 @@ fn expect_report(day: Shift, books: Model) {
       "{list_of(names)} won't forget being carried too far."
     }
 
+  expect_passes(lines, books)
   noses = books.vehicles[..4].map(vehicle => vehicle.nose).sorted()
   gaps = [
     noses[1] - noses[0],
@@ -53,6 +54,21 @@ fn expect_report(day: Shift, books: Model) {
     noses[0] + 128_000 - noses[3],
   ]
   expect lines[22].ends_with(" began at 320 m, and ended at {gaps.sorted()[3] / 100} m.")
+}
+
+fn expect_passes(lines: [Text], books: Model) {
+  judgments = books.judgments.filter(judgment => judgment.bus == :player)
+  paid = judgments.filter(judgment => judgment.amount > 0)
+  if judgments.is_empty() {
+    expect lines[8] == ""
+  } else {
+    expect lines[8].starts_with("Your passes with boarders: {paid.size} of {judgments.size} paid.")
+  }
+
+  // The axis has 60 cells, from the start of the shift to the end of its last second.
+  axis = lines[20].char_list()
+  marked = List.filled_by(60, cell => cell).filter(cell => axis[cell] == '▲')
+  expect marked == paid.map(judgment => 59 * judgment.at_ms / books.now_ms.round_up(1000))
 }
 
 test "the figures in the report are right, whenever the shift is finished" {

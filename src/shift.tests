@@ -57,9 +57,11 @@ pub fn behind_simba(crowd: Int) -> Shift {
   shift
 }
 
-// Each bus has earned these fares and this bonus, from riders who paid KSh 50 each.
+// In the first tick, each bus has earned these fares and this bonus, from riders who paid KSh 50
+// each.
 pub fn with_money(amounts: [(Int, Int)]) -> Shift {
   var shift = with_queue([])
+  (shift.ticks, shift.history) = (1, [shift.spacing()])
   var (service, book) = (shift.service, shift.marshals)
   for at, bus in Bus.all {
     (fares, bonus) = amounts[at]
@@ -72,7 +74,7 @@ pub fn with_money(amounts: [(Int, Int)]) -> Shift {
         grudge: if trip < bonus / 20 { none } else { bus },
       )
       _ = service.board(bus)
-      book.judge(bus, service.riders, shift.spacing(), 0)
+      book.judge(bus, service.riders, shift.spacing(), shift.ticks)
       for stop in [home.after(3), home] {
         service.pull_out(bus)
         service.pull_in(bus, stop)

@@ -203,3 +203,21 @@ test "the top bar has the bonus at once, and a pause doesn't use up the verdict'
   expect rig.press("p", ticks: 59).contains("The marshal pays KSh 60.")
   expect not rig.press("", ticks: 1).contains("The marshal pays")
 }
+
+test "a pass that's unfinished when the player ends the shift earns nothing, and isn't counted" {
+  var scene = shift.Scene.new(:kencom, 30_000, 30_000), rig = Rig.new()
+  for (boarders, ahead) in [(2, 30_000), (1, 10_000), (1, 30_000)] {
+    next = route.coming_stop(scene.day.vehicle(:player).nose).after(1)
+    scene.hold_gaps(ahead, 30_000)
+    for _ in 0..boarders { scene.take_on("Amina", next) }
+    scene.call_at(next)
+  }
+
+  for _ in 0..4 { scene.take_on("Kibet", :yaya) }
+  rig.game.day = scene.day
+  expect rig.screen().contains("would pay KSh 80 now")
+
+  lines = rig.press("pf").lines()
+  expect lines[3].starts_with(" Mambo Poa     4        0       4    120     60    180  ▆")
+  expect lines[8].contains("2 of 3 paid") and lines[20].count("▲") == 2
+}
