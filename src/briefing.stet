@@ -1,22 +1,28 @@
 // The opening screen, which says how to play.
 import extra/tui { Frame }
 import ./fleet { Bus, seats }
+import ./marshals { bonus_per_rider }
 import ./paint { black, bold, gray, ink, white, yellow }
+import ./route { meter }
 import ./sprites
 
 const width = 74
 const height = 24
+const least_gap_meters = marshals.least_gap / meter
 
 const story: List<Text> = [
   "You drive Mambo Poa, the yellow one, round a Nairobi loop for five minutes.",
   "The bus in front finds the crowds, but loses time boarding them. The ones",
-  "behind run fast and empty. Overtake, or hang back: take the most fares.",
+  "behind run fast and empty. Overtake, or hang back: take the most money.",
   "",
   "• Stop in a yellow bay, in the kerb lane, and the door opens. The ◆ ahead",
   "  of you is where you'd stop if you braked now.",
   "• Riders board the first bus that stopped with room. You have {seats} seats.",
   "• They ring for their stop, and pay there. Carry one too far, and you get",
   "  nothing but an earful.",
+  "• A marshal stands at the end of each bay. Pass him with {least_gap_meters} m or more to",
+  "  the matatus ahead and behind, and he pays KSh {bonus_per_rider} for each rider who just",
+  "  got on, unless one has a grudge against you. A ! marks a gap that's short.",
 ]
 
 const controls = [
@@ -31,24 +37,37 @@ const controls = [
 pub fn draw(edit frame: Frame) {
   for row in 0..frame.rows { paint.fill_row(edit frame, row, black) }
   (left, top) = ((frame.columns - width) / 2, (frame.rows - height) / 2)
-  frame.put(left + 14, top + 1, "T H E   G A P   B E T W E E N   M A T A T U S", bold(yellow))
+  frame.put(left + 14, top, "T H E   G A P   B E T W E E N   M A T A T U S", bold(yellow))
 
-  for row in 0..sprites.height { paint.fill_row(edit frame, top + 3 + row, paint.tarmac) }
+  for row in 0..sprites.height { paint.fill_row(edit frame, top + 1 + row, paint.tarmac) }
   for (bus, column, load) in [
     (Bus.player, 0, 0),
     (Bus.simba, 15, 0),
     (Bus.moxie, 30, 1),
     (Bus.baraka, 60, seats),
   ] {
-    sprites.draw(edit frame, :matatu(bus), left + column, top + 3)
-    sprites.draw_details(edit frame, bus, load, false, left + column, top + 3)
+    sprites.draw(edit frame, :matatu(bus), left + column, top + 1)
+    sprites.draw_details(edit frame, bus, load, false, left + column, top + 1)
   }
 
-  for row, line in story { frame.put(left, top + 8 + row, line, ink(white)) }
+  for row, line in story { frame.put(left, top + 6 + row, line, ink(white)) }
   for at, (key, action) in controls {
-    frame.put(left + 38 * (at % 2), top + 18 + at / 2, key.pad_end(8), bold(white))
+    frame.put(left + 38 * (at % 2), top + 19 + at / 2, key.pad_end(8), bold(white))
     frame.append(action, ink(gray))
   }
 
-  frame.put(left + 19, top + 22, " Press Enter to start, or Q to quit ", bold(black, yellow))
+  frame.put(left + 19, top + 23, " Press Enter to start, or Q to quit ", bold(black, yellow))
+}
+
+test "the opening screen explains the marshals, and all of it fits the smallest window" {
+  var frame = Frame.new((80, 24))
+  draw(edit frame)
+  screen = frame.text()
+  expect story.all(line => screen.contains(line))
+  expect controls.all(((key, action)) => screen.contains(key.pad_end(8) + action))
+  for words in [
+    "T H E   G A P", "MAMBO POA", "marshal", "160 m", "KSh 20", "grudge", "Press Enter",
+  ] {
+    expect screen.contains(words)
+  }
 }
