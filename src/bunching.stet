@@ -9,11 +9,22 @@ pub data Spacing { noses: List<Spot>, progress: Int = 0 }
 pub data Neighbor { bus: Bus, distance: Int }
 
 pub fn Spacing.ahead_of(self, bus: Bus) -> Neighbor {
+  claim result.bus != bus and result.distance == lead(@noses, result.bus, bus)
+  claim every other: Bus { other == bus or result.distance <= lead(@noses, other, bus) }
+
   @nearest(bus, other => route.distance(@noses[Int(bus)], other))
 }
 
 pub fn Spacing.behind(self, bus: Bus) -> Neighbor {
+  claim result.bus != bus and result.distance == lead(@noses, bus, result.bus)
+  claim every other: Bus { other == bus or result.distance <= lead(@noses, bus, other) }
+
   @nearest(bus, other => route.distance(other, @noses[Int(bus)]))
+}
+
+// How far one bus is in front of another, nose to nose round the loop.
+pub spec fn lead(noses: [Spot], front: Bus, back: Bus) -> Int {
+  ((noses.get(Int(front)) else 0) - (noses.get(Int(back)) else 0)).floor_mod(route.loop_length)
 }
 
 // A stretch of road with no bus on it.
