@@ -7,7 +7,7 @@ import random
 import ./bunching { Spacing }
 import ./demand { Demand }
 import ./fleet { Bus }
-import ./marshals { Marshals, Pass }
+import ./marshals { Marshals, Pass, awarded, is_counted }
 import ./riders { Call, Rider, Service, earned, is_full, keeps_totals }
 import ./rivals { Driver }
 import ./road { Controls, Lane, Road, Speed, Vehicle, ticks_per_second }
@@ -75,6 +75,12 @@ pub type Shift {
       and @road == old @road
       and @service == old @service
       and @doorways == old @doorways
+      and @marshals == old @marshals
+  }
+
+  // This is true of a new shift, and so always. It's broken only partway through a tick.
+  claim every pub method {
+    if counts_at_bay_ends(old self) { counts_at_bay_ends(self) }
   }
 
 // The buses begin empty and evenly spaced, each standing at a stop.
@@ -82,6 +88,8 @@ pub fn Shift.new(seed: Int) -> Shift {
   claim every rider in result.service.riders {
     rider.place == :waiting and not rider.was_carried_past
   }
+
+  claim result.marshals.passes.is_empty() and counts_at_bay_ends(result)
 
   var rng = random.new(seed), service = Service.new(), street = Road.new()
   for at, bus in Bus.all {
@@ -118,7 +126,11 @@ pub fn Shift.spacing(self) -> Spacing {
 }
 
 // A bus's fares and bonuses together.
-pub fn Shift.total(self, bus: Bus) -> Int { @service.takings(bus) + @marshals.bonus(bus) }
+pub fn Shift.total(self, bus: Bus) -> Int {
+  claim result == earned(@service.riders, bus) + awarded(@marshals.passes, bus)
+
+  @service.takings(bus) + @marshals.bonus(bus)
+}
 
 // The bus's unfinished pass as it would be judged now, or none if nobody has boarded on it.
 pub fn Shift.open_pass(self, bus: Bus) -> Pass? {
@@ -177,6 +189,20 @@ pub fn Shift.tick(edit self) {
   claim every turn in 0..@service.calls.size {
     boards_fairly((old @service).riders, self, turn)
       and keeps_nobody_waiting((old @service).riders, self, turn)
+  }
+
+  // No bonus is taken back, and a pass is judged only as its bus leaves the bay where they boarded.
+  claim every bus: Bus {
+    awarded(@marshals.passes, bus) >= awarded((old @marshals).passes, bus)
+  }
+
+  claim adds_fair_passes((old @marshals).passes, self, (old self).spacing().noses)
+  claim if counts_at_bay_ends(old self) {
+    every pass in @marshals.passes[(old @marshals).passes.size..] {
+      every ticket in pass.boarders {
+        route.is_in_bay((old self).vehicle(pass.bus).nose, @service.riders[ticket].from)
+      }
+    }
   }
 
   before = @spacing()
@@ -255,8 +281,35 @@ fn Shift.work_doors(edit self) {
 
 // `noses` is where the buses were before they moved in this tick.
 fn Shift.judge_passes(edit self, noses: [Spot]) {
+  proved require noses.size == Bus.all.size
+
+  // Judging changes no fare, no rider and no vehicle.
+  claim identical(self, Shift { ..old self, marshals: @marshals })
+  claim every bus: Bus {
+    awarded(@marshals.passes, bus) >= awarded((old @marshals).passes, bus)
+  }
+
+  claim adds_fair_passes((old @marshals).passes, self, noses)
+  claim every bus: Bus {
+    if has_left_bay(noses[Int(bus)], @vehicle(bus).nose) {
+      marshals.is_settled(@marshals.passes, @service.riders, bus)
+    }
+  }
+
   for at, bus in Bus.all {
-    if route.bay_at(noses[at]) is not none and route.bay_at(@vehicle(bus).nose) is none {
+    invariant identical(self, Shift { ..old self, marshals: @marshals })
+    invariant every one: Bus {
+      awarded(@marshals.passes, one) >= awarded((old @marshals).passes, one)
+    }
+
+    invariant adds_fair_passes((old @marshals).passes, self, noses)
+    invariant every done: Bus {
+      if Int(done) < at and has_left_bay(noses[Int(done)], @vehicle(done).nose) {
+        marshals.is_settled(@marshals.passes, @service.riders, done)
+      }
+    }
+
+    if route.bay_at(noses[at]) is some(stop) and route.bay_at(@vehicle(bus).nose) != stop {
       @marshals.judge(bus, @service.riders, @spacing(), @ticks)
     }
   }

@@ -167,3 +167,47 @@ spec fn keeps_nobody_waiting(before: [Rider], after: Shift, turn: Int) -> Bool {
           and not (is_full(before, earlier.bus) and is_full(after.service.riders, earlier.bus))
       })
 }
+
+spec fn has_left_bay(before: Spot, after: Spot) -> Bool {
+  any stop in Stop.all {
+    route.is_in_bay(before, stop) and not route.is_in_bay(after, stop)
+  }
+}
+
+// The earlier passes stand. Each new one is for a bus whose nose has just left a bay, and is judged
+// by where all the buses are now. `noses` is where they were.
+spec fn adds_fair_passes(earlier: [Pass], after: Shift, noses: [Spot]) -> Bool {
+  passes = after.marshals.passes
+  earlier.size <= passes.size and every at, pass in passes {
+    if at < earlier.size {
+      pass == earlier[at]
+    } else {
+      pass.tick == after.ticks
+        and has_left_bay(noses.get(Int(pass.bus)) else 0, after.vehicle(pass.bus).nose)
+        and marshals.is_fair(
+          pass,
+          earlier,
+          after.service.riders,
+          Bus.all.map(bus => after.vehicle(bus).nose),
+        )
+    }
+  }
+}
+
+// No marshal has counted anyone who is yet to board. Everyone who has boarded has been counted,
+// unless their bus is still in the bay where they got on.
+spec fn counts_at_bay_ends(shift: Shift) -> Bool {
+  (passes, everyone) = (shift.marshals.passes, shift.service.riders)
+  every pass in passes {
+    every ticket in pass.boarders {
+      ticket < everyone.size and everyone[ticket].place != :waiting
+    }
+  }
+    and every ticket, rider in everyone {
+      rider.place == :waiting
+        or is_counted(passes, ticket)
+        or (rider.place is :aboard(bus)
+          and not rider.was_carried_past
+          and route.is_in_bay(shift.vehicle(bus).nose, rider.from))
+    }
+}
