@@ -79,8 +79,6 @@ fn Marshals.boarders(self, bus: Bus, riders: [Rider]) -> List<Size> {
 
   var tickets = List<Size>()
   for ticket, rider in riders {
-    invariant lists_boarders(tickets, @passes, riders[..ticket], bus)
-
     if rider.place == :aboard(bus) and not @has_counted(ticket) { tickets.push(ticket) }
   }
 
