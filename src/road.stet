@@ -8,6 +8,9 @@ pub const ticks_per_second = 20
 // 80 km/h, which is where a matatu's speed governor cuts in.
 pub const top_speed = 111
 
+// 2 m a second.
+const backing_speed = 10
+
 const acceleration = 3
 const braking = 4
 
@@ -15,6 +18,9 @@ const braking = 4
 pub const clearance = 1 * meter
 
 pub type Speed = Int where 0 <= it <= top_speed
+
+// A speed that's negative for a vehicle that's backing.
+pub type Velocity = Int where -backing_speed <= it <= top_speed
 
 pub type Lane = kerb | outer
 
@@ -28,8 +34,13 @@ pub table length(kind: Kind) -> Int {
   :handcart  => 8 * meter
 }
 
-// `travelled` is the whole distance that it has driven.
-pub data Vehicle { kind: Kind, lane: Lane, nose: Spot, speed: Speed = 0, travelled: Size = 0 }
+// `travelled` is the whole distance that it has driven, less any that it has backed.
+pub data Vehicle { kind: Kind, lane: Lane, nose: Spot, speed: Velocity = 0, travelled: Int = 0 }
+
+// The vehicle after a tick at this speed.
+fn Vehicle.moved(self, speed: Velocity) -> Vehicle {
+  Vehicle { ..self, speed, nose: route.spot_at(@nose + speed), travelled: @travelled + speed }
+}
 
 pub data Controls { lane: Lane, speed: Speed }
 
@@ -53,8 +64,9 @@ pub fn gap(follower: Vehicle, leader: Vehicle) -> Int {
   distance(follower.nose, leader.nose) - length(leader.kind)
 }
 
-// How far a vehicle goes if it brakes from now on.
-pub fn stopping_distance(speed: Speed) -> Int {
+// How far a vehicle goes if it brakes from now on. One that's backing halts at once.
+pub fn stopping_distance(speed: Velocity) -> Int {
+  if speed < 0 { return 0 }
   steps = speed / braking
   steps * speed - braking * steps * (steps + 1) / 2
 }
@@ -122,7 +134,7 @@ fn Road.safe_speed(self, index: Size, vehicle: Vehicle, wanted: Speed) -> Speed 
   speed
 }
 
-// Moves one vehicle for one tick.
+// Moves one vehicle forward for one tick. One that was backing starts from rest.
 pub fn Road.drive(edit self, index: Size, controls: Controls) {
   require index < @vehicles.size
 
@@ -140,15 +152,34 @@ pub fn Road.drive(edit self, index: Size, controls: Controls) {
     @vehicles == old @vehicles
   }
 
-  var vehicle = @vehicles[index]
+  var vehicle = copy @vehicles[index]
   if controls.lane != vehicle.lane and @fits(vehicle, controls.lane) {
     vehicle.lane = controls.lane
   }
 
-  wanted: Speed = controls.speed.clamp(vehicle.speed - braking, vehicle.speed + acceleration)
-  speed = @safe_speed(index, vehicle, wanted)
-  vehicle.speed = speed
-  vehicle.nose = route.spot_at(vehicle.nose + speed)
-  vehicle.travelled += speed
-  @vehicles[index] = vehicle
+  rolling = max(vehicle.speed, 0)
+  wanted: Speed = controls.speed.clamp(rolling - braking, rolling + acceleration)
+  @vehicles[index] = vehicle.moved(@safe_speed(index, vehicle, wanted))
+}
+
+// Moves one vehicle straight back for one tick. It stands still if that would hit anything, or make
+// it brake harder than it can.
+pub fn Road.back(edit self, index: Size) {
+  require index < @vehicles.size
+
+  vehicle = @vehicles[index]
+  backed = vehicle.moved(-backing_speed)
+  @vehicles[index] = if @is_clear_behind(index, backed) { backed } else { vehicle.moved(0) }
+}
+
+// Only a follower that's still rolling needs its clearance. One that has stopped can be backed
+// right up to.
+fn Road.is_clear_behind(self, index: Size, vehicle: Vehicle) -> Bool {
+  for at, other in @vehicles {
+    if at == index or other.lane != vehicle.lane { continue }
+    has_room = if other.speed > 0 { can_follow(other, vehicle) } else { gap(other, vehicle) >= 0 }
+    if not has_room { return false }
+  }
+
+  true
 }

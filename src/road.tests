@@ -66,3 +66,46 @@ test "a vehicle can't be put on top of another" {
   expect not road.add(matatu(:kerb, loop_length - 5 * meter, 0))
   expect road.add(matatu(:outer, 0, 0))
 }
+
+test "a vehicle backs at a steady 2 m a second, past the other lane and the start of the loop" {
+  var road = road_with([matatu(:kerb, meter, 0), Vehicle { kind: :lorry, lane: :outer, nose: 0 }])
+  for tick in 1..=20 {
+    road.back(0)
+    expect road.vehicles[0].travelled == -10 * tick
+  }
+
+  expect road.vehicles[0].nose == loop_length - meter
+}
+
+test "a vehicle that was backing halts at once, or goes forward from rest" {
+  (wanted, speed) = each((0, 0), (45, 3))
+  var road = road_with([matatu(:kerb, meter, 0)])
+  road.back(0)
+  road.drive(0, Controls { lane: :kerb, speed: wanted })
+  expect road.vehicles[0].speed == speed and road.vehicles[0].nose == 90 + speed
+}
+
+test "a vehicle backs as far as a parked one, and goes on once that has pulled out" {
+  lorry = Vehicle { kind: :lorry, lane: :kerb, nose: loop_length - 5 }
+  var road = road_with([matatu(:kerb, 16 * meter, 0), lorry])
+  for _ in 0..40 { road.back(0) }
+  expect gap(lorry, road.vehicles[0]) == 5 and road.vehicles[0].speed == 0
+
+  road.drive(1, Controls { lane: :outer, speed: 0 })
+  road.back(0)
+  expect road.vehicles[0].speed == -10
+}
+
+test "backing never makes a vehicle that's coming up behind brake harder than it can" {
+  car = Vehicle { kind: :car, lane: :kerb, nose: 37 * each(0..12), speed: each(0, 24, 88, 111) }
+  var road = road_with([matatu(:kerb, 35 * meter, 0), car])
+  for _ in 0..100 {
+    before = road.vehicles[1].speed
+    road.back(0)
+    road.drive(1, Controls { lane: :kerb, speed: top_speed })
+    expect before - road.vehicles[1].speed <= braking
+    expect gap(road.vehicles[1], road.vehicles[0]) >= 0
+  }
+
+  expect road.vehicles[0].travelled < 0
+}
