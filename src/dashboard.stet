@@ -7,7 +7,7 @@ import ./marshals { Pass }
 import ./paint { black, bold, gray, green, ink, red, white, yellow }
 import ./road
 import ./route { meter }
-import ./shift { Shift }
+import ./shift { Pace, Shift }
 
 pub const height = 5
 
@@ -64,7 +64,8 @@ fn draw_gaps(edit frame: Frame, day: Shift) {
 
   km_per_hour = (day.vehicle(:player).speed * road.ticks_per_second * 3600 + 50_000) / 100_000
   frame.put(frame.columns / 2 - 14, 0, "{km_per_hour}".pad_start(2) + " km/h", bold(white))
-  for at, pace in shift.Pace.all {
+  paces: List<Pace> = [if day.pace == :back { :back } else { :halt }, :slow, :fast]
+  for at, pace in paces {
     style = if pace == day.pace { bold(black, white) } else { ink(240) }
     label = if pace == day.pace { "[{pace.name}]" } else { " {pace.name} " }
     frame.put(frame.columns / 2 - 6 + 6 * at, 0, label, style)

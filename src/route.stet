@@ -54,6 +54,11 @@ pub fn bay_at(spot: Spot) -> Stop? {
 // The stop whose bay this spot is in, or else the next one along the road.
 pub fn coming_stop(spot: Spot) -> Stop { bay_at(spot) else Stop.all[spot / stop_spacing].after(1) }
 
+// How far a spot is beyond the last spot of the bay before it, or none if it's in a bay.
+pub fn overshoot(spot: Spot) -> Int? {
+  if bay_at(spot) is none { spot - Stop.all[spot / stop_spacing].bay_end() } else { none }
+}
+
 // In shillings.
 pub fn fare(from: Stop, to: Stop) -> Int {
   claim result > 0

@@ -11,6 +11,12 @@ test "a stop is still to come until its bay has been left" {
   expect coming_stop(Stop.serena.bay_end() + 1) == :kencom
 }
 
+test "an overshoot is measured from a bay's last spot" {
+  stop = each(Stop.all)
+  expect overshoot(stop.bay_end()) is none and overshoot(stop.bay_end() + 1) == 1
+  expect overshoot(spot_at(stop.bay_start() - 1)) == 126 * meter
+}
+
 test "distances go forward round the loop" {
   expect distance(5, 7) == 2 and distance(7, 7) == 0 and distance(7, 5) == loop_length - 2
 }

@@ -22,8 +22,11 @@ const gathering_ticks = 20 * ticks_per_second
 const speed_lost_per_rider = 2
 const slow_speed = 45
 
+// The player can back into a bay from this far past it.
+const longest_overshoot = 10 * meter
+
 // What the player is asking of the engine.
-pub type Pace = halt | slow | fast
+pub type Pace = back | halt | slow | fast
 
 // What a rider is doing in a doorway, and how long that holds the bus up.
 pub table Errand | ticks: Int {
@@ -138,7 +141,7 @@ pub fn Shift.open_pass(self, bus: Bus) -> Pass? {
 }
 
 pub fn Shift.speed_up(edit self) {
-  @pace = if @pace == :halt { :slow } else { :fast }
+  @pace = if @pace is :back | :halt { :slow } else { :fast }
 }
 
 pub fn Shift.slow_down(edit self) {
@@ -147,8 +150,24 @@ pub fn Shift.slow_down(edit self) {
 
 pub fn Shift.brake(edit self) { @pace = :halt }
 
-// The bus changes lanes as soon as there's room.
-pub fn Shift.steer(edit self, lane: Lane) { @wanted_lane = lane }
+// The bus changes lanes as soon as there's room. It backs only in a straight line.
+pub fn Shift.steer(edit self, lane: Lane) {
+  if @pace != :back { @wanted_lane = lane }
+}
+
+// A bus that was backing halts at once, so it counts as still without waiting for a tick.
+pub fn Shift.is_halted(self) -> Bool { @pace == :halt and @vehicle(:player).speed <= 0 }
+
+pub fn Shift.can_back_up(self) -> Bool {
+  bus = @vehicle(:player)
+  overshoot = route.overshoot(bus.nose) else return false
+  @is_halted() and bus.lane == :kerb and overshoot <= longest_overshoot
+}
+
+// The bus backs until its nose is in the bay that it has just missed.
+pub fn Shift.back_up(edit self) {
+  if @can_back_up() { (@pace, @wanted_lane) = (:back, :kerb) }
+}
 
 pub fn Shift.tick(edit self) {
   require not @is_over()
@@ -220,7 +239,7 @@ fn Shift.drive_vehicles(edit self) {
   claim marks_carried_past(old self, self) and keeps_totals(old @service, @service)
   claim keeps_turns((old @service).calls, @service.calls)
 
-  if @clear_doorway(:player) { @drive_bus(:player, @player_controls()) }
+  if @clear_doorway(:player) { @drive_player() }
   for at, bus in fleet.rivals {
     invariant have_moved(old self, self, at + 1)
     invariant keeps_turns((old @service).calls, @service.calls)
@@ -315,14 +334,21 @@ fn Shift.judge_passes(edit self, noses: [Spot]) {
   }
 }
 
-fn Shift.player_controls(self) -> Controls {
-  match @pace {
+fn Shift.drive_player(edit self) {
+  proved require @doorways[Int(Bus.player)] is none
+
+  if @pace == :back and route.bay_at(@vehicle(:player).nose) is not none { @pace = :halt }
+  controls = match @pace {
+    // Backing neither leaves a bay nor stands in one, so there's nothing to tell the riders.
+    :back => return @road.back(Int(Bus.player))
     // Signaling to pull out doesn't shut the door.
     :halt if @service.standing_at(:player) is not none => Controls { lane: :kerb, speed: 0 }
     :halt => Controls { lane: @wanted_lane, speed: 0 }
     :slow => Controls { lane: @wanted_lane, speed: slow_speed }
     :fast => Controls { lane: @wanted_lane, speed: road.top_speed }
   }
+
+  @drive_bus(:player, controls)
 }
 
 fn loaded_top_speed(load: Int) -> Speed { road.top_speed - speed_lost_per_rider * load }

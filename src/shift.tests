@@ -167,6 +167,42 @@ pub fn Scene.call_at(edit self, stop: Stop) {
   @wait_for_door()
 }
 
+// Puts the player's bus at this spot, at halt and standing still.
+pub fn Scene.park(edit self, nose: Spot, lane: Lane = :kerb) {
+  @day.brake()
+  @day.steer(lane)
+  @day.road = Road.new()
+  expect @day.road.add(Vehicle { kind: :matatu(:player), lane, nose })
+  @day.service.pull_out(:player)
+  @tick()
+}
+
+// Drives the player on through this stop's bay, and halts just this far past its last spot.
+pub fn Scene.overshoot(edit self, stop: Stop, distance: Int) {
+  @reach(stop)
+  @leave_bay()
+  @park(stop.bay_end() + distance)
+}
+
+// The player's empty bus has halted this far past Kenyatta's bay.
+pub fn Scene.past_bay(distance: Int, lane: Lane = :kerb) -> Scene {
+  var scene = Scene.new(:kenyatta, 30_000, 30_000)
+  scene.park(Stop.kenyatta.bay_end() + distance, lane)
+  scene
+}
+
+pub fn Scene.run(edit self, ticks: Int) {
+  for _ in 0..ticks { @tick() }
+}
+
+// Presses B, and returns how many ticks it takes for the nose to be in a bay.
+pub fn Scene.back_in(edit self) -> Int {
+  start = @day.ticks
+  @day.back_up()
+  while route.bay_at(@day.vehicle(:player).nose) is none { @tick() }
+  @day.ticks - start
+}
+
 fn Shift.run(edit self, ticks: Int) {
   for _ in 0..ticks { @tick() }
 }
@@ -491,4 +527,159 @@ test "a pass is judged in the shift's last tick, but not if it needs one more" {
   scene.day.go()
   while not scene.day.is_over() { scene.tick() }
   expect scene.money() == (0, bonus, bonus)
+}
+
+test "a rider whose stop was just missed pays once the bus has backed in, and has no grudge" {
+  var scene = Scene.new(:kencom, 30_000, 30_000)
+  scene.take_on("Amina", :kenyatta)
+  scene.overshoot(:kenyatta, 3 * meter)
+  expect scene.back_in() == 30
+
+  var day = copy scene.day
+  day.tick()
+  expect day.pace == :halt and day.vehicle(:player).nose == Stop.kenyatta.bay_end()
+  expect day.doorway(:player)?.errand == :paying and day.service.takings(:player) == 40
+  expect day.service.carried_too_far(:player).size == 1
+
+  day.run(demand.walk_back_ticks + 100)
+  expect day.service.riders.all(rider => rider.grudge is none)
+}
+
+test "the bus backs at 2 m a second into any bay, from up to 10 m past it" {
+  (stop, (distance, ticks)) =
+    (each(Stop.all), each((1, 1), (10, 1), (11, 2), (991, 100), (1000, 100)))
+  var scene = Scene.new(stop, 30_000, 30_000)
+  scene.overshoot(stop, distance)
+  expect scene.back_in() == ticks and scene.day.service.standing_at(:player) is none
+
+  scene.tick()
+  expect scene.day.service.standing_at(:player) == stop
+  expect scene.day.vehicle(:player).nose == stop.bay_end() + distance - 10 * ticks
+}
+
+test "B does nothing from 10.01 m past, in the outer lane, in a bay or short of one" {
+  (distance, lane) = each(
+    (1001, Lane.kerb),
+    (300, Lane.outer),
+    (0, Lane.kerb),
+    (-1500, Lane.kerb),
+    (-3599, Lane.kerb),
+  )
+
+  var scene = Scene.past_bay(distance, lane)
+  parked = scene.day.vehicle(:player)
+  scene.day.back_up()
+  expect scene.day.pace == :halt and scene.day.wanted_lane == lane
+  scene.run(20)
+  expect scene.day.vehicle(:player) == parked
+}
+
+test "B does nothing, then or later, while the bus is rolling forward or about to" {
+  var scene = Scene.past_bay(meter)
+  scene.day.speed_up()
+  scene.day.back_up()
+  scene.run(10)
+  scene.day.brake()
+  scene.day.back_up()
+  for _ in 0..40 {
+    scene.tick()
+    expect scene.day.vehicle(:player).speed >= 0
+  }
+
+  expect scene.day.can_back_up() and scene.day.vehicle(:player).travelled > 0
+}
+
+// The bus has been backing for 1 s, from this far past Kenyatta's bay.
+fn backing_from(distance: Int) -> Scene {
+  var scene = Scene.past_bay(distance)
+  scene.day.back_up()
+  scene.run(20)
+  scene
+}
+
+test "braking or slowing halts a backing bus at once, and another B takes it the rest of the way" {
+  var scene = backing_from(6 * meter)
+  if each(true, false) { scene.day.brake() } else { scene.day.slow_down() }
+  scene.run(each(0, 1, 40))
+  expect scene.day.vehicle(:player).nose == Stop.kenyatta.bay_end() + 4 * meter
+  expect scene.day.service.standing_at(:player) is none
+  expect scene.back_in() == 40
+}
+
+test "speeding up sends a backing bus forward from rest, at slow" {
+  var scene = backing_from(6 * meter)
+  scene.day.speed_up()
+  for tick in 1..=20 {
+    scene.tick()
+    expect scene.day.pace == :slow and scene.day.vehicle(:player).speed == min(3 * tick, 45)
+  }
+}
+
+test "backing cancels a lane change, and no other can be asked for until the door has opened" {
+  var scene = Scene.past_bay(2 * meter)
+  scene.day.steer(:outer)
+  scene.day.back_up()
+  for _ in 0..21 {
+    scene.day.steer(:outer)
+    scene.tick()
+  }
+
+  expect scene.day.service.standing_at(:player) == :kenyatta
+  scene.leave_bay()
+  expect scene.day.vehicle(:player).lane == :kerb
+}
+
+test "a rider for an earlier stop still storms off a bus that has backed in" {
+  var scene = Scene.new(:kencom, 30_000, 30_000)
+  scene.take_on("Juma", :community)
+  scene.take_on("Amina", :kenyatta)
+  scene.overshoot(:kenyatta, 2 * meter)
+  expect scene.back_in() == 20
+
+  scene.tick()
+  expect scene.day.doorway(:player) == Doorway { ticket: 0, errand: :storming_off, ticks_left: 40 }
+  expect scene.day.service.takings(:player) == 0
+  scene.run(40)
+  expect scene.day.doorway(:player) == Doorway { ticket: 1, errand: :paying, ticks_left: 8 }
+  expect scene.day.service.takings(:player) == 40
+}
+
+test "a bus that drove past a queue can back in for it, and be paid for one pass" {
+  var scene = Scene.new(:prestige, 30_000, 30_000)
+  for _ in 0..2 { scene.day.service.arrive("Amina", :adams, :yaya) }
+  scene.overshoot(:adams, 5 * meter)
+  expect scene.back_in() == 50
+
+  scene.tick()
+  scene.wait_for_door()
+  expect scene.day.service.load(:player) == 2 and scene.day.marshals.passes.is_empty()
+  scene.leave_bay()
+  expect scene.money() == (0, 40, 40) and scene.day.marshals.passes.size == 1
+}
+
+test "backing in and leaving again earns nothing more for the same boarder" {
+  (ahead, bonus) = each((30_000, 20), (10_000, 0))
+  var scene = Scene.new(:yaya, ahead, 30_000)
+  scene.take_on("Amina", :serena)
+  scene.overshoot(:yaya, meter)
+  scene.hold_gaps(30_000, 30_000)
+  expect scene.back_in() == 10
+
+  scene.tick()
+  scene.leave_bay()
+  expect scene.money() == (0, bonus, bonus) and scene.day.marshals.passes.size == 1
+}
+
+test "the bus waits for a rival that's in its way, and backs in once that has gone" {
+  end = Stop.kencom.bay_end()
+  var day = with_noses([end + 5 * meter, end - 11 * meter, 64_000, 96_000])
+  for _ in 0..3 { day.service.arrive("Juma", :kencom, :adams) }
+  day.back_up()
+  day.run(60)
+  expect day.pace == :back and day.vehicle(:player).speed == 0
+  expect day.vehicle(:player).nose == end + 3 * meter
+
+  while day.service.standing_at(:simba) is not none { day.tick() }
+  day.run(31)
+  expect day.service.standing_at(:player) == :kencom
 }
