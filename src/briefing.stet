@@ -19,7 +19,7 @@ const story: List<Text> = [
   "  of you is where you'd stop if you braked now.",
   "• Riders board the first bus that stopped with room. You have {seats} seats.",
   "• They ring for their stop, and pay there. Carry one too far, and you get",
-  "  nothing but an earful.",
+  "  nothing but an earful, unless you back up into their bay.",
   "• A marshal stands at the end of each bay. Pass him with {least_gap_meters} m or more to",
   "  the matatus ahead and behind, and he pays KSh {bonus_per_rider} for each rider who just",
   "  got on, unless one has a grudge against you. A ! marks a gap that's short.",
@@ -31,6 +31,7 @@ const controls = [
   ("↑ or W", "kerb lane, for stops"),
   ("↓ or S", "outer lane, to overtake"),
   ("Space", "brake to a halt"),
+  ("B", "back up into a missed bay"),
   ("P", "pause"),
 ]
 

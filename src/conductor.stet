@@ -70,9 +70,16 @@ fn on_the_road(day: Shift) -> Remark {
   bus = day.vehicle(:player)
   stop = route.coming_stop(bus.nose)
   ringing = day.ringing(:player)
-  if bus.speed == 0 and day.pace == :halt {
-    is_beside_bay = route.bay_at(bus.nose) is not none
-    advice = if is_beside_bay { "Press ↑ to reach the kerb." } else { "Press → to go on." }
+  if day.pace == :back { return say(:urgent, "Rudi, rudi!") }
+  if day.is_halted() {
+    advice = if route.bay_at(bus.nose) is not none {
+      "Press ↑ to reach the kerb."
+    } else if day.can_back_up() {
+      "Press B to back up."
+    } else {
+      "Press → to go on."
+    }
+
     return say(:urgent, "The door only opens in a yellow bay. {advice}")
   }
 

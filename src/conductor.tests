@@ -2,6 +2,7 @@ import ./bots
 import ./model { Model }
 import ./riders
 import ./rivals { Driver }
+import ./road { Lane }
 import ./shift { Scene }
 
 test "over a shift, the conductor covers each situation, and fits the narrowest screen" {
@@ -131,4 +132,18 @@ test "all through a shift, he mentions the marshal just when the model says" {
   }
 
   expect suggestions > 0
+}
+
+test "he says to press B just where it would work" {
+  (distance, lane, advice) = each(
+    (1, Lane.kerb, "Press B to back up."),
+    (1000, Lane.kerb, "Press B to back up."),
+    (1001, Lane.kerb, "Press → to go on."),
+    (300, Lane.outer, "Press → to go on."),
+    (-3599, Lane.kerb, "Press → to go on."),
+    (0, Lane.outer, "Press ↑ to reach the kerb."),
+  )
+
+  expect remark(Scene.past_bay(distance, lane).day).text
+    == "The door only opens in a yellow bay. {advice}"
 }

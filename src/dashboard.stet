@@ -44,6 +44,7 @@ pub fn draw(edit frame: Frame, day: Shift) {
     ("→", "faster"),
     ("←", "slower"),
     ("Space", "brake"),
+    ("B", "back up"),
     ("↑↓", "lane"),
     ("P", "pause"),
   ])
@@ -62,7 +63,8 @@ fn draw_gaps(edit frame: Frame, day: Shift) {
   text = "{gap_text(ahead)} ahead ▶"
   frame.put(frame.columns - 1 - text.char_count(), 0, text, gap_style(ahead))
 
-  km_per_hour = (day.vehicle(:player).speed * road.ticks_per_second * 3600 + 50_000) / 100_000
+  speed = day.vehicle(:player).speed.abs()
+  km_per_hour = (speed * road.ticks_per_second * 3600 + 50_000) / 100_000
   frame.put(frame.columns / 2 - 14, 0, "{km_per_hour}".pad_start(2) + " km/h", bold(white))
   paces: List<Pace> = [if day.pace == :back { :back } else { :halt }, :slow, :fast]
   for at, pace in paces {

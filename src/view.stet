@@ -85,6 +85,7 @@ fn driving_keys(edit day: Shift) {
   if ui.is_pressed(:up) or is_letter_pressed('w') { day.steer(:kerb) }
   if ui.is_pressed(:down) or is_letter_pressed('s') { day.steer(:outer) }
   if ui.is_pressed(:char(' ')) { day.brake() }
+  if is_letter_pressed('b') { day.back_up() }
 }
 
 // Caps Lock makes no difference.

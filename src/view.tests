@@ -221,3 +221,44 @@ test "a pass that's unfinished when the player ends the shift earns nothing, and
   expect lines[3].starts_with(" Mambo Poa     4        0       4    120     60    180  ▆")
   expect lines[8].contains("2 of 3 paid") and lines[20].count("▲") == 2
 }
+
+test "the opening screen and the row of keys list B" {
+  var rig = Rig.new()
+  expect rig.screen().lines()[23].trim()
+    == "→ faster   ← slower   Space brake   B back up   ↑↓ lane   P pause"
+
+  rig.game.phase = :briefing
+  expect rig.screen().contains("B       back up into a missed bay")
+}
+
+test "B backs into a missed bay, and the report has its rider under both Paid and Too far" {
+  var scene = shift.Scene.new(:kencom, 30_000, 30_000), rig = Rig.new()
+  scene.take_on("Amina", :kenyatta)
+  scene.overshoot(:kenyatta, 300)
+  rig.game.day = scene.day
+  expect rig.screen().contains("Press B to back up.")
+  expect rig.press(each("b", "B")).contains("Rudi, rudi!")
+
+  for _ in 0..30 {
+    screen = rig.press("", ticks: 1)
+    expect screen.contains("Rudi, rudi!") and screen.contains(" 7 km/h [back] slow  fast ")
+    expect not screen.contains("◆")
+  }
+
+  screen = rig.press("", ticks: 1)
+  expect screen.contains("Amina pays 40 bob.") and screen.contains(" 0 km/h [halt] slow  fast ")
+  expect rig.press("pf").contains("Mambo Poa     1        1       0     40 ")
+}
+
+test "the bus keeps backing through ↓, B and a pause, and then pulls away in the kerb lane" {
+  var rig = Rig.new()
+  rig.game.day = shift.Scene.past_bay(400).day
+  _ = rig.press("b", ticks: 20)
+  expect rig.press(down + "bp", ticks: 50).contains("Paused")
+  expect not rig.press("p", ticks: 19).contains("At Kenyatta")
+  expect rig.press("", ticks: 1).contains("At Kenyatta")
+  expect rig.press("", ticks: 1).contains("DOOR OPEN")
+
+  _ = rig.press(right, ticks: 60)
+  expect rig.game.day.vehicle(:player).speed > 0 and rig.game.day.vehicle(:player).lane == :kerb
+}
