@@ -121,16 +121,15 @@ fn draw_next_stop(edit frame: Frame, day: Shift) {
   }
 }
 
-// The marshal has a row to himself. It takes longer to reach the next bay than a verdict stays up.
+// The marshal has a row to himself. A bus that backs in can begin a new pass while his verdict on
+// the last is still up, and the verdict comes first.
 fn draw_bonus(edit frame: Frame, day: Shift) {
-  if day.open_pass(:player) is some(pass) {
-    frame.put(1, 3, preview_text(day, pass), ink(if pass.verdict == :paid { green } else { white }))
-  }
-
-  pass = day.marshals.passes.last_where(pass => pass.bus == :player) else return
-  if day.ticks - pass.tick < verdict_ticks {
+  judged = day.marshals.passes.last_where(pass => pass.bus == :player)
+  if judged is some(pass) and day.ticks - pass.tick < verdict_ticks {
     color = if pass.verdict == :paid { green } else { red }
     frame.put(0, 3, " {verdict_text(day, pass)} ", bold(black, color))
+  } else if day.open_pass(:player) is some(pass) {
+    frame.put(1, 3, preview_text(day, pass), ink(if pass.verdict == :paid { green } else { white }))
   }
 }
 

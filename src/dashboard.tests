@@ -179,3 +179,38 @@ test "the bonus that's shown follows the gaps, and a pass with no boarders has n
   scene.leave_bay()
   expect shown(scene.day, 3) == ""
 }
+
+// One rider boards at Yaya, and the bus is paid and backs in. A second boards this many ticks after
+// the verdict.
+fn with_second_pass(ticks: Int) -> Scene {
+  var scene = Scene.new(:yaya, 30_000, 30_000)
+  scene.take_on("Amina", :serena)
+  scene.overshoot(:yaya, 50)
+  expect scene.back_in() == 5
+  while scene.day.ticks < scene.day.marshals.passes[0].tick + ticks - 1 { scene.tick() }
+  scene.take_on("Juma", :serena)
+  scene
+}
+
+test "a verdict keeps its row for its three seconds, before the new pass's amount appears" {
+  var scene = with_second_pass(40)
+  for _ in 0..20 {
+    expect shown(scene.day, 3) == "BONUS! The marshal pays KSh 20."
+    scene.tick()
+  }
+
+  expect shown(scene.day, 3) == "The marshal would pay KSh 20 now."
+}
+
+test "a newer verdict replaces one that's still up, and has three seconds of its own" {
+  var scene = with_second_pass(10)
+  scene.hold_gaps(10_000, 30_000)
+  scene.leave_bay()
+  expect scene.day.ticks - scene.day.marshals.passes[0].tick < 60
+  for _ in 0..60 {
+    expect shown(scene.day, 3) == "NO BONUS. Simba was too close."
+    scene.tick()
+  }
+
+  expect shown(scene.day, 3) == ""
+}
