@@ -106,8 +106,12 @@ fn draw_axis(edit frame: Frame, columns: Int, seconds: Int, paid_ticks: [Size]) 
     frame.put(column, row + 1, "{minute} min", ink(gray))
   }
 
+  // A bus that backs in can be paid twice in one cell's time, so a mark takes the nearest free
+  // cell.
+  var free = List.filled_by(columns, cell => cell)
   for tick in paid_ticks {
-    column = margin + (columns - 1) * tick / (seconds * ticks_per_second)
-    frame.put(column, row, paid_mark, bold(green))
+    due = (columns - 1) * tick / (seconds * ticks_per_second)
+    nearest = free.find_min_by(cell => ((cell - due).abs(), cell < due)) else break
+    frame.put(margin + free.remove(nearest), row, paid_mark, bold(green))
   }
 }

@@ -37,3 +37,13 @@ test "each bonus is marked at its time, and hides no label" {
   expect lines[10] == "          ▲──────────▲─▲─────────┬─────▲─────┬───────────┬───────────▲"
   expect lines[11] == "                     1 min       2 min       3 min       4 min       5 min"
 }
+
+test "bonuses that come close together get a mark each, until the axis is full" {
+  history = List.filled_by(301, second => spaced(loop_length / 4, second * 5000))
+  expect drawn(history, (80, 12), [1, 60, 1330, 1400, 5900, 5950, 6000])[10]
+    == "          ▲▲─────────┬─▲▲────────┬───────────┬───────────┬─────────▲▲▲"
+
+  (bonuses, marks) = each((59, 59), (60, 60), (61, 60))
+  expect drawn(history, (80, 12), List.filled_by(bonuses, at => 40 * (at + 1)))[10].count("▲")
+    == marks
+}
