@@ -2,7 +2,8 @@
 import random { Rng }
 import ./fleet
 import ./rivals { Driver }
-import ./route { meter }
+import ./road
+import ./route { Stop, meter }
 import ./shift { Shift }
 
 // A follower never overtakes another matatu.
@@ -53,4 +54,53 @@ pub fn Erratic.take_turn(edit self, edit day: Shift) {
     7 => day.steer(:outer)
     else => {}
   }
+}
+
+pub type Key = faster | slower | brake | to_kerb | to_outer | back_up
+
+pub fn press(edit day: Shift, key: Key) {
+  match key {
+    :faster => day.speed_up()
+    :slower => day.slow_down()
+    :brake => day.brake()
+    :to_kerb => day.steer(:kerb)
+    :to_outer => day.steer(:outer)
+    :back_up => day.back_up()
+  }
+}
+
+// A player who brakes too late for every bay, and backs in. Now and then they hit any key at all.
+pub type LateBraker { rng: Rng, last_stop: Stop? = none }
+
+pub fn LateBraker.new(seed: Int) -> LateBraker { LateBraker { rng: random.new(seed) } }
+
+// Returns the key that was pressed.
+pub fn LateBraker.take_turn(edit self, edit day: Shift) -> Key? {
+  key = try @choose(day)
+  press(edit day, key)
+  key
+}
+
+fn LateBraker.choose(edit self, day: Shift) -> Key? {
+  if @rng.below(60) == 0 { return Key.all[@rng.below(Key.all.size)] }
+  if day.service.standing_at(:player) is some(stop) {
+    @last_stop = stop
+    return if day.doorway(:player) is none { :faster } else { none }
+  }
+
+  if day.is_halted() {
+    return if day.can_back_up() { :back_up } else { :faster }
+  }
+
+  if day.pace is :back | :halt { return none }
+
+  // They sometimes go back to a stop that they've just left.
+  bus = day.vehicle(:player)
+  end = route.spot_at(bus.nose + road.stopping_distance(bus.speed))
+  odds = if Stop.all[end / route.stop_spacing] == @last_stop { 50 } else { 4 }
+  if route.overshoot(end) is some(past) and past < 12 * meter and @rng.below(odds) == 0 {
+    return :brake
+  }
+
+  if day.pace == :slow { :faster } else { :to_kerb }
 }

@@ -24,7 +24,11 @@ fn nearest(buses: [(Bus, Int)]) -> Text {
 }
 
 fn marshal_row(books: Model) -> Text {
-  if books.judged_now(:player) is some(judgment) {
+  showing = books.judgments.last_where(judgment => {
+    judgment.bus == :player and books.now_ms < judgment.at_ms + 3000
+  })
+
+  if showing is none and books.judged_now(:player) is some(judgment) {
     return "The marshal would pay KSh {judgment.amount} now" + match judgment.verdict {
       :paid => "."
       :complaint(ticket) => ": {books.riders[ticket].name} will complain."
@@ -32,10 +36,7 @@ fn marshal_row(books: Model) -> Text {
     }
   }
 
-  judgment = books.judgments.first_where(judgment => {
-    judgment.bus == :player and books.now_ms < judgment.at_ms + 3000
-  }) else return ""
-
+  judgment = showing else return ""
   match judgment.verdict {
     :paid => "BONUS! The marshal pays KSh {judgment.amount}."
     :complaint(ticket) => "NO BONUS. {books.riders[ticket].name} complained to the marshal."
@@ -63,7 +64,7 @@ fn expect_instruments(day: Shift, books: Model) {
   }
 
   expect cabin.ends_with(" {books.queue(stop).size} waiting{sign}")
-  km_per_hour = (F64(books.vehicles[0].speed) * 0.72).round()
+  km_per_hour = (F64(books.vehicles[0].speed.abs()) * 0.72).round()
   rivals = fleet.rivals.map(bus => (bus, books.vehicles[Int(bus)].nose - books.vehicles[0].nose))
   behind = nearest(rivals.map(((bus, lead)) => (bus, -lead)))
   expect words_on(frame, 0).starts_with("◀ {behind} behind {km_per_hour} km/h ")
@@ -100,6 +101,19 @@ test "the totals, clock, gaps, seats, bonus and the fare that's called are right
   }
 
   expect shift.Errand.all.all(errand => errands.has((:player, errand)))
+}
+
+test "the top bar and the instruments are right for a player who keeps backing in" {
+  set_time_limit(120s)
+  seed = each(0..3)
+  var day = Shift.new(seed), player = bots.LateBraker.new(seed), books = Model.new(day)
+  while not day.is_over() {
+    _ = player.take_turn(edit day)
+    books.tick(edit day)
+    if day.ticks % 7 != 0 { continue }
+    expect_header(day, books)
+    expect_instruments(day, books)
+  }
 }
 
 fn shown(day: Shift, row: Int) -> Text {

@@ -51,7 +51,7 @@ fn bay_of(vehicle: Vehicle) -> Stop? {
 
 // Starts from a shift that hasn't had a tick yet.
 pub fn Model.new(day: Shift) -> Model {
-  stopped = Bus.all.map(bus => (bus, bay_of(day.vehicle(bus)) else panic("it starts in a bay")))
+  stopped = Bus.all.filter_map(bus => (bus, try bay_of(day.vehicle(bus))))
   Model { riders: day.service.riders, stopped, vehicles: day.road.vehicles }
 }
 

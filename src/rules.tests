@@ -2,6 +2,7 @@
 // keeps its own books from where the buses are, and uses none of the game's rules.
 import ./bots
 import ./fleet { Bus }
+import ./model { Model }
 import ./riders { Rider }
 import ./route { Stop }
 import ./shift { Shift }
@@ -16,7 +17,7 @@ fn bay_of(day: Shift, bus: Bus) -> Stop? {
 
 fn stopped_buses(day: Shift) -> List<(Bus, Stop)> {
   Bus.all.filter_map(bus => {
-    if day.vehicle(bus).speed > 0 or day.vehicle(bus).lane == :outer { return none }
+    if day.vehicle(bus).speed != 0 or day.vehicle(bus).lane == :outer { return none }
     (bus, try bay_of(day, bus))
   })
 }
@@ -106,6 +107,72 @@ test "no vehicle ever has to stop faster than its brakes allow" {
     day.tick()
     for at, vehicle in day.road.vehicles { expect -4 <= vehicle.speed - before[at].speed <= 3 }
   }
+}
+
+// Follows one press of B, from the keys and from where the vehicles are.
+type Backing { is_on: Bool = false, backed: Int = 0, arrivals: Int = 0, waits: Int = 0 }
+
+fn Backing.watch_key(edit self, before: Shift, key: bots.Key) {
+  if key is :faster | :slower | :brake { @is_on = false }
+  bus = before.vehicle(:player)
+  is_placed = bus.lane == :kerb and 3400 <= bus.nose % 16_000 <= 4399
+  if key == :back_up and before.pace == :halt and bus.speed <= 0 and is_placed {
+    (@is_on, @backed) = (true, 0)
+  }
+}
+
+fn Backing.watch(edit self, before: Shift, after: Shift) {
+  if @is_on and bay_of(before, :player) is some(stop) {
+    expect stopped_buses(after).has((:player, stop))
+    @is_on = false
+    @arrivals += 1
+  }
+
+  for at, now in after.road.vehicles {
+    if at == 0 and @is_on { continue }
+    was = before.road.vehicles[at]
+    expect (now.nose - was.nose).floor_mod(128_000) == now.speed
+    expect -4 <= now.speed - max(was.speed, 0) <= 3
+  }
+
+  if not @is_on { return }
+  nose = before.vehicle(:player).nose
+  step = nose - after.vehicle(:player).nose
+  @backed += step
+  expect @backed <= 1000 and after.vehicle(:player).lane == :kerb
+  expect step == if is_in_the_way(before, nose - 1400 - 10) { 0 } else { 10 }
+  if step == 0 { @waits += 1 }
+}
+
+// Whether the player's tail would be in another vehicle at this spot, or leave one that's moving
+// unable to stop a meter short of it.
+fn is_in_the_way(day: Shift, tail: Int) -> Bool {
+  day.road.vehicles[1..].any(other => {
+    var needs = if other.speed > 0 { 100 } else { 0 }
+    for lost in 4..other.speed by 4 { needs += other.speed - lost }
+    other.lane == :kerb and (tail - other.nose + 1400).floor_mod(128_000) - 1400 < needs
+  })
+}
+
+test "the rules and the model hold for a player who keeps backing in, and only B backs anything" {
+  set_time_limit(120s)
+  var arrivals = 0, waits = 0
+  for seed in 0..8 {
+    var day = Shift.new(seed), player = bots.LateBraker.new(seed), books = Model.new(day)
+    var watcher = Watcher { stopped: stopped_buses(day) }, backing = Backing {}
+    while not day.is_over() {
+      before = day
+      if player.take_turn(edit day) is some(key) { backing.watch_key(before, key) }
+      books.tick(edit day)
+      watcher.watch(before, day)
+      backing.watch(before, day)
+    }
+
+    arrivals += backing.arrivals
+    waits += backing.waits
+  }
+
+  expect arrivals > 50 and waits > 100
 }
 
 // These figures are from the game as it was before there were marshals. Each has the number of

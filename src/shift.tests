@@ -405,9 +405,8 @@ test "the model agrees when a rider storms off any bus, and later scolds it" {
     == marshals.Verdict.complaint(1)
 }
 
-type Key = faster | slower | brake | to_kerb | to_outer
 type Crowd = Int where 0 <= it <= 45
-type Presses = List<(Key, u8)> where it.size <= 12
+type Presses = List<(bots.Key, u8)> where it.size <= 12
 
 test "the model agrees for any keys, with three buses in one crowded bay" (
   crowd: Crowd,
@@ -421,15 +420,28 @@ test "the model agrees for any keys, with three buses in one crowded bay" (
 
   var books = Model.new(day)
   for (key, ticks) in presses {
-    match key {
-      :faster => day.speed_up()
-      :slower => day.slow_down()
-      :brake => day.brake()
-      :to_kerb => day.steer(:kerb)
-      :to_outer => day.steer(:outer)
-    }
-
+    bots.press(edit day, key)
     for _ in 0..ticks { books.tick(edit day) }
+  }
+}
+
+test "the model agrees for any keys after B, with two rivals in the crowded bay behind" (
+  crowd: Crowd,
+  overshoot: u8,
+  presses: Presses,
+) {
+  set_time_limit(120s)
+  nose = Stop.kencom.bay_end() + 1 + 4 * Int(overshoot)
+  var day = with_noses([nose, 18 * meter, 3 * meter, Stop.adams.bay_start()])
+  for place in 0..crowd {
+    day.service.arrive("Juma", :kencom, Stop.kencom.after(1 + place % 3))
+  }
+
+  var books = Model.new(day)
+  day.back_up()
+  for (key, ticks) in presses {
+    for _ in 0..ticks { books.tick(edit day) }
+    bots.press(edit day, key)
   }
 }
 
