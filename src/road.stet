@@ -37,6 +37,9 @@ pub table length(kind: Kind) -> Int {
 // `travelled` is the whole distance that it has driven, less any that it has backed.
 pub data Vehicle { kind: Kind, lane: Lane, nose: Spot, speed: Velocity = 0, travelled: Int = 0 }
 
+// One that was backing goes forward from rest.
+fn Vehicle.forward_speed(self) -> Speed { max(@speed, 0) }
+
 // The vehicle after a tick at this speed.
 fn Vehicle.moved(self, speed: Velocity) -> Vehicle {
   Vehicle { ..self, speed, nose: route.spot_at(@nose + speed), travelled: @travelled + speed }
@@ -86,7 +89,7 @@ fn room_behind(follower: Vehicle, leader: Vehicle) -> Int {
 // However fast the leader is going, the follower may have to move first, so its next tick's travel
 // has to fit in the gap too.
 fn can_follow(follower: Vehicle, leader: Vehicle) -> Bool {
-  gap(follower, leader) >= follower.speed
+  gap(follower, leader) >= follower.forward_speed()
     and stopping_distance(follower.speed) <= room_behind(follower, leader)
 }
 
@@ -134,7 +137,7 @@ fn Road.safe_speed(self, index: Size, vehicle: Vehicle, wanted: Speed) -> Speed 
   speed
 }
 
-// Moves one vehicle forward for one tick. One that was backing starts from rest.
+// Moves one vehicle forward for one tick.
 pub fn Road.drive(edit self, index: Size, controls: Controls) {
   require index < @vehicles.size
 
@@ -157,15 +160,25 @@ pub fn Road.drive(edit self, index: Size, controls: Controls) {
     vehicle.lane = controls.lane
   }
 
-  rolling = max(vehicle.speed, 0)
+  rolling = vehicle.forward_speed()
   wanted: Speed = controls.speed.clamp(rolling - braking, rolling + acceleration)
   @vehicles[index] = vehicle.moved(@safe_speed(index, vehicle, wanted))
 }
 
-// Moves one vehicle straight back for one tick. It stands still if that would hit anything, or make
-// it brake harder than it can.
+// Moves one vehicle straight back for one tick. It stands still if that would hit a follower, or
+// make one brake harder than it can.
 pub fn Road.back(edit self, index: Size) {
   require index < @vehicles.size
+
+  // No other vehicle moves, and none leaves the road.
+  claim @vehicles.size == (old @vehicles).size
+  claim every at, was in old @vehicles {
+    if at == index {
+      @vehicles[at] == was.moved(-backing_speed) or @vehicles[at] == was.moved(0)
+    } else {
+      @vehicles[at] == was
+    }
+  }
 
   vehicle = @vehicles[index]
   backed = vehicle.moved(-backing_speed)

@@ -109,3 +109,11 @@ test "backing never makes a vehicle that's coming up behind brake harder than it
 
   expect road.vehicles[0].travelled < 0
 }
+
+test "a vehicle that has just been backing doesn't pull out onto the tail of one that's passing" {
+  car = Vehicle { kind: :car, lane: :outer, nose: 10 * meter - 12, speed: 88 }
+  var road = road_with([matatu(:kerb, meter, 0), car])
+  road.back(0)
+  road.drive(0, Controls { lane: :outer, speed: 0 })
+  expect gap(road.vehicles[0], car) == -2 and road.vehicles[0].lane == :kerb
+}
