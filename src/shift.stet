@@ -72,6 +72,22 @@ pub type Shift {
     }
   }
 
+  // Nothing but the player's bus ever backs.
+  claim every at, vehicle in @road.vehicles { at == Int(Bus.player) or vehicle.speed >= 0 }
+
+  // It backs along the kerb, from no more than 10 m past a bay to no more than one step into it.
+  // It's never at a stop while it does.
+  claim if @pace == :back {
+    bus = @road.vehicles[Int(Bus.player)]
+    bus.lane == :kerb
+      and @wanted_lane == :kerb
+      and (bus.speed < 0 or (bus.speed == 0 and past_bay(bus) > 0))
+      and -10 < past_bay(bus) <= 10 * meter
+  }
+
+  // Only B sets it backing.
+  claim every pub method except [back_up] { @pace != :back or old @pace == :back }
+
   // The keys only say what the player wants. Nothing happens but in a tick.
   claim every pub method except [tick] {
     @ticks == old @ticks
@@ -166,6 +182,17 @@ pub fn Shift.can_back_up(self) -> Bool {
 
 // The bus backs until its nose is in the bay that it has just missed.
 pub fn Shift.back_up(edit self) {
+  // B works just at halt, still, at the kerb and up to 10 m past a bay. Otherwise it does nothing.
+  spec bus = (old self).vehicle(:player)
+  claim if old @pace == :halt
+      and bus.speed <= 0
+      and bus.lane == :kerb
+      and 0 < past_bay(bus) <= 10 * meter {
+    @pace == :back and left_to_back(self) <= 10 * meter
+  } else {
+    identical(self, old self)
+  }
+
   if @can_back_up() { (@pace, @wanted_lane) = (:back, :kerb) }
 }
 
@@ -184,6 +211,12 @@ pub fn Shift.tick(edit self) {
 
   // A bus has moved by its speed, so one that's listed at a stop hasn't moved at all.
   claim every bus: Bus { moves_by_speed((old self).vehicle(bus), @vehicle(bus)) }
+
+  // So has the other traffic.
+  claim has_traffic_moved(old @road, @road, @road.vehicles.size)
+
+  // The player's bus goes backward only by using up what's left from a press of B.
+  claim backs_only_as_asked(old self, self)
 
   // Buses are listed in the order that they stopped.
   claim keeps_turns((old @service).calls, @service.calls)
@@ -235,13 +268,15 @@ pub fn Shift.tick(edit self) {
 
 // Gives each vehicle its move, except for a bus that has someone in its doorway.
 fn Shift.drive_vehicles(edit self) {
-  claim have_moved(old self, self, Bus.all.size)
+  claim have_moved(old self, self, Bus.all.size) and backs_only_as_asked(old self, self)
+  claim has_traffic_moved(old @road, @road, @road.vehicles.size)
   claim marks_carried_past(old self, self) and keeps_totals(old @service, @service)
   claim keeps_turns((old @service).calls, @service.calls)
 
   if @clear_doorway(:player) { @drive_player() }
   for at, bus in fleet.rivals {
-    invariant have_moved(old self, self, at + 1)
+    invariant have_moved(old self, self, at + 1) and backs_only_as_asked(old self, self)
+    invariant has_traffic_moved(old @road, @road, 0)
     invariant keeps_turns((old @service).calls, @service.calls)
     invariant every call in @service.calls { Int(call.bus) <= at or (old @service).calls.has(call) }
 
@@ -252,6 +287,8 @@ fn Shift.drive_vehicles(edit self) {
   }
 
   for index in Bus.all.size..@road.vehicles.size {
+    invariant has_traffic_moved(old @road, @road, index)
+
     @road.drive(index, traffic.controls(@road, index))
   }
 }
@@ -337,6 +374,8 @@ fn Shift.judge_passes(edit self, noses: [Spot]) {
 fn Shift.drive_player(edit self) {
   proved require @doorways[Int(Bus.player)] is none
 
+  claim backs_only_as_asked(old self, self) and has_driven(old self, self, :player)
+
   if @pace == :back and route.bay_at(@vehicle(:player).nose) is not none { @pace = :halt }
   controls = match @pace {
     // Backing neither leaves a bay nor stands in one, so there's nothing to tell the riders.
@@ -364,13 +403,9 @@ fn Shift.clear_doorway(edit self, bus: Bus) -> Bool {
 
 // Moves a bus, and tells the riders what it did.
 fn Shift.drive_bus(edit self, bus: Bus, controls: Controls) {
-  proved require @doorways[Int(bus)] is none
+  proved require @doorways[Int(bus)] is none and not (bus == :player and @pace == :back)
 
-  claim @doorways == old @doorways and moves_by_speed((old self).vehicle(bus), @vehicle(bus))
-  claim every other: Bus { other == bus or @vehicle(other) == (old self).vehicle(other) }
-  claim marks_carried_past(old self, self) and keeps_totals(old @service, @service)
-  claim keeps_turns((old @service).calls, @service.calls)
-  claim every call in @service.calls { call.bus == bus or (old @service).calls.has(call) }
+  claim has_driven(old self, self, bus)
 
   old_bay = route.bay_at(@vehicle(bus).nose)
   speed = min(controls.speed, loaded_top_speed(@service.load(bus)))

@@ -19,7 +19,31 @@ spec fn is_doing(rider: Rider, errand: Errand, bus: Bus, vehicle: Vehicle) -> Bo
 }
 
 spec fn moves_by_speed(before: Vehicle, after: Vehicle) -> Bool {
-  after.nose == (before.nose + after.speed) % route.loop_length
+  after.nose == (before.nose + after.speed).floor_mod(route.loop_length)
+}
+
+// How far a vehicle's nose is beyond the last spot of the bay that it's in, or has left.
+spec fn past_bay(vehicle: Vehicle) -> Int {
+  vehicle.nose % route.stop_spacing - (route.bay_length - 1)
+}
+
+// How much further the last press of B can take the player's bus, in steps of 10 cm.
+spec fn left_to_back(shift: Shift) -> Int {
+  if shift.pace == :back { (past_bay(shift.vehicle(:player)) + 9) / 10 * 10 } else { 0 }
+}
+
+// A step back is 10 cm, which comes off what's left. Once nothing is left, the bus stands still.
+spec fn backs_only_as_asked(before: Shift, after: Shift) -> Bool {
+  speed = after.vehicle(:player).speed
+  if left_to_back(before) > 0 {
+    (speed == -10 or speed == 0)
+      and after.pace == :back
+      and left_to_back(after) == left_to_back(before) + speed
+  } else if before.pace == :back {
+    speed == 0 and after.vehicle(:player).lane == :kerb and after.pace == :halt
+  } else {
+    speed >= 0 and after.pace == before.pace
+  }
 }
 
 // Buses that were already standing keep their order, and the rest come after them, in the order of
@@ -61,6 +85,20 @@ spec fn marks_carried_past(before: Shift, after: Shift) -> Bool {
     }
 }
 
+// This bus has had its move, and no other vehicle has.
+spec fn has_driven(before: Shift, after: Shift, bus: Bus) -> Bool {
+  after.doorways == before.doorways
+    and moves_by_speed(before.vehicle(bus), after.vehicle(bus))
+    and every other: Bus {
+      other == bus or after.vehicle(other) == before.vehicle(other)
+    }
+    and has_traffic_moved(before.road, after.road, 0)
+    and marks_carried_past(before, after)
+    and keeps_totals(before.service, after.service)
+    and keeps_turns(before.service.calls, after.service.calls)
+    and every call in after.service.calls { call.bus == bus or before.service.calls.has(call) }
+}
+
 // The first `done` buses have had their move in this tick, and the others haven't.
 spec fn have_moved(before: Shift, after: Shift, done: Int) -> Bool {
   every bus: Bus {
@@ -71,6 +109,17 @@ spec fn have_moved(before: Shift, after: Shift, done: Int) -> Bool {
         and after.doorway(bus) == Doorway { ..doorway, ticks_left: doorway.ticks_left - 1 }
     } else {
       moves_by_speed(before.vehicle(bus), after.vehicle(bus)) and after.doorway(bus) is none
+    }
+  }
+}
+
+// The traffic that's listed before `done` has had its move in this tick, and the rest hasn't.
+spec fn has_traffic_moved(before: Road, after: Road, done: Int) -> Bool {
+  after.vehicles.size == before.vehicles.size and every at in Bus.all.size..before.vehicles.size {
+    if at < done {
+      moves_by_speed(before.vehicles[at], after.vehicles[at])
+    } else {
+      after.vehicles[at] == before.vehicles[at]
     }
   }
 }
