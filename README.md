@@ -13,25 +13,30 @@ It needs a terminal of at least 80 by 24, and looks best with 256 colors.
 | → or D | Faster: halt, slow, fast. Pulling away shuts the door. |
 | ← or A | Slower |
 | Space | Brake to a halt. The ◆ on the road is where you'd stop. |
+| B | Back up into a bay that you've just missed |
 | ↑ or W | The kerb lane, for stops |
 | ↓ or S | The outer lane, to overtake |
 | P, Q or Esc | Pause. From there you can finish the shift early, or quit. |
 
 Stop in the kerb lane with your nose in a yellow bay, and the door opens until you drive off. Riders board the first bus that stopped there with room, and there are 14 seats. They ring for their stop and pay when they're let off there: 20 shillings, and 10 more for each stop. One who is carried too far storms off at the next stop you make without paying, and remembers you.
 
+If you halt in the kerb lane up to 10 m past a bay, B backs you into it at 2 m a second, waiting for anything that's in the way. Space or ← stops that at once, and → sends you forward. Riders for that stop still count as carried too far, but they pay, and have no grudge. Backing in begins a new pass for the marshal.
+
 A marshal stands at the far end of each bay. If the nearest matatus ahead and behind are each at least 160 m away as your nose leaves the bay, he pays 20 shillings for each rider who got on there. If one of them has a grudge against you, they complain, and you get nothing. The rivals are paid by the same rule, and the largest total of fares and bonuses wins. A ! marks a gap that's under 160 m, and the row below the conductor shows what the marshal would pay, and then his verdict. On the report's chart, a ▲ marks each time that you were paid.
 
 ## What's proved
 These hold in the shift that the game runs (src/shift.stet, on src/riders.stet, src/road.stet and src/marshals.stet), for every seed and whatever keys are pressed.
 
-- A bus counts as stopped at a stop exactly when it hasn't moved forward in this tick, is in the kerb lane and has its nose in that bay. Buses take their turns in the order they stopped, and one that moves loses its turn.
+- A bus counts as stopped at a stop exactly when it hasn't moved forward or backward in this tick, is in the kerb lane and has its nose in that bay. Buses take their turns in the order they stopped, and one that moves loses its turn.
 - Riders at a stop board in the order they arrived, and only onto the first bus that stopped there and has room. Nobody gets on a bus while someone still has to get off it.
 - Whenever a stopped bus's doorway is free, a rider who wants to get off does so in that tick. If there's none, and it's the first bus with room, the next in the queue gets on. In the one tick when an earlier bus fills up or frees a seat, that bus may count as full or not.
 - No bus carries more riders than it has seats.
 - A bus earns a rider's fare when it lets them off, stopped at the stop they asked for, and in no other way. No fare is earned twice or taken back.
 - No rider vanishes or changes their trip. A rider has been carried too far exactly when their bus's nose has left their stop's bay with them aboard, and nobody else is let off at the wrong stop.
 - Riders get on and off through the doorway, one at a time, and no bus moves until its doorway is clear. A rider there is paying if it's their stop and storming off if it isn't. One who is getting on scolds just the bus that they have a grudge against.
-- No two vehicles are ever in the same place, and a bus moves in each tick by just its speed.
+- No two vehicles are ever in the same place, and each moves in every tick by just its speed.
+- B works exactly when your bus is at halt and still, in the kerb lane, with its nose up to 10 m past a bay. Otherwise it changes nothing.
+- Your bus moves backward only after B, along the kerb, by 10 cm in a tick and by 10 m at most for one press. It backs no further once its nose is in the bay. No other vehicle ever moves backward.
 - Each boarding is judged once, for the bus that was boarded, in the tick when its nose leaves that bay. It earns 20 shillings exactly when every other matatu is at least 160 m away, after they've all moved, and nobody who boarded on that pass has a grudge against that bus. Nothing else earns a bonus, and none is taken back.
 - Judging a pass changes no fare, rider or vehicle, and a bus's total is just its fares plus its bonuses.
 
@@ -41,4 +46,5 @@ The proofs stop at the shift. They take the game's numbers as given: the seats, 
 - **The numbers, the grudges, the ringing and who is blamed for a lost bonus.** A plain model, which has its own numbers (src/model.tests), says who must get on, get off, ring or walk back in each tick, and what each marshal decides, and the shift has to agree. It's run on whole shifts, rush hours and generated keys. A watcher (src/rules.tests) checks the main rules a second way.
 - **The screens.** The totals, the fares that are shown and called, the seats, the clock, the gaps and their marks, the bonus that's shown, the verdict, the advice to wait for the marshal, and the report's figures and ▲ marks are compared with the model's. The braking mark is compared with really braking, and the conductor's advice to keep the door open with what waiting would get. The ! on a rider with a grudge, where the marshals stand, the opening screen, the map's queues and order of buses, and the chart have examples.
 - **The driving.** That covers braking and top speeds, that no vehicle has to stop faster than its brakes allow, when rivals stop, wait or give up, and that the buses bunch. Four shifts are checked to end with the same distances, number of riders and fares as before there were marshals.
+- **Backing up.** Over whole shifts, a watcher checks that the bus keeps backing unless something is in the way, and that the other pace keys end it. The conductor's calls and the hidden ◆ have examples. That nothing has changed without B rests on those four shifts, and on the model for bonuses.
 - **The keys,** the pause, small windows, and putting the terminal back.
