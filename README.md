@@ -25,22 +25,28 @@ If you halt in the kerb lane up to 10 m past a bay, B backs you into it at 2 m a
 A marshal stands at the far end of each bay. If the nearest matatus ahead and behind are each at least 160 m away as your nose leaves the bay, he pays 20 shillings for each rider who got on there. If one of them has a grudge against you, they complain, and you get nothing. The rivals are paid by the same rule, and the largest total of fares and bonuses wins. A ! marks a gap that's under 160 m, and the row below the conductor shows what the marshal would pay, and then his verdict. On the report's chart, a ▲ marks each time that you were paid.
 
 ## What's proved
-These hold in the shift that the game runs (src/shift.stet, on src/riders.stet, src/road.stet and src/marshals.stet), for every seed and whatever keys are pressed.
+These hold for every seed, however you drive. The game moves in ticks, 20 to a second. The claims are in src/shift.stet, src/riders.stet, src/road.stet and src/marshals.stet.
 
-- A bus counts as stopped at a stop exactly when it hasn't moved forward or backward in this tick, is in the kerb lane and has its nose in that bay. Buses take their turns in the order they stopped, and one that moves loses its turn.
+- A bus is stopped at a stop exactly when it's standing still in the kerb lane, with its nose in that bay. Buses take their turns in the order they stopped, and one that moves loses its turn.
 - Riders at a stop board in the order they arrived, and only onto the first bus that stopped there and has room. Nobody gets on a bus while someone still has to get off it.
-- Whenever a stopped bus's doorway is free, a rider who wants to get off does so in that tick. If there's none, and it's the first bus with room, the next in the queue gets on. In the one tick when an earlier bus fills up or frees a seat, that bus may count as full or not.
+- Whenever a stopped bus's doorway is free, a rider who wants to get off does so at once. If there's none, and it's the first bus with room, the next in the queue gets on. In the one tick when an earlier bus fills up or frees a seat, that bus may count as full or not.
 - No bus carries more riders than it has seats.
-- A bus earns a rider's fare when it lets them off, stopped at the stop they asked for, and in no other way. No fare is earned twice or taken back.
+- A bus earns a rider's fare when it lets them off at the stop they asked for, and in no other way. No fare is earned twice or taken back.
 - No rider vanishes or changes their trip. A rider has been carried too far exactly when their bus's nose has left their stop's bay with them aboard, and nobody else is let off at the wrong stop.
-- Riders get on and off through the doorway, one at a time, and no bus moves until its doorway is clear. A rider there is paying if it's their stop and storming off if it isn't. One who is getting on scolds just the bus that they have a grudge against.
-- No two vehicles are ever in the same place, and each moves in every tick by just its speed.
-- B works exactly when your bus is at halt and still, in the kerb lane, with its nose up to 10 m past a bay. Otherwise it changes nothing.
-- Your bus moves backward only after B, along the kerb, by 10 cm in a tick and by 10 m at most for one press. It backs no further once its nose is in the bay. No other vehicle ever moves backward.
-- Each boarding is judged once, for the bus that was boarded, in the tick when its nose leaves that bay. It earns 20 shillings exactly when every other matatu is at least 160 m away, after they've all moved, and nobody who boarded on that pass has a grudge against that bus. Nothing else earns a bonus, and none is taken back.
-- Judging a pass changes no fare, rider or vehicle, and a bus's total is just its fares plus its bonuses.
+- Riders get on and off through the doorway, one at a time, and no bus moves until its doorway is clear. One who is getting off pays if it's their stop, and storms off if it isn't. One who is getting on scolds the bus exactly when they have a grudge against it.
+- No two vehicles ever overlap, and each moves in every tick by just its speed.
+- B puts your bus into reverse exactly when it's at halt and standing still in the kerb lane, with its nose up to 10 m past a bay. Otherwise B changes nothing. That the bus then gets to the bay is only tested, and traffic behind it can hold it up.
+- Your bus moves backward only after B, along the kerb, at 2 m a second, and by 10 m at most for one press. It backs no further once its nose is in the bay. No other vehicle ever moves backward.
+- When a bus's nose leaves a bay, the marshal pays it 20 shillings for each rider who boarded it on that pass, or else nothing. He pays exactly when every other matatu is at least 160 m away at the end of that tick, and none of those riders has a grudge against that bus. No boarding counts twice, nothing else earns a bonus, and none is taken back.
+- The marshal's verdict changes no fare, rider or vehicle, and a bus's total is just its fares plus its bonuses.
 
-The proofs stop at the shift. They take the game's numbers as given: the seats, the fares, where the bays are, the vehicles' lengths, and how long each thing takes in a doorway. They don't say that a bus ever moves or that a rider ever turns up, or anything about what's drawn. Nor do they rule out a panic: indexes and arithmetic that the compiler can't prove safe are checked at run time.
+The proofs leave these out:
+
+- Which key does what, and everything that's drawn, including the report.
+- Who has a grudge. So it's only tested that a rider who storms off comes back with one, and that a rider who pays after you back in doesn't.
+- The game's numbers, which they take as given: the seats, the fares, where the bays are, the vehicles' lengths, and how long each thing takes in a doorway.
+- That a bus ever moves, or a rider ever turns up.
+- That the game never panics. Indexes and arithmetic that the compiler can't prove safe are checked as it runs.
 
 ## What's only tested
 - **The numbers, the grudges, the ringing and who is blamed for a lost bonus.** A plain model, which has its own numbers (src/model.tests), says who must get on, get off, ring or walk back in each tick, and what each marshal decides, and the shift has to agree. It's run on whole shifts, rush hours and generated keys. A watcher (src/rules.tests) checks the main rules a second way.
