@@ -19,3 +19,25 @@ Each of these follows NOTES.md, but a player could mind it.
 2. **Should the report say that a rider "won't forget", when they have no grudge?** In the ticket's first case, Amina pays after the bus backs in, and never comes back. The report still says, in red, "Amina won't forget being carried too far." The ticket asks only that she's counted.
 3. **Should B be a way round a complaint?** Juma, who has a grudge, and three others board at Yaya, and the bus leaves well spaced: no bonus. If it takes Juma alone, creeps out, backs in and then takes the three, it gets KSh 60.
 4. **Should rivals lose fares to a jam when the player hasn't parked?** With a player who drives just like a rival, one gave up on a stop in 20 of 2,000 shifts. In shift 1016, Moxie stood beside Simba in the outer lane, and then carried nine riders past their stop. That can change who wins.
+
+## 2027-01-07, at ec19548: no bug found
+
+This review looked where the one above didn't.
+
+### What I tried
+- **Jams that never clear,** in 24,000 shifts. In half of them the player parked in or near a bay, in either lane. No rival stood idle for more than 48 s, and no other traffic for more than 55 s. In 16,000 shifts I also looked for a rival with room that drives past a queue without having given up. None did, unless the queue had been there for it for under a second.
+- **The conductor's advice,** in 6,000 shifts with players who follow it or ignore it. He always named the right bus to wait for, and every call fitted 80 columns. Hanging back now pays, as the marshals' ticket wanted: KSh 2,435 on average for a player who evens the gaps, and 2,201 for one who drives like a rival.
+- **The chart,** in 1,200 reports at three sizes, for full and short shifts, and for players who lap the rivals or are lapped. I read its dots back and compared them with the distances driven.
+- **Other terminals and keys, on the built program:** 16 colors, `TERM=dumb`, both encodings of the arrows, control keys, a paste, bytes that aren't UTF-8, and several keys in one read.
+- **Interruptions:** four signals, a closed terminal, one that takes no output for 20 s, a stop and continue, and 1,000 new shifts in a row. It never hung, the signals put the screen back, and it stayed at 3 MB.
+
+Three blemishes are too small to count:
+- Where two buses end within a dot of each other on the chart, their names may not be in their order on the road. That was so in about one report in ten.
+- The conductor can say that a rival "stopped first, and gets the queue" when nobody is left waiting.
+- N after shift 4294967295 plays shift 4294967296, which `--seed` refuses.
+
+### For the owner to decide
+1. **Should a bus that traffic has stopped in a bay drive off while riders are still getting off?** Its door opens though the player hasn't braked. The pace is still fast, so it leaves by itself once the way is clear, and the rest are carried too far unless the player brakes. The rules allow it, but README.md says that the door opens "until you drive off", and the conductor doesn't say to brake until the bus is moving again.
+   - In shift 2809, press → twice after 4.3 s, and nothing else. At 41.3 s the door opens and Akinyi gets off. At 43.3 s the bus leaves with three more who want to.
+   - It happened in 18% of 1,000 shifts to a player who keeps to the kerb and brakes for the last 6 m of each bay.
+2. **Should the player's bus and Simba be told apart with 16 colors?** With `TERM=xterm`, both are the same yellow, though the opening screen calls Mambo Poa "the yellow one". Their lines on the chart can't be told apart once they've met. README.md says only that the game looks best with 256 colors.
