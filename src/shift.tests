@@ -695,3 +695,44 @@ test "the bus waits for a rival that's in its way, and backs in once that has go
   day.run(31)
   expect day.service.standing_at(:player) == :kencom
 }
+
+// The player has driven at fast from Kencom with one rider, until Simba, which is boarding a crowd
+// this far into Community's bay, has held the bus up. In the outer lane it's Moxie that does, as it
+// waits beside Simba.
+fn held_up(to: Stop, into_bay: Int, lane: Lane = :kerb) -> Shift {
+  simba = Stop.community.bay_start() + into_bay
+  var day = with_noses([30 * meter, simba, if lane == :outer { simba } else { 64_000 }, 80_000])
+  day.service.arrive("Amina", :kencom, to)
+  for _ in 0..15 { day.service.arrive("Juma", :community, :adams) }
+  day.tick()
+  day.steer(lane)
+  day.go()
+  day.run(Errand.boarding.ticks)
+  while day.vehicle(:player).speed > 0 { day.tick() }
+  expect day.service.standing_at(:simba) == :community
+  day
+}
+
+test "a bus that's held up in a bay with nobody ringing follows the one in front out" {
+  var day = held_up(:prestige, 30 * meter)
+  expect day.service.standing_at(:player) == :community
+  day.run(15 * ticks_per_second)
+  expect day.pace == :fast and day.vehicle(:player).nose > Stop.community.bay_end()
+}
+
+test "a lone rider who gets off at once still halts a bus that's held up in their bay" {
+  var day = held_up(:community, 30 * meter)
+  expect day.service.takings(:player) == 30 and day.pace == :halt
+
+  stopped = day.vehicle(:player)
+  day.run(20 * ticks_per_second)
+  expect day.vehicle(:simba).nose > Stop.community.bay_end() and day.vehicle(:player) == stopped
+}
+
+test "a bus that's held up in the outer lane, or short of the bay, keeps its pace" {
+  (into_bay, lane) = each((30 * meter, Lane.outer), (5 * meter, Lane.kerb))
+  var day = held_up(:community, into_bay, lane)
+  day.run(ticks_per_second)
+  expect (route.bay_at(day.vehicle(:player).nose) == :community) == (lane == :outer)
+  expect day.vehicle(:player).speed == 0 and day.ringing(:player).size == 1 and day.pace == :fast
+}

@@ -262,3 +262,55 @@ test "the bus keeps backing through ↓, B and a pause, and then pulls away in t
   _ = rig.press(right, ticks: 60)
   expect rig.game.day.vehicle(:player).speed > 0 and rig.game.day.vehicle(:player).lane == :kerb
 }
+
+fn Rig.on_shift(seed: Int) -> Rig { Rig { ..Rig.new(), game: App.new(seed, :driving) } }
+
+// Plays on with no keys until this far into the shift, and returns the text on the screen.
+fn Rig.wait_until(edit self, time: Duration) -> Text {
+  while tick_time * @game.day.ticks < time { @game.tick() }
+  @screen()
+}
+
+// In the next tick, Baraka will hold the bus up in Kenyatta's bay, with four riders ringing.
+fn about_to_be_held_up() -> Rig {
+  var rig = Rig.on_shift(146)
+  _ = rig.wait_until(7s)
+  _ = rig.press(right + right)
+  screen = rig.wait_until(50.35s)
+  expect screen.contains("[fast]") and screen.contains("DING! 4 off")
+  rig
+}
+
+test "a bus that's held up in a bay stays there while its riders get off, and afterward" {
+  var rig = about_to_be_held_up()
+  nose = rig.game.day.vehicle(:player).nose
+  for (time, words) in [
+    (50.4s, "Mwangi: \"I said"),
+    (52.4s, "Kemunto: \"I said"),
+    (54.4s, "Nyambura: \"I said"),
+    (56.4s, "Njoroge pays 40 bob."),
+    (65s, "DOOR OPEN"),
+  ] {
+    screen = rig.wait_until(time)
+    expect screen.contains(words) and screen.contains("At Kenyatta")
+    expect screen.contains("[halt]") and rig.game.day.vehicle(:player).nose == nose
+  }
+
+  screen = rig.press("pf")
+  expect screen.lines().any(line => {
+    line.words().list() is ["Mambo", "Poa", "1", "3", _, "40", ..]
+  })
+
+  expect screen.contains("Mwangi, Kemunto and Nyambura won't forget being carried too far.")
+}
+
+test "→ still leaves early from a bay where the bus was held up" {
+  var rig = about_to_be_held_up()
+  _ = rig.wait_until(51.4s)
+  expect rig.press(each(right, "d")).contains("[slow]")
+  screen = rig.wait_until(54.35s)
+  expect screen.contains("[slow]") and screen.contains("Kemunto: \"I said")
+
+  expect rig.wait_until(54.4s).contains("[slow]") and rig.game.day.vehicle(:player).speed > 0
+  expect rig.game.day.ringing(:player).map(rider => rider.name) == ["Nyambura", "Njoroge"]
+}
