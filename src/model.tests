@@ -1,6 +1,6 @@
 // A plain model of the riders and the marshals, written from SPEC.md and NOTES.md. It's told only
-// where the vehicles are and which new riders turn up. It works out everything else that must
-// happen, and when, with none of the game's rules or numbers.
+// where the vehicles are, which new riders turn up and what pace the keys have set. It works out
+// everything else that must happen, and when, with none of the game's rules or numbers.
 import ./fleet { Bus }
 import ./marshals { Verdict }
 import ./riders { Rider }
@@ -100,8 +100,11 @@ pub fn Model.ringing(self, bus: Bus) -> List<Rider> {
   })
 }
 
+fn Model.is_stopped(self, bus: Bus) -> Bool { @stopped.any(call => call.0 == bus) }
+
 // Gives the shift and the model a tick each, and expects them to agree.
 pub fn Model.tick(edit self, edit day: Shift) {
+  (pace, was_stopped) = (day.pace, @is_stopped(:player))
   day.tick()
   @now_ms += tick_ms
   @add_riders(day.service.riders[@riders.size..])
@@ -110,6 +113,10 @@ pub fn Model.tick(edit self, edit day: Shift) {
   for at, bus in Bus.all {
     if bay_of(were[at]) is some(stop) and bay_of(@vehicles[at]) != stop { @end_pass(bus) }
   }
+
+  has_opened = @is_stopped(:player) and not was_stopped
+  must_halt = has_opened and (pace == :back or not @ringing(:player).is_empty())
+  expect day.pace == if must_halt { :halt } else { pace }
 
   // The order matters only in a tick when the first bus at a stop fills up or frees a seat.
   for bus in Bus.all { @work_door(bus) }

@@ -88,6 +88,15 @@ pub type Shift {
   // Only B sets it backing.
   claim every pub method except [back_up] { @pace != :back or old @pace == :back }
 
+  // A bus that's halted at a stop stays just where it is until the player speeds up.
+  claim every pub method except [speed_up] {
+    every stop: Stop {
+      if old @pace == :halt and is_stopped_at((old self).vehicle(:player), stop) {
+        @pace == :halt and @vehicle(:player) == (old self).vehicle(:player)
+      }
+    }
+  }
+
   // The keys only say what the player wants. Nothing happens but in a tick.
   claim every pub method except [tick] {
     @ticks == old @ticks
@@ -217,6 +226,9 @@ pub fn Shift.tick(edit self) {
 
   // The player's bus goes backward only by using up what's left from a press of B.
   claim backs_only_as_asked(old self, self)
+
+  // It doesn't drive off by itself from a stop where someone was ringing as its door opened.
+  claim halts_for_bell(old self, self)
 
   // Buses are listed in the order that they stopped.
   claim keeps_turns((old @service).calls, @service.calls)

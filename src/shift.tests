@@ -365,6 +365,23 @@ test "riders get on and off, and marshals pay, just when the model says, over wh
   expect books.judgments.any(judgment => judgment.verdict is :too_close(_))
 }
 
+test "the model agrees for a player who doesn't brake for the bell, and is held up in bays" {
+  set_time_limit(120s)
+  var halts = Set<Pace>()
+  for seed in 0..8 {
+    var day = Shift.new(seed), rng = random.new(seed), books = Model.new(day)
+    while not day.is_over() {
+      if rng.below(60) == 0 { day.speed_up() }
+      if rng.below(200) == 0 and day.pace == :fast { day.slow_down() }
+      pace = day.pace
+      books.tick(edit day)
+      if day.pace != pace { halts.add(pace) }
+    }
+  }
+
+  expect halts == Set.of([Pace.slow, :fast])
+}
+
 // An ordinary shift seldom fills a bus.
 test "the model agrees in a rush hour, when every bus fills up" {
   set_time_limit(120s)

@@ -42,7 +42,23 @@ spec fn backs_only_as_asked(before: Shift, after: Shift) -> Bool {
   } else if before.pace == :back {
     speed == 0 and after.vehicle(:player).lane == :kerb and after.pace == :halt
   } else {
-    speed >= 0 and after.pace == before.pace
+    speed >= 0 and after.pace != :back
+  }
+}
+
+// The pace drops to halt as the player's bus becomes stopped where someone aboard wants to get off.
+// Otherwise it's left alone, unless the bus was backing.
+spec fn halts_for_bell(before: Shift, after: Shift) -> Bool {
+  opens_for_bell = any stop in Stop.all {
+    not is_stopped_at(before.vehicle(:player), stop)
+      and is_stopped_at(after.vehicle(:player), stop)
+      and has_rider_for(before.service.riders, Call { bus: :player, stop })
+  }
+
+  if opens_for_bell {
+    after.pace == :halt
+  } else {
+    before.pace == :back or after.pace == before.pace
   }
 }
 
