@@ -14,11 +14,13 @@
 8. A boarding earns a bonus at most once, only for the bus boarded, and only as that bus leaves that bay well spaced, with no complaint. No bonus is ever taken back.
 9. Bonuses never change a fare, or who boards which bus.
 10. The player's bus moves backward only after B, and by 10 m at most for one press. Rivals and other traffic never back up.
-11. Without B, the same seed and keys give the same driving, riders, fares and bonuses as before there was a B.
+11. Without B, the same seed and keys give the same driving, riders, fares and bonuses as before there was a B, until the player's door first opens at slow or fast with someone ringing. This gives way to rule 12, and to nothing else.
+12. Once the player's door opens with someone ringing, the bus doesn't move until the player next presses → or D.
 
 ## Other rules
 - Everyone gets off before anyone gets on, one at a time. Boarding takes 1.2 s, paying 0.4 s and storming off 2 s.
 - Riders ring from when the bus leaves the stop before theirs, and fall quiet if it backs into that bay again. They've been carried too far once its nose leaves their stop's bay with them aboard, even if it then backs in.
+- When the player's bus becomes stopped at a stop with anyone ringing, the pace drops to halt in that tick, even for a lone rider who gets off at once. After that the keys work as ever, so → can leave early. With nobody ringing, the pace is left alone.
 - A rider who was carried too far gets off at the next stop that the bus makes, and pays only if that's their own. Then they have no grudge, though the report still counts and names them. The report counts trips, so it can name the same rider twice.
 - A rider who stormed off turns up 40 s later at the stop they wanted, marked with a ! if it was the player's doing. They board by the usual rules, but take 2.5 s to scold the bus that wronged them.
 - The first bus at a stop is the first in time, and not the one in front. A bus that moves at all, even within the bay, loses its turn. Buses that stop in the same tick take their turns in the order Mambo Poa, Simba, Moxie, Baraka.

@@ -89,13 +89,7 @@ pub type Shift {
   claim every pub method except [back_up] { @pace != :back or old @pace == :back }
 
   // A bus that's halted at a stop stays just where it is until the player speeds up.
-  claim every pub method except [speed_up] {
-    every stop: Stop {
-      if old @pace == :halt and is_stopped_at((old self).vehicle(:player), stop) {
-        @pace == :halt and @vehicle(:player) == (old self).vehicle(:player)
-      }
-    }
-  }
+  claim every pub method except [speed_up] { stays_halted(old self, self) }
 
   // The keys only say what the player wants. Nothing happens but in a tick.
   claim every pub method except [tick] {
@@ -284,6 +278,7 @@ fn Shift.drive_vehicles(edit self) {
   claim has_traffic_moved(old @road, @road, @road.vehicles.size)
   claim marks_carried_past(old self, self) and keeps_totals(old @service, @service)
   claim keeps_turns((old @service).calls, @service.calls)
+  claim halts_for_bell(old self, self) and stays_halted(old self, self)
 
   if @clear_doorway(:player) { @drive_player() }
   for at, bus in fleet.rivals {
@@ -387,19 +382,25 @@ fn Shift.drive_player(edit self) {
   proved require @doorways[Int(Bus.player)] is none
 
   claim backs_only_as_asked(old self, self) and has_driven(old self, self, :player)
+  claim halts_for_bell(old self, self) and stays_halted(old self, self)
 
+  was_door_open = @service.standing_at(:player) is not none
   if @pace == :back and route.bay_at(@vehicle(:player).nose) is not none { @pace = :halt }
   controls = match @pace {
     // Backing neither leaves a bay nor stands in one, so there's nothing to tell the riders.
     :back => return @road.back(Int(Bus.player))
     // Signaling to pull out doesn't shut the door.
-    :halt if @service.standing_at(:player) is not none => Controls { lane: :kerb, speed: 0 }
+    :halt if was_door_open => Controls { lane: :kerb, speed: 0 }
     :halt => Controls { lane: @wanted_lane, speed: 0 }
     :slow => Controls { lane: @wanted_lane, speed: slow_speed }
     :fast => Controls { lane: @wanted_lane, speed: road.top_speed }
   }
 
   @drive_bus(:player, controls)
+
+  // Traffic can stop the bus in a bay at any pace. It's halted only as the door opens, so that the
+  // player can still leave early.
+  if not was_door_open and @service.next_off(:player) is not none { @brake() }
 }
 
 fn loaded_top_speed(load: Int) -> Speed { road.top_speed - speed_lost_per_rider * load }

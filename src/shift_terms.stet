@@ -62,6 +62,14 @@ spec fn halts_for_bell(before: Shift, after: Shift) -> Bool {
   }
 }
 
+spec fn stays_halted(before: Shift, after: Shift) -> Bool {
+  every stop: Stop {
+    if before.pace == :halt and is_stopped_at(before.vehicle(:player), stop) {
+      after.pace == :halt and after.vehicle(:player) == before.vehicle(:player)
+    }
+  }
+}
+
 // Buses that were already standing keep their order, and the rest come after them, in the order of
 // `Bus.all`.
 spec fn keeps_turns(before: [Call], after: [Call]) -> Bool {

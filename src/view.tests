@@ -314,3 +314,11 @@ test "→ still leaves early from a bay where the bus was held up" {
   expect rig.wait_until(54.4s).contains("[slow]") and rig.game.day.vehicle(:player).speed > 0
   expect rig.game.day.ringing(:player).map(rider => rider.name) == ["Nyambura", "Njoroge"]
 }
+
+test "no other key moves a bus whose door has opened for the bell" {
+  var rig = about_to_be_held_up()
+  _ = rig.wait_until(50.4s)
+  stopped = rig.game.day.vehicle(:player)
+  _ = rig.press(each(left + "a", up + "w", down + "s", " ", "b", "pp"))
+  expect rig.wait_until(65s).contains("[halt]") and rig.game.day.vehicle(:player) == stopped
+}
