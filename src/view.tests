@@ -322,3 +322,32 @@ test "no other key moves a bus whose door has opened for the bell" {
   _ = rig.press(each(left + "a", up + "w", down + "s", " ", "b", "pp"))
   expect rig.wait_until(65s).contains("[halt]") and rig.game.day.vehicle(:player) == stopped
 }
+
+const backing_call = "Rudi, rudi!"
+const blocked_call = "Ngoja! Something's behind us. Wait, or press → to go on."
+
+// The player has just pressed B past Kenyatta's bay, and a tuk-tuk is about to be in the way.
+fn backing_toward_tuk_tuk() -> Rig {
+  var rig = Rig.on_shift(155)
+  for (time, keys) in [(0s, "dd"), (56.2s, " "), (57s, "b")] {
+    _ = rig.wait_until(time)
+    _ = rig.press(keys)
+  }
+
+  rig
+}
+
+test "the conductor says why a backing bus is standing still, until it can go on" {
+  var rig = backing_toward_tuk_tuk()
+  expect rig.wait_until(57.2s).contains(backing_call)
+  for second in 59..=86 { expect rig.wait_until(1s * second).contains(blocked_call) }
+  expect rig.wait_until(87s).contains(backing_call)
+  expect rig.wait_until(88.2s).contains("Onyango gets on")
+}
+
+test "→ drives on from whatever is behind the bus, as the conductor says" {
+  var rig = backing_toward_tuk_tuk()
+  expect rig.wait_until(67s).contains(blocked_call)
+  expect not rig.press(right).contains(blocked_call)
+  expect rig.wait_until(68s).contains("32 km/h  halt [slow]")
+}
