@@ -147,3 +147,52 @@ test "he says to press B just where it would work" {
   expect remark(Scene.past_bay(distance, lane).day).text
     == "The door only opens in a yellow bay. {advice}"
 }
+
+// Returns whether the bus would stand still in reverse for the next tick, or none if it isn't in
+// reverse.
+fn check_backing_call(day: Shift) -> Bool? {
+  text = remark(day).text
+  if day.pace != :back {
+    expect not text.contains("Rudi") and not text.contains("behind")
+    return none
+  }
+
+  var next = copy day
+  next.tick()
+  is_stuck = next.pace == :back and next.vehicle(:player).nose == day.vehicle(:player).nose
+  expect text
+    == if is_stuck {
+      "Ngoja! Something's behind us. Wait, or press → to go on."
+    } else {
+      "Rudi, rudi!"
+    }
+
+  is_stuck
+}
+
+test "all through a shift, he says that something's behind just when it keeps the bus from backing" {
+  set_time_limit(120s)
+  var seen = Set<Bool?>()
+  for seed in 0..8 {
+    var day = Shift.new(seed), player = bots.LateBraker.new(seed)
+    while not day.is_over() {
+      _ = player.take_turn(edit day)
+      seen.add(check_backing_call(day))
+      day.tick()
+    }
+  }
+
+  expect seen.has(true) and seen.has(false)
+}
+
+test "a rival behind is in the way only if it leaves too little room to reach the bay" {
+  (room, is_in_the_way) = each((100, true), (199, true), (200, false), (210, false))
+  var day = shift.ahead_of_simba(2 * meter, room), seen = Set<Bool?>()
+  day.back_up()
+  while day.pace == :back {
+    seen.add(check_backing_call(day))
+    day.tick()
+  }
+
+  expect seen.has(true) == is_in_the_way
+}

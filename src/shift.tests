@@ -57,6 +57,15 @@ pub fn behind_simba(crowd: Int) -> Shift {
   shift
 }
 
+// The player's bus has halted this far past Kencom's bay. Simba is boarding three riders there, and
+// `room` is the open road between them.
+pub fn ahead_of_simba(overshoot: Int, room: Int) -> Shift {
+  nose = Stop.kencom.bay_end() + overshoot
+  var shift = with_noses([nose, nose - 14 * meter - room, 64_000, 96_000])
+  for _ in 0..3 { shift.service.arrive("Juma", :kencom, :adams) }
+  shift
+}
+
 // In the first tick, each bus has earned these fares and this bonus, from riders who paid KSh 50
 // each.
 pub fn with_money(amounts: [(Int, Int)]) -> Shift {
@@ -701,8 +710,7 @@ test "backing in and leaving again earns nothing more for the same boarder" {
 
 test "the bus waits for a rival that's in its way, and backs in once that has gone" {
   end = Stop.kencom.bay_end()
-  var day = with_noses([end + 5 * meter, end - 11 * meter, 64_000, 96_000])
-  for _ in 0..3 { day.service.arrive("Juma", :kencom, :adams) }
+  var day = ahead_of_simba(5 * meter, 2 * meter)
   day.back_up()
   day.run(60)
   expect day.pace == :back and day.vehicle(:player).speed == 0
