@@ -1,7 +1,7 @@
 # Notes
 
 ## Open questions
-- What should the bus do if something is behind it as it backs? The ticket asks for a steady 2 m a second, but rule 6 comes first. For now it waits whenever its next step would hit a vehicle, or make one brake harder than it can, and carries on by itself once there's room. Meanwhile the speed reads 0 km/h, and the conductor still calls "Rudi, rudi!" So a rival that pulls into the bay behind it may take the queue first.
+None.
 
 ## Rules that must always hold
 1. Nobody jumps the queue: riders at a stop board in the order they arrived.
@@ -16,6 +16,7 @@
 10. The player's bus moves backward only after B, and by 10 m at most for one press. Rivals and other traffic never back up.
 11. Without B, the same seed and keys give the same driving, riders, fares and bonuses as before there was a B, until the player's door first opens at slow or fast with someone ringing. This gives way to rule 12, and to nothing else.
 12. Once the player's door opens with someone ringing, the bus doesn't move until the player next presses → or D.
+13. The conductor speaks of something in the way only when there is one.
 
 ## Other rules
 - Everyone gets off before anyone gets on, one at a time. Boarding takes 1.2 s, paying 0.4 s and storming off 2 s.
@@ -31,6 +32,7 @@
 - The bus backs at 2 m a second until the first tick when its nose is in the bay. As at any stop, the door opens in the first tick that it stands still, which is the next.
 - While it backs, Space, ← or A halts it at once, and → or D sends it forward from rest, at slow. The lane keys do nothing, and starting to back cancels a lane change that was waiting.
 - While it backs, the conductor calls "Rudi, rudi!", the speed reads 7 km/h, the pace reads [back] in place of [halt], and there's no ◆.
+- A backing bus waits whenever its next step would hit a vehicle, or make one brake harder than it can, and carries on by itself once there's room. It may lose the queue meanwhile. Just while it's kept from its next step, the conductor says "Ngoja! Something's behind us. Wait, or press → to go on."
 - Rivals stop to let someone off, or for a queue that's more than the buses stopped there can take, counting the seats that are about to be freed. They wait their turn for the rest of it. One that's kept from the kerb for 25 s gives up on that stop, and parking in a bay to cause that is fair play. They take no notice of the marshals.
 - A pass is one trip through a bay, however often the bus stops in it. Backing in begins a new one. The marshal judges it once, in the tick when the bus's nose leaves the bay, in either lane, after every bus has moved. One that's unfinished when the shift ends, early or not, earns nothing and isn't counted.
 - A bus is well spaced if the nearest matatus ahead and behind are each at least 160 m away, nose to nose round the loop. Other traffic doesn't count. Any of the four then gets KSh 20 for each rider who boarded it on that pass, unless one of them has a grudge against that bus, and complains.

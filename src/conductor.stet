@@ -70,6 +70,10 @@ fn on_the_road(day: Shift) -> Remark {
   bus = day.vehicle(:player)
   stop = route.coming_stop(bus.nose)
   ringing = day.ringing(:player)
+  if day.is_kept_from_backing() {
+    return say(:urgent, "Ngoja! Something's behind us. Wait, or press → to go on.")
+  }
+
   if day.pace == :back { return say(:urgent, "Rudi, rudi!") }
   if day.is_halted() {
     advice = if route.bay_at(bus.nose) is not none {

@@ -180,14 +180,14 @@ pub fn Road.back(edit self, index: Size) {
     }
   }
 
-  vehicle = @vehicles[index]
-  backed = vehicle.moved(-backing_speed)
-  @vehicles[index] = if @is_clear_behind(index, backed) { backed } else { vehicle.moved(0) }
+  speed: Velocity = if @is_clear_behind(index) { -backing_speed } else { 0 }
+  @vehicles[index] = @vehicles[index].moved(speed)
 }
 
-// Only a follower that's still rolling needs its clearance. One that has stopped can be backed
-// right up to.
-fn Road.is_clear_behind(self, index: Size, vehicle: Vehicle) -> Bool {
+// Whether this vehicle has room for one step back. Only a follower that's still rolling needs its
+// clearance. One that has stopped can be backed right up to.
+pub fn Road.is_clear_behind(self, index: Size) -> Bool {
+  vehicle = @vehicles[index].moved(-backing_speed)
   for at, other in @vehicles {
     if at == index or other.lane != vehicle.lane { continue }
     has_room = if other.speed > 0 { can_follow(other, vehicle) } else { gap(other, vehicle) >= 0 }

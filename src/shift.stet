@@ -199,6 +199,14 @@ pub fn Shift.back_up(edit self) {
   if @can_back_up() { (@pace, @wanted_lane) = (:back, :kerb) }
 }
 
+// The speed can't tell, since that's also 0 between a press of B and the next tick. A bus whose
+// nose has reached the bay needs no more room.
+pub fn Shift.is_kept_from_backing(self) -> Bool {
+  @pace == :back
+    and route.bay_at(@vehicle(:player).nose) is none
+    and not @road.is_clear_behind(Int(Bus.player))
+}
+
 pub fn Shift.tick(edit self) {
   require not @is_over()
 
