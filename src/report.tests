@@ -93,3 +93,29 @@ test "the headline, places, ties and bars go by fares and bonuses together" {
   expect lines[5] == "Moxie 37 0 0 1,850 0 1,850 {"▆".repeat(18)}"
   expect lines[6] == "Baraka 18 0 0 900 60 960 {"▆".repeat(10)}"
 }
+
+// These riders have been carried past Kenyatta's bay. The bus has backed in, and its door is about
+// to open.
+fn backed_in_with(trips: [(Str, route.Stop)]) -> shift.Scene {
+  var scene = shift.Scene.new(:kencom, 30_000, 30_000)
+  for (name, to) in trips { scene.take_on(name, to) }
+  scene.overshoot(:kenyatta, 3 * meter)
+  _ = scene.back_in()
+  scene
+}
+
+test "a rider who was carried too far is named until they pay" {
+  var scene = backed_in_with([("Amina", :kenyatta)])
+  expect drawn(scene.day)[7] == "Amina won't forget being carried too far."
+  scene.tick()
+  expect drawn(scene.day)[7] == "Everyone you carried too far got off at their own stop."
+}
+
+test "a rider who stormed off is named and one who paid isn't, though both count as too far" {
+  var scene = backed_in_with([("Juma", :community), ("Amina", :kenyatta)])
+  scene.tick()
+  scene.wait_for_door()
+  lines = drawn(scene.day)
+  expect lines[3].starts_with("Mambo Poa 1 2 0 40 ")
+  expect lines[7] == "Juma won't forget being carried too far."
+}

@@ -248,6 +248,7 @@ test "B backs into a missed bay, and the report has its rider under both Paid an
   screen = rig.press("", ticks: 1)
   expect screen.contains("Amina pays 40 bob.") and screen.contains(" 0 km/h [halt] slow  fast ")
   expect rig.press("pf").contains("Mambo Poa     1        1       0     40 ")
+  expect rig.screen().contains("Everyone you carried too far got off at their own stop.")
 }
 
 test "the bus keeps backing through ↓, B and a pause, and then pulls away in the kerb lane" {
