@@ -10,11 +10,15 @@ fn carried_too_far(books: Model, bus: Bus) -> List<Rider> {
   })
 }
 
-// The report in the smallest window, with one space between words.
-fn drawn(day: Shift) -> List<Text> {
+fn in_smallest_window(day: Shift) -> Frame {
   var frame = Frame.new((80, 24))
   draw(edit frame, day, 1)
-  frame.text().lines().map(line => line.words().list().join(" "))
+  frame
+}
+
+// The report's lines, with one space between words.
+fn drawn(day: Shift) -> List<Text> {
+  in_smallest_window(day).text().lines().map(line => line.words().list().join(" "))
 }
 
 fn expect_report(day: Shift, books: Model) {
@@ -37,14 +41,7 @@ fn expect_report(day: Shift, books: Model) {
     expect lines[3 + row] == cells + bar + if bus == :player { " ◀ you" } else { "" }
   }
 
-  names = carried_too_far(books, :player).map(rider => rider.name)
-  expect lines[7]
-    == if names.is_empty() {
-      "You carried nobody past their stop."
-    } else {
-      "{list_of(names)} won't forget being carried too far."
-    }
-
+  _ = check_complaints(day, books)
   expect_passes(lines, books)
   noses = books.vehicles[..4].map(vehicle => vehicle.nose).sorted()
   gaps = [
@@ -54,6 +51,29 @@ fn expect_report(day: Shift, books: Model) {
     noses[0] + 128_000 - noses[3],
   ]
   expect lines[22].ends_with(" began at 320 m, and ended at {gaps.sorted()[3] / 100} m.")
+}
+
+// Returns how many riders won't forget, or none if the player carried nobody too far.
+fn check_complaints(day: Shift, books: Model) -> Int? {
+  too_far = carried_too_far(books, :player)
+  names = too_far.filter_map(rider => match rider.place {
+    :let_off(_, stop) if stop == rider.to => none
+    else => some(rider.name)
+  })
+
+  line = in_smallest_window(day).runs()[7].first_where(run => not run.text.is_blank())
+    else panic("the report always has this line")
+  expect (line.style.color == :numbered(red)) == not names.is_empty()
+  expect line.text
+    == if too_far.is_empty() {
+      "You carried nobody past their stop."
+    } else if names.is_empty() {
+      "Everyone you carried too far got off at their own stop."
+    } else {
+      "{list_of(names)} won't forget being carried too far."
+    }
+
+  if too_far.is_empty() { none } else { names.size }
 }
 
 fn expect_passes(lines: [Text], books: Model) {
@@ -83,6 +103,21 @@ test "the figures in the report are right, whenever the shift is finished" {
   }
 
   expect books.errands.has((:player, :paying)) and books.errands.has((:player, :storming_off))
+}
+
+test "the report names the right riders all through a shift of backing in" {
+  set_time_limit(120s)
+  var seen = Set<Int?>()
+  for seed in 0..4 {
+    var day = Shift.new(seed), player = bots.LateBraker.new(seed), books = Model.new(day)
+    while not day.is_over() {
+      _ = player.take_turn(edit day)
+      books.tick(edit day)
+      if day.ticks % 50 == 0 { seen.add(check_complaints(day, books)) }
+    }
+  }
+
+  expect seen.has(none) and seen.has(0) and seen.has(1) and seen.has(5)
 }
 
 test "the headline, places, ties and bars go by fares and bonuses together" {
