@@ -22,7 +22,8 @@ None.
 - Everyone gets off before anyone gets on, one at a time. Boarding takes 1.2 s, paying 0.4 s and storming off 2 s.
 - Riders ring from when the bus leaves the stop before theirs, and fall quiet if it backs into that bay again. They've been carried too far once its nose leaves their stop's bay with them aboard, even if it then backs in.
 - When the player's bus becomes stopped at a stop with anyone ringing, the pace drops to halt in that tick, even for a lone rider who gets off at once. After that the keys work as ever, so → can leave early. With nobody ringing, the pace is left alone.
-- A rider who was carried too far gets off at the next stop that the bus makes, and pays only if that's their own. Then they have no grudge, though the report still counts and names them. The report counts trips, so it can name the same rider twice.
+- A rider who was carried too far gets off at the next stop that the bus makes, and pays only if that's their own. Then they have no grudge, though the report still counts them under Too far.
+- The report says "won't forget" only of those whom the player carried too far and who haven't paid, whether they stormed off or are still aboard. If some were carried too far and all of them paid, it says so, and not in red. It counts trips, so it can name the same rider twice.
 - A rider who stormed off turns up 40 s later at the stop they wanted, marked with a ! if it was the player's doing. They board by the usual rules, but take 2.5 s to scold the bus that wronged them.
 - The first bus at a stop is the first in time, and not the one in front. A bus that moves at all, even within the bay, loses its turn. Buses that stop in the same tick take their turns in the order Mambo Poa, Simba, Moxie, Baraka.
 - Riders never give up waiting, and travel one to three stops. Those still aboard when the shift ends pay nothing.

@@ -70,9 +70,14 @@ fn draw_earnings(edit frame: Frame, day: Shift) {
 }
 
 fn draw_complaints(edit frame: Frame, day: Shift) {
-  names = day.service.carried_too_far(:player).map(rider => rider.name)
-  if names.is_empty() {
+  too_far = day.service.carried_too_far(:player)
+  if too_far.is_empty() {
     return frame.put(1, 7, "You carried nobody past their stop.", ink(green))
+  }
+
+  names = too_far.filter(rider => not rider.has_paid(:player)).map(rider => rider.name)
+  if names.is_empty() {
+    return frame.put(1, 7, "Everyone you carried too far got off at their own stop.", ink(green))
   }
 
   frame.put(1, 7, "{list_of(names)} won't forget being carried too far.", ink(red))
