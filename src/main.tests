@@ -2,6 +2,7 @@
 import sockets { FakeSignals }
 import system { FakeEnv, FakeLog, FakeStdin, FakeStdout }
 import unix { FakeTerminal }
+import extra/tui
 
 with Env = FakeEnv.new(),
   Log = FakeLog.new(),
@@ -52,4 +53,17 @@ test "a shift ends by itself after five minutes" {
   Stdin.after(1s, "\r")
   Stdin.after(302s, "q")
   expect main() == 0 and Stdout.out.contains("5 min")
+}
+
+test "on a terminal with 16 colors or 256, the opening screen has four colors of matatu" {
+  run_as_written()
+  Env.vars["TERM"] = each("xterm", "screen", "linux", "xterm-256color")
+  Stdin.after(1s, "q")
+  expect main() == 0
+
+  var screen = tui.Pane.new(80, 24, 0)
+  _ = screen.push(Stdout.out.cut_bytes("Press Enter").0)
+  sides = screen.frame(0).runs()[3].filter(run => not run.text.is_blank())
+  bodies = sides.map(run => run.style.background)
+  expect bodies.size == 4 and bodies.all(color => bodies.count(other => other == color) == 1)
 }
