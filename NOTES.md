@@ -43,4 +43,5 @@ None.
 - The conductor suggests waiting for the marshal just when the player stands at a stop and only the gap ahead is costing the bonus, even if the bus is full. His calls about the doorway and about keeping the door open come first.
 - The report says how many of the player's passes with boarders were paid, unless there were none, and marks each paid one on the chart's time axis. A mark whose cell is taken goes in the nearest free one, if there is one.
 - Everything about the marshals can be read at 80 by 24, and without color.
+- The four matatus have four different colors, with 16 as with 256. Of their bodies, names and lines, only Mambo Poa's are yellow.
 - The shift stands still while the window is smaller than 80 by 24. Nothing is saved between runs.

@@ -12,9 +12,11 @@ pub const tarmac: u8 = 236
 
 pub data Livery { body: u8, trim: u8 }
 
+// A terminal with 16 colors shows the nearest that it has. Simba's orange is dark enough to become
+// red there, and not the player's yellow.
 pub table livery(bus: Bus) -> Livery {
   :player => Livery { body: 226, trim: 196 }
-  :simba  => Livery { body: 208, trim: 46 }
+  :simba  => Livery { body: 166, trim: 46 }
   :moxie  => Livery { body: 207, trim: 51 }
   :baraka => Livery { body: 45, trim: 226 }
 }
