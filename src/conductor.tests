@@ -33,6 +33,22 @@ test "the conductor doesn't give up on a queue that the bus in front can't take"
   expect not remark(shift.behind_simba(15)).text.contains("gets the queue")
 }
 
+test "he stops saying that a rival gets the queue as soon as it has taken the last rider" {
+  (player, simba, advice) = each(
+    (5, 20, "Simba is just ahead. Wait here, and let the queues grow?"),
+    (20, 5, "Nobody's waiting. Twende! Press → to go."),
+  )
+
+  noses = [player, simba, player + 300, 640].map(meters => {
+    route.spot_at(Stop.adams.bay_start() + meters * meter)
+  })
+
+  var day = shift.last_to_stop(noses, 1)
+  expect remark(day).text == "Simba stopped first, and gets the queue. Overtake, or let it go?"
+  day.tick()
+  expect day.service.queue_size(:adams) == 0 and remark(day).text == advice
+}
+
 // Returns whether staying would get the player a rider, or none if there's nothing to decide.
 fn check_advice(day: Shift) -> Bool? {
   if day.service.standing_at(:player) is none or day.doorway(:player) is not none { return none }

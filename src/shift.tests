@@ -48,13 +48,20 @@ pub fn with_grudges(grudges: [Bus?]) -> Shift {
   shift
 }
 
+// The buses are empty, and at these spots. The player's was the last to stop in its bay, where this
+// many are waiting.
+pub fn last_to_stop(noses: [Spot], crowd: Int) -> Shift {
+  var shift = with_noses(noses)
+  stop = route.coming_stop(noses[0])
+  shift.service.pull_out(:player)
+  shift.service.pull_in(:player, stop)
+  for _ in 0..crowd { shift.service.arrive("Juma", stop, stop.after(4)) }
+  shift
+}
+
 // The player's bus has stopped at Kencom behind Simba, which is empty, and this many are waiting.
 pub fn behind_simba(crowd: Int) -> Shift {
-  var shift = with_buses_at([5 * meter, 20 * meter, 64_000, 96_000])
-  shift.service.pull_out(:player)
-  shift.service.pull_in(:player, :kencom)
-  for _ in 0..crowd { shift.service.arrive("Juma", :kencom, :adams) }
-  shift
+  last_to_stop([5 * meter, 20 * meter, 64_000, 96_000], crowd)
 }
 
 // The player's bus has halted this far past Kencom's bay. Simba is boarding three riders there, and
