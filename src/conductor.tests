@@ -49,6 +49,38 @@ test "he stops saying that a rival gets the queue as soon as it has taken the la
   expect day.service.queue_size(:adams) == 0 and remark(day).text == advice
 }
 
+// Words from each call, and whether it says that someone is waiting.
+const calls_about_queues = [
+  ("gets the queue", true),
+  ("riders here for us", true),
+  ("Riders at", true),
+  ("Nobody's waiting", false),
+  ("Nobody at", false),
+]
+
+test "all through a shift, whatever he says of the queue is true" {
+  set_time_limit(120s)
+  var heard = Set<Text>()
+  for seed in 0..8 {
+    var day = Shift.new(seed), driver = Driver.new(:player), books = Model.new(day)
+    while not day.is_over() {
+      bots.take_turn(edit day, edit driver, :like_a_rival)
+      books.tick(edit day)
+      (text, has_queue) = (remark(day).text, not books.queue(books.next_stop(:player)).is_empty())
+      for (words, needs_queue) in calls_about_queues {
+        if not text.contains(words) { continue }
+        expect has_queue == needs_queue
+        heard.add(words)
+      }
+
+      // With nobody waiting, it makes no difference who stopped first.
+      if not has_queue { expect text == remark(shift.with_player_first(day)).text }
+    }
+  }
+
+  expect heard.size == calls_about_queues.size
+}
+
 // Returns whether staying would get the player a rider, or none if there's nothing to decide.
 fn check_advice(day: Shift) -> Bool? {
   if day.service.standing_at(:player) is none or day.doorway(:player) is not none { return none }

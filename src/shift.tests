@@ -59,6 +59,16 @@ pub fn last_to_stop(noses: [Spot], crowd: Int) -> Shift {
   shift
 }
 
+// The same shift, had the player's bus stopped before any of the others.
+pub fn with_player_first(take shift: Shift) -> Shift {
+  for call in shift.service.calls.filter(call => call.bus != :player) {
+    shift.service.pull_out(call.bus)
+    shift.service.pull_in(call.bus, call.stop)
+  }
+
+  shift
+}
+
 // The player's bus has stopped at Kencom behind Simba, which is empty, and this many are waiting.
 pub fn behind_simba(crowd: Int) -> Shift {
   last_to_stop([5 * meter, 20 * meter, 64_000, 96_000], crowd)
