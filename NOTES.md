@@ -16,7 +16,7 @@ None.
 10. The player's bus moves backward only after B, and by 10 m at most for one press. Rivals and other traffic never back up.
 11. Without B, the same seed and keys give the same driving, riders, fares and bonuses as before there was a B, until the player's door first opens at slow or fast with someone ringing. This gives way to rule 12, and to nothing else.
 12. Once the player's door opens with someone ringing, the bus doesn't move until the player next presses → or D.
-13. The conductor speaks of something in the way only when there is one.
+13. The conductor speaks of a queue, or of something in the way, only when there is one.
 
 ## Other rules
 - Everyone gets off before anyone gets on, one at a time. Boarding takes 1.2 s, paying 0.4 s and storming off 2 s.
@@ -41,6 +41,7 @@ None.
 - Each of the player's gaps is marked while it's under 160 m. From the first boarding of a pass, the player sees what the marshal would pay now, once any verdict has had its three seconds.
 - For three seconds of play after a pass with boarders, the player sees the amount, or who complained first, or else which matatu was too close. If both were, it's the nearer, and on a tie the one ahead. A newer verdict replaces it. It never hides the bell or the conductor's call.
 - The conductor suggests waiting for the marshal just when the player stands at a stop and only the gap ahead is costing the bonus, even if the bus is full. His calls about the doorway and about keeping the door open come first.
+- He says that a rival "stopped first, and gets the queue" only while someone is waiting at that stop. Otherwise he says what he would if no rival had stopped there first.
 - The report says how many of the player's passes with boarders were paid, unless there were none, and marks each paid one on the chart's time axis. A mark whose cell is taken goes in the nearest free one, if there is one.
 - Everything about the marshals can be read at 80 by 24, and without color.
 - The four matatus have four different colors, with 16 as with 256. Of their bodies, names and lines, only Mambo Poa's are yellow.

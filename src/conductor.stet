@@ -55,7 +55,8 @@ fn at_stop(day: Shift, stop: Stop) -> Remark {
   }
 
   if not has_room { return say(:good, "Imejaa! We're full. Press → to go.") }
-  if day.service.first_with_room(stop) is some(first) and first != :player {
+  has_queue = day.service.queue_size(stop) > 0
+  if has_queue and day.service.first_with_room(stop) is some(first) and first != :player {
     return say(:urgent, "{first.title} stopped first, and gets the queue. Overtake, or let it go?")
   }
 
