@@ -1,7 +1,7 @@
 # Notes
 
 ## Open questions
-None.
+- Does rule 13 cover "Simba is taking our riders!"? The conductor says that on the road when a rival with room is just ahead, even beside "0 waiting". For now he still does, since it's about the gap, and explains why the stops are empty.
 
 ## Rules that must always hold
 1. Nobody jumps the queue: riders at a stop board in the order they arrived.
@@ -34,8 +34,8 @@ None.
 - While it backs, Space, ← or A halts it at once, and → or D sends it forward from rest, at slow. The lane keys do nothing, and starting to back cancels a lane change that was waiting.
 - While it backs, the conductor calls "Rudi, rudi!", the speed reads 7 km/h, the pace reads [back] in place of [halt], and there's no ◆.
 - A backing bus waits whenever its next step would hit a vehicle, or make one brake harder than it can, and carries on by itself once there's room. It may lose the queue meanwhile. Just while it's kept from its next step, the conductor says "Ngoja! Something's behind us. Wait, or press → to go on."
-- Rivals stop to let someone off, or for a queue that's more than the buses stopped there can take, counting the seats that are about to be freed. They wait their turn for the rest of it. One that's kept from the kerb for 25 s gives up on that stop, and parking in a bay to cause that is fair play. They take no notice of the marshals.
-- A pass is one trip through a bay, however often the bus stops in it. Backing in begins a new one. The marshal judges it once, in the tick when the bus's nose leaves the bay, in either lane, after every bus has moved. One that's unfinished when the shift ends, early or not, earns nothing and isn't counted.
+- Rivals stop to let someone off, or for a queue that's more than the buses stopped there can take, counting the seats that are about to be freed. They wait their turn for the rest of it. One that's kept from the kerb for 25 s gives up on that stop, whoever caused the jam, and parking in a bay to cause that is fair play. They take no notice of the marshals.
+- A pass is one trip through a bay, however often the bus stops in it. Backing in begins a new one, and doing that to give a rider with a grudge a pass of their own is fair play. The marshal judges it once, in the tick when the bus's nose leaves the bay, in either lane, after every bus has moved. One that's unfinished when the shift ends, early or not, earns nothing and isn't counted.
 - A bus is well spaced if the nearest matatus ahead and behind are each at least 160 m away, nose to nose round the loop. Other traffic doesn't count. Any of the four then gets KSh 20 for each rider who boarded it on that pass, unless one of them has a grudge against that bus, and complains.
 - A bonus isn't a fare. It's kept even if its riders are carried too far, or are still aboard at the end. The top bar, and the report's headline, places, ties and bars, go by the total of fares and bonuses.
 - Each of the player's gaps is marked while it's under 160 m. From the first boarding of a pass, the player sees what the marshal would pay now, once any verdict has had its three seconds.
@@ -43,6 +43,7 @@ None.
 - The conductor suggests waiting for the marshal just when the player stands at a stop and only the gap ahead is costing the bonus, even if the bus is full. His calls about the doorway and about keeping the door open come first.
 - He says that a rival "stopped first, and gets the queue" only while someone is waiting at that stop. Otherwise he says what he would if no rival had stopped there first.
 - The report says how many of the player's passes with boarders were paid, unless there were none, and marks each paid one on the chart's time axis. A mark whose cell is taken goes in the nearest free one, if there is one.
+- In a bunch, the chart's names needn't be in their order on the road.
 - Everything about the marshals can be read at 80 by 24, and without color.
 - The four matatus have four different colors, with 16 as with 256. Of their bodies, names and lines, only Mambo Poa's are yellow.
 - The shift stands still while the window is smaller than 80 by 24. Nothing is saved between runs.
