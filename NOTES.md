@@ -1,8 +1,5 @@
 # Notes
 
-## Open questions
-- Does rule 13 cover "Simba is taking our riders!"? The conductor says that on the road when a rival with room is just ahead, even beside "0 waiting". For now he still does, since it's about the gap, and explains why the stops are empty.
-
 ## Rules that must always hold
 1. Nobody jumps the queue: riders at a stop board in the order they arrived.
 2. Riders board the first bus that stopped there and has room, and no other.
@@ -16,7 +13,7 @@
 10. The player's bus moves backward only after B, and by 10 m at most for one press. Rivals and other traffic never back up.
 11. Without B, the same seed and keys give the same driving, riders, fares and bonuses as before there was a B, until the player's door first opens at slow or fast with someone ringing. This gives way to rule 12, and to nothing else.
 12. Once the player's door opens with someone ringing, the bus doesn't move until the player next presses → or D.
-13. The conductor speaks of a queue, or of something in the way, only when there is one.
+13. The conductor says that riders are waiting, that a rival gets the queue, or that something is in the way, only when it's so. "Simba is taking our riders!" is about the gap to a rival with room, and may be said when nobody is waiting.
 
 ## Other rules
 - Everyone gets off before anyone gets on, one at a time. Boarding takes 1.2 s, paying 0.4 s and storming off 2 s.
