@@ -1,6 +1,8 @@
 // A Session runs the view with no terminal.
+import extra/tui { Frame }
 import ./bots
 import ./fleet { Bus }
+import ./paint
 import ./rivals { Driver }
 import ./route
 
@@ -15,9 +17,11 @@ fn Rig.new(size: (Int, Int) = (80, 24)) -> Rig {
   Rig { game: App.new(1, :driving), session: ui.Session.new(size) }
 }
 
-fn Rig.screen(edit self) -> Text {
-  @session.render((edit provider) => with ui.View = edit provider { show(edit @game) }).text()
+fn Rig.frame(edit self) -> Frame {
+  @session.render((edit provider) => with ui.View = edit provider { show(edit @game) })
 }
+
+fn Rig.screen(edit self) -> Text { @frame().text() }
 
 // Types the keys, lets some ticks go by, and returns the text on the screen.
 fn Rig.press(edit self, keys: Str, ticks: Int = 0) -> Text {
@@ -139,6 +143,18 @@ test "the clock waits for Enter at the briefing" {
   expect rig.press("\r", ticks: 5).contains("5:00 left") and rig.game.day.ticks == 5
 }
 
+test "Space starts the shift, as Enter does" {
+  var rig = Rig.new()
+  rig.game.phase = :briefing
+  expect rig.press(" ", ticks: 5).contains("5:00 left") and rig.game.day.ticks == 5
+}
+
+test "Enter drives on from a pause, as P does" {
+  var rig = Rig.new()
+  expect rig.press("p", ticks: 5).contains("Paused") and rig.game.day.ticks == 0
+  expect not rig.press("\r", ticks: 5).contains("Paused") and rig.game.day.ticks == 5
+}
+
 test "a pause stops the clock and the driving keys" {
   var rig = Rig.new()
   expect rig.press(each("p", "q") + right, ticks: 5).contains("Paused")
@@ -151,6 +167,12 @@ test "a window that's too small holds the shift until it's enlarged" {
   expect rig.press("", ticks: 5).contains("at least 80 by 24") and rig.game.day.ticks == 0
   rig.session.resize((80, 24))
   expect rig.press("", ticks: 5).contains("KENCOM") and rig.game.day.ticks == 5
+}
+
+test "Q quits at once from a window that's too small" {
+  var rig = Rig.new((79, 24))
+  expect rig.screen().contains("at least 80 by 24") and not rig.session.has_quit()
+  expect not rig.press("q").contains("Paused") and rig.session.has_quit()
 }
 
 test "a pause in the last moment of a shift still leads to the report" {
@@ -351,4 +373,90 @@ test "→ drives on from whatever is behind the bus, as the conductor says" {
   expect rig.wait_until(67s).contains(blocked_call)
   expect not rig.press(right).contains(blocked_call)
   expect rig.wait_until(68s).contains("32 km/h  halt [slow]")
+}
+
+test "the clock turns from white to red with 30 s left" {
+  var rig = Rig.on_shift(7)
+  for (time, words, color) in [
+    (269.95s, "0:31 left", paint.white),
+    (270s, "0:30 left", paint.red),
+  ] {
+    _ = rig.wait_until(time)
+    clock = rig.frame().runs()[0].first_where(run => run.text.contains("left"))
+      else panic("the clock is in the top bar")
+
+    expect clock.text == words and clock.style.color == :numbered(color)
+  }
+}
+
+// What's drawn just in front of the player's windscreen.
+fn Rig.beside_nose(edit self) -> Char {
+  lines = @screen().lines().map(line => line.pad_end(min_columns))
+  row = lines.find_where(line => line.contains("MAMBO POA")) else panic("the bus is in view")
+
+  // The name begins in the third of the bus's 14 columns, and the windows are above it.
+  tail = lines[row].cut_text("MAMBO POA").0.char_count() - 2
+  lines[row - 1].char_list()[tail + 14]
+}
+
+test "a ▼ blinks beside a bus that's signaling to pull out, until it has" {
+  var rig = Rig.on_shift(7)
+  _ = rig.press(down)
+  for tick in 1..=10 {
+    is_lit = tick <= 4 or tick == 10
+    expect rig.press("", ticks: 1).contains("▼") == is_lit and (rig.beside_nose() == '▼') == is_lit
+  }
+
+  expect rig.game.day.service.load(:player) == 1
+  expect rig.wait_until(10s).contains("DOOR OPEN") and rig.game.day.service.load(:player) > 1
+  expect rig.game.day.vehicle(:player).lane == :kerb
+
+  // A ▼ would be lit in this tick.
+  _ = rig.press(right)
+  expect not rig.wait_until(10.5s).contains("▼") and rig.game.day.vehicle(:player).lane == :outer
+}
+
+test "a ▲ blinks beside a bus that's waiting for room at the kerb" {
+  // The player pulls out from behind Simba, which has a crowd to board, and halts alongside it.
+  var rig = Rig.new()
+  rig.game.day = shift.behind_simba(14)
+  _ = rig.press(down + right, ticks: 30)
+  _ = rig.press(" ", ticks: 20)
+  _ = rig.press(up)
+  for tick in 1..=10 {
+    _ = rig.press("", ticks: 1)
+    expect (rig.beside_nose() == '▲') == (tick <= 4 or tick == 10)
+    expect rig.game.day.vehicle(:player).lane == :outer
+  }
+}
+
+test "the conductor sends a full bus on past the queue, and calls the next stop once it has left" {
+  var rig = Rig.on_shift(7)
+  var screen = rig.wait_until(270s)
+  expect screen.contains(" 14/14 ")
+    and screen.contains("At Kencom")
+    and screen.contains(" 5 waiting")
+  expect screen.contains("Imejaa! We're full. Press → to go.")
+
+  _ = rig.press(right)
+  screen = rig.wait_until(270.5s)
+  expect screen.contains("At Kencom") and rig.game.day.vehicle(:player).speed > 0
+  expect screen.contains("We're full, and nobody's ringing. Drive on.")
+
+  screen = rig.wait_until(270.7s)
+  expect not screen.contains("At Kencom")
+  expect screen.contains("Shukisha! Kemunto rings for Community. Brake when ◆ is in the bay.")
+}
+
+test "a rival with room is taking our riders from under 130 m ahead, even if nobody is waiting" {
+  var rig = Rig.on_shift(4)
+  _ = rig.press(down + right + right)
+  for (time, gap, call) in [
+    (16.65s, "Simba 130 m ahead", "Nobody at Prestige so far."),
+    (16.7s, "Simba 129 m ahead", "Simba is taking our riders! Overtake, or hang back."),
+  ] {
+    screen = rig.wait_until(time)
+    expect screen.contains(" 0/14 ") and rig.game.day.service.has_room(:simba)
+    expect screen.contains(gap) and screen.contains(" 0 waiting") and screen.contains(call)
+  }
 }
