@@ -167,7 +167,7 @@ test "all through a shift, he mentions the marshal just when the model says" {
     while not day.is_over() {
       player.take_turn(edit day)
       books.tick(edit day)
-      is_worth_waiting = books.stopped.any(call => call.0 == :player)
+      is_worth_waiting = books.stopped.any(standing => standing.0 == :player)
         and books.boarders.get(:player) is some(tickets)
         and tickets.all(ticket => books.riders[ticket].grudge != :player)
         and books.gaps(:player, 1).any(other => other.1 < 16_000)

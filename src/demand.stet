@@ -54,7 +54,7 @@ pub fn Demand.add_arrivals(edit self, edit service: Service) {
 }
 
 pub spec fn only_adds_riders(before: Service, after: Service) -> Bool {
-  after.calls == before.calls
+  after.stopped == before.stopped
     and riders.keeps_totals(before, after)
     and after.riders.size >= before.riders.size
     and every ticket, rider in after.riders {

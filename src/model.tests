@@ -100,7 +100,7 @@ pub fn Model.ringing(self, bus: Bus) -> List<Rider> {
   })
 }
 
-fn Model.is_stopped(self, bus: Bus) -> Bool { @stopped.any(call => call.0 == bus) }
+fn Model.is_stopped(self, bus: Bus) -> Bool { @stopped.any(standing => standing.0 == bus) }
 
 // Gives the shift and the model a tick each, and expects them to agree.
 pub fn Model.tick(edit self, edit day: Shift) {
@@ -142,7 +142,7 @@ fn Model.move_bus(edit self, bus: Bus, now: Vehicle) {
   if @doors.get(bus)?.until_ms == @now_ms { _ = @doors.swap_remove(bus) }
   if @doors.has(bus) { expect now == was }
 
-  if now.nose != was.nose or now.lane != was.lane { @stopped.retain(call => call.0 != bus) }
+  if now.nose != was.nose or now.lane != was.lane { @stopped.retain(standing => standing.0 != bus) }
   if now.nose == was.nose and now.lane == :kerb and bay_of(now) is some(stop) {
     @stopped.push_unique((bus, stop))
   }
@@ -161,14 +161,17 @@ fn Model.end_pass(edit self, bus: Bus) {
 
 fn Model.work_door(edit self, bus: Bus) {
   if @doors.has(bus) { return }
-  stop = @stopped.first_where(call => call.0 == bus)?.1 else return
+  stop = @stopped.first_where(standing => standing.0 == bus)?.1 else return
   leaving = @riders.find_where(rider => {
     rider.place == :aboard(bus) and (rider.to == stop or rider.was_carried_past)
   })
 
   if leaving is some(ticket) { return @let_off(ticket, bus, stop) }
 
-  if @stopped.first_where(call => call.1 == stop and @load(call.0) < seats)?.0 != bus { return }
+  if @stopped.first_where(standing => standing.1 == stop and @load(standing.0) < seats)?.0 != bus {
+    return
+  }
+
   ticket = @riders.find_where(rider => rider.from == stop and rider.place == :waiting) else return
   @riders[ticket].place = :aboard(bus)
   @boarders.get_or_insert(bus, []).push(ticket)
@@ -203,7 +206,7 @@ fn as_judgment(pass: marshals.Pass) -> Judgment {
 }
 
 fn Model.expect_same(self, day: Shift) {
-  expect day.service.calls.map(call => (call.bus, call.stop)) == @stopped
+  expect day.service.stopped.map(standing => (standing.bus, standing.stop)) == @stopped
   for bus in Bus.all {
     door = day.doorway(bus).map(doorway => {
       until_ms = @now_ms + doorway.ticks_left * tick_ms

@@ -16,7 +16,7 @@ pub fn draw(edit frame: Frame, day: Shift, seed: Int) {
   paint.fill_row(edit frame, 0, paint.livery(:player).body)
   frame.put(1, 0, headline(day), bold(black, paint.livery(:player).body))
   draw_earnings(edit frame, day)
-  draw_complaints(edit frame, day)
+  draw_carried_too_far(edit frame, day)
   passes = day.marshals.passes.filter(pass => pass.bus == :player)
   paid_ticks = passes.filter(pass => pass.verdict == :paid).map(pass => pass.tick)
   draw_passes(edit frame, paid_ticks.size, passes.size)
@@ -69,7 +69,7 @@ fn draw_earnings(edit frame: Frame, day: Shift) {
   }
 }
 
-fn draw_complaints(edit frame: Frame, day: Shift) {
+fn draw_carried_too_far(edit frame: Frame, day: Shift) {
   too_far = day.service.carried_too_far(:player)
   if too_far.is_empty() {
     return frame.put(1, 7, "You carried nobody past their stop.", ink(green))

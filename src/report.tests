@@ -41,7 +41,7 @@ fn expect_report(day: Shift, books: Model) {
     expect lines[3 + row] == cells + bar + if bus == :player { " ◀ you" } else { "" }
   }
 
-  _ = check_complaints(day, books)
+  _ = check_carried_too_far(day, books)
   expect_passes(lines, books)
   noses = books.vehicles[..4].map(vehicle => vehicle.nose).sorted()
   gaps = [
@@ -54,7 +54,7 @@ fn expect_report(day: Shift, books: Model) {
 }
 
 // Returns how many riders won't forget, or none if the player carried nobody too far.
-fn check_complaints(day: Shift, books: Model) -> Int? {
+fn check_carried_too_far(day: Shift, books: Model) -> Int? {
   too_far = carried_too_far(books, :player)
   names = too_far.filter_map(rider => match rider.place {
     :let_off(_, stop) if stop == rider.to => none
@@ -113,7 +113,7 @@ test "the report names the right riders all through a shift of backing in" {
     while not day.is_over() {
       _ = player.take_turn(edit day)
       books.tick(edit day)
-      if day.ticks % 50 == 0 { seen.add(check_complaints(day, books)) }
+      if day.ticks % 50 == 0 { seen.add(check_carried_too_far(day, books)) }
     }
   }
 

@@ -16,11 +16,14 @@ pub data Rider {
 }
 
 // A bus that's standing at a stop, with its door open.
-pub data Call { bus: Bus, stop: Stop }
+pub data StoppedBus { bus: Bus, stop: Stop }
 
-// `riders` is in the order that they arrived, and a rider's ticket is their position in it. `calls`
-// is in the order that the buses stopped.
-pub type Service { pub readonly riders: List<Rider> = [], pub readonly calls: List<Call> = [] }
+// `riders` is in the order that they arrived, and a rider's ticket is their position in it.
+// `stopped` is in the order that the buses stopped.
+pub type Service {
+  pub readonly riders: List<Rider> = [],
+  pub readonly stopped: List<StoppedBus> = [],
+}
   // No bus carries more riders than it has seats.
   claim every bus: Bus { @riders.count(rider => rider.place == :aboard(bus)) <= seats }
 
@@ -60,18 +63,18 @@ pub type Service { pub readonly riders: List<Rider> = [], pub readonly calls: Li
     every ticket, was in (old self).riders { was.place != :waiting or @riders[ticket] == was }
   }
 
-  claim every method except [pull_in, pull_out] { @calls == (old self).calls }
+  claim every method except [pull_in, pull_out] { @stopped == (old self).stopped }
 
-  // Only passing a stop carries anyone too far.
-  claim every method except [pass] {
+  // Only driving past a stop carries anyone too far.
+  claim every method except [carry_past] {
     every ticket, was in (old self).riders {
       @riders[ticket].was_carried_past == was.was_carried_past
     }
   }
 
   // A bus stands at one stop at most.
-  claim every i in 0..@calls.size {
-    every j in 0..i { @calls[i].bus != @calls[j].bus }
+  claim every i in 0..@stopped.size {
+    every j in 0..i { @stopped[i].bus != @stopped[j].bus }
   }
 
 pub fn Service.new() -> Service { Service {} }
@@ -107,23 +110,23 @@ pub fn Service.queue_size(self, stop: Stop) -> Int {
 }
 
 pub fn Service.standing_at(self, bus: Bus) -> Stop? {
-  @calls.first_where(call => call.bus == bus)?.stop
+  @stopped.first_where(standing => standing.bus == bus)?.stop
 }
 
 // The bus that riders at this stop are boarding.
 pub fn Service.first_with_room(self, stop: Stop) -> Bus? {
-  @calls.first_where(call => call.stop == stop and @has_room(call.bus))?.bus
+  @stopped.first_where(standing => standing.stop == stop and @has_room(standing.bus))?.bus
 }
 
 // Whether anyone who is waiting at this stop will be left for this bus, once the buses that stopped
 // there before it have let their riders off and filled their seats.
 pub fn Service.has_riders_left_for(self, bus: Bus, stop: Stop) -> Bool {
   var left = @queue_size(stop)
-  for call in @calls {
-    if call.stop != stop { continue }
-    if call.bus == bus { break }
+  for standing in @stopped {
+    if standing.stop != stop { continue }
+    if standing.bus == bus { break }
     staying =
-      @riders.count(rider => rider.place == :aboard(call.bus) and not rider.wants_off_at(stop))
+      @riders.count(rider => rider.place == :aboard(standing.bus) and not rider.wants_off_at(stop))
     left -= seats - staying
   }
 
@@ -141,20 +144,20 @@ pub fn Service.arrive(edit self, name: Str, from: Stop, to: Stop, grudge: Bus? =
 // The bus takes its turn behind any that have stopped there already. One that's still standing
 // keeps its turn.
 pub fn Service.pull_in(edit self, bus: Bus, stop: Stop) {
-  claim @calls
-    == if (old @calls).any(call => call.bus == bus) {
-      old @calls
+  claim @stopped
+    == if (old @stopped).any(standing => standing.bus == bus) {
+      old @stopped
     } else {
-      old @calls + [Call { bus, stop }]
+      old @stopped + [StoppedBus { bus, stop }]
     }
 
-  if @standing_at(bus) is none { @calls.push(Call { bus, stop }) }
+  if @standing_at(bus) is none { @stopped.push(StoppedBus { bus, stop }) }
 }
 
 pub fn Service.pull_out(edit self, bus: Bus) {
-  claim @calls == (old @calls).filter(call => call.bus != bus)
+  claim @stopped == (old @stopped).filter(standing => standing.bus != bus)
 
-  @calls.retain(call => call.bus != bus)
+  @stopped.retain(standing => standing.bus != bus)
 }
 
 // The ticket of the rider who would board this bus next.
@@ -192,16 +195,17 @@ pub fn Service.next_off(self, bus: Bus) -> Size? {
 
 // Lets one rider off, if the bus is standing where one wants to leave, and returns their ticket.
 pub fn Service.let_off(edit self, bus: Bus) -> Size? {
-  claim (result is not none) == any call in @calls {
-    call.bus == bus and any rider in old @riders {
-      rider.place == :aboard(bus) and (rider.to == call.stop or rider.was_carried_past)
+  claim (result is not none) == any standing in @stopped {
+    standing.bus == bus and any rider in old @riders {
+      rider.place == :aboard(bus) and (rider.to == standing.stop or rider.was_carried_past)
     }
   }
 
   claim if result is some(ticket) {
-    (old @riders)[ticket].place == :aboard(bus) and any call in @calls {
-      call.bus == bus
-        and @riders[ticket] == Rider { ..(old @riders)[ticket], place: :let_off(bus, call.stop) }
+    (old @riders)[ticket].place == :aboard(bus) and any standing in @stopped {
+      standing.bus == bus
+        and @riders[ticket]
+          == Rider { ..(old @riders)[ticket], place: :let_off(bus, standing.stop) }
     }
   }
 
@@ -210,7 +214,7 @@ pub fn Service.let_off(edit self, bus: Bus) -> Size? {
   claim every earner: Bus {
     earned(@riders, earner)
       == earned(old @riders, earner) + match result {
-        some(ticket) if earner == bus => fare_due(@riders[ticket], bus, @calls)
+        some(ticket) if earner == bus => fare_due(@riders[ticket], bus, @stopped)
         else => 0
       }
   }
@@ -224,7 +228,7 @@ pub fn Service.let_off(edit self, bus: Bus) -> Size? {
 }
 
 // Records that the bus has driven out of the far end of a stop's bay.
-pub fn Service.pass(edit self, bus: Bus, stop: Stop) {
+pub fn Service.carry_past(edit self, bus: Bus, stop: Stop) {
   claim every ticket, was in old @riders {
     @riders[ticket].place == was.place
       and @riders[ticket].was_carried_past
@@ -243,8 +247,8 @@ pub spec fn earned(riders: [Rider], bus: Bus) -> Int {
   })
 }
 
-spec fn fare_due(rider: Rider, bus: Bus, calls: [Call]) -> Int {
-  if calls.has(Call { bus, stop: rider.to }) { route.fare(rider.from, rider.to) } else { 0 }
+spec fn fare_due(rider: Rider, bus: Bus, stopped: [StoppedBus]) -> Int {
+  if stopped.has(StoppedBus { bus, stop: rider.to }) { route.fare(rider.from, rider.to) } else { 0 }
 }
 
 pub spec fn only_moves_on(before: [Rider], after: [Rider]) -> Bool {
@@ -263,10 +267,10 @@ pub spec fn only_moves_on(before: [Rider], after: [Rider]) -> Bool {
 // The bus is standing at the stop with a free seat, and every bus that stopped there before it is
 // full.
 spec fn is_first_with_room(service: Service, bus: Bus, stop: Stop) -> Bool {
-  any turn in 0..service.calls.size {
-    service.calls[turn] == Call { bus, stop }
+  any turn in 0..service.stopped.size {
+    service.stopped[turn] == StoppedBus { bus, stop }
       and not is_full(service.riders, bus)
-      and every earlier in service.calls[..turn] {
+      and every earlier in service.stopped[..turn] {
         earlier.stop != stop or is_full(service.riders, earlier.bus)
       }
   }
@@ -286,7 +290,7 @@ pub spec fn keeps_totals(before: Service, after: Service) -> Bool {
 
 // Nothing has changed but the rider with this ticket.
 spec fn changes_only(was: Service, now: Service, ticket: Size?) -> Bool {
-  now.calls == was.calls
+  now.stopped == was.stopped
     and now.riders.size == was.riders.size
     and every other in 0..was.riders.size {
       ticket == some(other) or now.riders[other] == was.riders[other]

@@ -34,7 +34,7 @@ test "the first bus to stop takes everyone until it's full, and then the second 
 test "a bus that's still standing keeps its turn" {
   var service = with_queue(:yaya, 1)
   for bus in [Bus.player, Bus.simba, Bus.player] { service.pull_in(bus, :yaya) }
-  expect service.calls.size == 2 and service.first_with_room(:yaya) == :player
+  expect service.stopped.size == 2 and service.first_with_room(:yaya) == :player
 }
 
 test "a bus that pulls out and stops again has lost its turn" {
@@ -53,7 +53,7 @@ fn with_one_aboard() -> Service {
   service.pull_in(:player, :adams)
   expect service.board(:player) == 0
   service.pull_out(:player)
-  service.pass(:player, :adams)
+  service.carry_past(:player, :adams)
   service
 }
 
@@ -71,7 +71,7 @@ test "a fare is earned at the requested stop, and only once" {
 
 test "a rider who is carried too far gets off at the next chance, and pays nothing" {
   var service = with_one_aboard()
-  service.pass(:player, :valley_road)
+  service.carry_past(:player, :valley_road)
   service.pull_in(:player, :serena)
   expect service.let_off(:player) == 0 and service.takings(:player) == 0
   expect service.riders[0].was_carried_past
@@ -79,14 +79,14 @@ test "a rider who is carried too far gets off at the next chance, and pays nothi
 
 test "a rider who is carried all the way round to their own stop still pays" {
   var service = with_one_aboard()
-  service.pass(:player, :valley_road)
+  service.carry_past(:player, :valley_road)
   service.pull_in(:player, :valley_road)
   expect service.let_off(:player) == 0 and service.takings(:player) == 40
 }
 
 test "another bus passing a stop carries nobody too far" {
   var service = with_one_aboard()
-  service.pass(:simba, :valley_road)
+  service.carry_past(:simba, :valley_road)
   expect not service.riders[0].was_carried_past
 }
 
@@ -106,7 +106,7 @@ test "a full bus that frees a seat is first again" {
 // What the stopped buses would be carrying, and who'd be left, if they stayed until nobody else got
 // on or off.
 pub fn played_out(take service: Service) -> Service {
-  stopped = service.calls.map(call => call.bus)
+  stopped = service.stopped.map(standing => standing.bus)
   for bus in stopped {
     while service.let_off(bus) is not none {}
   }

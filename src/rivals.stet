@@ -43,7 +43,7 @@ pub fn Driver.controls(edit self, street: Road, service: Service) -> Controls {
     if not is_busy { @idle_ticks += 1 }
     if is_busy or @idle_ticks <= patience(@bus) { return Controls { lane: :kerb, speed: 0 } }
     @last_served = stop
-  } else if @last_served is none and @should_call_at(stop, vehicle, service) {
+  } else if @last_served is none and @should_stop_at(stop, vehicle, service) {
     if vehicle.lane == :outer { @idle_ticks += 1 } else { @idle_ticks = 0 }
     if @idle_ticks < longest_double_parking { return pull_in(street, index, stop) }
     @last_served = stop
@@ -52,7 +52,7 @@ pub fn Driver.controls(edit self, street: Road, service: Service) -> Controls {
   Controls { lane: traffic.lane_for(street, index, road.top_speed), speed: road.top_speed }
 }
 
-fn Driver.should_call_at(self, stop: Stop, vehicle: Vehicle, service: Service) -> Bool {
+fn Driver.should_stop_at(self, stop: Stop, vehicle: Vehicle, service: Service) -> Bool {
   if service.riders.any(rider => rider.place == :aboard(@bus) and rider.wants_off_at(stop)) {
     return true
   }

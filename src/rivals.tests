@@ -41,10 +41,10 @@ test "a rival doesn't stop behind a bus that will take everyone" {
   var service = Service.new()
   service.arrive("Moraa", :yaya, :serena)
   vehicle = Vehicle { kind: :matatu(:simba), lane: :kerb, nose: Stop.yaya.bay_start() - meter }
-  expect Driver.new(:simba).should_call_at(:yaya, vehicle, service)
+  expect Driver.new(:simba).should_stop_at(:yaya, vehicle, service)
 
   service.pull_in(:player, :yaya)
-  expect not Driver.new(:simba).should_call_at(:yaya, vehicle, service)
+  expect not Driver.new(:simba).should_stop_at(:yaya, vehicle, service)
 }
 
 // About one shift in 200 never gets as far as doubling, so a change to the driving can upset this
@@ -86,7 +86,7 @@ test "a rival stops to let someone off, or for a queue that no stopped bus has r
   if is_player_there { service.pull_in(:player, :yaya) }
 
   vehicle = Vehicle { kind: :matatu(:simba), lane: :kerb, nose: Stop.yaya.bay_start() - meter }
-  expect Driver.new(:simba).should_call_at(:yaya, vehicle, service) == match riders_for {
+  expect Driver.new(:simba).should_stop_at(:yaya, vehicle, service) == match riders_for {
     some(to) => to == :yaya
     none => has_queue and (is_player_full or not is_player_there)
   }
@@ -118,7 +118,7 @@ test "a rival stops for a queue of eleven, behind a bus that has two free seats"
   for _ in 0..12 { expect service.board(:player) is not none }
 
   vehicle = Vehicle { kind: :matatu(:simba), lane: :kerb, nose: Stop.yaya.bay_start() - meter }
-  expect Driver.new(:simba).should_call_at(:yaya, vehicle, service)
+  expect Driver.new(:simba).should_stop_at(:yaya, vehicle, service)
 }
 
 type Load = Int where 0 <= it <= 14
@@ -143,7 +143,7 @@ test "a rival stops for a queue exactly when stopping would get it a rider" (
 
   for _ in 0..queue { service.arrive("Moraa", :yaya, :serena) }
   vehicle = Vehicle { kind: :matatu(:simba), lane: :kerb, nose: Stop.yaya.bay_start() - meter }
-  stops = Driver.new(:simba).should_call_at(:yaya, vehicle, service)
+  stops = Driver.new(:simba).should_stop_at(:yaya, vehicle, service)
 
   service.pull_in(:simba, :yaya)
   expect stops == (riders.played_out(service).load(:simba) > 0)

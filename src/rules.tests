@@ -8,7 +8,11 @@ import ./route { Stop }
 import ./shift { Shift }
 
 // `stopped` is in the order that the buses stopped.
-type Watcher { stopped: List<(Bus, Stop)>, fares: Map<Bus, Int> = Map(), passed: Set<Int> = Set() }
+type Watcher {
+  stopped: List<(Bus, Stop)>,
+  fares: Map<Bus, Int> = Map(),
+  carried_past: Set<Int> = Set(),
+}
 
 fn bay_of(day: Shift, bus: Bus) -> Stop? {
   nose = day.vehicle(bus).nose
@@ -28,16 +32,16 @@ fn aboard(day: Shift, bus: Bus) -> Int {
 
 fn Watcher.watch(edit self, before: Shift, after: Shift) {
   stopped = stopped_buses(after)
-  @stopped.retain(call => stopped.has(call))
-  for call in stopped { @stopped.push_unique(call) }
+  @stopped.retain(standing => stopped.has(standing))
+  for standing in stopped { @stopped.push_unique(standing) }
 
   for ticket, rider in after.service.riders {
     was = before.service.riders.get(ticket)?.place else :waiting
     if was is :aboard(bus) and bay_of(before, bus) == rider.to and bay_of(after, bus) is none {
-      @passed.add(ticket)
+      @carried_past.add(ticket)
     }
 
-    expect rider.was_carried_past == @passed.has(ticket)
+    expect rider.was_carried_past == @carried_past.has(ticket)
     if rider.place == was { continue }
     match (was, rider.place) {
       (:waiting, :aboard(bus)) => @watch_boarding(before, after, ticket, bus)
@@ -87,7 +91,7 @@ test "the rules hold for a player who drives well, with fits of mashing the keys
   }
 
   // The shift had both kinds of ending for the watcher to see.
-  expect day.service.takings(:player) > 0 and not watcher.passed.is_empty()
+  expect day.service.takings(:player) > 0 and not watcher.carried_past.is_empty()
 }
 
 test "riders travel one, two or three stops, from every stop" {

@@ -8,7 +8,7 @@ import ./bunching { Spacing }
 import ./demand { Demand }
 import ./fleet { Bus }
 import ./marshals { Marshals, Pass, awarded, is_counted }
-import ./riders { Call, Rider, Service, earned, is_full, keeps_totals }
+import ./riders { StoppedBus, Rider, Service, earned, is_full, keeps_totals }
 import ./rivals { Driver }
 import ./road { Controls, Lane, Road, Speed, Vehicle, ticks_per_second }
 import ./route { Spot, Stop, meter }
@@ -59,7 +59,8 @@ pub type Shift {
   // The riders' books list a bus at a stop exactly when it's still, at the kerb and in that bay.
   claim every bus: Bus {
     every stop: Stop {
-      @service.calls.has(Call { bus, stop }) == is_stopped_at(@road.vehicles[Int(bus)], stop)
+      @service.stopped.has(StoppedBus { bus, stop })
+        == is_stopped_at(@road.vehicles[Int(bus)], stop)
     }
   }
 
@@ -115,11 +116,13 @@ pub fn Shift.new(seed: Int) -> Shift {
 
   var rng = random.new(seed), service = Service.new(), street = Road.new()
   for at, bus in Bus.all {
-    invariant street.vehicles.size == at and service.calls.size == at and service.riders.is_empty()
+    invariant street.vehicles.size == at
+      and service.stopped.size == at
+      and service.riders.is_empty()
     invariant every done in 0..at {
       street.vehicles[done].kind == :matatu(Bus.all[done])
-        and service.calls[done].bus == Bus.all[done]
-        and is_stopped_at(street.vehicles[done], service.calls[done].stop)
+        and service.stopped[done].bus == Bus.all[done]
+        and is_stopped_at(street.vehicles[done], service.stopped[done].stop)
     }
 
     stop = Stop.kencom.after(at * route.stop_count / Bus.all.size)
@@ -233,7 +236,7 @@ pub fn Shift.tick(edit self) {
   claim halts_for_bell(old self, self)
 
   // Buses are listed in the order that they stopped.
-  claim keeps_turns((old @service).calls, @service.calls)
+  claim keeps_turns((old @service).stopped, @service.stopped)
 
   // No rider vanishes or changes their trip, and one who has been let off stays as they are.
   claim riders.only_moves_on((old @service).riders, @service.riders)
@@ -252,7 +255,7 @@ pub fn Shift.tick(edit self) {
   }
 
   // Nobody gets on out of turn, and nobody is left standing at a free doorway.
-  claim every turn in 0..@service.calls.size {
+  claim every turn in 0..@service.stopped.size {
     boards_fairly((old @service).riders, self, turn)
       and keeps_nobody_waiting((old @service).riders, self, turn)
   }
@@ -285,20 +288,22 @@ fn Shift.drive_vehicles(edit self) {
   claim have_moved(old self, self, Bus.all.size) and backs_only_as_asked(old self, self)
   claim has_traffic_moved(old @road, @road, @road.vehicles.size)
   claim marks_carried_past(old self, self) and keeps_totals(old @service, @service)
-  claim keeps_turns((old @service).calls, @service.calls)
+  claim keeps_turns((old @service).stopped, @service.stopped)
   claim halts_for_bell(old self, self) and stays_halted(old self, self)
 
   if @clear_doorway(:player) { @drive_player() }
   for at, bus in fleet.rivals {
     invariant have_moved(old self, self, at + 1) and backs_only_as_asked(old self, self)
     invariant has_traffic_moved(old @road, @road, 0)
-    invariant keeps_turns((old @service).calls, @service.calls)
-    invariant every call in @service.calls { Int(call.bus) <= at or (old @service).calls.has(call) }
+    invariant keeps_turns((old @service).stopped, @service.stopped)
+    invariant every standing in @service.stopped {
+      Int(standing.bus) <= at or (old @service).stopped.has(standing)
+    }
 
     if not @clear_doorway(bus) { continue }
-    spec calls = @service.calls
+    spec middle = @service.stopped
     @drive_bus(bus, @drivers[at].controls(@road, @service))
-    proof one_more_keeps_turns((old @service).calls, calls, @service.calls, bus)
+    proof one_more_keeps_turns((old @service).stopped, middle, @service.stopped, bus)
   }
 
   for index in Bus.all.size..@road.vehicles.size {
@@ -317,7 +322,7 @@ fn Shift.work_doors(edit self) {
     earned(@service.riders, bus) == earned((old @service).riders, bus) + fare_at_door(self, bus)
   }
 
-  claim every turn in 0..@service.calls.size {
+  claim every turn in 0..@service.stopped.size {
     boards_fairly((old @service).riders, self, turn)
       and keeps_nobody_waiting((old @service).riders, self, turn)
   }
@@ -338,12 +343,12 @@ fn Shift.work_doors(edit self) {
         == earned((old @service).riders, earner) + fare_at_door(self, earner)
     }
 
-    invariant every turn, call in @service.calls {
-      Int(call.bus) >= at or boards_fairly((old @service).riders, self, turn)
+    invariant every turn, standing in @service.stopped {
+      Int(standing.bus) >= at or boards_fairly((old @service).riders, self, turn)
     }
 
-    invariant every turn, call in @service.calls {
-      Int(call.bus) >= at or keeps_nobody_waiting((old @service).riders, self, turn)
+    invariant every turn, standing in @service.stopped {
+      Int(standing.bus) >= at or keeps_nobody_waiting((old @service).riders, self, turn)
     }
 
     @work_door(bus)
@@ -434,7 +439,7 @@ fn Shift.drive_bus(edit self, bus: Bus, controls: Controls) {
 
   vehicle = @road.vehicles[Int(bus)]
   bay = route.bay_at(vehicle.nose)
-  if old_bay is some(stop) and bay is none { @service.pass(bus, stop) }
+  if old_bay is some(stop) and bay is none { @service.carry_past(bus, stop) }
   if vehicle.speed == 0 and vehicle.lane == :kerb and bay is some(stop) {
     @service.pull_in(bus, stop)
   } else {
@@ -451,23 +456,23 @@ fn Shift.work_door(edit self, bus: Bus) {
         and is_full(@service.riders, other) == is_full((old @service).riders, other))
   }
 
-  claim every call in @service.calls {
-    call.bus == bus
-      or has_rider_for(@service.riders, call) == has_rider_for((old @service).riders, call)
+  claim every standing in @service.stopped {
+    standing.bus == bus
+      or has_rider_for(@service.riders, standing) == has_rider_for((old @service).riders, standing)
   }
 
   claim every stop: Stop {
     has_queue((old @service).riders, stop) or not has_queue(@service.riders, stop)
   }
 
-  claim every turn, call in @service.calls {
-    if call.bus == bus and (old self).doorway(bus) is none {
+  claim every turn, standing in @service.stopped {
+    if standing.bus == bus and (old self).doorway(bus) is none {
       boards_fairly(@service.riders, self, turn)
     }
   }
 
-  claim every turn, call in @service.calls {
-    if call.bus == bus { keeps_nobody_waiting(@service.riders, self, turn) }
+  claim every turn, standing in @service.stopped {
+    if standing.bus == bus { keeps_nobody_waiting(@service.riders, self, turn) }
   }
 
   if @doorway(bus) is not none { return }

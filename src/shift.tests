@@ -61,9 +61,9 @@ pub fn last_to_stop(noses: [Spot], crowd: Int) -> Shift {
 
 // The same shift, had the player's bus stopped before any of the others.
 pub fn with_player_first(take shift: Shift) -> Shift {
-  for call in shift.service.calls.filter(call => call.bus != :player) {
-    shift.service.pull_out(call.bus)
-    shift.service.pull_in(call.bus, call.stop)
+  for standing in shift.service.stopped.filter(standing => standing.bus != :player) {
+    shift.service.pull_out(standing.bus)
+    shift.service.pull_in(standing.bus, standing.stop)
   }
 
   shift
@@ -186,7 +186,7 @@ pub fn Scene.reach(edit self, stop: Stop) {
 }
 
 // Drives the player on to this stop, and lets off whoever wants to leave.
-pub fn Scene.call_at(edit self, stop: Stop) {
+pub fn Scene.stop_at(edit self, stop: Stop) {
   @reach(stop)
   @day.brake()
   while @day.service.standing_at(:player) is none { @tick() }
@@ -435,7 +435,7 @@ test "the model agrees when a rider storms off any bus, and later scolds it" {
   stop = route.coming_stop(day.vehicle(bus).nose)
   day.service.arrive("Juma", stop, stop.after(3))
   expect day.service.board(bus) == 0
-  day.service.pass(bus, stop.after(3))
+  day.service.carry_past(bus, stop.after(3))
   day.service.arrive("Amina", stop, stop.after(1), grudge: bus)
 
   var books = Model.new(day)
@@ -514,7 +514,7 @@ test "a bus that leaves with 160 m behind it gets KSh 20 a boarder, and with 159
   scene.leave_bay()
   expect scene.money() == (0, bonus, bonus)
 
-  for stop in stops { scene.call_at(stop) }
+  for stop in stops { scene.stop_at(stop) }
   scene.leave_bay()
   expect scene.money() == (120, bonus, 120 + bonus)
 }
@@ -566,7 +566,7 @@ test "a grudge costs the whole pass, but only for the bus that it's against" {
 test "a bonus is kept when its rider is carried too far" {
   var scene = Scene.new(:kencom, 30_000, 30_000)
   scene.take_on("Amina", :community)
-  scene.call_at(:kenyatta)
+  scene.stop_at(:kenyatta)
   expect scene.day.service.riders[0].place == :let_off(:player, :kenyatta)
   expect scene.money() == (0, 20, 20)
 }

@@ -52,7 +52,7 @@ spec fn halts_for_bell(before: Shift, after: Shift) -> Bool {
   opens_for_bell = any stop in Stop.all {
     not is_stopped_at(before.vehicle(:player), stop)
       and is_stopped_at(after.vehicle(:player), stop)
-      and has_rider_for(before.service.riders, Call { bus: :player, stop })
+      and has_rider_for(before.service.riders, StoppedBus { bus: :player, stop })
   }
 
   if opens_for_bell {
@@ -72,7 +72,7 @@ spec fn stays_halted(before: Shift, after: Shift) -> Bool {
 
 // Buses that were already standing keep their order, and the rest come after them, in the order of
 // `Bus.all`.
-spec fn keeps_turns(before: [Call], after: [Call]) -> Bool {
+spec fn keeps_turns(before: [StoppedBus], after: [StoppedBus]) -> Bool {
   every late in 0..after.size {
     every early in 0..late {
       turn_of(after[early].bus, before) < turn_of(after[late].bus, before)
@@ -80,16 +80,21 @@ spec fn keeps_turns(before: [Call], after: [Call]) -> Bool {
   }
 }
 
-spec fn turn_of(bus: Bus, calls: [Call]) -> Int {
-  calls.find_where(call => call.bus == bus) else (calls.size + Int(bus))
+spec fn turn_of(bus: Bus, stopped: [StoppedBus]) -> Int {
+  stopped.find_where(standing => standing.bus == bus) else (stopped.size + Int(bus))
 }
 
 // `bus` is the next to move, and takes the list of stopped buses from `middle` to `last`.
-proof fn one_more_keeps_turns(first: [Call], middle: [Call], last: [Call], bus: Bus) {
+proof fn one_more_keeps_turns(
+  first: [StoppedBus],
+  middle: [StoppedBus],
+  last: [StoppedBus],
+  bus: Bus,
+) {
   require keeps_turns(first, middle) and keeps_turns(middle, last)
-  require every call in middle { Int(call.bus) < Int(bus) or first.has(call) }
-  require every call in last { call.bus == bus or middle.has(call) }
-  require every call in first { call.bus != bus or middle.has(call) }
+  require every standing in middle { Int(standing.bus) < Int(bus) or first.has(standing) }
+  require every standing in last { standing.bus == bus or middle.has(standing) }
+  require every standing in first { standing.bus != bus or middle.has(standing) }
 
   claim keeps_turns(first, last)
 }
@@ -119,8 +124,10 @@ spec fn has_driven(before: Shift, after: Shift, bus: Bus) -> Bool {
     and has_traffic_moved(before.road, after.road, 0)
     and marks_carried_past(before, after)
     and keeps_totals(before.service, after.service)
-    and keeps_turns(before.service.calls, after.service.calls)
-    and every call in after.service.calls { call.bus == bus or before.service.calls.has(call) }
+    and keeps_turns(before.service.stopped, after.service.stopped)
+    and every standing in after.service.stopped {
+      standing.bus == bus or before.service.stopped.has(standing)
+    }
 }
 
 // The first `done` buses have had their move in this tick, and the others haven't.
@@ -152,7 +159,7 @@ spec fn has_traffic_moved(before: Road, after: Road, done: Int) -> Bool {
 // rider but their place.
 spec fn have_worked_doors(before: Shift, after: Shift) -> Bool {
   after.road == before.road
-    and after.service.calls == before.service.calls
+    and after.service.stopped == before.service.stopped
     and every bus: Bus {
       after.doorway(bus) == before.doorway(bus)
         or (before.doorway(bus) is none and has_just_stepped_in(after, bus))
@@ -204,9 +211,9 @@ spec fn has_queue(everyone: [Rider], stop: Stop) -> Bool {
 }
 
 // Someone aboard wants to get off where this bus is standing.
-spec fn has_rider_for(everyone: [Rider], call: Call) -> Bool {
+spec fn has_rider_for(everyone: [Rider], standing: StoppedBus) -> Bool {
   any rider in everyone {
-    rider.place == :aboard(call.bus) and (rider.to == call.stop or rider.was_carried_past)
+    rider.place == :aboard(standing.bus) and (rider.to == standing.stop or rider.was_carried_past)
   }
 }
 
@@ -214,14 +221,15 @@ spec fn has_rider_for(everyone: [Rider], call: Call) -> Bool {
 // each bus that stopped there earlier was full. One of those may have filled up, or freed a seat,
 // in the same tick.
 spec fn boards_fairly(before: [Rider], after: Shift, turn: Int) -> Bool {
-  call = after.service.calls.get(turn) else return false
-  if has_just_stepped_in(after, call.bus)
-      and after.doorway(call.bus)?.errand is :boarding | :scolding {
-    not has_rider_for(after.service.riders, call) and every earlier in after.service.calls[..turn] {
-      earlier.stop != call.stop
-        or is_full(before, earlier.bus)
-        or is_full(after.service.riders, earlier.bus)
-    }
+  standing = after.service.stopped.get(turn) else return false
+  if has_just_stepped_in(after, standing.bus)
+      and after.doorway(standing.bus)?.errand is :boarding | :scolding {
+    not has_rider_for(after.service.riders, standing)
+      and every earlier in after.service.stopped[..turn] {
+        earlier.stop != standing.stop
+          or is_full(before, earlier.bus)
+          or is_full(after.service.riders, earlier.bus)
+      }
   } else {
     true
   }
@@ -230,13 +238,13 @@ spec fn boards_fairly(before: [Rider], after: Shift, turn: Int) -> Bool {
 // If the bus that has this turn has a free doorway, then nobody aboard wants to get off. And either
 // it's full, or nobody is waiting, or a bus that stopped there earlier had room in this tick.
 spec fn keeps_nobody_waiting(before: [Rider], after: Shift, turn: Int) -> Bool {
-  call = after.service.calls.get(turn) else return false
-  if after.doorway(call.bus) is not none { return true }
-  not has_rider_for(after.service.riders, call)
-    and (is_full(after.service.riders, call.bus)
-      or not has_queue(after.service.riders, call.stop)
-      or any earlier in after.service.calls[..turn] {
-        earlier.stop == call.stop
+  standing = after.service.stopped.get(turn) else return false
+  if after.doorway(standing.bus) is not none { return true }
+  not has_rider_for(after.service.riders, standing)
+    and (is_full(after.service.riders, standing.bus)
+      or not has_queue(after.service.riders, standing.stop)
+      or any earlier in after.service.stopped[..turn] {
+        earlier.stop == standing.stop
           and not (is_full(before, earlier.bus) and is_full(after.service.riders, earlier.bus))
       })
 }

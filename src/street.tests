@@ -105,7 +105,7 @@ test "a rival's windows show its own riders, and its door is open just when it's
         // Any closer, and the braking mark could be drawn over it.
         ahead = route.distance(books.vehicles[0].nose, books.vehicles[Int(bus)].nose)
         if ahead < 30 * meter or ahead > 45 * meter { continue }
-        is_at_stop = books.stopped.any(call => call.0 == bus)
+        is_at_stop = books.stopped.any(standing => standing.0 == bus)
         expect check_windows(day, books, bus) == is_at_stop
         seen.add(is_at_stop)
       }

@@ -232,7 +232,7 @@ test "a pass that's unfinished when the player ends the shift earns nothing, and
     next = route.coming_stop(scene.day.vehicle(:player).nose).after(1)
     scene.hold_gaps(ahead, 30_000)
     for _ in 0..boarders { scene.take_on("Amina", next) }
-    scene.call_at(next)
+    scene.stop_at(next)
   }
 
   for _ in 0..4 { scene.take_on("Kibet", :yaya) }
