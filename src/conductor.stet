@@ -6,16 +6,16 @@ import ./shift { Shift }
 
 pub type Mood = calm | good | urgent | angry
 
-pub data Remark { mood: Mood, text: Text }
+pub data Call { mood: Mood, text: Text }
 
 // With less than this to the bus in front, there's little left to pick up.
 const close_gap = 130 * meter
 
-pub fn remark(day: Shift) -> Remark {
+pub fn call(day: Shift) -> Call {
   if day.service.standing_at(:player) is some(stop) { at_stop(day, stop) } else { on_the_road(day) }
 }
 
-fn say(mood: Mood, text: Str) -> Remark { Remark { mood, text } }
+fn say(mood: Mood, text: Str) -> Call { Call { mood, text } }
 
 // A full bus takes nobody, so it doesn't count.
 fn rival_just_ahead(day: Shift) -> Bus? {
@@ -29,7 +29,7 @@ fn rival_to_wait_for(day: Shift) -> Bus? {
   if marshals.is_too_close(day.spacing().behind(:player)) { none } else { rival }
 }
 
-fn at_stop(day: Shift, stop: Stop) -> Remark {
+fn at_stop(day: Shift, stop: Stop) -> Call {
   if day.doorway(:player) is some(doorway) {
     rider = day.service.riders[doorway.ticket]
     return match doorway.errand {
@@ -67,7 +67,7 @@ fn at_stop(day: Shift, stop: Stop) -> Remark {
   say(:calm, "Nobody's waiting. Twende! Press → to go.")
 }
 
-fn on_the_road(day: Shift) -> Remark {
+fn on_the_road(day: Shift) -> Call {
   bus = day.vehicle(:player)
   stop = route.coming_stop(bus.nose)
   ringing = day.ringing(:player)

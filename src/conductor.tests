@@ -12,7 +12,7 @@ test "over a shift, the conductor covers each situation, and fits the narrowest 
     while not day.is_over() {
       bots.take_turn(edit day, edit driver, style)
       day.tick()
-      text = remark(day).text
+      text = call(day).text
       said.add(text)
       for bus in fleet.rivals {
         expect day.service.has_room(bus) or not text.contains("{bus.title} is taking")
@@ -29,8 +29,8 @@ test "over a shift, the conductor covers each situation, and fits the narrowest 
 }
 
 test "the conductor doesn't give up on a queue that the bus in front can't take" {
-  expect remark(shift.behind_simba(14)).text.contains("Simba stopped first, and gets the queue")
-  expect not remark(shift.behind_simba(15)).text.contains("gets the queue")
+  expect call(shift.behind_simba(14)).text.contains("Simba stopped first, and gets the queue")
+  expect not call(shift.behind_simba(15)).text.contains("gets the queue")
 }
 
 test "he stops saying that a rival gets the queue as soon as it has taken the last rider" {
@@ -44,9 +44,9 @@ test "he stops saying that a rival gets the queue as soon as it has taken the la
   })
 
   var day = shift.last_to_stop(noses, 1)
-  expect remark(day).text == "Simba stopped first, and gets the queue. Overtake, or let it go?"
+  expect call(day).text == "Simba stopped first, and gets the queue. Overtake, or let it go?"
   day.tick()
-  expect day.service.queue_size(:adams) == 0 and remark(day).text == advice
+  expect day.service.queue_size(:adams) == 0 and call(day).text == advice
 }
 
 // Words from each call, and whether it says that someone is waiting.
@@ -66,7 +66,7 @@ test "all through a shift, whatever he says of the queue is true" {
     while not day.is_over() {
       bots.take_turn(edit day, edit driver, :like_a_rival)
       books.tick(edit day)
-      (text, has_queue) = (remark(day).text, not books.queue(books.next_stop(:player)).is_empty())
+      (text, has_queue) = (call(day).text, not books.queue(books.next_stop(:player)).is_empty())
       for (words, needs_queue) in calls_about_queues {
         if not text.contains(words) { continue }
         expect has_queue == needs_queue
@@ -74,7 +74,7 @@ test "all through a shift, whatever he says of the queue is true" {
       }
 
       // With nobody waiting, it makes no difference who stopped first.
-      if not has_queue { expect text == remark(shift.with_player_first(day)).text }
+      if not has_queue { expect text == call(shift.with_player_first(day)).text }
     }
   }
 
@@ -85,7 +85,7 @@ test "all through a shift, whatever he says of the queue is true" {
 fn check_advice(day: Shift) -> Bool? {
   if day.service.standing_at(:player) is none or day.doorway(:player) is not none { return none }
   gains = riders.played_out(day.service).load(:player) > day.service.load(:player)
-  expect remark(day).text.contains("Keep the door open") == gains
+  expect call(day).text.contains("Keep the door open") == gains
   gains
 }
 
@@ -112,7 +112,7 @@ test "his advice holds all the while that the bus in front is boarding a crowd o
   }
 }
 
-fn suggests_waiting(day: Shift) -> Bool { remark(day).text.contains("wait for the marshal") }
+fn suggests_waiting(day: Shift) -> Bool { call(day).text.contains("wait for the marshal") }
 
 test "he suggests waiting for the marshal when only the gap ahead is costing the bonus" {
   (boarders, grudge, ahead, behind, suggests) = each(
@@ -148,7 +148,7 @@ test "a full bus is never told to keep the door open for those that it can't tak
   for _ in 0..14 { scene.take_on("Amina", :yaya) }
   scene.wait_for_door()
   scene.add_to_queue("Kibet", :yaya)
-  expect remark(scene.day).text.contains(words)
+  expect call(scene.day).text.contains(words)
 }
 
 test "keeping the door open comes before waiting for the marshal" {
@@ -156,7 +156,7 @@ test "keeping the door open comes before waiting for the marshal" {
   scene.take_on("Amina", :yaya)
   scene.wait_for_door()
   scene.add_to_queue("Kibet", :yaya)
-  expect remark(scene.day).text.contains("Keep the door open")
+  expect call(scene.day).text.contains("Keep the door open")
 }
 
 test "all through a shift, he mentions the marshal just when the model says" {
@@ -173,8 +173,7 @@ test "all through a shift, he mentions the marshal just when the model says" {
         and books.gaps(:player, 1).any(other => other.1 < 16_000)
         and books.gaps(:player, -1).all(other => other.1 >= 16_000)
 
-      expect remark(day).text.contains("marshal")
-        == (is_worth_waiting and check_advice(day) == false)
+      expect call(day).text.contains("marshal") == (is_worth_waiting and check_advice(day) == false)
       if suggests_waiting(day) { suggestions += 1 }
     }
   }
@@ -192,14 +191,14 @@ test "he says to press B just where it would work" {
     (0, Lane.outer, "Press ↑ to reach the kerb."),
   )
 
-  expect remark(Scene.past_bay(distance, lane).day).text
+  expect call(Scene.past_bay(distance, lane).day).text
     == "The door only opens in a yellow bay. {advice}"
 }
 
 // Returns whether the bus would stand still in reverse for the next tick, or none if it isn't in
 // reverse.
 fn check_backing_call(day: Shift) -> Bool? {
-  text = remark(day).text
+  text = call(day).text
   if day.pace != :back {
     expect not text.contains("Rudi") and not text.contains("behind")
     return none

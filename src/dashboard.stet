@@ -37,8 +37,8 @@ pub fn draw(edit frame: Frame, day: Shift) {
   draw_gaps(edit frame, day)
   draw_cabin(edit frame, day)
   draw_next_stop(edit frame, day)
-  remark = conductor.remark(day)
-  frame.put(1, 2, remark.text, style_for(remark.mood))
+  call = conductor.call(day)
+  frame.put(1, 2, call.text, style_for(call.mood))
   draw_bonus(edit frame, day)
   paint.draw_keys(edit frame, 4, [
     ("→", "faster"),
