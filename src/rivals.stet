@@ -2,7 +2,10 @@
 // never think about the gap, which is why they bunch.
 import ./fleet { Bus }
 import ./riders { Service }
-import ./road { Controls, Lane, Road, Vehicle, speed_to_stop_in }
+import ./road {
+  Controls, Lane, Road, Vehicle, clearance, gap, length, speed_to_stop_in, stopping_distance,
+  ticks_per_second, top_speed,
+}
 import ./route { Stop, meter }
 import ./traffic
 
@@ -14,7 +17,7 @@ const crawl = 30
 
 // A driver who can't get to the kerb gives up on the stop after this long. Otherwise the bus could
 // box in the very one that it's waiting for.
-const longest_double_parking = 25 * road.ticks_per_second
+const longest_double_parking = 25 * ticks_per_second
 
 // How many ticks a driver waits at a stop once there's nobody to let off or pick up.
 table patience(bus: Bus) -> Int {
@@ -30,9 +33,9 @@ pub type Driver { bus: Bus, idle_ticks: Size = 0, last_served: Stop? = none }
 pub fn Driver.new(bus: Bus) -> Driver { Driver { bus } }
 
 // Decides what to do in a tick when the doorway is clear.
-pub fn Driver.controls(edit self, street: Road, service: Service) -> Controls {
+pub fn Driver.controls(edit self, road: Road, service: Service) -> Controls {
   index = Int(@bus)
-  vehicle = street.vehicles[index]
+  vehicle = road.vehicles[index]
   stop = route.coming_stop(vehicle.nose)
   if @last_served != stop { @last_served = none }
 
@@ -45,11 +48,11 @@ pub fn Driver.controls(edit self, street: Road, service: Service) -> Controls {
     @last_served = stop
   } else if @last_served is none and @should_stop_at(stop, vehicle, service) {
     if vehicle.lane == :outer { @idle_ticks += 1 } else { @idle_ticks = 0 }
-    if @idle_ticks < longest_double_parking { return pull_in(street, index, stop) }
+    if @idle_ticks < longest_double_parking { return pull_in(road, index, stop) }
     @last_served = stop
   }
 
-  Controls { lane: traffic.lane_for(street, index, road.top_speed), speed: road.top_speed }
+  Controls { lane: traffic.lane_for(road, index, top_speed), speed: top_speed }
 }
 
 fn Driver.should_stop_at(self, stop: Stop, vehicle: Vehicle, service: Service) -> Bool {
@@ -58,7 +61,7 @@ fn Driver.should_stop_at(self, stop: Stop, vehicle: Vehicle, service: Service) -
   }
 
   @can_pick_up(stop, service)
-    and road.stopping_distance(vehicle.speed) <= route.distance(vehicle.nose, stop.bay_end())
+    and stopping_distance(vehicle.speed) <= route.distance(vehicle.nose, stop.bay_end())
 }
 
 // There's no point in stopping, or staying, behind a bus that will take everyone.
@@ -67,16 +70,16 @@ fn Driver.can_pick_up(self, stop: Stop, service: Service) -> Bool {
 }
 
 // Heads for the far end of the bay, or for as far along it as there's room.
-fn pull_in(street: Road, index: Size, stop: Stop) -> Controls {
-  vehicle = street.vehicles[index]
+fn pull_in(road: Road, index: Size, stop: Stop) -> Controls {
+  vehicle = road.vehicles[index]
   to_end = route.distance(vehicle.nose, stop.bay_end())
   if to_end > route.bay_length + approach {
-    return Controls { lane: traffic.lane_for(street, index, road.top_speed), speed: road.top_speed }
+    return Controls { lane: traffic.lane_for(road, index, top_speed), speed: top_speed }
   }
 
   // The bus could stop at the kerb anywhere short of this.
-  kerb_room = match street.leader(index, :kerb) {
-    some(leader) if leader.speed < crawl => road.gap(vehicle, leader) - road.clearance
+  kerb_room = match road.leader(index, :kerb) {
+    some(leader) if leader.speed < crawl => gap(vehicle, leader) - clearance
     else => route.loop_length
   }
 
@@ -89,7 +92,7 @@ fn pull_in(street: Road, index: Size, stop: Stop) -> Controls {
     }
   }
 
-  if free_berth(street, index, stop) is some(to_berth) {
+  if free_berth(road, index, stop) is some(to_berth) {
     return Controls {
       lane: if can_reach_bay { :kerb } else { :outer },
       speed: speed_to_stop_in(to_berth),
@@ -97,24 +100,22 @@ fn pull_in(street: Road, index: Size, stop: Stop) -> Controls {
   }
 
   // It waits far enough back to let the buses in the bay pull out.
-  to_wait = to_end - route.bay_length - road.length(vehicle.kind) - 2 * meter
+  to_wait = to_end - route.bay_length - length(vehicle.kind) - 2 * meter
   Controls { lane: :kerb, speed: speed_to_stop_in(to_wait) }
 }
 
 // How far it is to the furthest place in the bay where this bus could still stop, and would fit.
-fn free_berth(street: Road, index: Size, stop: Stop) -> Int? {
-  vehicle = street.vehicles[index]
-  obstacles = street.vehicles.filter(other => {
+fn free_berth(road: Road, index: Size, stop: Stop) -> Int? {
+  vehicle = road.vehicles[index]
+  obstacles = road.vehicles.filter(other => {
     other.kind != vehicle.kind and other.lane == :kerb and other.speed < crawl
   })
 
   for short_of_end in 2 * meter..route.bay_length by meter {
     to_berth = route.distance(vehicle.nose, stop.bay_end()) - short_of_end
-    if to_berth < road.stopping_distance(vehicle.speed) { break }
+    if to_berth < stopping_distance(vehicle.speed) { break }
     parked = Vehicle { ..vehicle, nose: stop.bay_end() - short_of_end }
-    is_free = obstacles.all(other => {
-      min(road.gap(parked, other), road.gap(other, parked)) >= road.clearance
-    })
+    is_free = obstacles.all(other => { min(gap(parked, other), gap(other, parked)) >= clearance })
 
     if is_free { return to_berth }
   }

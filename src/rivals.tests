@@ -13,7 +13,7 @@ test "rivals aren't stuck for long, wherever the player parks" {
     day.tick()
     for at, bus in fleet.rivals {
       if day.vehicle(bus).speed > 0 or day.doorway(bus) is not none { last_busy[at] = day.ticks }
-      expect day.ticks - last_busy[at] < 40 * road.ticks_per_second
+      expect day.ticks - last_busy[at] < 40 * ticks_per_second
     }
   }
 
@@ -93,18 +93,18 @@ test "a rival stops to let someone off, or for a queue that no stopped bus has r
 }
 
 test "a rival that's kept from the kerb gives up on the stop after 25 s" {
-  var street = Road.new(), service = Service.new(), driver = Driver.new(:simba)
+  var road = Road.new(), service = Service.new(), driver = Driver.new(:simba)
   fill(edit service, :simba, :yaya)
   nose = Stop.yaya.bay_start() + 10 * meter
-  expect street.add(Vehicle { kind: :matatu(:player), lane: :kerb, nose })
-  expect street.add(Vehicle { kind: :matatu(:simba), lane: :outer, nose })
+  expect road.add(Vehicle { kind: :matatu(:player), lane: :kerb, nose })
+  expect road.add(Vehicle { kind: :matatu(:simba), lane: :outer, nose })
   for lorry in 1..=2 {
-    expect street.add(Vehicle { kind: :lorry, lane: :kerb, nose: nose + lorry * 16 * meter })
+    expect road.add(Vehicle { kind: :lorry, lane: :kerb, nose: nose + lorry * 16 * meter })
   }
 
   var ticks = 0
-  while street.vehicles[1].speed == 0 and ticks < 1000 {
-    street.drive(1, driver.controls(street, service))
+  while road.vehicles[1].speed == 0 and ticks < 1000 {
+    road.drive(1, driver.controls(road, service))
     ticks += 1
   }
 

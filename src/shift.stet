@@ -114,29 +114,27 @@ pub fn Shift.new(seed: Int) -> Shift {
 
   claim result.marshals.passes.is_empty() and counts_at_bay_ends(result)
 
-  var rng = random.new(seed), service = Service.new(), street = Road.new()
+  var rng = random.new(seed), service = Service.new(), road = Road.new()
   for at, bus in Bus.all {
-    invariant street.vehicles.size == at
-      and service.stopped.size == at
-      and service.riders.is_empty()
+    invariant road.vehicles.size == at and service.stopped.size == at and service.riders.is_empty()
     invariant every done in 0..at {
-      street.vehicles[done].kind == :matatu(Bus.all[done])
+      road.vehicles[done].kind == :matatu(Bus.all[done])
         and service.stopped[done].bus == Bus.all[done]
-        and is_stopped_at(street.vehicles[done], service.stopped[done].stop)
+        and is_stopped_at(road.vehicles[done], service.stopped[done].stop)
     }
 
     stop = Stop.kencom.after(at * route.stop_count / Bus.all.size)
     vehicle = Vehicle { kind: :matatu(bus), lane: :kerb, nose: stop.bay_end() - 2 * meter }
-    if not street.add(vehicle) { panic("each bus starts at a stop of its own") }
+    if not road.add(vehicle) { panic("each bus starts at a stop of its own") }
     service.pull_in(bus, stop)
   }
 
-  traffic.scatter(edit street, edit rng)
+  traffic.scatter(edit road, edit rng)
   var arrivals = Demand.new(rng)
   for _ in 0..gathering_ticks { arrivals.add_arrivals(edit service) }
 
   drivers = fleet.rivals.map(bus => Driver.new(bus))
-  Shift { road: street, service, doorways: Bus.all.map(_ => none), drivers, arrivals }
+  Shift { road, service, doorways: Bus.all.map(_ => none), drivers, arrivals }
 }
 
 pub fn Shift.is_over(self) -> Bool { @ticks >= shift_ticks }
