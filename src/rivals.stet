@@ -19,7 +19,8 @@ const crawl = 30
 // box in the very one that it's waiting for.
 const longest_double_parking = 25 * ticks_per_second
 
-// How many ticks a driver waits at a stop once there's nobody to let off or pick up.
+// How many ticks a driver lingers at a stop once there's nobody to let off or pick up. Being kept
+// from the kerb on the way in uses up the same patience.
 table patience(bus: Bus) -> Int {
   :simba  => 4
   :moxie  => 16
@@ -27,8 +28,15 @@ table patience(bus: Bus) -> Int {
   :player => 16
 }
 
-// `last_served` keeps a driver from stopping twice in one bay.
-pub type Driver { bus: Bus, idle_ticks: Size = 0, last_served: Stop? = none }
+pub type Driver {
+  bus: Bus,
+  // Since the bus last moved, how long it has stood with its door open and nobody to serve.
+  lingering_ticks: Size = 0,
+  // Since the bus last moved, how long it has been kept from the kerb.
+  double_parked_ticks: Size = 0,
+  // This keeps a driver from stopping twice in one bay.
+  last_served: Stop? = none,
+}
 
 pub fn Driver.new(bus: Bus) -> Driver { Driver { bus } }
 
@@ -39,16 +47,17 @@ pub fn Driver.controls(edit self, road: Road, service: Service) -> Controls {
   stop = route.coming_stop(vehicle.nose)
   if @last_served != stop { @last_served = none }
 
-  if vehicle.speed > 0 { @idle_ticks = 0 }
+  if vehicle.speed > 0 { (@lingering_ticks, @double_parked_ticks) = (0, 0) }
 
   if service.standing_at(@bus) is not none {
     is_busy = service.next_off(@bus) is not none or @can_pick_up(stop, service)
-    if not is_busy { @idle_ticks += 1 }
-    if is_busy or @idle_ticks <= patience(@bus) { return Controls { lane: :kerb, speed: 0 } }
+    if not is_busy { @lingering_ticks += 1 }
+    has_patience = @lingering_ticks + @double_parked_ticks <= patience(@bus)
+    if is_busy or has_patience { return Controls { lane: :kerb, speed: 0 } }
     @last_served = stop
   } else if @last_served is none and @should_stop_at(stop, vehicle, service) {
-    if vehicle.lane == :outer { @idle_ticks += 1 } else { @idle_ticks = 0 }
-    if @idle_ticks < longest_double_parking { return pull_in(road, index, stop) }
+    if vehicle.lane == :outer { @double_parked_ticks += 1 } else { @double_parked_ticks = 0 }
+    if @double_parked_ticks < longest_double_parking { return pull_in(road, index, stop) }
     @last_served = stop
   }
 

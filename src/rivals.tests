@@ -111,6 +111,29 @@ test "a rival that's kept from the kerb gives up on the stop after 25 s" {
   expect ticks == 25 * 20
 }
 
+// Simba is standing in Yaya's bay, in this lane.
+fn with_simba_in(lane: Lane) -> Road {
+  var road = Road.new()
+  expect road.add(Vehicle { kind: :matatu(:player), lane: :kerb, nose: 0 })
+  expect road.add(Vehicle { kind: :matatu(:simba), lane, nose: Stop.yaya.bay_end() })
+  road
+}
+
+test "a rival that was kept from the kerb lingers that much less once it has nobody to serve" {
+  (ticks_kept, ticks_lingered) = each((0, 4), (3, 1), (100, 0))
+  var service = Service.new(), driver = Driver.new(:simba)
+  service.arrive("Moraa", :yaya, :serena)
+  for _ in 0..ticks_kept { _ = driver.controls(with_simba_in(:outer), service) }
+
+  service.pull_in(:simba, :yaya)
+  expect service.board(:simba) == 0
+  for _ in 0..ticks_lingered {
+    expect driver.controls(with_simba_in(:kerb), service).speed == 0
+  }
+
+  expect driver.controls(with_simba_in(:kerb), service).speed > 0
+}
+
 test "a rival stops for a queue of eleven, behind a bus that has two free seats" {
   var service = Service.new()
   service.pull_in(:player, :yaya)
