@@ -4,10 +4,11 @@ import ./bunching { Neighbor }
 import ./conductor { Mood }
 import ./fleet { Bus, seats }
 import ./marshals { Pass }
+import ./pace { Pace }
 import ./paint { black, bold, gray, green, ink, red, white, yellow }
 import ./road
 import ./route { meter }
-import ./shift { Pace, Shift }
+import ./shift { Shift }
 
 pub const height = 5
 
@@ -116,7 +117,7 @@ fn draw_next_stop(edit frame: Frame, day: Shift) {
       " ♪ DING! {ringing} off ",
       if is_lit { bold(black, yellow) } else { bold(yellow) },
     )
-  } else if day.service.standing_at(:player) is not none {
+  } else if day.is_door_open(:player) {
     frame.put(63, 1, " DOOR OPEN ", bold(black, green))
   }
 }

@@ -8,6 +8,7 @@ import ./bunching { Spacing }
 import ./demand { Demand }
 import ./fleet { Bus }
 import ./marshals { Marshals, Pass, awarded, is_counted }
+import ./pace { Pace, forward_speed, next_pace }
 import ./riders { StoppedBus, Rider, Service, earned, is_full, keeps_totals }
 import ./rivals { Driver }
 import ./road { Controls, Lane, Road, Speed, Vehicle, ticks_per_second }
@@ -20,13 +21,9 @@ pub const shift_ticks = 5 * 60 * ticks_per_second
 const gathering_ticks = 20 * ticks_per_second
 
 const speed_lost_per_rider = 2
-const slow_speed = 45
 
 // The player can back into a bay from this far past it.
 const longest_overshoot = 10 * meter
-
-// What the player is asking of the engine.
-pub type Pace = back | halt | slow | fast
 
 // What a rider is doing in a doorway, and how long that holds the bus up.
 pub table Errand | ticks: Int {
@@ -45,6 +42,7 @@ pub type Shift {
   pub readonly road: Road,
   pub readonly service: Service,
   pub readonly marshals: Marshals = Marshals.new(),
+  // This changes only by `next_pace`.
   pub readonly pace: Pace = :halt,
   pub readonly wanted_lane: Lane = :kerb,
   // The spacing at the start of each second.
@@ -143,6 +141,8 @@ pub fn Shift.vehicle(self, bus: Bus) -> Vehicle { @road.vehicles[Int(bus)] }
 
 pub fn Shift.doorway(self, bus: Bus) -> Doorway? { @doorways[Int(bus)] }
 
+pub fn Shift.is_door_open(self, bus: Bus) -> Bool { @service.standing_at(bus) is not none }
+
 pub fn Shift.spacing(self) -> Spacing {
   progress = fleet.rivals.sum(bus => @vehicle(bus).travelled) / fleet.rivals.size
   Spacing { noses: Bus.all.map(bus => @vehicle(bus).nose), progress }
@@ -160,15 +160,11 @@ pub fn Shift.open_pass(self, bus: Bus) -> Pass? {
   @marshals.preview(bus, @service.riders, @spacing(), @ticks)
 }
 
-pub fn Shift.speed_up(edit self) {
-  @pace = if @pace is :back | :halt { :slow } else { :fast }
-}
+pub fn Shift.speed_up(edit self) { @pace = next_pace(@pace, :speed_up) }
 
-pub fn Shift.slow_down(edit self) {
-  @pace = if @pace == :fast { :slow } else { :halt }
-}
+pub fn Shift.slow_down(edit self) { @pace = next_pace(@pace, :slow_down) }
 
-pub fn Shift.brake(edit self) { @pace = :halt }
+pub fn Shift.brake(edit self) { @pace = next_pace(@pace, :brake) }
 
 // The bus changes lanes as soon as there's room. It backs only in a straight line.
 pub fn Shift.steer(edit self, lane: Lane) {
@@ -197,15 +193,17 @@ pub fn Shift.back_up(edit self) {
     identical(self, old self)
   }
 
-  if @can_back_up() { (@pace, @wanted_lane) = (:back, :kerb) }
+  if @can_back_up() { (@pace, @wanted_lane) = (next_pace(@pace, :back_up), :kerb) }
+}
+
+fn Shift.has_backed_in(self) -> Bool {
+  @pace == :back and route.bay_at(@vehicle(:player).nose) is not none
 }
 
 // The speed can't tell, since that's also 0 between a press of B and the next tick. A bus whose
 // nose has reached the bay needs no more room.
 pub fn Shift.is_kept_from_backing(self) -> Bool {
-  @pace == :back
-    and route.bay_at(@vehicle(:player).nose) is none
-    and not @road.is_clear_behind(Int(Bus.player))
+  @pace == :back and not @has_backed_in() and not @road.is_clear_behind(Int(Bus.player))
 }
 
 pub fn Shift.tick(edit self) {
@@ -395,23 +393,24 @@ fn Shift.drive_player(edit self) {
   claim backs_only_as_asked(old self, self) and has_driven(old self, self, :player)
   claim halts_for_bell(old self, self) and stays_halted(old self, self)
 
-  was_door_open = @service.standing_at(:player) is not none
-  if @pace == :back and route.bay_at(@vehicle(:player).nose) is not none { @pace = :halt }
-  controls = match @pace {
-    // Backing neither leaves a bay nor stands in one, so there's nothing to tell the riders.
-    :back => return @road.back(Int(Bus.player))
-    // Signaling to pull out doesn't shut the door.
-    :halt if was_door_open => Controls { lane: :kerb, speed: 0 }
-    :halt => Controls { lane: @wanted_lane, speed: 0 }
-    :slow => Controls { lane: @wanted_lane, speed: slow_speed }
-    :fast => Controls { lane: @wanted_lane, speed: road.top_speed }
+  if @has_backed_in() { @pace = next_pace(@pace, :backed_in) }
+
+  // Backing neither leaves a bay nor stands in one, so there's nothing to tell the riders.
+  if @pace == :back { return @road.back(Int(Bus.player)) }
+
+  was_door_open = @is_door_open(:player)
+  @drive_bus(:player, @player_controls())
+
+  // The bus is halted only as the door opens, so that the player can still leave early.
+  if not was_door_open and @service.next_off(:player) is not none {
+    @pace = next_pace(@pace, :opened_for_bell)
   }
+}
 
-  @drive_bus(:player, controls)
-
-  // Traffic can stop the bus in a bay at any pace. It's halted only as the door opens, so that the
-  // player can still leave early.
-  if not was_door_open and @service.next_off(:player) is not none { @brake() }
+// Signaling to pull out doesn't shut the door, so a bus that's halted at a stop keeps to the kerb.
+fn Shift.player_controls(self) -> Controls {
+  is_staying = @pace == :halt and @is_door_open(:player)
+  Controls { lane: if is_staying { :kerb } else { @wanted_lane }, speed: forward_speed(@pace) }
 }
 
 fn loaded_top_speed(load: Int) -> Speed { road.top_speed - speed_lost_per_rider * load }

@@ -73,7 +73,7 @@ pub fn draw(edit frame: Frame, day: Shift) {
     (left, top) = (camera.tail_column(vehicle), camera.top_of(vehicle.lane))
     sprites.draw(edit frame, vehicle.kind, left, top)
     if vehicle.kind is :matatu(bus) {
-      is_door_open = day.service.standing_at(bus) is not none
+      is_door_open = day.is_door_open(bus)
       sprites.draw_details(edit frame, bus, day.service.load(bus), is_door_open, left, top)
       draw_doorway(edit frame, camera, day, bus)
     }
