@@ -51,6 +51,15 @@ pub fn bay_at(spot: Spot) -> Stop? {
   if spot % stop_spacing < bay_length { Stop.all[spot / stop_spacing] } else { none }
 }
 
+// The stop whose bay a nose has left, in moving from one spot to the other.
+pub fn bay_left(from: Spot, to: Spot) -> Stop? {
+  claim every stop: Stop {
+    (result == stop) == (is_in_bay(from, stop) and not is_in_bay(to, stop))
+  }
+
+  if bay_at(to) == bay_at(from) { none } else { bay_at(from) }
+}
+
 // The stop whose bay this spot is in, or else the next one along the road.
 pub fn coming_stop(spot: Spot) -> Stop { bay_at(spot) else Stop.all[spot / stop_spacing].after(1) }
 

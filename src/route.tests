@@ -6,6 +6,14 @@ test "a bay covers its two ends, and nothing beyond them" {
   expect bay_at(spot_at(stop.bay_start() - 1)) is none and bay_at(stop.bay_end() + 1) is none
 }
 
+test "a bay is left in the step past its last spot, and not on the way in or through" {
+  stop = each(Stop.all)
+  (start, end) = (stop.bay_start(), stop.bay_end())
+  expect bay_left(end, end + 1) == stop
+  expect bay_left(spot_at(start - 1), start) is none and bay_left(start, end) is none
+  expect bay_left(end + 1, end + 2) is none and bay_left(end + 1, end) is none
+}
+
 test "a stop is still to come until its bay has been left" {
   expect coming_stop(Stop.serena.bay_end()) == :serena
   expect coming_stop(Stop.serena.bay_end() + 1) == :kencom

@@ -381,7 +381,7 @@ fn Shift.judge_passes(edit self, noses: [Spot]) {
       }
     }
 
-    if route.bay_at(noses[at]) is some(stop) and route.bay_at(@vehicle(bus).nose) != stop {
+    if route.bay_left(noses[at], @vehicle(bus).nose) is not none {
       @marshals.judge(bus, @service.riders, @spacing(), @ticks)
     }
   }
@@ -430,14 +430,13 @@ fn Shift.drive_bus(edit self, bus: Bus, controls: Controls) {
 
   claim has_driven(old self, self, bus)
 
-  old_bay = route.bay_at(@vehicle(bus).nose)
+  old_nose = @vehicle(bus).nose
   speed = min(controls.speed, loaded_top_speed(@service.load(bus)))
   @road.drive(Int(bus), Controls { ..controls, speed })
 
   vehicle = @road.vehicles[Int(bus)]
-  bay = route.bay_at(vehicle.nose)
-  if old_bay is some(stop) and bay is none { @service.carry_past(bus, stop) }
-  if vehicle.speed == 0 and vehicle.lane == :kerb and bay is some(stop) {
+  if route.bay_left(old_nose, vehicle.nose) is some(stop) { @service.carry_past(bus, stop) }
+  if vehicle.speed == 0 and vehicle.lane == :kerb and route.bay_at(vehicle.nose) is some(stop) {
     @service.pull_in(bus, stop)
   } else {
     @service.pull_out(bus)
