@@ -81,7 +81,7 @@ pub type Shift {
     bus.lane == :kerb
       and @wanted_lane == :kerb
       and (bus.speed < 0 or (bus.speed == 0 and past_bay(bus) > 0))
-      and -10 < past_bay(bus) <= 10 * meter
+      and -claimed_step_back < past_bay(bus) <= claimed_overshoot
   }
 
   // Only B sets it backing.
@@ -187,8 +187,8 @@ pub fn Shift.back_up(edit self) {
   claim if old @pace == :halt
       and bus.speed <= 0
       and bus.lane == :kerb
-      and 0 < past_bay(bus) <= 10 * meter {
-    @pace == :back and left_to_back(self) <= 10 * meter
+      and 0 < past_bay(bus) <= claimed_overshoot {
+    @pace == :back and left_to_back(self) <= claimed_overshoot
   } else {
     identical(self, old self)
   }

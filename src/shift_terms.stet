@@ -1,6 +1,13 @@
 // The terms that a shift's claims are written in. None of this is built into the game.
 part of shift
 
+// The claims have their own numbers for backing, on purpose. If they used `longest_overshoot` or
+// the road's `backing_speed`, a slip in one of those would change the claims too, and still prove.
+const claimed_overshoot = 10 * meter
+
+// In centimeters. One step in each tick makes 2 m a second.
+const claimed_step_back = 10
+
 spec fn is_stopped_at(vehicle: Vehicle, stop: Stop) -> Bool {
   vehicle.speed == 0 and vehicle.lane == :kerb and route.is_in_bay(vehicle.nose, stop)
 }
@@ -27,16 +34,17 @@ spec fn past_bay(vehicle: Vehicle) -> Int {
   vehicle.nose % route.stop_spacing - (route.bay_length - 1)
 }
 
-// How much further the last press of B can take the player's bus, in steps of 10 cm.
+// How much further the last press of B can take the player's bus, rounded up to whole steps.
 spec fn left_to_back(shift: Shift) -> Int {
-  if shift.pace == :back { (past_bay(shift.vehicle(:player)) + 9) / 10 * 10 } else { 0 }
+  steps = (past_bay(shift.vehicle(:player)) + claimed_step_back - 1) / claimed_step_back
+  if shift.pace == :back { steps * claimed_step_back } else { 0 }
 }
 
-// A step back is 10 cm, which comes off what's left. Once nothing is left, the bus stands still.
+// Each step back comes off what's left. Once nothing is left, the bus stands still.
 spec fn backs_only_as_asked(before: Shift, after: Shift) -> Bool {
   speed = after.vehicle(:player).speed
   if left_to_back(before) > 0 {
-    (speed == -10 or speed == 0)
+    (speed == -claimed_step_back or speed == 0)
       and after.pace == :back
       and left_to_back(after) == left_to_back(before) + speed
   } else if before.pace == :back {
