@@ -4,7 +4,7 @@
 import extra/tui { Frame }
 import ./bunching { Spacing }
 import ./fleet { Bus }
-import ./paint { bold, gray, green, ink }
+import ./paint { bold, dark_gray, gray, green, ink }
 import ./road { ticks_per_second }
 import ./route { loop_length }
 
@@ -12,6 +12,8 @@ import ./route { loop_length }
 const margin = 10
 
 pub const paid_mark = "▲"
+
+const plot_background: u8 = 233
 
 // A Braille character is a grid of 2 by 4 dots, with a bit for each.
 const blank_braille: u32 = 0x2800
@@ -47,10 +49,13 @@ pub fn draw(edit frame: Frame, history: [Spacing], paid_ticks: [Size]) {
     edge: gap.start + gap.length / 2 - last.progress,
   }
 
-  for row in 0..rows { frame.put(margin, row, " ".repeat(columns), ink(gray, 233)) }
+  for row in 0..rows {
+    frame.put(margin, row, " ".repeat(columns), ink(gray, plot_background))
+  }
+
   for (column, row), cell in trace_lines(plot, history) {
     char = Char.of(blank_braille | cell.dots) else panic("every set of dots is a character")
-    frame.put(margin + column, row, "{char}", bold(paint.livery(cell.bus).body, 233))
+    frame.put(margin + column, row, "{char}", bold(paint.livery(cell.bus).body, plot_background))
   }
 
   draw_names(edit frame, plot, history[0], 1)
@@ -99,7 +104,7 @@ fn draw_names(edit frame: Frame, plot: Plot, spacing: Spacing, column: Int) {
 // The labels are below the line, so that they and the marks can't hide each other.
 fn draw_axis(edit frame: Frame, columns: Int, seconds: Int, paid_ticks: [Size]) {
   row = frame.rows - 2
-  frame.put(margin, row, "└{"─".repeat(columns - 1)}", ink(240))
+  frame.put(margin, row, "└{"─".repeat(columns - 1)}", ink(dark_gray))
   for minute in 1..=seconds / 60 {
     column = margin + (columns - 1) * minute * 60 / seconds
     frame.put(column, row, "┬", ink(gray))

@@ -5,21 +5,21 @@ import ./conductor { Mood }
 import ./fleet { Bus, seats }
 import ./marshals { Pass }
 import ./pace { Pace }
-import ./paint { black, bold, gray, green, ink, red, white, yellow }
+import ./paint { black, bold, dark_gray, gray, green, ink, red, white, yellow }
 import ./road
 import ./route { meter }
 import ./shift { Shift }
 
 pub const height = 5
 
-const bar: u8 = 235
+const top_bar: u8 = 235
 const verdict_ticks = 3 * road.ticks_per_second
 
 pub fn draw_header(edit frame: Frame, day: Shift) {
-  paint.fill_row(edit frame, 0, bar)
+  paint.fill_row(edit frame, 0, top_bar)
   seconds = (shift.shift_ticks - day.ticks).ceil_div(road.ticks_per_second)
   clock = "{seconds / 60}:{(seconds % 60).zero_pad(2)} left"
-  frame.put(1, 0, clock, bold(if seconds <= 30 { red } else { white }, bar))
+  frame.put(1, 0, clock, bold(if seconds <= 30 { red } else { white }, top_bar))
   total = " KSh {day.total(:player).with_commas()} "
   frame.put(13, 0, total, bold(black, paint.livery(:player).body))
   for at, bus in fleet.rivals {
@@ -28,7 +28,7 @@ pub fn draw_header(edit frame: Frame, day: Shift) {
       column,
       0,
       "{bus.title} {day.total(bus).with_commas()}",
-      ink(paint.livery(bus).body, bar),
+      ink(paint.livery(bus).body, top_bar),
     )
   }
 }
@@ -69,7 +69,7 @@ fn draw_gaps(edit frame: Frame, day: Shift) {
   frame.put(frame.columns / 2 - 14, 0, "{km_per_hour}".pad_start(2) + " km/h", bold(white))
   paces: List<Pace> = [if day.pace == :back { :back } else { :halt }, :slow, :fast]
   for at, pace in paces {
-    style = if pace == day.pace { bold(black, white) } else { ink(240) }
+    style = if pace == day.pace { bold(black, white) } else { ink(dark_gray) }
     label = if pace == day.pace { "[{pace.name}]" } else { " {pace.name} " }
     frame.put(frame.columns / 2 - 6 + 6 * at, 0, label, style)
   }

@@ -1,14 +1,20 @@
-// The game's colors, which are all from the 256 that most terminals have.
+// The game's colors, which are all from the 256 that most terminals have. One that belongs to
+// a single thing on the screen is named in the module that draws it.
 import extra/tui { Frame, Style }
 import ./fleet { Bus }
 
 pub const black: u8 = 16
 pub const white: u8 = 231
 pub const gray: u8 = 245
+pub const dark_gray: u8 = 240
 pub const yellow: u8 = 220
 pub const red: u8 = 203
 pub const green: u8 = 84
 pub const tarmac: u8 = 236
+
+// A face has to show against what's behind it, so there are two colors of skin.
+pub const skin_on_dark: u8 = 173
+pub const skin_on_light: u8 = 52
 
 pub data Livery { body: u8, trim: u8 }
 

@@ -1,17 +1,19 @@
 // The whole loop, unrolled: each stop and its queue, and each bus.
 import extra/tui { Frame }
 import ./fleet { Bus }
-import ./paint { black, bold, gray, ink, white, yellow }
+import ./paint { black, bold, dark_gray, gray, ink, white, yellow }
 import ./route { Stop, meter }
 import ./shift { Shift }
 
 pub const height = 3
 
+const short_queue_color: u8 = 180
+
 pub fn draw(edit frame: Frame, day: Shift) {
   require frame.columns >= Bus.all.size
 
   for row in 0..height { paint.fill_row(edit frame, row, black) }
-  frame.put(0, 1, "─".repeat(frame.columns), ink(240))
+  frame.put(0, 1, "─".repeat(frame.columns), ink(dark_gray))
   coming = route.coming_stop(day.vehicle(:player).nose)
   for stop in Stop.all {
     column = column_of(frame, stop.bay_start())
@@ -40,5 +42,5 @@ fn marker(bus: Bus) -> Str {
 
 fn draw_queue(edit frame: Frame, column: Int, size: Int) {
   text = if size <= 8 { "•".repeat(size) } else { "•••••• {size}" }
-  frame.put(column, 2, text, ink(if size >= 5 { yellow } else { 180 }))
+  frame.put(column, 2, text, ink(if size >= 5 { yellow } else { short_queue_color }))
 }

@@ -20,6 +20,11 @@ const lights = [
   Light { sky: 97, near_tower: 237, far_tower: 60, window: 221 },
 ]
 
+const upper_blossom = ink(183, 135)
+const lower_blossom = ink(177, 98)
+const trunk: u8 = 94
+const kiosk_inside: u8 = 234
+
 data Kiosk { sign: Str, color: u8 }
 
 const kiosks = [
@@ -63,12 +68,12 @@ pub fn draw_roadside(edit frame: Frame, horizon: Int, left: Int, stop: route.Sto
 }
 
 fn draw_jacaranda(edit frame: Frame, horizon: Int, column: Int) {
-  frame.put(column - 2, horizon - 3, "░ ░░ ", ink(183, 135))
-  frame.put(column - 4, horizon - 2, " ░░  ░ ░ ", ink(177, 98))
-  frame.put(column, horizon - 1, "█", ink(94, 94))
+  frame.put(column - 2, horizon - 3, "░ ░░ ", upper_blossom)
+  frame.put(column - 4, horizon - 2, " ░░  ░ ░ ", lower_blossom)
+  frame.put(column, horizon - 1, "█", ink(trunk, trunk))
 }
 
 fn draw_kiosk(edit frame: Frame, horizon: Int, left: Int, kiosk: Kiosk) {
   frame.put(left, horizon - 2, " {kiosk.sign} ", bold(white, kiosk.color))
-  frame.put(left, horizon - 1, "█{"▄".repeat(kiosk.sign.size)}█", ink(kiosk.color, 234))
+  frame.put(left, horizon - 1, "█{"▄".repeat(kiosk.sign.size)}█", ink(kiosk.color, kiosk_inside))
 }

@@ -1,13 +1,12 @@
 // The vehicles, seen from the side. Each is four rows high, and one column for each meter.
 import extra/tui { Frame, Style }
 import ./fleet { Bus }
-import ./paint { Livery, black, bold, ink, tarmac, white, yellow }
+import ./paint { Livery, black, bold, ink, skin_on_dark, tarmac, white, yellow }
 import ./road { Kind }
 
 pub const height = 4
 
 const glass: u8 = 17
-const skin: u8 = 173
 
 // Each character of `shape` is drawn in the style that `paints` has in the same place. Where that's
 // a space, the road shows through.
@@ -19,9 +18,9 @@ fn style_of(letter: Char, livery: Livery) -> Style? {
     'B' => bold(black, livery.body)
     't' => ink(livery.trim, tarmac)
     'T' => ink(black, livery.trim)
-    'g' => ink(skin, glass)
+    'g' => ink(skin_on_dark, glass)
     'w' => ink(white, tarmac)
-    's' => ink(skin, tarmac)
+    's' => ink(skin_on_dark, tarmac)
     else => none
   }
 }
@@ -83,7 +82,12 @@ pub fn draw_details(
   top: Int,
 ) {
   frame.put(left + 2, top + 2, bus.title.upper_ascii(), bold(black, paint.livery(bus).body))
-  frame.put(left + 1, top + 1, "●".repeat(load / 2) + "•".repeat(load % 2), ink(skin, glass))
+  frame.put(
+    left + 1,
+    top + 1,
+    "●".repeat(load / 2) + "•".repeat(load % 2),
+    ink(skin_on_dark, glass),
+  )
   if is_door_open {
     frame.put(left + door_column, top, "/\\", bold(yellow, tarmac))
     frame.put(left + door_column, top + 1, "  ", ink(white, black))

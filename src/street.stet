@@ -2,7 +2,7 @@
 // left, so the kerb is at the top.
 import extra/tui { Frame }
 import ./fleet { Bus }
-import ./paint { black, bold, gray, green, ink, tarmac, white, yellow }
+import ./paint { black, bold, gray, green, ink, skin_on_light, tarmac, white, yellow }
 import ./road { Lane, Vehicle }
 import ./route { Spot, Stop, loop_length, meter }
 import ./shift { Shift }
@@ -10,7 +10,11 @@ import ./skyline
 import ./sprites
 
 const pavement: u8 = 180
-const skin: u8 = 52
+const bay_hatching: u8 = 136
+const stop_sign: u8 = 19
+const sign_pole: u8 = 238
+const anger: u8 = 160
+const turn_signal: u8 = 208
 const marshal_coat: u8 = 202
 const clothes: List<u8> = [160, 21, 28, 90, 202, 25, 125]
 
@@ -106,13 +110,18 @@ fn draw_stop(edit frame: Frame, camera: Camera, day: Shift, stop: Stop) {
   width = route.bay_length / meter
   frame.put(start, camera.kerb_row, "▀".repeat(width), ink(yellow, tarmac))
   for row in 1..sprites.height {
-    frame.put(start, camera.kerb_row + row, "▏{" /".repeat(width / 2 - 1)}▕", ink(136, tarmac))
+    frame.put(
+      start,
+      camera.kerb_row + row,
+      "▏{" /".repeat(width / 2 - 1)}▕",
+      ink(bay_hatching, tarmac),
+    )
   }
 
   pole = start + 3
-  frame.put(pole, camera.kerb_row - 3, " {stop.title.upper_ascii()} ", bold(white, 19))
+  frame.put(pole, camera.kerb_row - 3, " {stop.title.upper_ascii()} ", bold(white, stop_sign))
   for row in 1..=2 {
-    frame.put(pole, camera.kerb_row - row, "▌", ink(238, pavement))
+    frame.put(pole, camera.kerb_row - row, "▌", ink(sign_pole, pavement))
   }
 
   draw_marshal(edit frame, camera, stop)
@@ -124,7 +133,7 @@ fn draw_stop(edit frame: Frame, camera: Camera, day: Shift, stop: Stop) {
     column = queue_column(camera, stop) - 2 * place
     draw_person(edit frame, camera, column, ticket)
     if rider.grudge == :player {
-      frame.put(column, camera.kerb_row - 3, "!", bold(white, 160))
+      frame.put(column, camera.kerb_row - 3, "!", bold(white, anger))
     }
 
     place += 1
@@ -135,14 +144,14 @@ fn draw_stop(edit frame: Frame, camera: Camera, day: Shift, stop: Stop) {
 fn draw_marshal(edit frame: Frame, camera: Camera, stop: Stop) {
   column = camera.column_of(stop.bay_end())
   frame.put(column - 1, camera.kerb_row - 3, " MARSHAL ", bold(black, marshal_coat))
-  frame.put(column, camera.kerb_row - 2, "☻", ink(skin, pavement))
+  frame.put(column, camera.kerb_row - 2, "☻", ink(skin_on_light, pavement))
   frame.put(column, camera.kerb_row - 1, "█", ink(marshal_coat, pavement))
 }
 
 fn queue_column(camera: Camera, stop: Stop) -> Int { camera.column_of(stop.bay_end()) - 4 }
 
 fn draw_person(edit frame: Frame, camera: Camera, column: Int, ticket: Size) {
-  frame.put(column, camera.kerb_row - 2, "●", ink(skin, pavement))
+  frame.put(column, camera.kerb_row - 2, "●", ink(skin_on_light, pavement))
   frame.put(column, camera.kerb_row - 1, "▲", ink(clothes[ticket % clothes.size], pavement))
 }
 
@@ -159,8 +168,8 @@ fn draw_doorway(edit frame: Frame, camera: Camera, day: Shift, bus: Bus) {
       return draw_person(edit frame, camera, column, doorway.ticket)
     }
     :paying => frame.put(door - 2, bubble_row, " +{rider.fare()} ", bold(black, green))
-    :scolding => frame.put(door - 5, bubble_row, " YOU AGAIN! ", bold(white, 160))
-    :storming_off => frame.put(door - 2, bubble_row, " #@!% ", bold(white, 160))
+    :scolding => frame.put(door - 5, bubble_row, " YOU AGAIN! ", bold(white, anger))
+    :storming_off => frame.put(door - 2, bubble_row, " #@!% ", bold(white, anger))
   }
 
   draw_person(edit frame, camera, door, doorway.ticket)
@@ -178,6 +187,6 @@ fn draw_driving_aids(edit frame: Frame, camera: Camera, day: Shift) {
 
   if day.wanted_lane != bus.lane and day.ticks / 5 % 2 == 0 {
     arrow = if day.wanted_lane == :kerb { "▲" } else { "▼" }
-    frame.put(camera.column + 1, camera.top_of(bus.lane) + 1, arrow, bold(208, tarmac))
+    frame.put(camera.column + 1, camera.top_of(bus.lane) + 1, arrow, bold(turn_signal, tarmac))
   }
 }
