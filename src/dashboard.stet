@@ -6,24 +6,51 @@ import ./fleet { Bus, seats }
 import ./marshals { Pass }
 import ./pace { Pace }
 import ./paint { black, bold, dark_gray, gray, green, ink, red, white, yellow }
-import ./road
-import ./route { meter }
-import ./shift { Shift }
+import ./road { Velocity, ticks_per_second }
+import ./route { kilometer, meter }
+import ./shift { Shift, shift_ticks }
 
-pub const height = 5
+const margin = 1
 
+// The top bar has the clock, the player's total, and each rival's against the right edge.
 const top_bar: u8 = 235
-const verdict_ticks = 3 * road.ticks_per_second
+const total_column = 13
+const rival_width = 15
+
+// The instruments' rows, from the top.
+const gaps_row = 0
+const cabin_row = 1
+const conductor_row = 2
+const marshal_row = 3
+const keys_row = 4
+pub const height = keys_row + 1
+
+// Between the gaps are the speed and the three paces. These are counted from the middle column.
+const speed_offset = -14
+const paces_offset = -6
+const pace_width = 6
+
+// After the seats come the next stop, its queue, and the sign for the bell or the door.
+const next_stop_column = 30
+const queue_column = 50
+const sign_column = 63
+
+// The clock is red for this long before the shift ends.
+const warning_seconds = 30
+
+const verdict_ticks = 3 * ticks_per_second
+const bell_blink_ticks = 6
+const ticks_per_hour = 60 * 60 * ticks_per_second
 
 pub fn draw_header(edit frame: Frame, day: Shift) {
   paint.fill_row(edit frame, 0, top_bar)
-  seconds = (shift.shift_ticks - day.ticks).ceil_div(road.ticks_per_second)
+  seconds = (shift_ticks - day.ticks).ceil_div(ticks_per_second)
   clock = "{seconds / 60}:{(seconds % 60).zero_pad(2)} left"
-  frame.put(1, 0, clock, bold(if seconds <= 30 { red } else { white }, top_bar))
+  frame.put(margin, 0, clock, bold(if seconds <= warning_seconds { red } else { white }, top_bar))
   total = " KSh {day.total(:player).with_commas()} "
-  frame.put(13, 0, total, bold(black, paint.livery(:player).body))
+  frame.put(total_column, 0, total, bold(black, paint.livery(:player).body))
   for at, bus in fleet.rivals {
-    column = frame.columns - 15 * (fleet.rivals.size - at)
+    column = frame.columns - rival_width * (fleet.rivals.size - at)
     frame.put(
       column,
       0,
@@ -36,12 +63,13 @@ pub fn draw_header(edit frame: Frame, day: Shift) {
 pub fn draw(edit frame: Frame, day: Shift) {
   for row in 0..height { paint.fill_row(edit frame, row, black) }
   draw_gaps(edit frame, day)
+  draw_speed(edit frame, day)
   draw_cabin(edit frame, day)
   draw_next_stop(edit frame, day)
   call = conductor.call(day)
-  frame.put(1, 2, call.text, style_for(call.mood))
+  frame.put(margin, conductor_row, call.text, style_for(call.mood))
   draw_bonus(edit frame, day)
-  paint.draw_keys(edit frame, 4, [
+  paint.draw_keys(edit frame, keys_row, [
     ("→", "faster"),
     ("←", "slower"),
     ("Space", "brake"),
@@ -60,18 +88,25 @@ table style_for(mood: Mood) -> Style {
 
 fn draw_gaps(edit frame: Frame, day: Shift) {
   (behind, ahead) = (day.spacing().behind(:player), day.spacing().ahead_of(:player))
-  frame.put(1, 0, "◀ {gap_text(behind)} behind", gap_style(behind))
+  frame.put(margin, gaps_row, "◀ {gap_text(behind)} behind", gap_style(behind))
   text = "{gap_text(ahead)} ahead ▶"
-  frame.put(frame.columns - 1 - text.char_count(), 0, text, gap_style(ahead))
+  frame.put(frame.columns - margin - text.char_count(), gaps_row, text, gap_style(ahead))
+}
 
-  speed = day.vehicle(:player).speed.abs()
-  km_per_hour = (speed * road.ticks_per_second * 3600 + 50_000) / 100_000
-  frame.put(frame.columns / 2 - 14, 0, "{km_per_hour}".pad_start(2) + " km/h", bold(white))
+// To the nearest whole number, whichever way the bus is going.
+fn km_per_hour(speed: Velocity) -> Int {
+  (speed.abs() * ticks_per_hour + kilometer / 2) / kilometer
+}
+
+fn draw_speed(edit frame: Frame, day: Shift) {
+  middle = frame.columns / 2
+  speed = "{km_per_hour(day.vehicle(:player).speed)}".pad_start(2)
+  frame.put(middle + speed_offset, gaps_row, "{speed} km/h", bold(white))
   paces: List<Pace> = [if day.pace == :back { :back } else { :halt }, :slow, :fast]
   for at, pace in paces {
     style = if pace == day.pace { bold(black, white) } else { ink(dark_gray) }
     label = if pace == day.pace { "[{pace.name}]" } else { " {pace.name} " }
-    frame.put(frame.columns / 2 - 6 + 6 * at, 0, label, style)
+    frame.put(middle + paces_offset + pace_width * at, gaps_row, label, style)
   }
 }
 
@@ -90,7 +125,7 @@ fn gap_style(neighbor: Neighbor) -> Style {
 fn draw_cabin(edit frame: Frame, day: Shift) {
   (ringing, load) = (day.ringing(:player), day.service.load(:player))
   angry = ringing.count(rider => rider.was_carried_past)
-  frame.put(1, 1, "Seats ", ink(gray))
+  frame.put(margin, cabin_row, "Seats ", ink(gray))
   frame.append("!".repeat(angry), bold(red))
   frame.append("♪".repeat(ringing.size - angry), bold(yellow))
   frame.append("●".repeat(load - ringing.size), ink(white))
@@ -106,19 +141,19 @@ fn draw_next_stop(edit frame: Frame, day: Shift) {
     "At {stop.title}"
   }
 
-  frame.put(30, 1, place, bold(white))
-  frame.put(50, 1, "{day.service.queue_size(stop)} waiting", ink(white))
+  frame.put(next_stop_column, cabin_row, place, bold(white))
+  frame.put(queue_column, cabin_row, "{day.service.queue_size(stop)} waiting", ink(white))
   ringing = day.ringing(:player).size
   if ringing > 0 {
-    is_lit = day.ticks / 6 % 2 == 0
+    is_lit = day.ticks / bell_blink_ticks % 2 == 0
     frame.put(
-      63,
-      1,
+      sign_column,
+      cabin_row,
       " ♪ DING! {ringing} off ",
       if is_lit { bold(black, yellow) } else { bold(yellow) },
     )
   } else if day.is_door_open(:player) {
-    frame.put(63, 1, " DOOR OPEN ", bold(black, green))
+    frame.put(sign_column, cabin_row, " DOOR OPEN ", bold(black, green))
   }
 }
 
@@ -128,9 +163,14 @@ fn draw_bonus(edit frame: Frame, day: Shift) {
   judged = day.marshals.passes.last_where(pass => pass.bus == :player)
   if judged is some(pass) and day.ticks - pass.tick < verdict_ticks {
     color = if pass.verdict == :paid { green } else { red }
-    frame.put(0, 3, " {verdict_text(day, pass)} ", bold(black, color))
+    frame.put(0, marshal_row, " {verdict_text(day, pass)} ", bold(black, color))
   } else if day.open_pass(:player) is some(pass) {
-    frame.put(1, 3, preview_text(day, pass), ink(if pass.verdict == :paid { green } else { white }))
+    frame.put(
+      margin,
+      marshal_row,
+      preview_text(day, pass),
+      ink(if pass.verdict == :paid { green } else { white }),
+    )
   }
 }
 

@@ -23,7 +23,7 @@ fn nearest(buses: [(Bus, Int)]) -> Text {
   "{if meters < 160 { "! " } else { "" }}{bus.title} {meters} m"
 }
 
-fn marshal_row(books: Model) -> Text {
+fn marshal_text(books: Model) -> Text {
   showing = books.judgments.last_where(judgment => {
     judgment.bus == :player and books.now_ms < judgment.at_ms + 3000
   })
@@ -69,7 +69,7 @@ fn expect_instruments(day: Shift, books: Model) {
   behind = nearest(rivals.map(((bus, lead)) => (bus, -lead)))
   expect words_on(frame, 0).starts_with("◀ {behind} behind {km_per_hour} km/h ")
   expect words_on(frame, 0).ends_with(" {nearest(rivals)} ahead ▶")
-  expect words_on(frame, 3) == marshal_row(books)
+  expect words_on(frame, 3) == marshal_text(books)
 
   if books.doors.get(:player) is some(door) {
     rider = books.riders[door.ticket]

@@ -6,22 +6,45 @@ import ./paint { black, bold, gray, green, ink, red, white }
 import ./route { meter }
 import ./shift { Shift }
 
-const chart_top = 10
+// The rows, from the top. The table has a heading, and a row for each bus.
+const headline_row = 0
+const table_top = headline_row + 2
+const too_far_row = table_top + 1 + Bus.all.size
+const passes_row = too_far_row + 1
+const caption_row = passes_row + 1
+const chart_top = caption_row + 1
+
+// The chart takes all the room but these, which are for its summary and the keys.
 const rows_below_chart = 2
-const longest_bar = 18
+
+const margin = 1
 const names_shown = 3
+
+// Each row of the table has a name, these figures and a bar.
+table Figure | heading: Str | width: Int {
+  paid       | "Paid"       | 6
+  too_far    | "Too far"    | 9
+  aboard     | "Aboard"     | 8
+  fares      | "Fares"      | 7
+  bonus      | "Bonus"      | 7
+  total      | "Total"      | 7
+}
+
+const name_width = 9
+const before_bar = "  "
+const longest_bar = 18
 
 pub fn draw(edit frame: Frame, day: Shift, seed: Int) {
   for row in 0..frame.rows { paint.fill_row(edit frame, row, black) }
-  paint.fill_row(edit frame, 0, paint.livery(:player).body)
-  frame.put(1, 0, headline(day), bold(black, paint.livery(:player).body))
+  paint.fill_row(edit frame, headline_row, paint.livery(:player).body)
+  frame.put(margin, headline_row, headline(day), bold(black, paint.livery(:player).body))
   draw_earnings(edit frame, day)
   draw_carried_too_far(edit frame, day)
   passes = day.marshals.passes.filter(pass => pass.bus == :player)
   paid_ticks = passes.filter(pass => pass.verdict == :paid).map(pass => pass.tick)
   draw_passes(edit frame, paid_ticks.size, passes.size)
 
-  frame.put(1, chart_top - 1, "The gaps round the loop. ", bold(white))
+  frame.put(margin, caption_row, "The gaps round the loop. ", bold(white))
   frame.append("Where lines run together, the buses have bunched.", ink(gray))
   history = day.history + [day.spacing()]
   var area = Frame.new((frame.columns, max(frame.rows - chart_top - rows_below_chart, 0)))
@@ -31,7 +54,7 @@ pub fn draw(edit frame: Frame, day: Shift, seed: Int) {
   (first, last) = (history[0].widest_gap().length, day.spacing().widest_gap().length)
   summary =
     "The longest gap between matatus began at {first / meter} m, and ended at {last / meter} m."
-  frame.put(1, frame.rows - 2, summary, ink(white))
+  frame.put(margin, frame.rows - rows_below_chart, summary, ink(white))
   paint.draw_keys(edit frame, frame.rows - 1, [
     ("N", "next shift"),
     ("R", "retry shift {seed}"),
@@ -47,22 +70,38 @@ fn headline(day: Shift) -> Text {
   "SHIFT OVER   You took KSh {total.with_commas()}, and came {joint}{place}."
 }
 
+fn figure_text(day: Shift, bus: Bus, figure: Figure) -> Text {
+  match figure {
+    :paid => "{day.service.riders.count(rider => rider.has_paid(bus))}"
+    :too_far => "{day.service.carried_too_far(bus).size}"
+    :aboard => "{day.service.load(bus)}"
+    :fares => day.service.takings(bus).with_commas()
+    :bonus => day.marshals.bonus(bus).with_commas()
+    :total => day.total(bus).with_commas()
+  }
+}
+
 fn draw_earnings(edit frame: Frame, day: Shift) {
-  frame.put(1, 2, "Matatu     Paid  Too far  Aboard  Fares  Bonus  Total  (KSh)", ink(gray))
+  frame.put(margin, table_top, "Matatu".pad_end(name_width), ink(gray))
+  for figure in Figure.all {
+    frame.append(figure.heading.pad_start(figure.width), ink(gray))
+  }
+
+  frame.append(before_bar + "(KSh)", ink(gray))
+
   ranking = Bus.all.sorted_by(bus => -day.total(bus))
   best = day.total(ranking[0])
   for place, bus in ranking {
-    total = day.total(bus)
-    paid = day.service.riders.count(rider => rider.has_paid(bus))
-    frame.put(1, 3 + place, bus.title.pad_end(9), bold(paint.livery(bus).body))
-    frame.append("{paid}".pad_start(6), ink(white))
-    frame.append("{day.service.carried_too_far(bus).size}".pad_start(9), ink(white))
-    frame.append("{day.service.load(bus)}".pad_start(8), ink(white))
-    frame.append(day.service.takings(bus).with_commas().pad_start(7), ink(white))
-    frame.append(day.marshals.bonus(bus).with_commas().pad_start(7), ink(white))
-    frame.append(total.with_commas().pad_start(7) + "  ", bold(white))
+    (total, color) = (day.total(bus), paint.livery(bus).body)
+    frame.put(margin, table_top + 1 + place, bus.title.pad_end(name_width), bold(color))
+    for figure in Figure.all {
+      style = if figure == :total { bold(white) } else { ink(white) }
+      frame.append(figure_text(day, bus, figure).pad_start(figure.width), style)
+    }
+
+    frame.append(before_bar, bold(white))
     if total > 0 {
-      frame.append("▆".repeat((total * longest_bar).ceil_div(best)), ink(paint.livery(bus).body))
+      frame.append("▆".repeat((total * longest_bar).ceil_div(best)), ink(color))
     }
 
     if bus == :player { frame.append(" ◀ you", ink(white)) }
@@ -72,20 +111,25 @@ fn draw_earnings(edit frame: Frame, day: Shift) {
 fn draw_carried_too_far(edit frame: Frame, day: Shift) {
   too_far = day.service.carried_too_far(:player)
   if too_far.is_empty() {
-    return frame.put(1, 7, "You carried nobody past their stop.", ink(green))
+    return frame.put(margin, too_far_row, "You carried nobody past their stop.", ink(green))
   }
 
   names = too_far.filter(rider => not rider.has_paid(:player)).map(rider => rider.name)
   if names.is_empty() {
-    return frame.put(1, 7, "Everyone you carried too far got off at their own stop.", ink(green))
+    return frame.put(
+      margin,
+      too_far_row,
+      "Everyone you carried too far got off at their own stop.",
+      ink(green),
+    )
   }
 
-  frame.put(1, 7, "{list_of(names)} won't forget being carried too far.", ink(red))
+  frame.put(margin, too_far_row, "{list_of(names)} won't forget being carried too far.", ink(red))
 }
 
 fn draw_passes(edit frame: Frame, paid: Int, passes: Int) {
   if passes == 0 { return }
-  frame.put(1, 8, "Your passes with boarders: {paid} of {passes} paid.", ink(white))
+  frame.put(margin, passes_row, "Your passes with boarders: {paid} of {passes} paid.", ink(white))
   if paid > 0 {
     frame.append(" Each {chart.paid_mark} below marks a paid one.", ink(gray))
   }

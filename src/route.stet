@@ -14,6 +14,7 @@ pub table Stop | title: Str  | busyness: Int {
 }
 
 pub const meter = 100
+pub const kilometer = 1000 * meter
 pub const stop_count = 8
 pub const stop_spacing = 160 * meter
 pub const loop_length = stop_count * stop_spacing
