@@ -8,6 +8,18 @@ import ./sprites
 
 const width = 74
 const height = 24
+
+// The title is on the top row, and the prompt on the last. These are the rows between.
+const buses_top = 1
+const story_top = buses_top + sprites.height + 1
+const controls_top = story_top + story.size + 1
+
+// The controls are listed two to a row.
+const control_width = 38
+const key_width = 8
+
+const title = "T H E   G A P   B E T W E E N   M A T A T U S"
+const prompt = " Press Enter to start, or Q to quit "
 const least_gap_meters = marshals.least_gap / meter
 
 const story: List<Text> = [
@@ -35,29 +47,35 @@ const controls = [
   ("P", "pause"),
 ]
 
+fn centered(text: Str) -> Int { (width - text.char_count()) / 2 }
+
 pub fn draw(edit frame: Frame) {
   for row in 0..frame.rows { paint.fill_row(edit frame, row, black) }
   (left, top) = ((frame.columns - width) / 2, (frame.rows - height) / 2)
-  frame.put(left + 14, top, "T H E   G A P   B E T W E E N   M A T A T U S", bold(yellow))
+  frame.put(left + centered(title), top, title, bold(yellow))
 
-  for row in 0..sprites.height { paint.fill_row(edit frame, top + 1 + row, paint.tarmac) }
+  for row in 0..sprites.height {
+    paint.fill_row(edit frame, top + buses_top + row, paint.tarmac)
+  }
+
   for (bus, column, load) in [
     (Bus.player, 0, 0),
     (Bus.simba, 15, 0),
     (Bus.moxie, 30, 1),
     (Bus.baraka, 60, seats),
   ] {
-    sprites.draw(edit frame, :matatu(bus), left + column, top + 1)
-    sprites.draw_details(edit frame, bus, load, false, left + column, top + 1)
+    sprites.draw(edit frame, :matatu(bus), left + column, top + buses_top)
+    sprites.draw_details(edit frame, bus, load, false, left + column, top + buses_top)
   }
 
-  for row, line in story { frame.put(left, top + 6 + row, line, ink(white)) }
+  for row, line in story { frame.put(left, top + story_top + row, line, ink(white)) }
   for at, (key, action) in controls {
-    frame.put(left + 38 * (at % 2), top + 19 + at / 2, key.pad_end(8), bold(white))
+    (column, row) = (control_width * (at % 2), controls_top + at / 2)
+    frame.put(left + column, top + row, key.pad_end(key_width), bold(white))
     frame.append(action, ink(gray))
   }
 
-  frame.put(left + 19, top + 23, " Press Enter to start, or Q to quit ", bold(black, yellow))
+  frame.put(left + centered(prompt), top + height - 1, prompt, bold(black, yellow))
 }
 
 test "the opening screen explains the marshals, and all of it fits the smallest window" {

@@ -5,20 +5,28 @@ import ./paint { black, bold, dark_gray, gray, ink, white, yellow }
 import ./route { Stop, meter }
 import ./shift { Shift }
 
-pub const height = 3
+const names_row = 0
+const loop_row = 1
+const queues_row = 2
+pub const height = queues_row + 1
 
+// A queue has a dot for each rider, up to this many. A longer one has its number.
+const most_dots = 8
+
+// A queue of this many or more is yellow.
+const long_queue = 5
 const short_queue_color: u8 = 180
 
 pub fn draw(edit frame: Frame, day: Shift) {
   require frame.columns >= Bus.all.size
 
   for row in 0..height { paint.fill_row(edit frame, row, black) }
-  frame.put(0, 1, "─".repeat(frame.columns), ink(dark_gray))
+  frame.put(0, loop_row, "─".repeat(frame.columns), ink(dark_gray))
   coming = route.coming_stop(day.vehicle(:player).nose)
   for stop in Stop.all {
     column = column_of(frame, stop.bay_start())
-    frame.put(column, 0, stop.title, if stop == coming { bold(white) } else { ink(gray) })
-    frame.put(column + 1, 1, "○", ink(white))
+    frame.put(column, names_row, stop.title, if stop == coming { bold(white) } else { ink(gray) })
+    frame.put(column + 1, loop_row, "○", ink(white))
     draw_queue(edit frame, column, day.service.queue_size(stop))
   }
 
@@ -30,7 +38,7 @@ pub fn draw(edit frame: Frame, day: Shift) {
     var column = column_of(frame, day.vehicle(bus).nose)
     while taken.has(column) { column = (column - 1).floor_mod(frame.columns) }
     taken.add(column)
-    frame.put(column, 1, marker(bus), bold(black, paint.livery(bus).body))
+    frame.put(column, loop_row, marker(bus), bold(black, paint.livery(bus).body))
   }
 }
 
@@ -41,6 +49,11 @@ fn marker(bus: Bus) -> Str {
 }
 
 fn draw_queue(edit frame: Frame, column: Int, size: Int) {
-  text = if size <= 8 { "•".repeat(size) } else { "•••••• {size}" }
-  frame.put(column, 2, text, ink(if size >= 5 { yellow } else { short_queue_color }))
+  text = if size <= most_dots { "•".repeat(size) } else { "•••••• {size}" }
+  frame.put(
+    column,
+    queues_row,
+    text,
+    ink(if size >= long_queue { yellow } else { short_queue_color }),
+  )
 }

@@ -5,7 +5,7 @@ import ./fleet { Bus }
 import ./paint { black, bold, gray, green, ink, skin_on_light, tarmac, white, yellow }
 import ./road { Lane, Vehicle }
 import ./route { Spot, Stop, loop_length, meter }
-import ./shift { Shift }
+import ./shift { Shift, shift_ticks }
 import ./skyline
 import ./sprites
 
@@ -18,8 +18,17 @@ const turn_signal: u8 = 208
 const marshal_coat: u8 = 202
 const clothes: List<u8> = [160, 21, 28, 90, 202, 25, 125]
 
-// The player's nose stays in `column`. The pavement is the two rows above `kerb_row`.
+const signal_blink_ticks = 5
+
+// The player's nose stays in `column`.
 data Camera { spot: Spot, column: Int, kerb_row: Int }
+
+// People stand on the pavement, which is the two rows above the kerb. Signs are above their heads,
+// and what they say is above the signs.
+fn Camera.body_row(self) -> Int { @kerb_row - 1 }
+fn Camera.head_row(self) -> Int { @kerb_row - 2 }
+fn Camera.sign_row(self) -> Int { @kerb_row - 3 }
+fn Camera.bubble_row(self) -> Int { @kerb_row - 4 }
 
 // The nearer way round the loop to a spot, which is negative if that's behind.
 fn Camera.offset(self, spot: Int) -> Int {
@@ -60,13 +69,8 @@ pub fn draw(edit frame: Frame, day: Shift) {
     kerb_row: frame.rows - 2 * sprites.height,
   }
 
-  horizon = camera.kerb_row - 2
-  skyline.draw(
-    edit frame,
-    horizon,
-    day.vehicle(:player).travelled,
-    100 * day.ticks / shift.shift_ticks,
-  )
+  horizon = camera.head_row()
+  skyline.draw(edit frame, horizon, day.vehicle(:player).travelled, 100 * day.ticks / shift_ticks)
   for stop in Stop.all {
     skyline.draw_roadside(edit frame, horizon, camera.column_of(stop.bay_end()), stop)
   }
@@ -87,7 +91,7 @@ pub fn draw(edit frame: Frame, day: Shift) {
 }
 
 fn draw_road(edit frame: Frame, camera: Camera) {
-  for row in camera.kerb_row - 2..frame.rows {
+  for row in camera.head_row()..frame.rows {
     paint.fill_row(edit frame, row, if row < camera.kerb_row { pavement } else { tarmac })
   }
 
@@ -119,9 +123,9 @@ fn draw_stop(edit frame: Frame, camera: Camera, day: Shift, stop: Stop) {
   }
 
   pole = start + 3
-  frame.put(pole, camera.kerb_row - 3, " {stop.title.upper_ascii()} ", bold(white, stop_sign))
-  for row in 1..=2 {
-    frame.put(pole, camera.kerb_row - row, "▌", ink(sign_pole, pavement))
+  frame.put(pole, camera.sign_row(), " {stop.title.upper_ascii()} ", bold(white, stop_sign))
+  for row in camera.head_row()..camera.kerb_row {
+    frame.put(pole, row, "▌", ink(sign_pole, pavement))
   }
 
   draw_marshal(edit frame, camera, stop)
@@ -133,7 +137,7 @@ fn draw_stop(edit frame: Frame, camera: Camera, day: Shift, stop: Stop) {
     column = queue_column(camera, stop) - 2 * place
     draw_person(edit frame, camera, column, ticket)
     if rider.grudge == :player {
-      frame.put(column, camera.kerb_row - 3, "!", bold(white, anger))
+      frame.put(column, camera.sign_row(), "!", bold(white, anger))
     }
 
     place += 1
@@ -143,16 +147,16 @@ fn draw_stop(edit frame: Frame, camera: Camera, day: Shift, stop: Stop) {
 // He stands at the far end of the bay, in an orange coat, and his sign is clear of the queue.
 fn draw_marshal(edit frame: Frame, camera: Camera, stop: Stop) {
   column = camera.column_of(stop.bay_end())
-  frame.put(column - 1, camera.kerb_row - 3, " MARSHAL ", bold(black, marshal_coat))
-  frame.put(column, camera.kerb_row - 2, "☻", ink(skin_on_light, pavement))
-  frame.put(column, camera.kerb_row - 1, "█", ink(marshal_coat, pavement))
+  frame.put(column - 1, camera.sign_row(), " MARSHAL ", bold(black, marshal_coat))
+  frame.put(column, camera.head_row(), "☻", ink(skin_on_light, pavement))
+  frame.put(column, camera.body_row(), "█", ink(marshal_coat, pavement))
 }
 
 fn queue_column(camera: Camera, stop: Stop) -> Int { camera.column_of(stop.bay_end()) - 4 }
 
 fn draw_person(edit frame: Frame, camera: Camera, column: Int, ticket: Size) {
-  frame.put(column, camera.kerb_row - 2, "●", ink(skin_on_light, pavement))
-  frame.put(column, camera.kerb_row - 1, "▲", ink(clothes[ticket % clothes.size], pavement))
+  frame.put(column, camera.head_row(), "●", ink(skin_on_light, pavement))
+  frame.put(column, camera.body_row(), "▲", ink(clothes[ticket % clothes.size], pavement))
 }
 
 // Shows a rider walking from the queue to the door, or what one at the door has to say.
@@ -160,7 +164,7 @@ fn draw_doorway(edit frame: Frame, camera: Camera, day: Shift, bus: Bus) {
   doorway = day.doorway(bus) else return
   rider = day.service.riders[doorway.ticket]
   door = camera.tail_column(day.vehicle(bus)) + sprites.door_column
-  bubble_row = camera.kerb_row - 4
+  bubble_row = camera.bubble_row()
   match doorway.errand {
     :boarding => {
       walk = queue_column(camera, rider.from) + 2 - door
@@ -185,7 +189,7 @@ fn draw_driving_aids(edit frame: Frame, camera: Camera, day: Shift) {
     frame.put(camera.mark_column(end), camera.top_of(bus.lane) + 2, "◆", style)
   }
 
-  if day.wanted_lane != bus.lane and day.ticks / 5 % 2 == 0 {
+  if day.wanted_lane != bus.lane and day.ticks / signal_blink_ticks % 2 == 0 {
     arrow = if day.wanted_lane == :kerb { "▲" } else { "▼" }
     frame.put(camera.column + 1, camera.top_of(bus.lane) + 1, arrow, bold(turn_signal, tarmac))
   }
