@@ -1,4 +1,5 @@
 import ./bots
+import ./fixtures
 import ./model { Model }
 import ./riders
 import ./rivals { Driver }
@@ -29,8 +30,8 @@ test "over a shift, the conductor covers each situation, and fits the narrowest 
 }
 
 test "the conductor doesn't give up on a queue that the bus in front can't take" {
-  expect call(shift.behind_simba(14)).text.contains("Simba stopped first, and gets the queue")
-  expect not call(shift.behind_simba(15)).text.contains("gets the queue")
+  expect call(fixtures.behind_simba(14)).text.contains("Simba stopped first, and gets the queue")
+  expect not call(fixtures.behind_simba(15)).text.contains("gets the queue")
 }
 
 test "he stops saying that a rival gets the queue as soon as it has taken the last rider" {
@@ -43,7 +44,7 @@ test "he stops saying that a rival gets the queue as soon as it has taken the la
     route.spot_at(Stop.adams.bay_start() + meters * meter)
   })
 
-  var day = shift.last_to_stop(noses, 1)
+  var day = fixtures.with_player_last(fixtures.with_noses(noses), 1)
   expect call(day).text == "Simba stopped first, and gets the queue. Overtake, or let it go?"
   day.tick()
   expect day.service.queue_size(:adams) == 0 and call(day).text == advice
@@ -74,7 +75,7 @@ test "all through a shift, whatever he says of the queue is true" {
       }
 
       // With nobody waiting, it makes no difference who stopped first.
-      if not has_queue { expect text == call(shift.with_player_first(day)).text }
+      if not has_queue { expect text == call(fixtures.with_player_first(day)).text }
     }
   }
 
@@ -105,7 +106,7 @@ test "the conductor says to keep the door open exactly when that would get us a 
 }
 
 test "his advice holds all the while that the bus in front is boarding a crowd of any size" {
-  var day = shift.behind_simba(each(0..=30))
+  var day = fixtures.behind_simba(each(0..=30))
   for _ in 0..400 {
     _ = check_advice(day)
     day.tick()
@@ -234,7 +235,7 @@ test "all through a shift, he says that something's behind just when it keeps th
 
 test "a rival behind is in the way only if it leaves too little room to reach the bay" {
   (room, is_in_the_way) = each((100, true), (199, true), (200, false), (210, false))
-  var day = shift.ahead_of_simba(2 * meter, room), seen = Set<Bool?>()
+  var day = fixtures.ahead_of_simba(2 * meter, room), seen = Set<Bool?>()
   day.back_up()
   while day.pace == :back {
     seen.add(check_backing_call(day))

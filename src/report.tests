@@ -1,5 +1,6 @@
 // The figures that these tests expect are the model's, and not the shift's.
 import ./bots
+import ./fixtures
 import ./model { Model }
 import ./riders { Rider }
 
@@ -121,7 +122,7 @@ test "the report names the right riders all through a shift of backing in" {
 }
 
 test "the headline, places, ties and bars go by fares and bonuses together" {
-  lines = drawn(shift.with_money([(1500, 400), (1800, 100), (1850, 0), (900, 60)]))
+  lines = drawn(fixtures.with_money([(1500, 400), (1800, 100), (1850, 0), (900, 60)]))
   expect lines[0] == "SHIFT OVER You took KSh 1,900, and came joint first."
   expect lines[3] == "Mambo Poa 30 0 0 1,500 400 1,900 {"▆".repeat(18)} ◀ you"
   expect lines[4] == "Simba 36 0 0 1,800 100 1,900 {"▆".repeat(18)}"

@@ -1,13 +1,15 @@
+import ./fixtures
+
 test "the map shows the length of a queue under its stop" {
   (size, shown) = each((0, ""), (1, "•"), (8, "••••••••"), (9, "•••••• 9"), (23, "•••••• 23"))
   var frame = Frame.new((80, height))
-  draw(edit frame, shift.with_grudges(List.filled(size, none)))
+  draw(edit frame, fixtures.with_queue(size))
   expect (frame.text().lines().get(2) else "").trim_end() == shown
 }
 
 fn loop_drawn(noses: [route.Spot], columns: Int) -> List<Char> {
   var frame = Frame.new((columns, height))
-  draw(edit frame, shift.with_noses(noses))
+  draw(edit frame, fixtures.with_noses(noses))
   frame.text().lines()[1].char_list()
 }
 

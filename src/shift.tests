@@ -1,116 +1,25 @@
 import ./bots
+import ./fixtures { ahead_of_simba, empty_road, with_noses, with_player_and_simba, with_queue }
 import ./model { Model }
 
-// Each bus is standing empty in a bay, with its nose at the spot that's listed for it. There's no
-// other traffic, and nobody is waiting.
-fn with_buses_at(noses: [Int]) -> Shift {
-  var shift = Shift.new(1)
-  (shift.road, shift.service) = (Road.new(), Service.new())
-  for at, bus in Bus.all {
-    expect shift.road.add(Vehicle { kind: :matatu(bus), lane: :kerb, nose: noses[at] })
-    shift.service.pull_in(bus, route.coming_stop(noses[at]))
-  }
+// Only this file may write a shift's fields, so it has the ways for other tests to stage one.
 
-  shift
+pub fn set_road(edit shift: Shift, take road: Road) { shift.road = road }
+
+pub fn set_service(edit shift: Shift, take service: Service) { shift.service = service }
+
+pub fn set_marshals(edit shift: Shift, take marshals: Marshals) { shift.marshals = marshals }
+
+pub fn edit_service(edit shift: Shift, change: fn(edit Service)) { change(edit shift.service) }
+
+pub fn add_rider(edit shift: Shift, name: Str, from: Stop, to: Stop, grudge: Bus? = none) {
+  shift.service.arrive(name, from, to, grudge: grudge)
 }
 
-// The buses are at these spots, and in the outer lane if there's no room at the kerb. There's
-// nothing else on the road.
-pub fn with_noses(noses: [route.Spot]) -> Shift {
-  var shift = Shift.new(1)
-  (shift.road, shift.service) = (Road.new(), Service.new())
-  for at, bus in Bus.all {
-    vehicle = Vehicle { kind: :matatu(bus), lane: :kerb, nose: noses[at] }
-    expect shift.road.add(vehicle) or shift.road.add(Vehicle { ..vehicle, lane: :outer })
-    if shift.vehicle(bus).lane == :kerb and route.bay_at(vehicle.nose) is some(stop) {
-      shift.service.pull_in(bus, stop)
-    }
-  }
-
-  shift
-}
-
-// The player's bus is alone at Kencom, where these riders are waiting. There's no traffic but the
-// other buses.
-fn with_queue(destinations: [Stop]) -> Shift {
-  var shift = with_buses_at(Shift.new(1).spacing().noses)
-  for to in destinations { shift.service.arrive("Juma", :kencom, to) }
-  shift
-}
-
-// The same, with a rider for each of these grudges.
-pub fn with_grudges(grudges: [Bus?]) -> Shift {
-  var shift = with_queue([])
-  for grudge in grudges {
-    shift.service.arrive("Juma", :kencom, :adams, grudge: grudge)
-  }
-
-  shift
-}
-
-// The buses are empty, and at these spots. The player's was the last to stop in its bay, where this
-// many are waiting.
-pub fn last_to_stop(noses: [Spot], crowd: Int) -> Shift {
-  var shift = with_noses(noses)
-  stop = route.coming_stop(noses[0])
-  shift.service.pull_out(:player)
-  shift.service.pull_in(:player, stop)
-  for _ in 0..crowd { shift.service.arrive("Juma", stop, stop.after(4)) }
-  shift
-}
-
-// The same shift, had the player's bus stopped before any of the others.
-pub fn with_player_first(take shift: Shift) -> Shift {
-  for standing in shift.service.stopped.filter(standing => standing.bus != :player) {
-    shift.service.pull_out(standing.bus)
-    shift.service.pull_in(standing.bus, standing.stop)
-  }
-
-  shift
-}
-
-// The player's bus has stopped at Kencom behind Simba, which is empty, and this many are waiting.
-pub fn behind_simba(crowd: Int) -> Shift {
-  last_to_stop([5 * meter, 20 * meter, 64_000, 96_000], crowd)
-}
-
-// The player's bus has halted this far past Kencom's bay. Simba is boarding three riders there, and
-// `room` is the open road between them.
-pub fn ahead_of_simba(overshoot: Int, room: Int) -> Shift {
-  nose = Stop.kencom.bay_end() + overshoot
-  var shift = with_noses([nose, nose - 14 * meter - room, 64_000, 96_000])
-  for _ in 0..3 { shift.service.arrive("Juma", :kencom, :adams) }
-  shift
-}
-
-// In the first tick, each bus has earned these fares and this bonus, from riders who paid KSh 50
-// each.
-pub fn with_money(amounts: [(Int, Int)]) -> Shift {
-  var shift = with_queue([])
-  (shift.ticks, shift.history) = (1, [shift.spacing()])
-  var (service, book) = (shift.service, shift.marshals)
-  for at, bus in Bus.all {
-    (fares, bonus) = amounts[at]
-    home = route.coming_stop(shift.vehicle(bus).nose)
-    for trip in 0..fares / 50 {
-      service.arrive(
-        "Juma",
-        home,
-        home.after(3),
-        grudge: if trip < bonus / 20 { none } else { bus },
-      )
-      _ = service.board(bus)
-      book.judge(bus, service.riders, shift.spacing(), shift.ticks)
-      for stop in [home.after(3), home] {
-        service.pull_out(bus)
-        service.pull_in(bus, stop)
-        _ = service.let_off(bus)
-      }
-    }
-  }
-
-  (shift.service, shift.marshals) = (service, book)
-  shift
+// Moves the clock on to this tick, as if nothing had moved meanwhile.
+pub fn skip_to(edit shift: Shift, tick: Size) {
+  shift.ticks = tick
+  shift.history.grow_to(tick.ceil_div(ticks_per_second), shift.spacing())
 }
 
 // Follows one bus along an empty road, where nobody turns up unasked. Two of the other buses are
@@ -122,7 +31,7 @@ pub data Scene { day: Shift, bus: Bus, ahead: Int, behind: Int }
 pub fn Scene.new(stop: Stop, ahead: Int, behind: Int, bus: Bus = :player) -> Scene {
   nose = stop.bay_start() + 15 * meter
   noses = Bus.all.map(other => route.spot_at(nose + 32_000 * (Int(other) - Int(bus))))
-  var scene = Scene { day: with_buses_at(noses.map(spot => Int(spot))), bus, ahead, behind }
+  var scene = Scene { day: with_noses(noses), bus, ahead, behind }
   scene.hold_gaps(ahead, behind)
   scene
 }
@@ -247,7 +156,7 @@ fn Shift.stop_at(edit self, stop: Stop) {
 }
 
 test "each rider takes a while to board, and the bus can't leave until they have" {
-  var shift = with_queue([:community, :community])
+  var shift = with_queue(2, :community)
   shift.tick()
   expect shift.service.load(:player) == 1
 
@@ -261,7 +170,7 @@ test "each rider takes a while to board, and the bus can't leave until they have
 }
 
 test "a rider rings for their stop, and pays when the bus brakes into it" {
-  var shift = with_queue([:community])
+  var shift = with_queue(1, :community)
   shift.tick()
   expect shift.ringing(:player).is_empty()
 
@@ -274,7 +183,7 @@ test "a rider rings for their stop, and pays when the bus brakes into it" {
 }
 
 test "the door stays shut short of the bay, and in the outer lane" {
-  var shift = with_queue([:community])
+  var shift = with_queue(1, :community)
   shift.tick()
   shift.go()
   shift.run(80)
@@ -292,7 +201,7 @@ test "the door stays shut short of the bay, and in the outer lane" {
 }
 
 test "signaling to pull out leaves the door open until the bus goes" {
-  var shift = with_queue([:community, :community])
+  var shift = with_queue(2, :community)
   shift.steer(:outer)
   shift.run(2 * Errand.boarding.ticks)
   expect shift.service.load(:player) == 2 and shift.vehicle(:player).lane == :kerb
@@ -303,7 +212,7 @@ test "signaling to pull out leaves the door open until the bus goes" {
 }
 
 test "a rider who is driven past their stop keeps ringing, and storms off at the next" {
-  var shift = with_queue([:community])
+  var shift = with_queue(1, :community)
   shift.tick()
   shift.steer(:outer)
   shift.go()
@@ -317,7 +226,7 @@ test "a rider who is driven past their stop keeps ringing, and storms off at the
 
 test "each rider aboard takes 1.44 km/h off the top speed" {
   riders = each(0..=14)
-  var shift = with_queue(List.filled(riders, Stop.adams))
+  var shift = with_queue(riders)
   shift.run(riders * Errand.boarding.ticks)
   shift.go()
   shift.run(50)
@@ -327,7 +236,7 @@ test "each rider aboard takes 1.44 km/h off the top speed" {
 }
 
 test "a bus that creeps forward within the bay goes behind the one that stopped after it" {
-  var shift = with_buses_at([20 * meter, 5 * meter, 64_000, 96_000])
+  var shift = with_player_and_simba(20 * meter, 5 * meter)
   shift.speed_up()
   shift.tick()
   shift.brake()
@@ -338,7 +247,7 @@ test "a bus that creeps forward within the bay goes behind the one that stopped 
 }
 
 test "a rider who is driven all the way round pays at their own stop, and doesn't walk back" {
-  var shift = with_queue([:community]), books = Model.new(shift)
+  var shift = with_queue(1, :community), books = Model.new(shift)
   books.tick(edit shift)
   shift.go()
   shift.steer(:outer)
@@ -355,7 +264,7 @@ test "a rider who is driven all the way round pays at their own stop, and doesn'
 }
 
 test "a rider who was carried too far walks back, and remembers the bus" {
-  var shift = with_queue([:community])
+  var shift = with_queue(1, :community)
   shift.tick()
   shift.stop_at(:kenyatta)
   while shift.doorway(:player)?.errand != :storming_off { shift.tick() }
@@ -368,8 +277,7 @@ test "a rider who was carried too far walks back, and remembers the bus" {
 
 test "a rider with a grudge holds up the bus that earned it, and no other" {
   grudge = each(Bus.player, Bus.simba)
-  var shift = with_queue([])
-  shift.service.arrive("Juma", :kencom, :adams, grudge: grudge)
+  var shift = with_queue(1, grudge: grudge)
   shift.tick()
   expect shift.doorway(:player)?.errand == if grudge == :player { :scolding } else { :boarding }
 }
@@ -431,7 +339,7 @@ test "the model agrees in a rush hour, when every bus fills up" {
 // The rivals hardly ever miss a stop by themselves.
 test "the model agrees when a rider storms off any bus, and later scolds it" {
   bus = each(Bus.all)
-  var day = with_queue([])
+  var day = empty_road()
   stop = route.coming_stop(day.vehicle(bus).nose)
   day.service.arrive("Juma", stop, stop.after(3))
   expect day.service.board(bus) == 0
@@ -456,7 +364,8 @@ test "the model agrees for any keys, with three buses in one crowded bay" (
   presses: Presses,
 ) {
   set_time_limit(120s)
-  var day = with_buses_at([0, 15 * meter, 30 * meter, Stop.adams.bay_start()])
+  var day = with_noses([0, 15 * meter, 30 * meter, Stop.adams.bay_start()])
+  expect day.service.stopped.size == 4
   for place in 0..crowd {
     day.service.arrive("Juma", :kencom, Stop.kencom.after(1 + place % 3))
   }
@@ -578,7 +487,7 @@ test "a pass is judged in the shift's last tick, but not if it needs one more" {
   trial.leave_bay()
 
   (late, bonus) = each((0, 20), (1, 0))
-  scene.day.ticks += shift_ticks - trial.day.ticks + late
+  skip_to(edit scene.day, scene.day.ticks + shift_ticks - trial.day.ticks + late)
   scene.day.go()
   while not scene.day.is_over() { scene.tick() }
   expect scene.money() == (0, bonus, bonus)

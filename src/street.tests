@@ -1,5 +1,7 @@
 import ./bots
+import ./fixtures
 import ./model { Model }
+import ./shift { add_rider }
 
 const nose_column = 30
 const kerb_row = 7
@@ -46,7 +48,9 @@ test "a rider at any bus's door shows what they really pay" {
 
 test "a ! marks the riders whom the player carried too far, and no others" {
   grudges: List<Bus?> = [none, :simba, :player, :moxie, :baraka, :player, none]
-  frame = drawn(shift.with_grudges(grudges))
+  var day = fixtures.empty_road()
+  for grudge in grudges { add_rider(edit day, "Juma", :kencom, :adams, grudge: grudge) }
+  frame = drawn(day)
   (marks, heads) =
     (row_of(frame, kerb_row - 3).char_list(), row_of(frame, kerb_row - 2).char_list())
 
@@ -57,7 +61,7 @@ test "a ! marks the riders whom the player carried too far, and no others" {
 }
 
 test "the bay is painted where the door opens, and the ◆ is green when braking would end there" {
-  var day = shift.with_grudges([]), openings = 0
+  var day = fixtures.empty_road(), openings = 0
   day.speed_up()
   if each(false, true) { day.speed_up() }
   day.tick()
@@ -130,7 +134,7 @@ fn mark_and_outcome(day: Shift) -> (Bool, Bool) {
 }
 
 test "the ◆ has left Community's bay once braking would overshoot it by half a meter" {
-  var day = shift.with_grudges([])
+  var day = fixtures.empty_road()
   day.speed_up()
   day.speed_up()
   for _ in 0..151 { day.tick() }
@@ -140,7 +144,7 @@ test "the ◆ has left Community's bay once braking would overshoot it by half a
 test "at any speed, the ◆ is in a painted bay exactly when braking would open the door" {
   set_time_limit(120s)
   speed = each(5, 12, 20, 33, 45, 58, 70, 83, 97, 111)
-  var day = shift.with_grudges([]), seen = Set<Bool>()
+  var day = fixtures.empty_road(), seen = Set<Bool>()
   for _ in 0..3000 {
     day.brake()
     if day.vehicle(:player).speed < speed {
@@ -164,7 +168,7 @@ test "at any speed, the ◆ is in a painted bay exactly when braking would open 
 }
 
 test "a marshal stands at the far end of each bay, and no queue hides him" {
-  crowded = shift.with_grudges(List.filled(20, some(Bus.player)))
+  crowded = fixtures.with_queue(20, grudge: :player)
   for day in [crowded] + Stop.all.map(stop => shift.Scene.new(stop, 30_000, 30_000).day) {
     frame = drawn(day)
     end = row_of(frame, kerb_row).char_list().find_last_where(char => char == '▀')

@@ -1,6 +1,7 @@
 // A Session runs the view with no terminal.
 import extra/tui { Frame }
 import ./bots
+import ./fixtures
 import ./fleet { Bus }
 import ./paint
 import ./rivals { Driver }
@@ -419,7 +420,7 @@ test "a ▼ blinks beside a bus that's signaling to pull out, until it has" {
 test "a ▲ blinks beside a bus that's waiting for room at the kerb" {
   // The player pulls out from behind Simba, which has a crowd to board, and halts alongside it.
   var rig = Rig.new()
-  rig.game.day = shift.behind_simba(14)
+  rig.game.day = fixtures.behind_simba(14)
   _ = rig.press(down + right, ticks: 30)
   _ = rig.press(" ", ticks: 20)
   _ = rig.press(up)
