@@ -4,7 +4,7 @@ import ./model { Model }
 import ./riders
 import ./rivals { Driver }
 import ./road { Lane }
-import ./shift { Scene }
+import ./scenes { Scene, wide_gap }
 
 test "over a shift, the conductor covers each situation, and fits the narrowest screen" {
   var said = Set<Text>()
@@ -144,7 +144,7 @@ test "he suggests waiting for the marshal when only the gap ahead is costing the
 }
 
 test "a full bus is never told to keep the door open for those that it can't take" {
-  (ahead, words) = each((14_000, "wait for the marshal"), (30_000, "We're full"))
+  (ahead, words) = each((14_000, "wait for the marshal"), (wide_gap, "We're full"))
   var scene = Scene.new(:prestige, ahead, 40_000)
   for _ in 0..14 { scene.take_on("Amina", :yaya) }
   scene.wait_for_door()

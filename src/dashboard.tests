@@ -1,7 +1,7 @@
 // The figures that these tests expect are the model's, and not the shift's.
 import ./bots
 import ./model { Model }
-import ./shift { Scene }
+import ./scenes { Scene, wide_gap }
 
 // The words on a row, with one space between them.
 fn words_on(frame: Frame, row: Int) -> Text { frame.text().lines()[row].words().list().join(" ") }
@@ -146,8 +146,8 @@ test "the bonus shows from the first boarding, and the verdict for 3 s beside th
     ),
     (9000, 9000, Bus.simba, "KSh 0 now: Simba is too close.", "NO BONUS. Simba was too close."),
     (
-      30_000,
-      30_000,
+      wide_gap,
+      wide_gap,
       Bus.player,
       "KSh 0 now: Juma will complain.",
       "NO BONUS. Juma complained to the marshal.",
@@ -197,7 +197,7 @@ test "the bonus that's shown follows the gaps, and a pass with no boarders has n
 // One rider boards at Yaya, and the bus is paid and backs in. A second boards this many ticks after
 // the verdict.
 fn with_second_pass(ticks: Int) -> Scene {
-  var scene = Scene.new(:yaya, 30_000, 30_000)
+  var scene = Scene.new(:yaya)
   scene.take_on("Amina", :serena)
   scene.overshoot(:yaya, 50)
   expect scene.back_in() == 5
@@ -218,7 +218,7 @@ test "a verdict keeps its row for its three seconds, before the new pass's amoun
 
 test "a newer verdict replaces one that's still up, and has three seconds of its own" {
   var scene = with_second_pass(10)
-  scene.hold_gaps(10_000, 30_000)
+  scene.hold_gaps(10_000, wide_gap)
   scene.leave_bay()
   expect scene.day.ticks - scene.day.marshals.passes[0].tick < 60
   for _ in 0..60 {

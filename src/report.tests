@@ -3,6 +3,7 @@ import ./bots
 import ./fixtures
 import ./model { Model }
 import ./riders { Rider }
+import ./scenes { Scene }
 
 fn carried_too_far(books: Model, bus: Bus) -> List<Rider> {
   books.riders.filter(rider => match rider.place {
@@ -132,8 +133,8 @@ test "the headline, places, ties and bars go by fares and bonuses together" {
 
 // These riders have been carried past Kenyatta's bay. The bus has backed in, and its door is about
 // to open.
-fn backed_in_with(trips: [(Str, route.Stop)]) -> shift.Scene {
-  var scene = shift.Scene.new(:kencom, 30_000, 30_000)
+fn backed_in_with(trips: [(Str, route.Stop)]) -> Scene {
+  var scene = Scene.new(:kencom)
   for (name, to) in trips { scene.take_on(name, to) }
   scene.overshoot(:kenyatta, 3 * meter)
   _ = scene.back_in()

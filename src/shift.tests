@@ -1,6 +1,7 @@
 import ./bots
 import ./fixtures { ahead_of_simba, empty_road, with_noses, with_player_and_simba, with_queue }
 import ./model { Model }
+import ./scenes { Scene, wide_gap }
 
 // Only this file may write a shift's fields, so it has the ways for other tests to stage one.
 
@@ -22,217 +23,88 @@ pub fn skip_to(edit shift: Shift, tick: Size) {
   shift.history.grow_to(tick.ceil_div(ticks_per_second), shift.spacing())
 }
 
-// Follows one bus along an empty road, where nobody turns up unasked. Two of the other buses are
-// held `ahead` and `behind` by just these distances, and the third is across the loop. For the
-// player, Simba is ahead and Baraka is behind.
-pub data Scene { day: Shift, bus: Bus, ahead: Int, behind: Int }
-
-// The bus is standing empty in the middle of this stop's bay.
-pub fn Scene.new(stop: Stop, ahead: Int, behind: Int, bus: Bus = :player) -> Scene {
-  nose = stop.bay_start() + 15 * meter
-  noses = Bus.all.map(other => route.spot_at(nose + 32_000 * (Int(other) - Int(bus))))
-  var scene = Scene { day: with_noses(noses), bus, ahead, behind }
-  scene.hold_gaps(ahead, behind)
-  scene
-}
-
-pub fn Scene.hold_gaps(edit self, ahead: Int, behind: Int) {
-  (@ahead, @behind) = (ahead, behind)
-  @place_others([0, 0, 0, 0])
-}
-
-// `slips` is how far each bus is about to gain on the one that's followed.
-fn Scene.place_others(edit self, slips: [Int]) {
-  own = @day.vehicle(@bus)
-  @day.road = Road.new()
-  for at, bus in Bus.all {
-    lead = [0, @ahead, 64_000, -@behind][(at - Int(@bus)).floor_mod(4)]
-    nose = route.spot_at(own.nose + lead - slips[at])
-    other = Vehicle { kind: :matatu(bus), lane: :outer, nose }
-    expect @day.road.add(if bus == @bus { own } else { other })
-    if bus != @bus { @day.service.pull_out(bus) }
-  }
-}
-
-pub fn Scene.tick(edit self) {
-  // Nobody arrives in the first tick from this seed.
-  @day.arrivals = Demand.new(random.new(1))
-  @hold_gaps(@ahead, @behind)
-  var trial = copy @day
-  trial.tick()
-  @place_others(Bus.all.map(bus => trial.vehicle(bus).speed - trial.vehicle(@bus).speed))
-  @day.tick()
-}
-
-// A rider turns up where the bus is standing.
-pub fn Scene.add_to_queue(edit self, name: Str, to: Stop, grudge: Bus? = none) {
-  stop = @day.service.standing_at(@bus) else panic("the bus is at a stop")
-  @day.service.arrive(name, stop, to, grudge: grudge)
-}
-
-// The same, and they step into its doorway once that's free.
-pub fn Scene.take_on(edit self, name: Str, to: Stop, grudge: Bus? = none) {
-  @add_to_queue(name, to, grudge)
-  while @day.service.riders.any(rider => rider.place == :waiting) { @tick() }
-}
-
-pub fn Scene.wait_for_door(edit self) {
-  while @day.doorway(@bus) is not none { @tick() }
-}
-
-// Drives on until the tick when the nose leaves the bay that it's in.
-pub fn Scene.leave_bay(edit self) {
-  if @bus == :player { @day.go() }
-  while route.bay_at(@day.vehicle(@bus).nose) is not none { @tick() }
-  spacing = @day.spacing()
-  expect (spacing.ahead_of(@bus).distance, spacing.behind(@bus).distance) == (@ahead, @behind)
-}
-
-// Drives the player on until the nose is in this stop's bay.
-pub fn Scene.reach(edit self, stop: Stop) {
-  @day.go()
-  while route.bay_at(@day.vehicle(:player).nose) != stop { @tick() }
-}
-
-// Drives the player on to this stop, and lets off whoever wants to leave.
-pub fn Scene.stop_at(edit self, stop: Stop) {
-  @reach(stop)
-  @day.brake()
-  while @day.service.standing_at(:player) is none { @tick() }
-  @wait_for_door()
-}
-
-// Puts the player's bus at this spot, at halt and standing still.
-pub fn Scene.park(edit self, nose: Spot, lane: Lane = :kerb) {
-  @day.brake()
-  @day.steer(lane)
-  @day.road = Road.new()
-  expect @day.road.add(Vehicle { kind: :matatu(:player), lane, nose })
-  @day.service.pull_out(:player)
-  @tick()
-}
-
-// Drives the player on through this stop's bay, and halts just this far past its last spot.
-pub fn Scene.overshoot(edit self, stop: Stop, distance: Int) {
-  @reach(stop)
-  @leave_bay()
-  @park(stop.bay_end() + distance)
-}
-
-// The player's empty bus has halted this far past Kenyatta's bay.
-pub fn Scene.past_bay(distance: Int, lane: Lane = :kerb) -> Scene {
-  var scene = Scene.new(:kenyatta, 30_000, 30_000)
-  scene.park(Stop.kenyatta.bay_end() + distance, lane)
-  scene
-}
-
-pub fn Scene.run(edit self, ticks: Int) {
-  for _ in 0..ticks { @tick() }
-}
-
-// Presses B, and returns how many ticks it takes for the nose to be in a bay.
-pub fn Scene.back_in(edit self) -> Int {
-  start = @day.ticks
-  @day.back_up()
-  while route.bay_at(@day.vehicle(:player).nose) is none { @tick() }
-  @day.ticks - start
-}
-
-fn Shift.run(edit self, ticks: Int) {
-  for _ in 0..ticks { @tick() }
-}
-
-fn Shift.go(edit self) {
-  @speed_up()
-  @speed_up()
-}
-
-// Drives along the kerb to a stop, and brakes into its bay.
-fn Shift.stop_at(edit self, stop: Stop) {
-  @go()
-  while route.bay_at(@vehicle(:player).nose) != stop { @tick() }
-  @brake()
-  while @vehicle(:player).speed > 0 { @tick() }
-}
+// Nobody turns up in the next tick, since nobody does in the first tick from this seed.
+pub fn hold_off_riders(edit shift: Shift) { shift.arrivals = Demand.new(random.new(1)) }
 
 test "each rider takes a while to board, and the bus can't leave until they have" {
-  var shift = with_queue(2, :community)
-  shift.tick()
-  expect shift.service.load(:player) == 1
+  var scene = Scene.of(with_queue(2, :community))
+  scene.tick()
+  expect scene.day.service.load(:player) == 1
 
-  shift.go()
-  shift.run(Errand.boarding.ticks - 1)
-  expect shift.vehicle(:player).travelled == 0
+  scene.go()
+  scene.run(Errand.boarding.ticks - 1)
+  expect scene.day.vehicle(:player).travelled == 0
 
-  shift.tick()
-  expect shift.vehicle(:player).travelled > 0 and shift.service.standing_at(:player) is none
-  expect shift.service.riders[1].place == :waiting
+  scene.tick()
+  expect scene.day.vehicle(:player).travelled > 0 and scene.day.service.standing_at(:player) is none
+  expect scene.day.service.riders[1].place == :waiting
 }
 
 test "a rider rings for their stop, and pays when the bus brakes into it" {
-  var shift = with_queue(1, :community)
-  shift.tick()
-  expect shift.ringing(:player).is_empty()
+  var scene = Scene.of(with_queue(1, :community))
+  scene.tick()
+  expect scene.day.ringing(:player).is_empty()
 
-  shift.go()
-  shift.run(80)
-  expect shift.ringing(:player).size == 1 and shift.service.takings(:player) == 0
+  scene.go()
+  scene.run(80)
+  expect scene.day.ringing(:player).size == 1 and scene.day.service.takings(:player) == 0
 
-  shift.stop_at(:community)
-  expect shift.service.takings(:player) == 30 and shift.doorway(:player)?.errand == :paying
+  scene.brake_into(:community)
+  expect scene.day.service.takings(:player) == 30 and scene.day.doorway(:player)?.errand == :paying
 }
 
 test "the door stays shut short of the bay, and in the outer lane" {
-  var shift = with_queue(1, :community)
-  shift.tick()
-  shift.go()
-  shift.run(80)
-  shift.brake()
-  shift.run(80)
-  expect shift.vehicle(:player).speed == 0 and shift.service.standing_at(:player) is none
+  var scene = Scene.of(with_queue(1, :community))
+  scene.tick()
+  scene.go()
+  scene.run(80)
+  scene.day.brake()
+  scene.run(80)
+  expect scene.day.vehicle(:player).speed == 0 and scene.day.service.standing_at(:player) is none
 
-  shift.steer(:outer)
-  shift.stop_at(:community)
-  expect shift.service.standing_at(:player) is none
+  scene.day.steer(:outer)
+  scene.brake_into(:community)
+  expect scene.day.service.standing_at(:player) is none
 
-  shift.steer(:kerb)
-  shift.tick()
-  expect shift.service.standing_at(:player) == :community
+  scene.day.steer(:kerb)
+  scene.tick()
+  expect scene.day.service.standing_at(:player) == :community
 }
 
 test "signaling to pull out leaves the door open until the bus goes" {
-  var shift = with_queue(2, :community)
-  shift.steer(:outer)
-  shift.run(2 * Errand.boarding.ticks)
-  expect shift.service.load(:player) == 2 and shift.vehicle(:player).lane == :kerb
+  var scene = Scene.of(with_queue(2, :community))
+  scene.day.steer(:outer)
+  scene.run(2 * Errand.boarding.ticks)
+  expect scene.day.service.load(:player) == 2 and scene.day.vehicle(:player).lane == :kerb
 
-  shift.go()
-  shift.tick()
-  expect shift.vehicle(:player).lane == :outer
+  scene.go()
+  scene.tick()
+  expect scene.day.vehicle(:player).lane == :outer
 }
 
 test "a rider who is driven past their stop keeps ringing, and storms off at the next" {
-  var shift = with_queue(1, :community)
-  shift.tick()
-  shift.steer(:outer)
-  shift.go()
-  while route.coming_stop(shift.vehicle(:player).nose) != :prestige { shift.tick() }
-  expect shift.ringing(:player).map(rider => rider.was_carried_past) == [true]
+  var scene = Scene.of(with_queue(1, :community))
+  scene.tick()
+  scene.day.steer(:outer)
+  scene.go()
+  while route.coming_stop(scene.day.vehicle(:player).nose) != :prestige { scene.tick() }
+  expect scene.day.ringing(:player).map(rider => rider.was_carried_past) == [true]
 
-  shift.steer(:kerb)
-  shift.stop_at(:prestige)
-  expect shift.doorway(:player)?.errand == :storming_off and shift.service.takings(:player) == 0
+  scene.day.steer(:kerb)
+  scene.brake_into(:prestige)
+  expect scene.day.doorway(:player)?.errand == :storming_off
+    and scene.day.service.takings(:player) == 0
 }
 
 test "each rider aboard takes 1.44 km/h off the top speed" {
   riders = each(0..=14)
-  var shift = with_queue(riders)
-  shift.run(riders * Errand.boarding.ticks)
-  shift.go()
-  shift.run(50)
+  var scene = Scene.of(with_queue(riders))
+  scene.run(riders * Errand.boarding.ticks)
+  scene.go()
+  scene.run(50)
 
   // One centimeter a tick is 0.72 km/h.
-  expect shift.vehicle(:player).speed == 111 - 2 * riders
+  expect scene.day.vehicle(:player).speed == 111 - 2 * riders
 }
 
 test "a bus that creeps forward within the bay goes behind the one that stopped after it" {
@@ -249,7 +121,7 @@ test "a bus that creeps forward within the bay goes behind the one that stopped 
 test "a rider who is driven all the way round pays at their own stop, and doesn't walk back" {
   var shift = with_queue(1, :community), books = Model.new(shift)
   books.tick(edit shift)
-  shift.go()
+  for _ in 0..2 { shift.speed_up() }
   shift.steer(:outer)
   while shift.vehicle(:player).travelled < route.loop_length + route.stop_spacing - 30 * meter {
     books.tick(edit shift)
@@ -264,13 +136,13 @@ test "a rider who is driven all the way round pays at their own stop, and doesn'
 }
 
 test "a rider who was carried too far walks back, and remembers the bus" {
-  var shift = with_queue(1, :community)
-  shift.tick()
-  shift.stop_at(:kenyatta)
-  while shift.doorway(:player)?.errand != :storming_off { shift.tick() }
-  shift.run(demand.walk_back_ticks + 100)
-  [rider] =
-    shift.service.riders.filter(rider => rider.grudge is not none) else panic("they come back once")
+  var scene = Scene.of(with_queue(1, :community))
+  scene.tick()
+  scene.brake_into(:kenyatta)
+  while scene.day.doorway(:player)?.errand != :storming_off { scene.tick() }
+  scene.run(demand.walk_back_ticks + 100)
+  [rider] = scene.day.service.riders.filter(rider => rider.grudge is not none)
+    else panic("they come back once")
 
   expect rider.name == "Juma" and rider.from == :community and rider.grudge == :player
 }
@@ -398,14 +270,14 @@ test "the model agrees for any keys after B, with two rivals in the crowded bay 
 }
 
 test "the chart's history has where each bus was at the start of each second" {
-  var shift = Shift.new(1), expected = List<List<Int>>()
-  shift.go()
+  var scene = Scene.of(Shift.new(1)), expected = List<List<Int>>()
+  scene.go()
   for _ in 0..30 {
-    expected.push(shift.road.vehicles[..4].map(vehicle => Int(vehicle.nose)))
-    shift.run(20)
+    expected.push(scene.day.road.vehicles[..4].map(vehicle => Int(vehicle.nose)))
+    scene.run(20)
   }
 
-  expect shift.history.map(spacing => spacing.noses.map(nose => Int(nose))) == expected
+  expect scene.day.history.map(spacing => spacing.noses.map(nose => Int(nose))) == expected
 }
 
 // A bus's fares, bonus and total.
@@ -440,7 +312,7 @@ test "two stops in one bay are one pass, which is judged only as the nose leaves
 
   lane = each(Lane.all)
   scene.day.steer(lane)
-  scene.day.go()
+  scene.go()
   while scene.day.vehicle(:player).nose < Stop.adams.bay_end() - 2 * meter { scene.tick() }
   expect scene.day.open_pass(:player)?.bonus() == 0 and scene.day.marshals.passes.is_empty()
 
@@ -457,9 +329,9 @@ test "two stops in one bay are one pass, which is judged only as the nose leaves
 
 test "a grudge costs the whole pass, but only for the bus that it's against" {
   (bus, gap, verdict, bonus) = each(
-    (Bus.player, 30_000, marshals.Verdict.complaint(1), 0),
+    (Bus.player, wide_gap, marshals.Verdict.complaint(1), 0),
     (Bus.player, 5000, marshals.Verdict.complaint(1), 0),
-    (Bus.simba, 30_000, marshals.Verdict.paid, 60),
+    (Bus.simba, wide_gap, marshals.Verdict.paid, 60),
   )
 
   var scene = Scene.new(:yaya, gap, gap, bus)
@@ -473,7 +345,7 @@ test "a grudge costs the whole pass, but only for the bus that it's against" {
 }
 
 test "a bonus is kept when its rider is carried too far" {
-  var scene = Scene.new(:kencom, 30_000, 30_000)
+  var scene = Scene.new(:kencom)
   scene.take_on("Amina", :community)
   scene.stop_at(:kenyatta)
   expect scene.day.service.riders[0].place == :let_off(:player, :kenyatta)
@@ -481,38 +353,39 @@ test "a bonus is kept when its rider is carried too far" {
 }
 
 test "a pass is judged in the shift's last tick, but not if it needs one more" {
-  var scene = Scene.new(:kencom, 30_000, 30_000)
+  var scene = Scene.new(:kencom)
   scene.take_on("Amina", :community)
   var trial = copy scene
   trial.leave_bay()
 
   (late, bonus) = each((0, 20), (1, 0))
   skip_to(edit scene.day, scene.day.ticks + shift_ticks - trial.day.ticks + late)
-  scene.day.go()
+  scene.go()
   while not scene.day.is_over() { scene.tick() }
   expect scene.money() == (0, bonus, bonus)
 }
 
 test "a rider whose stop was just missed pays once the bus has backed in, and has no grudge" {
-  var scene = Scene.new(:kencom, 30_000, 30_000)
+  var scene = Scene.new(:kencom)
   scene.take_on("Amina", :kenyatta)
   scene.overshoot(:kenyatta, 3 * meter)
   expect scene.back_in() == 30
 
-  var day = copy scene.day
-  day.tick()
-  expect day.pace == :halt and day.vehicle(:player).nose == Stop.kenyatta.bay_end()
-  expect day.doorway(:player)?.errand == :paying and day.service.takings(:player) == 40
-  expect day.service.carried_too_far(:player).size == 1
+  // From here riders turn up as usual, so one with a grudge could.
+  scene = Scene.of(scene.day)
+  scene.tick()
+  expect scene.day.pace == :halt and scene.day.vehicle(:player).nose == Stop.kenyatta.bay_end()
+  expect scene.day.doorway(:player)?.errand == :paying and scene.day.service.takings(:player) == 40
+  expect scene.day.service.carried_too_far(:player).size == 1
 
-  day.run(demand.walk_back_ticks + 100)
-  expect day.service.riders.all(rider => rider.grudge is none)
+  scene.run(demand.walk_back_ticks + 100)
+  expect scene.day.service.riders.all(rider => rider.grudge is none)
 }
 
 test "the bus backs at 2 m a second into any bay, from up to 10 m past it" {
   (stop, (distance, ticks)) =
     (each(Stop.all), each((1, 1), (10, 1), (11, 2), (991, 100), (1000, 100)))
-  var scene = Scene.new(stop, 30_000, 30_000)
+  var scene = Scene.new(stop)
   scene.overshoot(stop, distance)
   expect scene.back_in() == ticks and scene.day.service.standing_at(:player) is none
 
@@ -594,7 +467,7 @@ test "backing cancels a lane change, and no other can be asked for until the doo
 }
 
 test "a rider for an earlier stop still storms off a bus that has backed in" {
-  var scene = Scene.new(:kencom, 30_000, 30_000)
+  var scene = Scene.new(:kencom)
   scene.take_on("Juma", :community)
   scene.take_on("Amina", :kenyatta)
   scene.overshoot(:kenyatta, 2 * meter)
@@ -609,7 +482,7 @@ test "a rider for an earlier stop still storms off a bus that has backed in" {
 }
 
 test "a bus that drove past a queue can back in for it, and be paid for one pass" {
-  var scene = Scene.new(:prestige, 30_000, 30_000)
+  var scene = Scene.new(:prestige)
   for _ in 0..2 { scene.day.service.arrive("Amina", :adams, :yaya) }
   scene.overshoot(:adams, 5 * meter)
   expect scene.back_in() == 50
@@ -622,11 +495,11 @@ test "a bus that drove past a queue can back in for it, and be paid for one pass
 }
 
 test "backing in and leaving again earns nothing more for the same boarder" {
-  (ahead, bonus) = each((30_000, 20), (10_000, 0))
-  var scene = Scene.new(:yaya, ahead, 30_000)
+  (ahead, bonus) = each((wide_gap, 20), (10_000, 0))
+  var scene = Scene.new(:yaya, ahead, wide_gap)
   scene.take_on("Amina", :serena)
   scene.overshoot(:yaya, meter)
-  scene.hold_gaps(30_000, 30_000)
+  scene.hold_gaps(wide_gap, wide_gap)
   expect scene.back_in() == 10
 
   scene.tick()
@@ -636,54 +509,58 @@ test "backing in and leaving again earns nothing more for the same boarder" {
 
 test "the bus waits for a rival that's in its way, and backs in once that has gone" {
   end = Stop.kencom.bay_end()
-  var day = ahead_of_simba(5 * meter, 2 * meter)
-  day.back_up()
-  day.run(60)
-  expect day.pace == :back and day.vehicle(:player).speed == 0
-  expect day.vehicle(:player).nose == end + 3 * meter
+  var scene = Scene.of(ahead_of_simba(5 * meter, 2 * meter))
+  scene.day.back_up()
+  scene.run(60)
+  expect scene.day.pace == :back and scene.day.vehicle(:player).speed == 0
+  expect scene.day.vehicle(:player).nose == end + 3 * meter
 
-  while day.service.standing_at(:simba) is not none { day.tick() }
-  day.run(31)
-  expect day.service.standing_at(:player) == :kencom
+  while scene.day.service.standing_at(:simba) is not none { scene.tick() }
+  scene.run(31)
+  expect scene.day.service.standing_at(:player) == :kencom
 }
 
 // The player has driven at fast from Kencom with one rider, until Simba, which is boarding a crowd
 // this far into Community's bay, has held the bus up. In the outer lane it's Moxie that does, as it
 // waits beside Simba.
-fn held_up(to: Stop, into_bay: Int, lane: Lane = :kerb) -> Shift {
+fn held_up(to: Stop, into_bay: Int, lane: Lane = :kerb) -> Scene {
   simba = Stop.community.bay_start() + into_bay
-  var day = with_noses([30 * meter, simba, if lane == :outer { simba } else { 64_000 }, 80_000])
-  day.service.arrive("Amina", :kencom, to)
-  for _ in 0..15 { day.service.arrive("Juma", :community, :adams) }
-  day.tick()
-  day.steer(lane)
-  day.go()
-  day.run(Errand.boarding.ticks)
-  while day.vehicle(:player).speed > 0 { day.tick() }
-  expect day.service.standing_at(:simba) == :community
-  day
+  moxie = if lane == :outer { simba } else { Stop.adams.bay_start() }
+  var scene = Scene.of(with_noses([30 * meter, simba, moxie, Stop.yaya.bay_start()]))
+  scene.day.service.arrive("Amina", :kencom, to)
+  for _ in 0..15 { scene.day.service.arrive("Juma", :community, :adams) }
+  scene.tick()
+  scene.day.steer(lane)
+  scene.go()
+  scene.run(Errand.boarding.ticks)
+  while scene.day.vehicle(:player).speed > 0 { scene.tick() }
+  expect scene.day.service.standing_at(:simba) == :community
+  scene
 }
 
 test "a bus that's held up in a bay with nobody ringing follows the one in front out" {
-  var day = held_up(:prestige, 30 * meter)
-  expect day.service.standing_at(:player) == :community
-  day.run(15 * ticks_per_second)
-  expect day.pace == :fast and day.vehicle(:player).nose > Stop.community.bay_end()
+  var scene = held_up(:prestige, 30 * meter)
+  expect scene.day.service.standing_at(:player) == :community
+  scene.run(15 * ticks_per_second)
+  expect scene.day.pace == :fast and scene.day.vehicle(:player).nose > Stop.community.bay_end()
 }
 
 test "a lone rider who gets off at once still halts a bus that's held up in their bay" {
-  var day = held_up(:community, 30 * meter)
-  expect day.service.takings(:player) == 30 and day.pace == :halt
+  var scene = held_up(:community, 30 * meter)
+  expect scene.day.service.takings(:player) == 30 and scene.day.pace == :halt
 
-  stopped = day.vehicle(:player)
-  day.run(20 * ticks_per_second)
-  expect day.vehicle(:simba).nose > Stop.community.bay_end() and day.vehicle(:player) == stopped
+  stopped = scene.day.vehicle(:player)
+  scene.run(20 * ticks_per_second)
+  expect scene.day.vehicle(:simba).nose > Stop.community.bay_end()
+    and scene.day.vehicle(:player) == stopped
 }
 
 test "a bus that's held up in the outer lane, or short of the bay, keeps its pace" {
   (into_bay, lane) = each((30 * meter, Lane.outer), (5 * meter, Lane.kerb))
-  var day = held_up(:community, into_bay, lane)
-  day.run(ticks_per_second)
-  expect (route.bay_at(day.vehicle(:player).nose) == :community) == (lane == :outer)
-  expect day.vehicle(:player).speed == 0 and day.ringing(:player).size == 1 and day.pace == :fast
+  var scene = held_up(:community, into_bay, lane)
+  scene.run(ticks_per_second)
+  expect (route.bay_at(scene.day.vehicle(:player).nose) == :community) == (lane == :outer)
+  expect scene.day.vehicle(:player).speed == 0
+    and scene.day.ringing(:player).size == 1
+    and scene.day.pace == :fast
 }

@@ -1,6 +1,7 @@
 import ./bots
 import ./fixtures
 import ./model { Model }
+import ./scenes { Scene }
 import ./shift { add_rider }
 
 const nose_column = 30
@@ -169,7 +170,7 @@ test "at any speed, the ◆ is in a painted bay exactly when braking would open 
 
 test "a marshal stands at the far end of each bay, and no queue hides him" {
   crowded = fixtures.with_queue(20, grudge: :player)
-  for day in [crowded] + Stop.all.map(stop => shift.Scene.new(stop, 30_000, 30_000).day) {
+  for day in [crowded] + Stop.all.map(stop => Scene.new(stop).day) {
     frame = drawn(day)
     end = row_of(frame, kerb_row).char_list().find_last_where(char => char == '▀')
     expect end is not none and row_of(frame, kerb_row - 2).char_list().find('☻') == end

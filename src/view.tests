@@ -6,6 +6,7 @@ import ./fleet { Bus }
 import ./paint
 import ./rivals { Driver }
 import ./route
+import ./scenes { Scene, wide_gap }
 
 const up = "\x1b[A"
 const down = "\x1b[B"
@@ -216,7 +217,7 @@ test "Esc pauses, and drives on" {
 }
 
 test "the top bar has the bonus at once, and a pause doesn't use up the verdict's time" {
-  var scene = shift.Scene.new(:kenyatta, 20_000, 16_000), rig = Rig.new()
+  var scene = Scene.new(:kenyatta, 20_000, 16_000), rig = Rig.new()
   for to in [route.Stop.prestige, :adams, :yaya] { scene.take_on("Amina", to) }
   scene.leave_bay()
   rig.game.day = scene.day
@@ -228,10 +229,10 @@ test "the top bar has the bonus at once, and a pause doesn't use up the verdict'
 }
 
 test "a pass that's unfinished when the player ends the shift earns nothing, and isn't counted" {
-  var scene = shift.Scene.new(:kencom, 30_000, 30_000), rig = Rig.new()
-  for (boarders, ahead) in [(2, 30_000), (1, 10_000), (1, 30_000)] {
+  var scene = Scene.new(:kencom), rig = Rig.new()
+  for (boarders, ahead) in [(2, wide_gap), (1, 10_000), (1, wide_gap)] {
     next = route.coming_stop(scene.day.vehicle(:player).nose).after(1)
-    scene.hold_gaps(ahead, 30_000)
+    scene.hold_gaps(ahead, wide_gap)
     for _ in 0..boarders { scene.take_on("Amina", next) }
     scene.stop_at(next)
   }
@@ -255,7 +256,7 @@ test "the opening screen and the row of keys list B" {
 }
 
 test "B backs into a missed bay, and the report has its rider under both Paid and Too far" {
-  var scene = shift.Scene.new(:kencom, 30_000, 30_000), rig = Rig.new()
+  var scene = Scene.new(:kencom), rig = Rig.new()
   scene.take_on("Amina", :kenyatta)
   scene.overshoot(:kenyatta, 300)
   rig.game.day = scene.day
@@ -276,7 +277,7 @@ test "B backs into a missed bay, and the report has its rider under both Paid an
 
 test "the bus keeps backing through ↓, B and a pause, and then pulls away in the kerb lane" {
   var rig = Rig.new()
-  rig.game.day = shift.Scene.past_bay(400).day
+  rig.game.day = Scene.past_bay(400).day
   _ = rig.press("b", ticks: 20)
   expect rig.press(down + "bp", ticks: 50).contains("Paused")
   expect not rig.press("p", ticks: 19).contains("At Kenyatta")
