@@ -3,11 +3,11 @@ import ./shift { Shift }
 
 pub type Phase = briefing | driving | paused | report
 
-pub data App { seed: Int, day: Shift, phase: Phase }
+pub data App { seed: Int, shift: Shift, phase: Phase }
 
-pub fn App.new(seed: Int, phase: Phase) -> App { App { seed, day: Shift.new(seed), phase } }
+pub fn App.new(seed: Int, phase: Phase) -> App { App { seed, shift: Shift.new(seed), phase } }
 
 pub fn App.tick(edit self) {
-  @day.tick()
-  if @day.is_over() { @phase = :report }
+  @shift.tick()
+  if @shift.is_over() { @phase = :report }
 }

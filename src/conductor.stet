@@ -11,27 +11,31 @@ pub data Call { mood: Mood, text: Text }
 // With less than this to the bus in front, there's little left to pick up.
 const close_gap = 130 * meter
 
-pub fn call(day: Shift) -> Call {
-  if day.service.standing_at(:player) is some(stop) { at_stop(day, stop) } else { on_the_road(day) }
+pub fn call(shift: Shift) -> Call {
+  if shift.service.standing_at(:player) is some(stop) {
+    at_stop(shift, stop)
+  } else {
+    on_the_road(shift)
+  }
 }
 
 fn say(mood: Mood, text: Str) -> Call { Call { mood, text } }
 
 // A full bus takes nobody, so it doesn't count.
-fn rival_just_ahead(day: Shift) -> Bus? {
-  ahead = day.spacing().ahead_of(:player)
-  if ahead.distance < close_gap and day.service.has_room(ahead.bus) { ahead.bus } else { none }
+fn rival_just_ahead(shift: Shift) -> Bus? {
+  ahead = shift.spacing().ahead_of(:player)
+  if ahead.distance < close_gap and shift.service.has_room(ahead.bus) { ahead.bus } else { none }
 }
 
 // The bus in front, if nothing but the gap to it is costing the bonus.
-fn rival_to_wait_for(day: Shift) -> Bus? {
-  :too_close(rival) = (try day.open_pass(:player)).verdict else return none
-  if marshals.is_too_close(day.spacing().behind(:player)) { none } else { rival }
+fn rival_to_wait_for(shift: Shift) -> Bus? {
+  :too_close(rival) = (try shift.open_pass(:player)).verdict else return none
+  if marshals.is_too_close(shift.spacing().behind(:player)) { none } else { rival }
 }
 
-fn at_stop(day: Shift, stop: Stop) -> Call {
-  if day.doorway(:player) is some(doorway) {
-    rider = day.service.riders[doorway.ticket]
+fn at_stop(shift: Shift, stop: Stop) -> Call {
+  if shift.doorway(:player) is some(doorway) {
+    rider = shift.service.riders[doorway.ticket]
     return match doorway.errand {
       :boarding => say(:calm, "Ingia! {rider.name} gets on for {rider.to.title}.")
       :scolding =>
@@ -42,12 +46,12 @@ fn at_stop(day: Shift, stop: Stop) -> Call {
     }
   }
 
-  has_room = day.service.has_room(:player)
-  if has_room and day.service.has_riders_left_for(:player, stop) {
+  has_room = shift.service.has_room(:player)
+  if has_room and shift.service.has_riders_left_for(:player, stop) {
     return say(:good, "Ngoja! There are riders here for us. Keep the door open.")
   }
 
-  if rival_to_wait_for(day) is some(rival) {
+  if rival_to_wait_for(shift) is some(rival) {
     return say(
       :urgent,
       "Pole pole! Let {rival.title} get away, and wait for the marshal to pay us.",
@@ -55,31 +59,31 @@ fn at_stop(day: Shift, stop: Stop) -> Call {
   }
 
   if not has_room { return say(:good, "Imejaa! We're full. Press → to go.") }
-  has_queue = day.service.queue_size(stop) > 0
-  if has_queue and day.service.first_with_room(stop) is some(first) and first != :player {
+  has_queue = shift.service.queue_size(stop) > 0
+  if has_queue and shift.service.first_with_room(stop) is some(first) and first != :player {
     return say(:urgent, "{first.title} stopped first, and gets the queue. Overtake, or let it go?")
   }
 
-  if rival_just_ahead(day) is some(rival) {
+  if rival_just_ahead(shift) is some(rival) {
     return say(:calm, "{rival.title} is just ahead. Wait here, and let the queues grow?")
   }
 
   say(:calm, "Nobody's waiting. Twende! Press → to go.")
 }
 
-fn on_the_road(day: Shift) -> Call {
-  bus = day.vehicle(:player)
+fn on_the_road(shift: Shift) -> Call {
+  bus = shift.vehicle(:player)
   stop = route.coming_stop(bus.nose)
-  ringing = day.ringing(:player)
-  if day.is_kept_from_backing() {
+  ringing = shift.ringing(:player)
+  if shift.is_kept_from_backing() {
     return say(:urgent, "Ngoja! Something's behind us. Wait, or press → to go on.")
   }
 
-  if day.pace == :back { return say(:urgent, "Rudi, rudi!") }
-  if day.is_halted() {
+  if shift.pace == :back { return say(:urgent, "Rudi, rudi!") }
+  if shift.is_halted() {
     advice = if route.bay_at(bus.nose) is not none {
       "Press ↑ to reach the kerb."
-    } else if day.can_back_up() {
+    } else if shift.can_back_up() {
       "Press B to back up."
     } else {
       "Press → to go on."
@@ -97,14 +101,14 @@ fn on_the_road(day: Shift) -> Call {
     return say(:urgent, "Shukisha! {rider.name} rings for {stop.title}. {how_to_stop}")
   }
 
-  if not day.service.has_room(:player) {
+  if not shift.service.has_room(:player) {
     return say(:calm, "We're full, and nobody's ringing. Drive on.")
   }
 
-  if rival_just_ahead(day) is some(rival) {
+  if rival_just_ahead(shift) is some(rival) {
     return say(:urgent, "{rival.title} is taking our riders! Overtake, or hang back.")
   }
 
-  if day.service.queue_size(stop) == 0 { return say(:calm, "Nobody at {stop.title} so far.") }
+  if shift.service.queue_size(stop) == 0 { return say(:calm, "Nobody at {stop.title} so far.") }
   say(:good, "Beba, beba! Riders at {stop.title}. {how_to_stop}")
 }

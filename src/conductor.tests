@@ -9,14 +9,14 @@ import ./scenes { Scene, wide_gap }
 test "over a shift, the conductor covers each situation, and fits the narrowest screen" {
   var said = Set<Text>()
   for style in bots.Style.all {
-    var day = Shift.new(3), driver = Driver.new(:player)
-    while not day.is_over() {
-      bots.take_turn(edit day, edit driver, style)
-      day.tick()
-      text = call(day).text
+    var shift = Shift.new(3), driver = Driver.new(:player)
+    while not shift.is_over() {
+      bots.take_turn(edit shift, edit driver, style)
+      shift.tick()
+      text = call(shift).text
       said.add(text)
       for bus in fleet.rivals {
-        expect day.service.has_room(bus) or not text.contains("{bus.title} is taking")
+        expect shift.service.has_room(bus) or not text.contains("{bus.title} is taking")
       }
     }
   }
@@ -44,10 +44,10 @@ test "he stops saying that a rival gets the queue as soon as it has taken the la
     route.spot_at(Stop.adams.bay_start() + meters * meter)
   })
 
-  var day = fixtures.with_player_last(fixtures.with_noses(noses), 1)
-  expect call(day).text == "Simba stopped first, and gets the queue. Overtake, or let it go?"
-  day.tick()
-  expect day.service.queue_size(:adams) == 0 and call(day).text == advice
+  var shift = fixtures.with_player_last(fixtures.with_noses(noses), 1)
+  expect call(shift).text == "Simba stopped first, and gets the queue. Overtake, or let it go?"
+  shift.tick()
+  expect shift.service.queue_size(:adams) == 0 and call(shift).text == advice
 }
 
 // Words from each call, and whether it says that someone is waiting.
@@ -63,11 +63,11 @@ test "all through a shift, whatever he says of the queue is true" {
   set_time_limit(120s)
   var heard = Set<Text>()
   for seed in 0..8 {
-    var day = Shift.new(seed), driver = Driver.new(:player), books = Model.new(day)
-    while not day.is_over() {
-      bots.take_turn(edit day, edit driver, :like_a_rival)
-      books.tick(edit day)
-      (text, has_queue) = (call(day).text, not books.queue(books.next_stop(:player)).is_empty())
+    var shift = Shift.new(seed), driver = Driver.new(:player), model = Model.new(shift)
+    while not shift.is_over() {
+      bots.take_turn(edit shift, edit driver, :like_a_rival)
+      model.tick(edit shift)
+      (text, has_queue) = (call(shift).text, not model.queue(model.next_stop(:player)).is_empty())
       for (words, needs_queue) in calls_about_queues {
         if not text.contains(words) { continue }
         expect has_queue == needs_queue
@@ -75,7 +75,7 @@ test "all through a shift, whatever he says of the queue is true" {
       }
 
       // With nobody waiting, it makes no difference who stopped first.
-      if not has_queue { expect text == call(fixtures.with_player_first(day)).text }
+      if not has_queue { expect text == call(fixtures.with_player_first(shift)).text }
     }
   }
 
@@ -83,10 +83,13 @@ test "all through a shift, whatever he says of the queue is true" {
 }
 
 // Returns whether staying would get the player a rider, or none if there's nothing to decide.
-fn check_advice(day: Shift) -> Bool? {
-  if day.service.standing_at(:player) is none or day.doorway(:player) is not none { return none }
-  gains = riders.played_out(day.service).load(:player) > day.service.load(:player)
-  expect call(day).text.contains("Keep the door open") == gains
+fn check_advice(shift: Shift) -> Bool? {
+  if shift.service.standing_at(:player) is none or shift.doorway(:player) is not none {
+    return none
+  }
+
+  gains = riders.played_out(shift.service).load(:player) > shift.service.load(:player)
+  expect call(shift).text.contains("Keep the door open") == gains
   gains
 }
 
@@ -94,11 +97,11 @@ test "the conductor says to keep the door open exactly when that would get us a 
   set_time_limit(120s)
   var seen = Set<Bool?>()
   for seed in 0..20 {
-    var day = Shift.new(seed), driver = Driver.new(:player)
-    while not day.is_over() {
-      seen.add(check_advice(day))
-      bots.take_turn(edit day, edit driver, :like_a_rival)
-      day.tick()
+    var shift = Shift.new(seed), driver = Driver.new(:player)
+    while not shift.is_over() {
+      seen.add(check_advice(shift))
+      bots.take_turn(edit shift, edit driver, :like_a_rival)
+      shift.tick()
     }
   }
 
@@ -106,14 +109,14 @@ test "the conductor says to keep the door open exactly when that would get us a 
 }
 
 test "his advice holds all the while that the bus in front is boarding a crowd of any size" {
-  var day = fixtures.behind_simba(each(0..=30))
+  var shift = fixtures.behind_simba(each(0..=30))
   for _ in 0..400 {
-    _ = check_advice(day)
-    day.tick()
+    _ = check_advice(shift)
+    shift.tick()
   }
 }
 
-fn suggests_waiting(day: Shift) -> Bool { call(day).text.contains("wait for the marshal") }
+fn suggests_waiting(shift: Shift) -> Bool { call(shift).text.contains("wait for the marshal") }
 
 test "he suggests waiting for the marshal when only the gap ahead is costing the bonus" {
   (boarders, grudge, ahead, behind, suggests) = each(
@@ -132,15 +135,15 @@ test "he suggests waiting for the marshal when only the gap ahead is costing the
   var scene = Scene.new(:prestige, ahead, behind)
   for _ in 0..boarders {
     scene.take_on("Amina", :yaya, grudge: grudge)
-    expect not suggests_waiting(scene.day)
+    expect not suggests_waiting(scene.shift)
   }
 
   scene.wait_for_door()
-  expect suggests_waiting(scene.day) == suggests
+  expect suggests_waiting(scene.shift) == suggests
 
-  scene.day.speed_up()
+  scene.shift.speed_up()
   scene.tick()
-  expect not suggests_waiting(scene.day)
+  expect not suggests_waiting(scene.shift)
 }
 
 test "a full bus is never told to keep the door open for those that it can't take" {
@@ -149,7 +152,7 @@ test "a full bus is never told to keep the door open for those that it can't tak
   for _ in 0..14 { scene.take_on("Amina", :yaya) }
   scene.wait_for_door()
   scene.add_to_queue("Kibet", :yaya)
-  expect call(scene.day).text.contains(words)
+  expect call(scene.shift).text.contains(words)
 }
 
 test "keeping the door open comes before waiting for the marshal" {
@@ -157,25 +160,26 @@ test "keeping the door open comes before waiting for the marshal" {
   scene.take_on("Amina", :yaya)
   scene.wait_for_door()
   scene.add_to_queue("Kibet", :yaya)
-  expect call(scene.day).text.contains("Keep the door open")
+  expect call(scene.shift).text.contains("Keep the door open")
 }
 
 test "all through a shift, he mentions the marshal just when the model says" {
   set_time_limit(120s)
   var suggestions = 0
   for seed in 0..4 {
-    var day = Shift.new(seed), player = bots.Erratic.new(seed), books = Model.new(day)
-    while not day.is_over() {
-      player.take_turn(edit day)
-      books.tick(edit day)
-      is_worth_waiting = books.stopped.any(standing => standing.0 == :player)
-        and books.boarders.get(:player) is some(tickets)
-        and tickets.all(ticket => books.riders[ticket].grudge != :player)
-        and books.gaps(:player, 1).any(other => other.1 < 16_000)
-        and books.gaps(:player, -1).all(other => other.1 >= 16_000)
+    var shift = Shift.new(seed), player = bots.Erratic.new(seed), model = Model.new(shift)
+    while not shift.is_over() {
+      player.take_turn(edit shift)
+      model.tick(edit shift)
+      is_worth_waiting = model.stopped.any(standing => standing.0 == :player)
+        and model.boarders.get(:player) is some(tickets)
+        and tickets.all(ticket => model.riders[ticket].grudge != :player)
+        and model.gaps(:player, 1).any(other => other.1 < 16_000)
+        and model.gaps(:player, -1).all(other => other.1 >= 16_000)
 
-      expect call(day).text.contains("marshal") == (is_worth_waiting and check_advice(day) == false)
-      if suggests_waiting(day) { suggestions += 1 }
+      expect call(shift).text.contains("marshal")
+        == (is_worth_waiting and check_advice(shift) == false)
+      if suggests_waiting(shift) { suggestions += 1 }
     }
   }
 
@@ -192,22 +196,22 @@ test "he says to press B just where it would work" {
     (0, Lane.outer, "Press ↑ to reach the kerb."),
   )
 
-  expect call(Scene.past_bay(distance, lane).day).text
+  expect call(Scene.past_bay(distance, lane).shift).text
     == "The door only opens in a yellow bay. {advice}"
 }
 
 // Returns whether the bus would stand still in reverse for the next tick, or none if it isn't in
 // reverse.
-fn check_backing_call(day: Shift) -> Bool? {
-  text = call(day).text
-  if day.pace != :back {
+fn check_backing_call(shift: Shift) -> Bool? {
+  text = call(shift).text
+  if shift.pace != :back {
     expect not text.contains("Rudi") and not text.contains("behind")
     return none
   }
 
-  var next = copy day
+  var next = copy shift
   next.tick()
-  is_stuck = next.pace == :back and next.vehicle(:player).nose == day.vehicle(:player).nose
+  is_stuck = next.pace == :back and next.vehicle(:player).nose == shift.vehicle(:player).nose
   expect text
     == if is_stuck {
       "Ngoja! Something's behind us. Wait, or press → to go on."
@@ -222,11 +226,11 @@ test "all through a shift, he says that something's behind just when it keeps th
   set_time_limit(120s)
   var seen = Set<Bool?>()
   for seed in 0..8 {
-    var day = Shift.new(seed), player = bots.LateBraker.new(seed)
-    while not day.is_over() {
-      _ = player.take_turn(edit day)
-      seen.add(check_backing_call(day))
-      day.tick()
+    var shift = Shift.new(seed), player = bots.LateBraker.new(seed)
+    while not shift.is_over() {
+      _ = player.take_turn(edit shift)
+      seen.add(check_backing_call(shift))
+      shift.tick()
     }
   }
 
@@ -235,11 +239,11 @@ test "all through a shift, he says that something's behind just when it keeps th
 
 test "a rival behind is in the way only if it leaves too little room to reach the bay" {
   (room, is_in_the_way) = each((100, true), (199, true), (200, false), (210, false))
-  var day = fixtures.ahead_of_simba(2 * meter, room), seen = Set<Bool?>()
-  day.back_up()
-  while day.pace == :back {
-    seen.add(check_backing_call(day))
-    day.tick()
+  var shift = fixtures.ahead_of_simba(2 * meter, room), seen = Set<Bool?>()
+  shift.back_up()
+  while shift.pace == :back {
+    seen.add(check_backing_call(shift))
+    shift.tick()
   }
 
   expect seen.has(true) == is_in_the_way

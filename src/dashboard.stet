@@ -42,33 +42,33 @@ const verdict_ticks = 3 * ticks_per_second
 const bell_blink_ticks = 6
 const ticks_per_hour = 60 * 60 * ticks_per_second
 
-pub fn draw_header(edit frame: Frame, day: Shift) {
+pub fn draw_header(edit frame: Frame, shift: Shift) {
   paint.fill_row(edit frame, 0, top_bar)
-  seconds = (shift_ticks - day.ticks).ceil_div(ticks_per_second)
+  seconds = (shift_ticks - shift.ticks).ceil_div(ticks_per_second)
   clock = "{seconds / 60}:{(seconds % 60).zero_pad(2)} left"
   frame.put(margin, 0, clock, bold(if seconds <= warning_seconds { red } else { white }, top_bar))
-  total = " KSh {day.total(:player).with_commas()} "
+  total = " KSh {shift.total(:player).with_commas()} "
   frame.put(total_column, 0, total, bold(black, paint.livery(:player).body))
   for at, bus in fleet.rivals {
     column = frame.columns - rival_width * (fleet.rivals.size - at)
     frame.put(
       column,
       0,
-      "{bus.title} {day.total(bus).with_commas()}",
+      "{bus.title} {shift.total(bus).with_commas()}",
       ink(paint.livery(bus).body, top_bar),
     )
   }
 }
 
-pub fn draw(edit frame: Frame, day: Shift) {
+pub fn draw(edit frame: Frame, shift: Shift) {
   for row in 0..height { paint.fill_row(edit frame, row, black) }
-  draw_gaps(edit frame, day)
-  draw_speed(edit frame, day)
-  draw_cabin(edit frame, day)
-  draw_next_stop(edit frame, day)
-  call = conductor.call(day)
+  draw_gaps(edit frame, shift)
+  draw_speed(edit frame, shift)
+  draw_cabin(edit frame, shift)
+  draw_next_stop(edit frame, shift)
+  call = conductor.call(shift)
   frame.put(margin, conductor_row, call.text, style_for(call.mood))
-  draw_bonus(edit frame, day)
+  draw_bonus(edit frame, shift)
   paint.draw_keys(edit frame, keys_row, [
     ("→", "faster"),
     ("←", "slower"),
@@ -86,8 +86,8 @@ table style_for(mood: Mood) -> Style {
   :angry  => bold(red)
 }
 
-fn draw_gaps(edit frame: Frame, day: Shift) {
-  (behind, ahead) = (day.spacing().behind(:player), day.spacing().ahead_of(:player))
+fn draw_gaps(edit frame: Frame, shift: Shift) {
+  (behind, ahead) = (shift.spacing().behind(:player), shift.spacing().ahead_of(:player))
   frame.put(margin, gaps_row, "◀ {gap_text(behind)} behind", gap_style(behind))
   text = "{gap_text(ahead)} ahead ▶"
   frame.put(frame.columns - margin - text.char_count(), gaps_row, text, gap_style(ahead))
@@ -98,14 +98,14 @@ fn km_per_hour(speed: Velocity) -> Int {
   (speed.abs() * ticks_per_hour + kilometer / 2) / kilometer
 }
 
-fn draw_speed(edit frame: Frame, day: Shift) {
+fn draw_speed(edit frame: Frame, shift: Shift) {
   middle = frame.columns / 2
-  speed = "{km_per_hour(day.vehicle(:player).speed)}".pad_start(2)
+  speed = "{km_per_hour(shift.vehicle(:player).speed)}".pad_start(2)
   frame.put(middle + speed_offset, gaps_row, "{speed} km/h", bold(white))
-  paces: List<Pace> = [if day.pace == :back { :back } else { :halt }, :slow, :fast]
+  paces: List<Pace> = [if shift.pace == :back { :back } else { :halt }, :slow, :fast]
   for at, pace in paces {
-    style = if pace == day.pace { bold(black, white) } else { ink(dark_gray) }
-    label = if pace == day.pace { "[{pace.name}]" } else { " {pace.name} " }
+    style = if pace == shift.pace { bold(black, white) } else { ink(dark_gray) }
+    label = if pace == shift.pace { "[{pace.name}]" } else { " {pace.name} " }
     frame.put(middle + paces_offset + pace_width * at, gaps_row, label, style)
   }
 }
@@ -122,8 +122,8 @@ fn gap_style(neighbor: Neighbor) -> Style {
 }
 
 // One mark for each seat, with the riders who are ringing first.
-fn draw_cabin(edit frame: Frame, day: Shift) {
-  (ringing, load) = (day.ringing(:player), day.service.load(:player))
+fn draw_cabin(edit frame: Frame, shift: Shift) {
+  (ringing, load) = (shift.ringing(:player), shift.service.load(:player))
   angry = ringing.count(rider => rider.was_carried_past)
   frame.put(margin, cabin_row, "Seats ", ink(gray))
   frame.append("!".repeat(angry), bold(red))
@@ -132,8 +132,8 @@ fn draw_cabin(edit frame: Frame, day: Shift) {
   frame.append("·".repeat(seats - load) + " {load}/{seats}", ink(gray))
 }
 
-fn draw_next_stop(edit frame: Frame, day: Shift) {
-  nose = day.vehicle(:player).nose
+fn draw_next_stop(edit frame: Frame, shift: Shift) {
+  nose = shift.vehicle(:player).nose
   stop = route.coming_stop(nose)
   place = if route.bay_at(nose) is none {
     "{stop.title} in {route.distance(nose, stop.bay_start()).ceil_div(meter)} m"
@@ -142,52 +142,52 @@ fn draw_next_stop(edit frame: Frame, day: Shift) {
   }
 
   frame.put(next_stop_column, cabin_row, place, bold(white))
-  frame.put(queue_column, cabin_row, "{day.service.queue_size(stop)} waiting", ink(white))
-  ringing = day.ringing(:player).size
+  frame.put(queue_column, cabin_row, "{shift.service.queue_size(stop)} waiting", ink(white))
+  ringing = shift.ringing(:player).size
   if ringing > 0 {
-    is_lit = day.ticks / bell_blink_ticks % 2 == 0
+    is_lit = shift.ticks / bell_blink_ticks % 2 == 0
     frame.put(
       sign_column,
       cabin_row,
       " ♪ DING! {ringing} off ",
       if is_lit { bold(black, yellow) } else { bold(yellow) },
     )
-  } else if day.is_door_open(:player) {
+  } else if shift.is_door_open(:player) {
     frame.put(sign_column, cabin_row, " DOOR OPEN ", bold(black, green))
   }
 }
 
 // The marshal has a row to himself. A bus that backs in can begin a new pass while his verdict on
 // the last is still up, and the verdict comes first.
-fn draw_bonus(edit frame: Frame, day: Shift) {
-  judged = day.marshals.passes.last_where(pass => pass.bus == :player)
-  if judged is some(pass) and day.ticks - pass.tick < verdict_ticks {
+fn draw_bonus(edit frame: Frame, shift: Shift) {
+  judged = shift.marshals.passes.last_where(pass => pass.bus == :player)
+  if judged is some(pass) and shift.ticks - pass.tick < verdict_ticks {
     color = if pass.verdict == :paid { green } else { red }
-    frame.put(0, marshal_row, " {verdict_text(day, pass)} ", bold(black, color))
-  } else if day.open_pass(:player) is some(pass) {
+    frame.put(0, marshal_row, " {verdict_text(shift, pass)} ", bold(black, color))
+  } else if shift.open_pass(:player) is some(pass) {
     frame.put(
       margin,
       marshal_row,
-      preview_text(day, pass),
+      preview_text(shift, pass),
       ink(if pass.verdict == :paid { green } else { white }),
     )
   }
 }
 
-fn preview_text(day: Shift, pass: Pass) -> Text {
+fn preview_text(shift: Shift, pass: Pass) -> Text {
   reason = match pass.verdict {
     :paid => ""
-    :complaint(ticket) => ": {day.service.riders[ticket].name} will complain"
+    :complaint(ticket) => ": {shift.service.riders[ticket].name} will complain"
     :too_close(bus) => ": {bus.title} is too close"
   }
 
   "The marshal would pay KSh {pass.bonus()} now{reason}."
 }
 
-fn verdict_text(day: Shift, pass: Pass) -> Text {
+fn verdict_text(shift: Shift, pass: Pass) -> Text {
   match pass.verdict {
     :paid => "BONUS! The marshal pays KSh {pass.bonus()}."
-    :complaint(ticket) => "NO BONUS. {day.service.riders[ticket].name} complained to the marshal."
+    :complaint(ticket) => "NO BONUS. {shift.service.riders[ticket].name} complained to the marshal."
     :too_close(bus) => "NO BONUS. {bus.title} was too close."
   }
 }

@@ -1,16 +1,17 @@
 // The figures that these tests expect are the model's, and not the shift's.
 import ./bots
-import ./model { Model }
+import ./model { Model, fare }
 import ./scenes { Scene, wide_gap }
+import ./shift { Errand }
 
 // The words on a row, with one space between them.
 fn words_on(frame: Frame, row: Int) -> Text { frame.text().lines()[row].words().list().join(" ") }
 
-fn expect_header(day: Shift, books: Model) {
+fn expect_header(shift: Shift, model: Model) {
   var frame = Frame.new((80, 1))
-  draw_header(edit frame, day)
-  seconds = (300_000 - books.now_ms).ceil_div(1000)
-  totals = Bus.all.map(bus => books.total(bus).with_commas())
+  draw_header(edit frame, shift)
+  seconds = (300_000 - model.now_ms).ceil_div(1000)
+  totals = Bus.all.map(bus => model.total(bus).with_commas())
   expect words_on(frame, 0)
     == "{seconds / 60}:{(seconds % 60).zero_pad(2)} left KSh {totals[0]} "
       + "Simba {totals[1]} Moxie {totals[2]} Baraka {totals[3]}"
@@ -23,15 +24,15 @@ fn nearest(buses: [(Bus, Int)]) -> Text {
   "{if meters < 160 { "! " } else { "" }}{bus.title} {meters} m"
 }
 
-fn marshal_text(books: Model) -> Text {
-  showing = books.judgments.last_where(judgment => {
-    judgment.bus == :player and books.now_ms < judgment.at_ms + 3000
+fn marshal_text(model: Model) -> Text {
+  showing = model.judgments.last_where(judgment => {
+    judgment.bus == :player and model.now_ms < judgment.at_ms + 3000
   })
 
-  if showing is none and books.judged_now(:player) is some(judgment) {
+  if showing is none and model.judged_now(:player) is some(judgment) {
     return "The marshal would pay KSh {judgment.amount} now" + match judgment.verdict {
       :paid => "."
-      :complaint(ticket) => ": {books.riders[ticket].name} will complain."
+      :complaint(ticket) => ": {model.riders[ticket].name} will complain."
       :too_close(bus) => ": {bus.title} is too close."
     }
   }
@@ -39,44 +40,44 @@ fn marshal_text(books: Model) -> Text {
   judgment = showing else return ""
   match judgment.verdict {
     :paid => "BONUS! The marshal pays KSh {judgment.amount}."
-    :complaint(ticket) => "NO BONUS. {books.riders[ticket].name} complained to the marshal."
+    :complaint(ticket) => "NO BONUS. {model.riders[ticket].name} complained to the marshal."
     :too_close(bus) => "NO BONUS. {bus.title} was too close."
   }
 }
 
-fn expect_instruments(day: Shift, books: Model) {
+fn expect_instruments(shift: Shift, model: Model) {
   var frame = Frame.new((80, height))
-  draw(edit frame, day)
-  (ringing, load) = (books.ringing(:player), books.load(:player))
+  draw(edit frame, shift)
+  (ringing, load) = (model.ringing(:player), model.load(:player))
   angry = ringing.count(rider => rider.was_carried_past)
   marks = "!".repeat(angry) + "♪".repeat(ringing.size - angry) + "●".repeat(load - ringing.size)
-  stop = books.next_stop(:player)
+  stop = model.next_stop(:player)
   cabin = words_on(frame, 1)
   expect cabin.starts_with("Seats {marks}{"·".repeat(14 - load)} {load}/14 ")
   expect cabin.contains(stop.title)
 
   sign = if not ringing.is_empty() {
     " ♪ DING! {ringing.size} off"
-  } else if books.stopped.has((:player, stop)) {
+  } else if model.stopped.has((:player, stop)) {
     " DOOR OPEN"
   } else {
     ""
   }
 
-  expect cabin.ends_with(" {books.queue(stop).size} waiting{sign}")
-  km_per_hour = (F64(books.vehicles[0].speed.abs()) * 0.72).round()
-  rivals = fleet.rivals.map(bus => (bus, books.vehicles[Int(bus)].nose - books.vehicles[0].nose))
+  expect cabin.ends_with(" {model.queue(stop).size} waiting{sign}")
+  km_per_hour = (F64(model.vehicles[0].speed.abs()) * 0.72).round()
+  rivals = fleet.rivals.map(bus => (bus, model.vehicles[Int(bus)].nose - model.vehicles[0].nose))
   behind = nearest(rivals.map(((bus, lead)) => (bus, -lead)))
   expect words_on(frame, 0).starts_with("◀ {behind} behind {km_per_hour} km/h ")
   expect words_on(frame, 0).ends_with(" {nearest(rivals)} ahead ▶")
-  expect words_on(frame, 3) == marshal_text(books)
+  expect words_on(frame, 3) == marshal_text(model)
 
-  if books.doors.get(:player) is some(door) {
-    rider = books.riders[door.ticket]
+  if model.doors.get(:player) is some(door) {
+    rider = model.riders[door.ticket]
     expect words_on(frame, 2) == match door.errand {
       :boarding => "Ingia! {rider.name} gets on for {rider.to.title}."
       :scolding => "{rider.name}: \"You again! This time you stop at {rider.to.title}.\""
-      :paying => "Asante! {rider.name} pays {model.fare(rider)} bob."
+      :paying => "Asante! {rider.name} pays {fare(rider)} bob."
       :storming_off => "{rider.name}: \"I said {rider.to.title}! You get nothing from me.\""
     }
   }
@@ -84,41 +85,41 @@ fn expect_instruments(day: Shift, books: Model) {
 
 test "the totals, clock, gaps, seats, bonus and the fare that's called are right all through a shift" {
   set_time_limit(120s)
-  var errands = Set<(Bus, shift.Errand)>()
+  var errands = Set<(Bus, Errand)>()
   for seed in 0..3 {
-    var day = Shift.new(seed), player = bots.Erratic.new(seed), books = Model.new(day)
-    while not day.is_over() {
-      player.take_turn(edit day)
-      books.tick(edit day)
+    var shift = Shift.new(seed), player = bots.Erratic.new(seed), model = Model.new(shift)
+    while not shift.is_over() {
+      player.take_turn(edit shift)
+      model.tick(edit shift)
 
       // Nobody is in a doorway for less than 8 ticks.
-      if day.ticks % 7 != 0 { continue }
-      expect_header(day, books)
-      expect_instruments(day, books)
+      if shift.ticks % 7 != 0 { continue }
+      expect_header(shift, model)
+      expect_instruments(shift, model)
     }
 
-    errands.extend(books.errands)
+    errands.extend(model.errands)
   }
 
-  expect shift.Errand.all.all(errand => errands.has((:player, errand)))
+  expect Errand.all.all(errand => errands.has((:player, errand)))
 }
 
 test "the top bar and the instruments are right for a player who keeps backing in" {
   set_time_limit(120s)
   seed = each(0..3)
-  var day = Shift.new(seed), player = bots.LateBraker.new(seed), books = Model.new(day)
-  while not day.is_over() {
-    _ = player.take_turn(edit day)
-    books.tick(edit day)
-    if day.ticks % 7 != 0 { continue }
-    expect_header(day, books)
-    expect_instruments(day, books)
+  var shift = Shift.new(seed), player = bots.LateBraker.new(seed), model = Model.new(shift)
+  while not shift.is_over() {
+    _ = player.take_turn(edit shift)
+    model.tick(edit shift)
+    if shift.ticks % 7 != 0 { continue }
+    expect_header(shift, model)
+    expect_instruments(shift, model)
   }
 }
 
-fn shown(day: Shift, row: Int) -> Text {
+fn shown(shift: Shift, row: Int) -> Text {
   var frame = Frame.new((80, height))
-  draw(edit frame, day)
+  draw(edit frame, shift)
   words_on(frame, row)
 }
 
@@ -130,7 +131,7 @@ test "a gap is marked while it's under 160 m" {
     (15_999, 9000, "◀ ! Baraka 90 m behind 0 km/h", "fast ! Simba 159 m ahead ▶"),
   )
 
-  gaps = shown(Scene.new(:kenyatta, ahead, behind).day, 0)
+  gaps = shown(Scene.new(:kenyatta, ahead, behind).shift, 0)
   expect gaps.starts_with(start) and gaps.ends_with(end)
 }
 
@@ -162,36 +163,36 @@ test "the bonus shows from the first boarding, and the verdict for 3 s beside th
   )
 
   var scene = Scene.new(:kenyatta, ahead, behind)
-  expect shown(scene.day, 3) == ""
+  expect shown(scene.shift, 3) == ""
   scene.take_on("Amina", :prestige)
-  expect shown(scene.day, 3).starts_with("The marshal would pay KSh ")
+  expect shown(scene.shift, 3).starts_with("The marshal would pay KSh ")
   scene.take_on("Juma", :adams, grudge: grudge)
   scene.take_on("Kibet", :yaya)
-  expect shown(scene.day, 3) == "The marshal would pay {preview}"
+  expect shown(scene.shift, 3) == "The marshal would pay {preview}"
 
   scene.leave_bay()
   for _ in 0..60 {
-    expect shown(scene.day, 3) == verdict
-    expect shown(scene.day, 1).ends_with("DING! 1 off")
-      and shown(scene.day, 2).contains("Amina rings")
+    expect shown(scene.shift, 3) == verdict
+    expect shown(scene.shift, 1).ends_with("DING! 1 off")
+      and shown(scene.shift, 2).contains("Amina rings")
     scene.tick()
   }
 
-  expect shown(scene.day, 3) == ""
+  expect shown(scene.shift, 3) == ""
 }
 
 test "the bonus that's shown follows the gaps, and a pass with no boarders has no verdict" {
   var scene = Scene.new(:adams, 10_000, 40_000)
   for _ in 0..3 { scene.take_on("Amina", :yaya) }
-  expect shown(scene.day, 3).contains("would pay KSh 0 ")
+  expect shown(scene.shift, 3).contains("would pay KSh 0 ")
   scene.hold_gaps(17_000, 33_000)
-  expect shown(scene.day, 3).contains("would pay KSh 60 ")
+  expect shown(scene.shift, 3).contains("would pay KSh 60 ")
 
   scene.leave_bay()
   scene.reach(:adams)
-  expect shown(scene.day, 3) == ""
+  expect shown(scene.shift, 3) == ""
   scene.leave_bay()
-  expect shown(scene.day, 3) == ""
+  expect shown(scene.shift, 3) == ""
 }
 
 // One rider boards at Yaya, and the bus is paid and backs in. A second boards this many ticks after
@@ -201,7 +202,7 @@ fn with_second_pass(ticks: Int) -> Scene {
   scene.take_on("Amina", :serena)
   scene.overshoot(:yaya, 50)
   expect scene.back_in() == 5
-  while scene.day.ticks < scene.day.marshals.passes[0].tick + ticks - 1 { scene.tick() }
+  while scene.shift.ticks < scene.shift.marshals.passes[0].tick + ticks - 1 { scene.tick() }
   scene.take_on("Juma", :serena)
   scene
 }
@@ -209,22 +210,22 @@ fn with_second_pass(ticks: Int) -> Scene {
 test "a verdict keeps its row for its three seconds, before the new pass's amount appears" {
   var scene = with_second_pass(40)
   for _ in 0..20 {
-    expect shown(scene.day, 3) == "BONUS! The marshal pays KSh 20."
+    expect shown(scene.shift, 3) == "BONUS! The marshal pays KSh 20."
     scene.tick()
   }
 
-  expect shown(scene.day, 3) == "The marshal would pay KSh 20 now."
+  expect shown(scene.shift, 3) == "The marshal would pay KSh 20 now."
 }
 
 test "a newer verdict replaces one that's still up, and has three seconds of its own" {
   var scene = with_second_pass(10)
   scene.hold_gaps(10_000, wide_gap)
   scene.leave_bay()
-  expect scene.day.ticks - scene.day.marshals.passes[0].tick < 60
+  expect scene.shift.ticks - scene.shift.marshals.passes[0].tick < 60
   for _ in 0..60 {
-    expect shown(scene.day, 3) == "NO BONUS. Simba was too close."
+    expect shown(scene.shift, 3) == "NO BONUS. Simba was too close."
     scene.tick()
   }
 
-  expect shown(scene.day, 3) == ""
+  expect shown(scene.shift, 3) == ""
 }

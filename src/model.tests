@@ -50,9 +50,9 @@ fn bay_of(vehicle: Vehicle) -> Stop? {
 }
 
 // Starts from a shift that hasn't had a tick yet.
-pub fn Model.new(day: Shift) -> Model {
-  stopped = Bus.all.filter_map(bus => (bus, try bay_of(day.vehicle(bus))))
-  Model { riders: day.service.riders, stopped, vehicles: day.road.vehicles }
+pub fn Model.new(shift: Shift) -> Model {
+  stopped = Bus.all.filter_map(bus => (bus, try bay_of(shift.vehicle(bus))))
+  Model { riders: shift.service.riders, stopped, vehicles: shift.road.vehicles }
 }
 
 pub fn Model.load(self, bus: Bus) -> Int { @riders.count(rider => rider.place == :aboard(bus)) }
@@ -103,24 +103,24 @@ pub fn Model.ringing(self, bus: Bus) -> List<Rider> {
 fn Model.is_stopped(self, bus: Bus) -> Bool { @stopped.any(standing => standing.0 == bus) }
 
 // Gives the shift and the model a tick each, and expects them to agree.
-pub fn Model.tick(edit self, edit day: Shift) {
-  (pace, was_stopped) = (day.pace, @is_stopped(:player))
-  day.tick()
+pub fn Model.tick(edit self, edit shift: Shift) {
+  (pace, was_stopped) = (shift.pace, @is_stopped(:player))
+  shift.tick()
   @now_ms += tick_ms
-  @add_riders(day.service.riders[@riders.size..])
-  for bus in Bus.all { @move_bus(bus, day.vehicle(bus)) }
-  were = replace(edit @vehicles, day.road.vehicles)
+  @add_riders(shift.service.riders[@riders.size..])
+  for bus in Bus.all { @move_bus(bus, shift.vehicle(bus)) }
+  were = replace(edit @vehicles, shift.road.vehicles)
   for at, bus in Bus.all {
     if bay_of(were[at]) is some(stop) and bay_of(@vehicles[at]) != stop { @end_pass(bus) }
   }
 
   has_opened = @is_stopped(:player) and not was_stopped
   must_halt = has_opened and (pace == :back or not @ringing(:player).is_empty())
-  expect day.pace == if must_halt { :halt } else { pace }
+  expect shift.pace == if must_halt { :halt } else { pace }
 
   // The order matters only in a tick when the first bus at a stop fills up or frees a seat.
   for bus in Bus.all { @work_door(bus) }
-  @expect_same(day)
+  @expect_same(shift)
 }
 
 fn Model.add_riders(edit self, newcomers: [Rider]) {
@@ -205,22 +205,22 @@ fn as_judgment(pass: marshals.Pass) -> Judgment {
   }
 }
 
-fn Model.expect_same(self, day: Shift) {
-  expect day.service.stopped.map(standing => (standing.bus, standing.stop)) == @stopped
+fn Model.expect_same(self, shift: Shift) {
+  expect shift.service.stopped.map(standing => (standing.bus, standing.stop)) == @stopped
   for bus in Bus.all {
-    door = day.doorway(bus).map(doorway => {
+    door = shift.doorway(bus).map(doorway => {
       until_ms = @now_ms + doorway.ticks_left * tick_ms
       Door { ticket: doorway.ticket, errand: doorway.errand, until_ms }
     })
 
     expect door == @doors.get(bus)
-    expect day.service.takings(bus) == @takings(bus)
-    expect day.total(bus) == @total(bus)
-    expect day.open_pass(bus).map(pass => as_judgment(pass)) == @judged_now(bus)
+    expect shift.service.takings(bus) == @takings(bus)
+    expect shift.total(bus) == @total(bus)
+    expect shift.open_pass(bus).map(pass => as_judgment(pass)) == @judged_now(bus)
   }
 
-  expect day.marshals.passes.map(pass => as_judgment(pass)) == @judgments
-  expect day.service.riders == @riders
-  expect day.ringing(:player) == @ringing(:player)
-  expect day.is_over() == (@now_ms == 300_000)
+  expect shift.marshals.passes.map(pass => as_judgment(pass)) == @judgments
+  expect shift.service.riders == @riders
+  expect shift.ringing(:player) == @ringing(:player)
+  expect shift.is_over() == (@now_ms == 300_000)
 }

@@ -31,15 +31,17 @@ fn runs_from(rows: [List<tui.Run>], text: Str) -> List<tui.Run> {
 
 fn color_in(place: Place, bus: Bus, palette: ColorSupport) -> tui.Color {
   // The player waits at Kencom until the bus is in view.
-  var day = Shift.new(7)
-  while route.distance(day.vehicle(:player).nose, day.vehicle(bus).nose) > 40 * meter { day.tick() }
+  var shift = Shift.new(7)
+  while route.distance(shift.vehicle(:player).nose, shift.vehicle(bus).nose) > 40 * meter {
+    shift.tick()
+  }
 
   rows = shown(palette, (edit frame) => match place {
     :opening_screen => briefing.draw(edit frame)
-    :top_bar => dashboard.draw_header(edit frame, day)
-    :map => route_map.draw(edit frame, day)
-    :street => street.draw(edit frame, day)
-    :report_table | :chart_name | :chart_line => report.draw(edit frame, day, 7)
+    :top_bar => dashboard.draw_header(edit frame, shift)
+    :map => route_map.draw(edit frame, shift)
+    :street => street.draw(edit frame, shift)
+    :report_table | :chart_name | :chart_line => report.draw(edit frame, shift, 7)
   })
 
   label = match place {

@@ -34,24 +34,24 @@ const name_width = 9
 const before_bar = "  "
 const longest_bar = 18
 
-pub fn draw(edit frame: Frame, day: Shift, seed: Int) {
+pub fn draw(edit frame: Frame, shift: Shift, seed: Int) {
   for row in 0..frame.rows { paint.fill_row(edit frame, row, black) }
   paint.fill_row(edit frame, headline_row, paint.livery(:player).body)
-  frame.put(margin, headline_row, headline(day), bold(black, paint.livery(:player).body))
-  draw_earnings(edit frame, day)
-  draw_carried_too_far(edit frame, day)
-  passes = day.marshals.passes.filter(pass => pass.bus == :player)
+  frame.put(margin, headline_row, headline(shift), bold(black, paint.livery(:player).body))
+  draw_earnings(edit frame, shift)
+  draw_carried_too_far(edit frame, shift)
+  passes = shift.marshals.passes.filter(pass => pass.bus == :player)
   paid_ticks = passes.filter(pass => pass.verdict == :paid).map(pass => pass.tick)
   draw_passes(edit frame, paid_ticks.size, passes.size)
 
   frame.put(margin, caption_row, "The gaps round the loop. ", bold(white))
   frame.append("Where lines run together, the buses have bunched.", ink(gray))
-  history = day.history + [day.spacing()]
+  history = shift.history + [shift.spacing()]
   var area = Frame.new((frame.columns, max(frame.rows - chart_top - rows_below_chart, 0)))
   chart.draw(edit area, history, paid_ticks)
   frame.put_frame(0, chart_top, area)
 
-  (first, last) = (history[0].widest_gap().length, day.spacing().widest_gap().length)
+  (first, last) = (history[0].widest_gap().length, shift.spacing().widest_gap().length)
   summary =
     "The longest gap between matatus began at {first / meter} m, and ended at {last / meter} m."
   frame.put(margin, frame.rows - rows_below_chart, summary, ink(white))
@@ -62,26 +62,26 @@ pub fn draw(edit frame: Frame, day: Shift, seed: Int) {
   ])
 }
 
-fn headline(day: Shift) -> Text {
-  total = day.total(:player)
-  rivals = fleet.rivals.map(bus => day.total(bus))
+fn headline(shift: Shift) -> Text {
+  total = shift.total(:player)
+  rivals = fleet.rivals.map(bus => shift.total(bus))
   place = ["first", "second", "third", "last"][rivals.count(other => other > total)]
   joint = if rivals.has(total) { "joint " } else { "" }
   "SHIFT OVER   You took KSh {total.with_commas()}, and came {joint}{place}."
 }
 
-fn figure_text(day: Shift, bus: Bus, figure: Figure) -> Text {
+fn figure_text(shift: Shift, bus: Bus, figure: Figure) -> Text {
   match figure {
-    :paid => "{day.service.riders.count(rider => rider.has_paid(bus))}"
-    :too_far => "{day.service.carried_too_far(bus).size}"
-    :aboard => "{day.service.load(bus)}"
-    :fares => day.service.takings(bus).with_commas()
-    :bonus => day.marshals.bonus(bus).with_commas()
-    :total => day.total(bus).with_commas()
+    :paid => "{shift.service.riders.count(rider => rider.has_paid(bus))}"
+    :too_far => "{shift.service.carried_too_far(bus).size}"
+    :aboard => "{shift.service.load(bus)}"
+    :fares => shift.service.takings(bus).with_commas()
+    :bonus => shift.marshals.bonus(bus).with_commas()
+    :total => shift.total(bus).with_commas()
   }
 }
 
-fn draw_earnings(edit frame: Frame, day: Shift) {
+fn draw_earnings(edit frame: Frame, shift: Shift) {
   frame.put(margin, table_top, "Matatu".pad_end(name_width), ink(gray))
   for figure in Figure.all {
     frame.append(figure.heading.pad_start(figure.width), ink(gray))
@@ -89,14 +89,14 @@ fn draw_earnings(edit frame: Frame, day: Shift) {
 
   frame.append(before_bar + "(KSh)", ink(gray))
 
-  ranking = Bus.all.sorted_by(bus => -day.total(bus))
-  best = day.total(ranking[0])
+  ranking = Bus.all.sorted_by(bus => -shift.total(bus))
+  best = shift.total(ranking[0])
   for place, bus in ranking {
-    (total, color) = (day.total(bus), paint.livery(bus).body)
+    (total, color) = (shift.total(bus), paint.livery(bus).body)
     frame.put(margin, table_top + 1 + place, bus.title.pad_end(name_width), bold(color))
     for figure in Figure.all {
       style = if figure == :total { bold(white) } else { ink(white) }
-      frame.append(figure_text(day, bus, figure).pad_start(figure.width), style)
+      frame.append(figure_text(shift, bus, figure).pad_start(figure.width), style)
     }
 
     frame.append(before_bar, bold(white))
@@ -108,8 +108,8 @@ fn draw_earnings(edit frame: Frame, day: Shift) {
   }
 }
 
-fn draw_carried_too_far(edit frame: Frame, day: Shift) {
-  too_far = day.service.carried_too_far(:player)
+fn draw_carried_too_far(edit frame: Frame, shift: Shift) {
+  too_far = shift.service.carried_too_far(:player)
   if too_far.is_empty() {
     return frame.put(margin, too_far_row, "You carried nobody past their stop.", ink(green))
   }

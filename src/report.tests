@@ -5,47 +5,47 @@ import ./model { Model }
 import ./riders { Rider }
 import ./scenes { Scene }
 
-fn carried_too_far(books: Model, bus: Bus) -> List<Rider> {
-  books.riders.filter(rider => match rider.place {
+fn carried_too_far(model: Model, bus: Bus) -> List<Rider> {
+  model.riders.filter(rider => match rider.place {
     :waiting => false
     :aboard(own) | :let_off(own, _) => own == bus and rider.was_carried_past
   })
 }
 
-fn in_smallest_window(day: Shift) -> Frame {
+fn in_smallest_window(shift: Shift) -> Frame {
   var frame = Frame.new((80, 24))
-  draw(edit frame, day, 1)
+  draw(edit frame, shift, 1)
   frame
 }
 
 // The report's lines, with one space between words.
-fn drawn(day: Shift) -> List<Text> {
-  in_smallest_window(day).text().lines().map(line => line.words().list().join(" "))
+fn drawn(shift: Shift) -> List<Text> {
+  in_smallest_window(shift).text().lines().map(line => line.words().list().join(" "))
 }
 
-fn expect_report(day: Shift, books: Model) {
-  lines = drawn(day)
-  own = books.total(:player)
-  place = ["first", "second", "third", "last"][Bus.all.count(bus => books.total(bus) > own)]
-  joint = if Bus.all.count(bus => books.total(bus) == own) > 1 { "joint " } else { "" }
+fn expect_report(shift: Shift, model: Model) {
+  lines = drawn(shift)
+  own = model.total(:player)
+  place = ["first", "second", "third", "last"][Bus.all.count(bus => model.total(bus) > own)]
+  joint = if Bus.all.count(bus => model.total(bus) == own) > 1 { "joint " } else { "" }
   expect lines[0] == "SHIFT OVER You took KSh {own.with_commas()}, and came {joint}{place}."
 
   expect lines[2] == "Matatu Paid Too far Aboard Fares Bonus Total (KSh)"
-  ranking = Bus.all.sorted_by(bus => -books.total(bus))
+  ranking = Bus.all.sorted_by(bus => -model.total(bus))
   for row, bus in ranking {
-    total = books.total(bus)
-    paid = books.errands.count(errand => errand == (bus, :paying))
-    too_far = carried_too_far(books, bus).size
-    bar_length = (18 * total).ceil_div(max(books.total(ranking[0]), 1))
-    money = [books.takings(bus), books.bonus(bus), total].map(amount => amount.with_commas())
-    cells = "{bus.title} {paid} {too_far} {books.load(bus)} {money.join(" ")}"
+    total = model.total(bus)
+    paid = model.errands.count(errand => errand == (bus, :paying))
+    too_far = carried_too_far(model, bus).size
+    bar_length = (18 * total).ceil_div(max(model.total(ranking[0]), 1))
+    money = [model.takings(bus), model.bonus(bus), total].map(amount => amount.with_commas())
+    cells = "{bus.title} {paid} {too_far} {model.load(bus)} {money.join(" ")}"
     bar = if total > 0 { " " + "▆".repeat(bar_length) } else { "" }
     expect lines[3 + row] == cells + bar + if bus == :player { " ◀ you" } else { "" }
   }
 
-  _ = check_carried_too_far(day, books)
-  expect_passes(lines, books)
-  noses = books.vehicles[..4].map(vehicle => vehicle.nose).sorted()
+  _ = check_carried_too_far(shift, model)
+  expect_passes(lines, model)
+  noses = model.vehicles[..4].map(vehicle => vehicle.nose).sorted()
   gaps = [
     noses[1] - noses[0],
     noses[2] - noses[1],
@@ -56,14 +56,14 @@ fn expect_report(day: Shift, books: Model) {
 }
 
 // Returns how many riders won't forget, or none if the player carried nobody too far.
-fn check_carried_too_far(day: Shift, books: Model) -> Int? {
-  too_far = carried_too_far(books, :player)
+fn check_carried_too_far(shift: Shift, model: Model) -> Int? {
+  too_far = carried_too_far(model, :player)
   names = too_far.filter_map(rider => match rider.place {
     :let_off(_, stop) if stop == rider.to => none
     else => some(rider.name)
   })
 
-  line = in_smallest_window(day).runs()[7].first_where(run => not run.text.is_blank())
+  line = in_smallest_window(shift).runs()[7].first_where(run => not run.text.is_blank())
     else panic("the report always has this line")
   expect (line.style.color == :numbered(red)) == not names.is_empty()
   expect line.text
@@ -78,8 +78,8 @@ fn check_carried_too_far(day: Shift, books: Model) -> Int? {
   if too_far.is_empty() { none } else { names.size }
 }
 
-fn expect_passes(lines: [Text], books: Model) {
-  judgments = books.judgments.filter(judgment => judgment.bus == :player)
+fn expect_passes(lines: [Text], model: Model) {
+  judgments = model.judgments.filter(judgment => judgment.bus == :player)
   paid = judgments.filter(judgment => judgment.amount > 0)
   if judgments.is_empty() {
     expect lines[8] == ""
@@ -90,32 +90,32 @@ fn expect_passes(lines: [Text], books: Model) {
   // The axis has 60 cells, from the start of the shift to the end of its last second.
   axis = lines[20].char_list()
   marked = List.filled_by(60, cell => cell).filter(cell => axis[cell] == '▲')
-  expect marked == paid.map(judgment => 59 * judgment.at_ms / books.now_ms.round_up(1000))
+  expect marked == paid.map(judgment => 59 * judgment.at_ms / model.now_ms.round_up(1000))
 }
 
 test "the figures in the report are right, whenever the shift is finished" {
   set_time_limit(120s)
   seed = each(0..4)
-  var day = Shift.new(seed), player = bots.Erratic.new(seed), books = Model.new(day)
-  expect_report(day, books)
-  while not day.is_over() {
-    player.take_turn(edit day)
-    books.tick(edit day)
-    if day.ticks % 200 == 0 { expect_report(day, books) }
+  var shift = Shift.new(seed), player = bots.Erratic.new(seed), model = Model.new(shift)
+  expect_report(shift, model)
+  while not shift.is_over() {
+    player.take_turn(edit shift)
+    model.tick(edit shift)
+    if shift.ticks % 200 == 0 { expect_report(shift, model) }
   }
 
-  expect books.errands.has((:player, :paying)) and books.errands.has((:player, :storming_off))
+  expect model.errands.has((:player, :paying)) and model.errands.has((:player, :storming_off))
 }
 
 test "the report names the right riders all through a shift of backing in" {
   set_time_limit(120s)
   var seen = Set<Int?>()
   for seed in 0..4 {
-    var day = Shift.new(seed), player = bots.LateBraker.new(seed), books = Model.new(day)
-    while not day.is_over() {
-      _ = player.take_turn(edit day)
-      books.tick(edit day)
-      if day.ticks % 50 == 0 { seen.add(check_carried_too_far(day, books)) }
+    var shift = Shift.new(seed), player = bots.LateBraker.new(seed), model = Model.new(shift)
+    while not shift.is_over() {
+      _ = player.take_turn(edit shift)
+      model.tick(edit shift)
+      if shift.ticks % 50 == 0 { seen.add(check_carried_too_far(shift, model)) }
     }
   }
 
@@ -143,16 +143,16 @@ fn backed_in_with(trips: [(Str, route.Stop)]) -> Scene {
 
 test "a rider who was carried too far is named until they pay" {
   var scene = backed_in_with([("Amina", :kenyatta)])
-  expect drawn(scene.day)[7] == "Amina won't forget being carried too far."
+  expect drawn(scene.shift)[7] == "Amina won't forget being carried too far."
   scene.tick()
-  expect drawn(scene.day)[7] == "Everyone you carried too far got off at their own stop."
+  expect drawn(scene.shift)[7] == "Everyone you carried too far got off at their own stop."
 }
 
 test "a rider who stormed off is named and one who paid isn't, though both count as too far" {
   var scene = backed_in_with([("Juma", :community), ("Amina", :kenyatta)])
   scene.tick()
   scene.wait_for_door()
-  lines = drawn(scene.day)
+  lines = drawn(scene.shift)
   expect lines[3].starts_with("Mambo Poa 1 2 0 40 ")
   expect lines[7] == "Juma won't forget being carried too far."
 }

@@ -5,24 +5,27 @@ import ./shift { Shift }
 
 test "rivals aren't stuck for long, wherever the player parks" {
   offset = each(-30, -16, -4, 2, 10, 18, 26, 34, 46) * meter
-  var day = Shift.new(offset), last_busy = fleet.rivals.map(_ => 0)
-  day.steer(each(:kerb, :outer))
-  day.speed_up()
-  while not day.is_over() {
-    if day.vehicle(:player).nose >= Stop.community.bay_start() + offset { day.brake() }
-    day.tick()
+  var shift = Shift.new(offset), last_busy = fleet.rivals.map(_ => 0)
+  shift.steer(each(:kerb, :outer))
+  shift.speed_up()
+  while not shift.is_over() {
+    if shift.vehicle(:player).nose >= Stop.community.bay_start() + offset { shift.brake() }
+    shift.tick()
     for at, bus in fleet.rivals {
-      if day.vehicle(bus).speed > 0 or day.doorway(bus) is not none { last_busy[at] = day.ticks }
-      expect day.ticks - last_busy[at] < 40 * ticks_per_second
+      if shift.vehicle(bus).speed > 0 or shift.doorway(bus) is not none {
+        last_busy[at] = shift.ticks
+      }
+
+      expect shift.ticks - last_busy[at] < 40 * ticks_per_second
     }
   }
 
-  expect fleet.rivals.all(bus => day.service.takings(bus) > 500)
+  expect fleet.rivals.all(bus => shift.service.takings(bus) > 500)
 }
 
 test "on a working route, rivals let everyone off at the right stop" {
-  day = bots.play(each(0..10), :like_a_rival)
-  expect day.service.riders.all(rider => not rider.was_carried_past)
+  shift = bots.play(each(0..10), :like_a_rival)
+  expect shift.service.riders.all(rider => not rider.was_carried_past)
 }
 
 // The two styles drive alike until they catch a bus up, which in some shifts they never do.
@@ -176,16 +179,16 @@ test "a rival that has stopped doesn't leave while staying would get it a rider"
   set_time_limit(120s)
   var waits = 0
   for seed in 0..20 {
-    var day = Shift.new(seed), player = bots.Erratic.new(seed)
-    while not day.is_over() {
-      player.take_turn(edit day)
+    var shift = Shift.new(seed), player = bots.Erratic.new(seed)
+    while not shift.is_over() {
+      player.take_turn(edit shift)
       idle = fleet.rivals.filter(bus => {
-        day.service.standing_at(bus) is not none and day.doorway(bus) is none
+        shift.service.standing_at(bus) is not none and shift.doorway(bus) is none
       })
 
-      due = idle.filter(bus => riders.played_out(day.service).load(bus) > day.service.load(bus))
-      day.tick()
-      for bus in due { expect day.service.standing_at(bus) is not none }
+      due = idle.filter(bus => riders.played_out(shift.service).load(bus) > shift.service.load(bus))
+      shift.tick()
+      for bus in due { expect shift.service.standing_at(bus) is not none }
       waits += due.size
     }
   }

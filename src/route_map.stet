@@ -17,25 +17,25 @@ const most_dots = 8
 const long_queue = 5
 const short_queue_color: u8 = 180
 
-pub fn draw(edit frame: Frame, day: Shift) {
+pub fn draw(edit frame: Frame, shift: Shift) {
   require frame.columns >= Bus.all.size
 
   for row in 0..height { paint.fill_row(edit frame, row, black) }
   frame.put(0, loop_row, "─".repeat(frame.columns), ink(dark_gray))
-  coming = route.coming_stop(day.vehicle(:player).nose)
+  coming = route.coming_stop(shift.vehicle(:player).nose)
   for stop in Stop.all {
     column = column_of(frame, stop.bay_start())
     frame.put(column, names_row, stop.title, if stop == coming { bold(white) } else { ink(gray) })
     frame.put(column + 1, loop_row, "○", ink(white))
-    draw_queue(edit frame, column, day.service.queue_size(stop))
+    draw_queue(edit frame, column, shift.service.queue_size(stop))
   }
 
   // Buses that would share a cell are drawn nose to tail, so that a bunch shows as one. They're
   // placed from the front of the bunch, and its tail may go round to the map's other end.
-  front = day.spacing().widest_gap().start
+  front = shift.spacing().widest_gap().start
   var taken = Set<Int>()
-  for bus in Bus.all.sorted_by(bus => route.distance(day.vehicle(bus).nose, front)) {
-    var column = column_of(frame, day.vehicle(bus).nose)
+  for bus in Bus.all.sorted_by(bus => route.distance(shift.vehicle(bus).nose, front)) {
+    var column = column_of(frame, shift.vehicle(bus).nose)
     while taken.has(column) { column = (column - 1).floor_mod(frame.columns) }
     taken.add(column)
     frame.put(column, loop_row, marker(bus), bold(black, paint.livery(bus).body))

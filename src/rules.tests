@@ -14,20 +14,20 @@ type Watcher {
   carried_past: Set<Int> = Set(),
 }
 
-fn bay_of(day: Shift, bus: Bus) -> Stop? {
-  nose = day.vehicle(bus).nose
+fn bay_of(shift: Shift, bus: Bus) -> Stop? {
+  nose = shift.vehicle(bus).nose
   if nose % 16_000 < 3400 { Stop.all[nose / 16_000] } else { none }
 }
 
-fn stopped_buses(day: Shift) -> List<(Bus, Stop)> {
+fn stopped_buses(shift: Shift) -> List<(Bus, Stop)> {
   Bus.all.filter_map(bus => {
-    if day.vehicle(bus).speed != 0 or day.vehicle(bus).lane == :outer { return none }
-    (bus, try bay_of(day, bus))
+    if shift.vehicle(bus).speed != 0 or shift.vehicle(bus).lane == :outer { return none }
+    (bus, try bay_of(shift, bus))
   })
 }
 
-fn aboard(day: Shift, bus: Bus) -> Int {
-  day.service.riders.count(rider => rider.place == :aboard(bus))
+fn aboard(shift: Shift, bus: Bus) -> Int {
+  shift.service.riders.count(rider => rider.place == :aboard(bus))
 }
 
 fn Watcher.watch(edit self, before: Shift, after: Shift) {
@@ -81,17 +81,17 @@ fn Watcher.watch_leaving(edit self, rider: Rider, bus: Bus, stop: Stop) {
 test "the rules hold for a player who drives well, with fits of mashing the keys" {
   set_time_limit(120s)
   seed = each(0..8)
-  var day = Shift.new(seed), player = bots.Erratic.new(seed)
-  var watcher = Watcher { stopped: stopped_buses(day) }
-  while not day.is_over() {
-    player.take_turn(edit day)
-    before = day
-    day.tick()
-    watcher.watch(before, day)
+  var shift = Shift.new(seed), player = bots.Erratic.new(seed)
+  var watcher = Watcher { stopped: stopped_buses(shift) }
+  while not shift.is_over() {
+    player.take_turn(edit shift)
+    before = shift
+    shift.tick()
+    watcher.watch(before, shift)
   }
 
   // The shift had both kinds of ending for the watcher to see.
-  expect day.service.takings(:player) > 0 and not watcher.carried_past.is_empty()
+  expect shift.service.takings(:player) > 0 and not watcher.carried_past.is_empty()
 }
 
 test "riders travel one, two or three stops, from every stop" {
@@ -104,12 +104,12 @@ test "riders travel one, two or three stops, from every stop" {
 test "no vehicle ever has to stop faster than its brakes allow" {
   set_time_limit(120s)
   seed = each(0..20)
-  var day = Shift.new(seed), player = bots.Erratic.new(seed)
-  while not day.is_over() {
-    player.take_turn(edit day)
-    before = day.road.vehicles
-    day.tick()
-    for at, vehicle in day.road.vehicles { expect -4 <= vehicle.speed - before[at].speed <= 3 }
+  var shift = Shift.new(seed), player = bots.Erratic.new(seed)
+  while not shift.is_over() {
+    player.take_turn(edit shift)
+    before = shift.road.vehicles
+    shift.tick()
+    for at, vehicle in shift.road.vehicles { expect -4 <= vehicle.speed - before[at].speed <= 3 }
   }
 }
 
@@ -150,8 +150,8 @@ fn Backing.watch(edit self, before: Shift, after: Shift) {
 
 // Whether the player's tail would be in another vehicle at this spot, or leave one that's moving
 // unable to stop a meter short of it.
-fn is_in_the_way(day: Shift, tail: Int) -> Bool {
-  day.road.vehicles[1..].any(other => {
+fn is_in_the_way(shift: Shift, tail: Int) -> Bool {
+  shift.road.vehicles[1..].any(other => {
     var needs = if other.speed > 0 { 100 } else { 0 }
     for lost in 4..other.speed by 4 { needs += other.speed - lost }
     other.lane == :kerb and (tail - other.nose + 1400).floor_mod(128_000) - 1400 < needs
@@ -162,14 +162,14 @@ test "the rules and the model hold for a player who keeps backing in, and only B
   set_time_limit(120s)
   var arrivals = 0, waits = 0
   for seed in 0..8 {
-    var day = Shift.new(seed), player = bots.LateBraker.new(seed), books = Model.new(day)
-    var watcher = Watcher { stopped: stopped_buses(day) }, backing = Backing {}
-    while not day.is_over() {
-      before = day
-      if player.take_turn(edit day) is some(key) { backing.watch_key(before, key) }
-      books.tick(edit day)
-      watcher.watch(before, day)
-      backing.watch(before, day)
+    var shift = Shift.new(seed), player = bots.LateBraker.new(seed), model = Model.new(shift)
+    var watcher = Watcher { stopped: stopped_buses(shift) }, backing = Backing {}
+    while not shift.is_over() {
+      before = shift
+      if player.take_turn(edit shift) is some(key) { backing.watch_key(before, key) }
+      model.tick(edit shift)
+      watcher.watch(before, shift)
+      backing.watch(before, shift)
     }
 
     arrivals += backing.arrivals
@@ -190,14 +190,14 @@ test "the same seed and keys give the same driving, riders and fares as they alw
     (3, 225, [348_420, 320_601, 288_000, 288_000], [570, 1910, 2350, 2160]),
   )
 
-  var day = Shift.new(seed), player = bots.Erratic.new(seed)
-  while not day.is_over() {
-    player.take_turn(edit day)
-    day.tick()
+  var shift = Shift.new(seed), player = bots.Erratic.new(seed)
+  while not shift.is_over() {
+    player.take_turn(edit shift)
+    shift.tick()
   }
 
-  expect day.service.riders.size == riders
+  expect shift.service.riders.size == riders
   for at, bus in Bus.all {
-    expect day.vehicle(bus).travelled == travelled[at] and day.service.takings(bus) == fares[at]
+    expect shift.vehicle(bus).travelled == travelled[at] and shift.service.takings(bus) == fares[at]
   }
 }

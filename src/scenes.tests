@@ -13,10 +13,10 @@ pub data Gaps { ahead: Int, behind: Int }
 // Follows one bus. If there are `gaps`, the road is empty and nobody turns up unasked. Two of the
 // other buses are then held at just those distances, and the third is across the loop. For the
 // player, Simba is ahead and Baraka is behind.
-pub data Scene { day: Shift, bus: Bus = :player, gaps: Gaps? = none }
+pub data Scene { shift: Shift, bus: Bus = :player, gaps: Gaps? = none }
 
 // Follows the player, and leaves everything else to go as it will.
-pub fn Scene.of(take day: Shift) -> Scene { Scene { day } }
+pub fn Scene.of(take shift: Shift) -> Scene { Scene { shift } }
 
 // The bus is standing empty in the middle of this stop's bay, and its gaps are held.
 pub fn Scene.new(
@@ -27,7 +27,7 @@ pub fn Scene.new(
 ) -> Scene {
   nose = stop.bay_start() + 15 * meter
   noses = Bus.all.map(other => route.spot_at(nose + loop_length / 4 * (Int(other) - Int(bus))))
-  var scene = Scene { day: with_noses(noses), bus }
+  var scene = Scene { shift: with_noses(noses), bus }
   scene.hold_gaps(ahead, behind)
   scene
 }
@@ -39,7 +39,7 @@ pub fn Scene.hold_gaps(edit self, ahead: Int, behind: Int) {
 
 // `slips` is how far each bus is about to gain on the one that's followed.
 fn Scene.place_others(edit self, gaps: Gaps, slips: [Int] = [0, 0, 0, 0]) {
-  own = @day.vehicle(@bus)
+  own = @shift.vehicle(@bus)
   var road = Road.new()
   for at, bus in Bus.all {
     lead = [0, gaps.ahead, loop_length / 2, -gaps.behind][(at - Int(@bus)).floor_mod(4)]
@@ -47,24 +47,24 @@ fn Scene.place_others(edit self, gaps: Gaps, slips: [Int] = [0, 0, 0, 0]) {
     other = Vehicle { kind: :matatu(bus), lane: :outer, nose }
     expect road.add(if bus == @bus { own } else { other })
     if bus != @bus {
-      edit_service(edit @day, (edit service) => service.pull_out(bus))
+      edit_service(edit @shift, (edit service) => service.pull_out(bus))
     }
   }
 
-  set_road(edit @day, road)
+  set_road(edit @shift, road)
 }
 
 pub fn Scene.tick(edit self) {
-  gaps = @gaps else return @day.tick()
-  hold_off_riders(edit @day)
+  gaps = @gaps else return @shift.tick()
+  hold_off_riders(edit @shift)
 
   // A marshal judges the gaps after every bus has moved, so they have to be exact at the tick's
   // end. A trial tick shows how far each bus will go, and the others are set back to allow for it.
   @place_others(gaps)
-  var trial = copy @day
+  var trial = copy @shift
   trial.tick()
   @place_others(gaps, Bus.all.map(bus => trial.vehicle(bus).speed - trial.vehicle(@bus).speed))
-  @day.tick()
+  @shift.tick()
 }
 
 pub fn Scene.run(edit self, ticks: Int) {
@@ -73,31 +73,31 @@ pub fn Scene.run(edit self, ticks: Int) {
 
 // Sets the player's pace to fast.
 pub fn Scene.go(edit self) {
-  @day.speed_up()
-  @day.speed_up()
+  @shift.speed_up()
+  @shift.speed_up()
 }
 
 // A rider turns up where the bus is standing.
 pub fn Scene.add_to_queue(edit self, name: Str, to: Stop, grudge: Bus? = none) {
-  stop = @day.service.standing_at(@bus) else panic("the bus is at a stop")
-  add_rider(edit @day, name, stop, to, grudge: grudge)
+  stop = @shift.service.standing_at(@bus) else panic("the bus is at a stop")
+  add_rider(edit @shift, name, stop, to, grudge: grudge)
 }
 
 // The same, and they step into its doorway once that's free.
 pub fn Scene.take_on(edit self, name: Str, to: Stop, grudge: Bus? = none) {
   @add_to_queue(name, to, grudge)
-  while @day.service.riders.any(rider => rider.place == :waiting) { @tick() }
+  while @shift.service.riders.any(rider => rider.place == :waiting) { @tick() }
 }
 
 pub fn Scene.wait_for_door(edit self) {
-  while @day.doorway(@bus) is not none { @tick() }
+  while @shift.doorway(@bus) is not none { @tick() }
 }
 
 // Drives on until the tick when the nose leaves the bay that it's in. The gaps have to be held.
 pub fn Scene.leave_bay(edit self) {
   if @bus == :player { @go() }
-  while route.bay_at(@day.vehicle(@bus).nose) is not none { @tick() }
-  spacing = @day.spacing()
+  while route.bay_at(@shift.vehicle(@bus).nose) is not none { @tick() }
+  spacing = @shift.spacing()
   expect @gaps
     == Gaps { ahead: spacing.ahead_of(@bus).distance, behind: spacing.behind(@bus).distance }
 }
@@ -105,32 +105,32 @@ pub fn Scene.leave_bay(edit self) {
 // Drives the player on until the nose is in this stop's bay.
 pub fn Scene.reach(edit self, stop: Stop) {
   @go()
-  while route.bay_at(@day.vehicle(:player).nose) != stop { @tick() }
+  while route.bay_at(@shift.vehicle(:player).nose) != stop { @tick() }
 }
 
 // Drives the player on to this stop's bay, in either lane, and brakes until the bus is still.
 pub fn Scene.brake_into(edit self, stop: Stop) {
   @reach(stop)
-  @day.brake()
-  while @day.vehicle(:player).speed > 0 { @tick() }
+  @shift.brake()
+  while @shift.vehicle(:player).speed > 0 { @tick() }
 }
 
 // The same at the kerb, and lets off whoever wants to leave.
 pub fn Scene.stop_at(edit self, stop: Stop) {
   @brake_into(stop)
-  expect @day.service.standing_at(:player) == stop
+  expect @shift.service.standing_at(:player) == stop
   @wait_for_door()
 }
 
 // Puts the player's bus at this spot, at halt and standing still. The gaps have to be held, since
 // that's what puts the other buses back on the road.
 pub fn Scene.park(edit self, nose: Spot, lane: Lane = :kerb) {
-  @day.brake()
-  @day.steer(lane)
+  @shift.brake()
+  @shift.steer(lane)
   var road = Road.new()
   expect road.add(Vehicle { kind: :matatu(:player), lane, nose })
-  set_road(edit @day, road)
-  edit_service(edit @day, (edit service) => service.pull_out(:player))
+  set_road(edit @shift, road)
+  edit_service(edit @shift, (edit service) => service.pull_out(:player))
   @tick()
 }
 
@@ -150,8 +150,8 @@ pub fn Scene.past_bay(distance: Int, lane: Lane = :kerb) -> Scene {
 
 // Presses B, and returns how many ticks it takes for the nose to be in a bay.
 pub fn Scene.back_in(edit self) -> Int {
-  start = @day.ticks
-  @day.back_up()
-  while route.bay_at(@day.vehicle(:player).nose) is none { @tick() }
-  @day.ticks - start
+  start = @shift.ticks
+  @shift.back_up()
+  while route.bay_at(@shift.vehicle(:player).nose) is none { @tick() }
+  @shift.ticks - start
 }

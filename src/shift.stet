@@ -54,7 +54,7 @@ pub type Shift {
   claim @doorways.size == Bus.all.size and @road.vehicles.size >= Bus.all.size
   claim every bus: Bus { @road.vehicles[Int(bus)].kind == :matatu(bus) }
 
-  // The riders' books list a bus at a stop exactly when it's still, at the kerb and in that bay.
+  // The service lists a bus at a stop exactly when it's still, at the kerb and in that bay.
   claim every bus: Bus {
     every stop: Stop {
       @service.stopped.has(StoppedBus { bus, stop })

@@ -29,28 +29,30 @@ pub fn hold_off_riders(edit shift: Shift) { shift.arrivals = Demand.new(random.n
 test "each rider takes a while to board, and the bus can't leave until they have" {
   var scene = Scene.of(with_queue(2, :community))
   scene.tick()
-  expect scene.day.service.load(:player) == 1
+  expect scene.shift.service.load(:player) == 1
 
   scene.go()
   scene.run(Errand.boarding.ticks - 1)
-  expect scene.day.vehicle(:player).travelled == 0
+  expect scene.shift.vehicle(:player).travelled == 0
 
   scene.tick()
-  expect scene.day.vehicle(:player).travelled > 0 and scene.day.service.standing_at(:player) is none
-  expect scene.day.service.riders[1].place == :waiting
+  expect scene.shift.vehicle(:player).travelled > 0
+    and scene.shift.service.standing_at(:player) is none
+  expect scene.shift.service.riders[1].place == :waiting
 }
 
 test "a rider rings for their stop, and pays when the bus brakes into it" {
   var scene = Scene.of(with_queue(1, :community))
   scene.tick()
-  expect scene.day.ringing(:player).is_empty()
+  expect scene.shift.ringing(:player).is_empty()
 
   scene.go()
   scene.run(80)
-  expect scene.day.ringing(:player).size == 1 and scene.day.service.takings(:player) == 0
+  expect scene.shift.ringing(:player).size == 1 and scene.shift.service.takings(:player) == 0
 
   scene.brake_into(:community)
-  expect scene.day.service.takings(:player) == 30 and scene.day.doorway(:player)?.errand == :paying
+  expect scene.shift.service.takings(:player) == 30
+    and scene.shift.doorway(:player)?.errand == :paying
 }
 
 test "the door stays shut short of the bay, and in the outer lane" {
@@ -58,42 +60,43 @@ test "the door stays shut short of the bay, and in the outer lane" {
   scene.tick()
   scene.go()
   scene.run(80)
-  scene.day.brake()
+  scene.shift.brake()
   scene.run(80)
-  expect scene.day.vehicle(:player).speed == 0 and scene.day.service.standing_at(:player) is none
+  expect scene.shift.vehicle(:player).speed == 0
+    and scene.shift.service.standing_at(:player) is none
 
-  scene.day.steer(:outer)
+  scene.shift.steer(:outer)
   scene.brake_into(:community)
-  expect scene.day.service.standing_at(:player) is none
+  expect scene.shift.service.standing_at(:player) is none
 
-  scene.day.steer(:kerb)
+  scene.shift.steer(:kerb)
   scene.tick()
-  expect scene.day.service.standing_at(:player) == :community
+  expect scene.shift.service.standing_at(:player) == :community
 }
 
 test "signaling to pull out leaves the door open until the bus goes" {
   var scene = Scene.of(with_queue(2, :community))
-  scene.day.steer(:outer)
+  scene.shift.steer(:outer)
   scene.run(2 * Errand.boarding.ticks)
-  expect scene.day.service.load(:player) == 2 and scene.day.vehicle(:player).lane == :kerb
+  expect scene.shift.service.load(:player) == 2 and scene.shift.vehicle(:player).lane == :kerb
 
   scene.go()
   scene.tick()
-  expect scene.day.vehicle(:player).lane == :outer
+  expect scene.shift.vehicle(:player).lane == :outer
 }
 
 test "a rider who is driven past their stop keeps ringing, and storms off at the next" {
   var scene = Scene.of(with_queue(1, :community))
   scene.tick()
-  scene.day.steer(:outer)
+  scene.shift.steer(:outer)
   scene.go()
-  while route.coming_stop(scene.day.vehicle(:player).nose) != :prestige { scene.tick() }
-  expect scene.day.ringing(:player).map(rider => rider.was_carried_past) == [true]
+  while route.coming_stop(scene.shift.vehicle(:player).nose) != :prestige { scene.tick() }
+  expect scene.shift.ringing(:player).map(rider => rider.was_carried_past) == [true]
 
-  scene.day.steer(:kerb)
+  scene.shift.steer(:kerb)
   scene.brake_into(:prestige)
-  expect scene.day.doorway(:player)?.errand == :storming_off
-    and scene.day.service.takings(:player) == 0
+  expect scene.shift.doorway(:player)?.errand == :storming_off
+    and scene.shift.service.takings(:player) == 0
 }
 
 test "each rider aboard takes 1.44 km/h off the top speed" {
@@ -104,7 +107,7 @@ test "each rider aboard takes 1.44 km/h off the top speed" {
   scene.run(50)
 
   // One centimeter a tick is 0.72 km/h.
-  expect scene.day.vehicle(:player).speed == 111 - 2 * riders
+  expect scene.shift.vehicle(:player).speed == 111 - 2 * riders
 }
 
 test "a bus that creeps forward within the bay goes behind the one that stopped after it" {
@@ -119,17 +122,17 @@ test "a bus that creeps forward within the bay goes behind the one that stopped 
 }
 
 test "a rider who is driven all the way round pays at their own stop, and doesn't walk back" {
-  var shift = with_queue(1, :community), books = Model.new(shift)
-  books.tick(edit shift)
+  var shift = with_queue(1, :community), model = Model.new(shift)
+  model.tick(edit shift)
   for _ in 0..2 { shift.speed_up() }
   shift.steer(:outer)
   while shift.vehicle(:player).travelled < route.loop_length + route.stop_spacing - 30 * meter {
-    books.tick(edit shift)
+    model.tick(edit shift)
   }
 
   shift.brake()
   shift.steer(:kerb)
-  for _ in 0..45 * ticks_per_second { books.tick(edit shift) }
+  for _ in 0..45 * ticks_per_second { model.tick(edit shift) }
   expect shift.service.riders[0].was_carried_past
   expect shift.service.riders[0].place == :let_off(:player, :community)
   expect shift.service.takings(:player) == 30
@@ -139,9 +142,9 @@ test "a rider who was carried too far walks back, and remembers the bus" {
   var scene = Scene.of(with_queue(1, :community))
   scene.tick()
   scene.brake_into(:kenyatta)
-  while scene.day.doorway(:player)?.errand != :storming_off { scene.tick() }
+  while scene.shift.doorway(:player)?.errand != :storming_off { scene.tick() }
   scene.run(demand.walk_back_ticks + 100)
-  [rider] = scene.day.service.riders.filter(rider => rider.grudge is not none)
+  [rider] = scene.shift.service.riders.filter(rider => rider.grudge is not none)
     else panic("they come back once")
 
   expect rider.name == "Juma" and rider.from == :community and rider.grudge == :player
@@ -157,31 +160,31 @@ test "a rider with a grudge holds up the bus that earned it, and no other" {
 test "riders get on and off, and marshals pay, just when the model says, over whole shifts" {
   set_time_limit(120s)
   seed = each(0..8)
-  var day = Shift.new(seed), player = bots.Erratic.new(seed), books = Model.new(day)
-  while not day.is_over() {
-    player.take_turn(edit day)
-    books.tick(edit day)
+  var shift = Shift.new(seed), player = bots.Erratic.new(seed), model = Model.new(shift)
+  while not shift.is_over() {
+    player.take_turn(edit shift)
+    model.tick(edit shift)
   }
 
   expect [Errand.boarding, :paying, :storming_off].all(errand => {
-    books.errands.has((:player, errand))
+    model.errands.has((:player, errand))
   })
 
-  expect books.judgments.any(judgment => judgment.verdict == :paid)
-  expect books.judgments.any(judgment => judgment.verdict is :too_close(_))
+  expect model.judgments.any(judgment => judgment.verdict == :paid)
+  expect model.judgments.any(judgment => judgment.verdict is :too_close(_))
 }
 
 test "the model agrees for a player who doesn't brake for the bell, and is held up in bays" {
   set_time_limit(120s)
   var halts = Set<Pace>()
   for seed in 0..8 {
-    var day = Shift.new(seed), rng = random.new(seed), books = Model.new(day)
-    while not day.is_over() {
-      if rng.below(60) == 0 { day.speed_up() }
-      if rng.below(200) == 0 and day.pace == :fast { day.slow_down() }
-      pace = day.pace
-      books.tick(edit day)
-      if day.pace != pace { halts.add(pace) }
+    var shift = Shift.new(seed), rng = random.new(seed), model = Model.new(shift)
+    while not shift.is_over() {
+      if rng.below(60) == 0 { shift.speed_up() }
+      if rng.below(200) == 0 and shift.pace == :fast { shift.slow_down() }
+      pace = shift.pace
+      model.tick(edit shift)
+      if shift.pace != pace { halts.add(pace) }
     }
   }
 
@@ -191,17 +194,19 @@ test "the model agrees for a player who doesn't brake for the bell, and is held 
 // An ordinary shift seldom fills a bus.
 test "the model agrees in a rush hour, when every bus fills up" {
   set_time_limit(120s)
-  var day = Shift.new(each(0..4)), driver = Driver.new(:player), filled = Set<Bus>()
+  var shift = Shift.new(each(0..4)), driver = Driver.new(:player), filled = Set<Bus>()
   for stop in Stop.all {
-    for place in 0..24 { day.service.arrive("Juma", stop, stop.after(1 + place % 3)) }
+    for place in 0..24 {
+      shift.service.arrive("Juma", stop, stop.after(1 + place % 3))
+    }
   }
 
-  var books = Model.new(day)
-  while day.ticks < 120 * ticks_per_second {
-    bots.take_turn(edit day, edit driver, :like_a_rival)
-    books.tick(edit day)
-    if day.ticks > 30 * ticks_per_second {
-      filled.extend(Bus.all.filter(bus => books.load(bus) == 14))
+  var model = Model.new(shift)
+  while shift.ticks < 120 * ticks_per_second {
+    bots.take_turn(edit shift, edit driver, :like_a_rival)
+    model.tick(edit shift)
+    if shift.ticks > 30 * ticks_per_second {
+      filled.extend(Bus.all.filter(bus => model.load(bus) == 14))
     }
   }
 
@@ -211,20 +216,20 @@ test "the model agrees in a rush hour, when every bus fills up" {
 // The rivals hardly ever miss a stop by themselves.
 test "the model agrees when a rider storms off any bus, and later scolds it" {
   bus = each(Bus.all)
-  var day = empty_road()
-  stop = route.coming_stop(day.vehicle(bus).nose)
-  day.service.arrive("Juma", stop, stop.after(3))
-  expect day.service.board(bus) == 0
-  day.service.carry_past(bus, stop.after(3))
-  day.service.arrive("Amina", stop, stop.after(1), grudge: bus)
+  var shift = empty_road()
+  stop = route.coming_stop(shift.vehicle(bus).nose)
+  shift.service.arrive("Juma", stop, stop.after(3))
+  expect shift.service.board(bus) == 0
+  shift.service.carry_past(bus, stop.after(3))
+  shift.service.arrive("Amina", stop, stop.after(1), grudge: bus)
 
-  var books = Model.new(day)
-  for _ in 0..41 * ticks_per_second { books.tick(edit day) }
-  expect books.errands.filter(errand => errand.0 == bus)[..2]
+  var model = Model.new(shift)
+  for _ in 0..41 * ticks_per_second { model.tick(edit shift) }
+  expect model.errands.filter(errand => errand.0 == bus)[..2]
     == [(bus, :storming_off), (bus, :scolding)]
-  expect books.riders.any(rider => rider.from == stop.after(3) and rider.grudge == bus)
-  expect (books.judgments.first_where(judgment => judgment.bus == bus)
-      else books.judged_now(bus))?.verdict
+  expect model.riders.any(rider => rider.from == stop.after(3) and rider.grudge == bus)
+  expect (model.judgments.first_where(judgment => judgment.bus == bus)
+      else model.judged_now(bus))?.verdict
     == marshals.Verdict.complaint(1)
 }
 
@@ -236,16 +241,16 @@ test "the model agrees for any keys, with three buses in one crowded bay" (
   presses: Presses,
 ) {
   set_time_limit(120s)
-  var day = with_noses([0, 15 * meter, 30 * meter, Stop.adams.bay_start()])
-  expect day.service.stopped.size == 4
+  var shift = with_noses([0, 15 * meter, 30 * meter, Stop.adams.bay_start()])
+  expect shift.service.stopped.size == 4
   for place in 0..crowd {
-    day.service.arrive("Juma", :kencom, Stop.kencom.after(1 + place % 3))
+    shift.service.arrive("Juma", :kencom, Stop.kencom.after(1 + place % 3))
   }
 
-  var books = Model.new(day)
+  var model = Model.new(shift)
   for (key, ticks) in presses {
-    bots.press(edit day, key)
-    for _ in 0..ticks { books.tick(edit day) }
+    bots.press(edit shift, key)
+    for _ in 0..ticks { model.tick(edit shift) }
   }
 }
 
@@ -256,16 +261,16 @@ test "the model agrees for any keys after B, with two rivals in the crowded bay 
 ) {
   set_time_limit(120s)
   nose = Stop.kencom.bay_end() + 1 + 4 * Int(overshoot)
-  var day = with_noses([nose, 18 * meter, 3 * meter, Stop.adams.bay_start()])
+  var shift = with_noses([nose, 18 * meter, 3 * meter, Stop.adams.bay_start()])
   for place in 0..crowd {
-    day.service.arrive("Juma", :kencom, Stop.kencom.after(1 + place % 3))
+    shift.service.arrive("Juma", :kencom, Stop.kencom.after(1 + place % 3))
   }
 
-  var books = Model.new(day)
-  day.back_up()
+  var model = Model.new(shift)
+  shift.back_up()
   for (key, ticks) in presses {
-    for _ in 0..ticks { books.tick(edit day) }
-    bots.press(edit day, key)
+    for _ in 0..ticks { model.tick(edit shift) }
+    bots.press(edit shift, key)
   }
 }
 
@@ -273,16 +278,16 @@ test "the chart's history has where each bus was at the start of each second" {
   var scene = Scene.of(Shift.new(1)), expected = List<List<Int>>()
   scene.go()
   for _ in 0..30 {
-    expected.push(scene.day.road.vehicles[..4].map(vehicle => Int(vehicle.nose)))
+    expected.push(scene.shift.road.vehicles[..4].map(vehicle => Int(vehicle.nose)))
     scene.run(20)
   }
 
-  expect scene.day.history.map(spacing => spacing.noses.map(nose => Int(nose))) == expected
+  expect scene.shift.history.map(spacing => spacing.noses.map(nose => Int(nose))) == expected
 }
 
 // A bus's fares, bonus and total.
 fn Scene.money(self) -> (Int, Int, Int) {
-  (@day.service.takings(@bus), @day.marshals.bonus(@bus), @day.total(@bus))
+  (@shift.service.takings(@bus), @shift.marshals.bonus(@bus), @shift.total(@bus))
 }
 
 test "a bus that leaves with 160 m behind it gets KSh 20 a boarder, and with 159.99 m nothing" {
@@ -303,28 +308,28 @@ test "a bus that leaves with 160 m behind it gets KSh 20 a boarder, and with 159
 test "two stops in one bay are one pass, which is judged only as the nose leaves, in either lane" {
   var scene = Scene.new(:adams, 10_000, 40_000)
   for _ in 0..2 { scene.take_on("Amina", :yaya) }
-  start = scene.day.vehicle(:player).nose
-  scene.day.speed_up()
-  while scene.day.vehicle(:player).nose < start + 3 * meter { scene.tick() }
-  scene.day.brake()
-  while scene.day.service.standing_at(:player) is none { scene.tick() }
+  start = scene.shift.vehicle(:player).nose
+  scene.shift.speed_up()
+  while scene.shift.vehicle(:player).nose < start + 3 * meter { scene.tick() }
+  scene.shift.brake()
+  while scene.shift.service.standing_at(:player) is none { scene.tick() }
   scene.take_on("Kibet", :yaya)
 
   lane = each(Lane.all)
-  scene.day.steer(lane)
+  scene.shift.steer(lane)
   scene.go()
-  while scene.day.vehicle(:player).nose < Stop.adams.bay_end() - 2 * meter { scene.tick() }
-  expect scene.day.open_pass(:player)?.bonus() == 0 and scene.day.marshals.passes.is_empty()
+  while scene.shift.vehicle(:player).nose < Stop.adams.bay_end() - 2 * meter { scene.tick() }
+  expect scene.shift.open_pass(:player)?.bonus() == 0 and scene.shift.marshals.passes.is_empty()
 
   scene.hold_gaps(17_000, 33_000)
   scene.leave_bay()
-  expect scene.money() == (0, 60, 60) and scene.day.vehicle(:player).lane == lane
+  expect scene.money() == (0, 60, 60) and scene.shift.vehicle(:player).lane == lane
 
   // The same three are still aboard a lap later.
   scene.reach(:adams)
-  expect scene.day.open_pass(:player) is none
+  expect scene.shift.open_pass(:player) is none
   scene.leave_bay()
-  expect scene.money() == (0, 60, 60) and scene.day.marshals.passes.size == 1
+  expect scene.money() == (0, 60, 60) and scene.shift.marshals.passes.size == 1
 }
 
 test "a grudge costs the whole pass, but only for the bus that it's against" {
@@ -339,8 +344,8 @@ test "a grudge costs the whole pass, but only for the bus that it's against" {
   scene.take_on("Juma", :serena, grudge: :player)
   scene.take_on("Kibet", :serena)
   scene.leave_bay()
-  expect scene.day.marshals.passes.map(pass => pass.verdict) == [verdict]
-  expect Bus.all.map(one => scene.day.total(one))
+  expect scene.shift.marshals.passes.map(pass => pass.verdict) == [verdict]
+  expect Bus.all.map(one => scene.shift.total(one))
     == Bus.all.map(one => if one == bus { bonus } else { 0 })
 }
 
@@ -348,7 +353,7 @@ test "a bonus is kept when its rider is carried too far" {
   var scene = Scene.new(:kencom)
   scene.take_on("Amina", :community)
   scene.stop_at(:kenyatta)
-  expect scene.day.service.riders[0].place == :let_off(:player, :kenyatta)
+  expect scene.shift.service.riders[0].place == :let_off(:player, :kenyatta)
   expect scene.money() == (0, 20, 20)
 }
 
@@ -359,9 +364,9 @@ test "a pass is judged in the shift's last tick, but not if it needs one more" {
   trial.leave_bay()
 
   (late, bonus) = each((0, 20), (1, 0))
-  skip_to(edit scene.day, scene.day.ticks + shift_ticks - trial.day.ticks + late)
+  skip_to(edit scene.shift, scene.shift.ticks + shift_ticks - trial.shift.ticks + late)
   scene.go()
-  while not scene.day.is_over() { scene.tick() }
+  while not scene.shift.is_over() { scene.tick() }
   expect scene.money() == (0, bonus, bonus)
 }
 
@@ -372,14 +377,15 @@ test "a rider whose stop was just missed pays once the bus has backed in, and ha
   expect scene.back_in() == 30
 
   // From here riders turn up as usual, so one with a grudge could.
-  scene = Scene.of(scene.day)
+  scene = Scene.of(scene.shift)
   scene.tick()
-  expect scene.day.pace == :halt and scene.day.vehicle(:player).nose == Stop.kenyatta.bay_end()
-  expect scene.day.doorway(:player)?.errand == :paying and scene.day.service.takings(:player) == 40
-  expect scene.day.service.carried_too_far(:player).size == 1
+  expect scene.shift.pace == :halt and scene.shift.vehicle(:player).nose == Stop.kenyatta.bay_end()
+  expect scene.shift.doorway(:player)?.errand == :paying
+    and scene.shift.service.takings(:player) == 40
+  expect scene.shift.service.carried_too_far(:player).size == 1
 
   scene.run(demand.walk_back_ticks + 100)
-  expect scene.day.service.riders.all(rider => rider.grudge is none)
+  expect scene.shift.service.riders.all(rider => rider.grudge is none)
 }
 
 test "the bus backs at 2 m a second into any bay, from up to 10 m past it" {
@@ -387,11 +393,11 @@ test "the bus backs at 2 m a second into any bay, from up to 10 m past it" {
     (each(Stop.all), each((1, 1), (10, 1), (11, 2), (991, 100), (1000, 100)))
   var scene = Scene.new(stop)
   scene.overshoot(stop, distance)
-  expect scene.back_in() == ticks and scene.day.service.standing_at(:player) is none
+  expect scene.back_in() == ticks and scene.shift.service.standing_at(:player) is none
 
   scene.tick()
-  expect scene.day.service.standing_at(:player) == stop
-  expect scene.day.vehicle(:player).nose == stop.bay_end() + distance - 10 * ticks
+  expect scene.shift.service.standing_at(:player) == stop
+  expect scene.shift.vehicle(:player).nose == stop.bay_end() + distance - 10 * ticks
 }
 
 test "B does nothing from 10.01 m past, in the outer lane, in a bay or short of one" {
@@ -404,66 +410,66 @@ test "B does nothing from 10.01 m past, in the outer lane, in a bay or short of 
   )
 
   var scene = Scene.past_bay(distance, lane)
-  parked = scene.day.vehicle(:player)
-  scene.day.back_up()
-  expect scene.day.pace == :halt and scene.day.wanted_lane == lane
+  parked = scene.shift.vehicle(:player)
+  scene.shift.back_up()
+  expect scene.shift.pace == :halt and scene.shift.wanted_lane == lane
   scene.run(20)
-  expect scene.day.vehicle(:player) == parked
+  expect scene.shift.vehicle(:player) == parked
 }
 
 test "B does nothing, then or later, while the bus is rolling forward or about to" {
   var scene = Scene.past_bay(meter)
-  scene.day.speed_up()
-  scene.day.back_up()
+  scene.shift.speed_up()
+  scene.shift.back_up()
   scene.run(10)
-  scene.day.brake()
-  scene.day.back_up()
+  scene.shift.brake()
+  scene.shift.back_up()
   for _ in 0..40 {
     scene.tick()
-    expect scene.day.vehicle(:player).speed >= 0
+    expect scene.shift.vehicle(:player).speed >= 0
   }
 
-  expect scene.day.can_back_up() and scene.day.vehicle(:player).travelled > 0
+  expect scene.shift.can_back_up() and scene.shift.vehicle(:player).travelled > 0
 }
 
 // The bus has been backing for 1 s, from this far past Kenyatta's bay.
 fn backing_from(distance: Int) -> Scene {
   var scene = Scene.past_bay(distance)
-  scene.day.back_up()
+  scene.shift.back_up()
   scene.run(20)
   scene
 }
 
 test "braking or slowing halts a backing bus at once, and another B takes it the rest of the way" {
   var scene = backing_from(6 * meter)
-  if each(true, false) { scene.day.brake() } else { scene.day.slow_down() }
+  if each(true, false) { scene.shift.brake() } else { scene.shift.slow_down() }
   scene.run(each(0, 1, 40))
-  expect scene.day.vehicle(:player).nose == Stop.kenyatta.bay_end() + 4 * meter
-  expect scene.day.service.standing_at(:player) is none
+  expect scene.shift.vehicle(:player).nose == Stop.kenyatta.bay_end() + 4 * meter
+  expect scene.shift.service.standing_at(:player) is none
   expect scene.back_in() == 40
 }
 
 test "speeding up sends a backing bus forward from rest, at slow" {
   var scene = backing_from(6 * meter)
-  scene.day.speed_up()
+  scene.shift.speed_up()
   for tick in 1..=20 {
     scene.tick()
-    expect scene.day.pace == :slow and scene.day.vehicle(:player).speed == min(3 * tick, 45)
+    expect scene.shift.pace == :slow and scene.shift.vehicle(:player).speed == min(3 * tick, 45)
   }
 }
 
 test "backing cancels a lane change, and no other can be asked for until the door has opened" {
   var scene = Scene.past_bay(2 * meter)
-  scene.day.steer(:outer)
-  scene.day.back_up()
+  scene.shift.steer(:outer)
+  scene.shift.back_up()
   for _ in 0..21 {
-    scene.day.steer(:outer)
+    scene.shift.steer(:outer)
     scene.tick()
   }
 
-  expect scene.day.service.standing_at(:player) == :kenyatta
+  expect scene.shift.service.standing_at(:player) == :kenyatta
   scene.leave_bay()
-  expect scene.day.vehicle(:player).lane == :kerb
+  expect scene.shift.vehicle(:player).lane == :kerb
 }
 
 test "a rider for an earlier stop still storms off a bus that has backed in" {
@@ -474,24 +480,25 @@ test "a rider for an earlier stop still storms off a bus that has backed in" {
   expect scene.back_in() == 20
 
   scene.tick()
-  expect scene.day.doorway(:player) == Doorway { ticket: 0, errand: :storming_off, ticks_left: 40 }
-  expect scene.day.service.takings(:player) == 0
+  expect scene.shift.doorway(:player)
+    == Doorway { ticket: 0, errand: :storming_off, ticks_left: 40 }
+  expect scene.shift.service.takings(:player) == 0
   scene.run(40)
-  expect scene.day.doorway(:player) == Doorway { ticket: 1, errand: :paying, ticks_left: 8 }
-  expect scene.day.service.takings(:player) == 40
+  expect scene.shift.doorway(:player) == Doorway { ticket: 1, errand: :paying, ticks_left: 8 }
+  expect scene.shift.service.takings(:player) == 40
 }
 
 test "a bus that drove past a queue can back in for it, and be paid for one pass" {
   var scene = Scene.new(:prestige)
-  for _ in 0..2 { scene.day.service.arrive("Amina", :adams, :yaya) }
+  for _ in 0..2 { scene.shift.service.arrive("Amina", :adams, :yaya) }
   scene.overshoot(:adams, 5 * meter)
   expect scene.back_in() == 50
 
   scene.tick()
   scene.wait_for_door()
-  expect scene.day.service.load(:player) == 2 and scene.day.marshals.passes.is_empty()
+  expect scene.shift.service.load(:player) == 2 and scene.shift.marshals.passes.is_empty()
   scene.leave_bay()
-  expect scene.money() == (0, 40, 40) and scene.day.marshals.passes.size == 1
+  expect scene.money() == (0, 40, 40) and scene.shift.marshals.passes.size == 1
 }
 
 test "backing in and leaving again earns nothing more for the same boarder" {
@@ -504,20 +511,20 @@ test "backing in and leaving again earns nothing more for the same boarder" {
 
   scene.tick()
   scene.leave_bay()
-  expect scene.money() == (0, bonus, bonus) and scene.day.marshals.passes.size == 1
+  expect scene.money() == (0, bonus, bonus) and scene.shift.marshals.passes.size == 1
 }
 
 test "the bus waits for a rival that's in its way, and backs in once that has gone" {
   end = Stop.kencom.bay_end()
   var scene = Scene.of(ahead_of_simba(5 * meter, 2 * meter))
-  scene.day.back_up()
+  scene.shift.back_up()
   scene.run(60)
-  expect scene.day.pace == :back and scene.day.vehicle(:player).speed == 0
-  expect scene.day.vehicle(:player).nose == end + 3 * meter
+  expect scene.shift.pace == :back and scene.shift.vehicle(:player).speed == 0
+  expect scene.shift.vehicle(:player).nose == end + 3 * meter
 
-  while scene.day.service.standing_at(:simba) is not none { scene.tick() }
+  while scene.shift.service.standing_at(:simba) is not none { scene.tick() }
   scene.run(31)
-  expect scene.day.service.standing_at(:player) == :kencom
+  expect scene.shift.service.standing_at(:player) == :kencom
 }
 
 // The player has driven at fast from Kencom with one rider, until Simba, which is boarding a crowd
@@ -527,40 +534,40 @@ fn held_up(to: Stop, into_bay: Int, lane: Lane = :kerb) -> Scene {
   simba = Stop.community.bay_start() + into_bay
   moxie = if lane == :outer { simba } else { Stop.adams.bay_start() }
   var scene = Scene.of(with_noses([30 * meter, simba, moxie, Stop.yaya.bay_start()]))
-  scene.day.service.arrive("Amina", :kencom, to)
-  for _ in 0..15 { scene.day.service.arrive("Juma", :community, :adams) }
+  scene.shift.service.arrive("Amina", :kencom, to)
+  for _ in 0..15 { scene.shift.service.arrive("Juma", :community, :adams) }
   scene.tick()
-  scene.day.steer(lane)
+  scene.shift.steer(lane)
   scene.go()
   scene.run(Errand.boarding.ticks)
-  while scene.day.vehicle(:player).speed > 0 { scene.tick() }
-  expect scene.day.service.standing_at(:simba) == :community
+  while scene.shift.vehicle(:player).speed > 0 { scene.tick() }
+  expect scene.shift.service.standing_at(:simba) == :community
   scene
 }
 
 test "a bus that's held up in a bay with nobody ringing follows the one in front out" {
   var scene = held_up(:prestige, 30 * meter)
-  expect scene.day.service.standing_at(:player) == :community
+  expect scene.shift.service.standing_at(:player) == :community
   scene.run(15 * ticks_per_second)
-  expect scene.day.pace == :fast and scene.day.vehicle(:player).nose > Stop.community.bay_end()
+  expect scene.shift.pace == :fast and scene.shift.vehicle(:player).nose > Stop.community.bay_end()
 }
 
 test "a lone rider who gets off at once still halts a bus that's held up in their bay" {
   var scene = held_up(:community, 30 * meter)
-  expect scene.day.service.takings(:player) == 30 and scene.day.pace == :halt
+  expect scene.shift.service.takings(:player) == 30 and scene.shift.pace == :halt
 
-  stopped = scene.day.vehicle(:player)
+  stopped = scene.shift.vehicle(:player)
   scene.run(20 * ticks_per_second)
-  expect scene.day.vehicle(:simba).nose > Stop.community.bay_end()
-    and scene.day.vehicle(:player) == stopped
+  expect scene.shift.vehicle(:simba).nose > Stop.community.bay_end()
+    and scene.shift.vehicle(:player) == stopped
 }
 
 test "a bus that's held up in the outer lane, or short of the bay, keeps its pace" {
   (into_bay, lane) = each((30 * meter, Lane.outer), (5 * meter, Lane.kerb))
   var scene = held_up(:community, into_bay, lane)
   scene.run(ticks_per_second)
-  expect (route.bay_at(scene.day.vehicle(:player).nose) == :community) == (lane == :outer)
-  expect scene.day.vehicle(:player).speed == 0
-    and scene.day.ringing(:player).size == 1
-    and scene.day.pace == :fast
+  expect (route.bay_at(scene.shift.vehicle(:player).nose) == :community) == (lane == :outer)
+  expect scene.shift.vehicle(:player).speed == 0
+    and scene.shift.ringing(:player).size == 1
+    and scene.shift.pace == :fast
 }

@@ -62,32 +62,37 @@ fn Camera.mark_column(self, spot: Spot) -> Int {
 
 fn Camera.top_of(self, lane: Lane) -> Int { @kerb_row + Int(lane) * sprites.height }
 
-pub fn draw(edit frame: Frame, day: Shift) {
+pub fn draw(edit frame: Frame, shift: Shift) {
   camera = Camera {
-    spot: day.vehicle(:player).nose,
+    spot: shift.vehicle(:player).nose,
     column: frame.columns * 3 / 8,
     kerb_row: frame.rows - 2 * sprites.height,
   }
 
   horizon = camera.head_row()
-  skyline.draw(edit frame, horizon, day.vehicle(:player).travelled, 100 * day.ticks / shift_ticks)
+  skyline.draw(
+    edit frame,
+    horizon,
+    shift.vehicle(:player).travelled,
+    100 * shift.ticks / shift_ticks,
+  )
   for stop in Stop.all {
     skyline.draw_roadside(edit frame, horizon, camera.column_of(stop.bay_end()), stop)
   }
 
   draw_road(edit frame, camera)
-  for stop in Stop.all { draw_stop(edit frame, camera, day, stop) }
-  for vehicle in day.road.vehicles {
+  for stop in Stop.all { draw_stop(edit frame, camera, shift, stop) }
+  for vehicle in shift.road.vehicles {
     (left, top) = (camera.tail_column(vehicle), camera.top_of(vehicle.lane))
     sprites.draw(edit frame, vehicle.kind, left, top)
     if vehicle.kind is :matatu(bus) {
-      is_door_open = day.is_door_open(bus)
-      sprites.draw_details(edit frame, bus, day.service.load(bus), is_door_open, left, top)
-      draw_doorway(edit frame, camera, day, bus)
+      is_door_open = shift.is_door_open(bus)
+      sprites.draw_details(edit frame, bus, shift.service.load(bus), is_door_open, left, top)
+      draw_doorway(edit frame, camera, shift, bus)
     }
   }
 
-  draw_driving_aids(edit frame, camera, day)
+  draw_driving_aids(edit frame, camera, shift)
 }
 
 fn draw_road(edit frame: Frame, camera: Camera) {
@@ -109,7 +114,7 @@ fn draw_road(edit frame: Frame, camera: Camera) {
   }
 }
 
-fn draw_stop(edit frame: Frame, camera: Camera, day: Shift, stop: Stop) {
+fn draw_stop(edit frame: Frame, camera: Camera, shift: Shift, stop: Stop) {
   start = camera.column_of(stop.bay_start())
   width = route.bay_length / meter
   frame.put(start, camera.kerb_row, "▀".repeat(width), ink(yellow, tarmac))
@@ -132,7 +137,7 @@ fn draw_stop(edit frame: Frame, camera: Camera, day: Shift, stop: Stop) {
 
   // The queue runs back from the far end of the bay.
   var place = 0
-  for ticket, rider in day.service.riders {
+  for ticket, rider in shift.service.riders {
     if not rider.is_waiting_at(stop) { continue }
     column = queue_column(camera, stop) - 2 * place
     draw_person(edit frame, camera, column, ticket)
@@ -160,10 +165,10 @@ fn draw_person(edit frame: Frame, camera: Camera, column: Int, ticket: Size) {
 }
 
 // Shows a rider walking from the queue to the door, or what one at the door has to say.
-fn draw_doorway(edit frame: Frame, camera: Camera, day: Shift, bus: Bus) {
-  doorway = day.doorway(bus) else return
-  rider = day.service.riders[doorway.ticket]
-  door = camera.tail_column(day.vehicle(bus)) + sprites.door_column
+fn draw_doorway(edit frame: Frame, camera: Camera, shift: Shift, bus: Bus) {
+  doorway = shift.doorway(bus) else return
+  rider = shift.service.riders[doorway.ticket]
+  door = camera.tail_column(shift.vehicle(bus)) + sprites.door_column
   bubble_row = camera.bubble_row()
   match doorway.errand {
     :boarding => {
@@ -180,8 +185,8 @@ fn draw_doorway(edit frame: Frame, camera: Camera, day: Shift, bus: Bus) {
 }
 
 // Marks where the bus would stop if it braked now, and the lane that it's waiting to move into.
-fn draw_driving_aids(edit frame: Frame, camera: Camera, day: Shift) {
-  bus = day.vehicle(:player)
+fn draw_driving_aids(edit frame: Frame, camera: Camera, shift: Shift) {
+  bus = shift.vehicle(:player)
   if bus.speed > 0 {
     end = route.spot_at(bus.nose + road.stopping_distance(bus.speed))
     is_in_bay = bus.lane == :kerb and route.bay_at(end) is not none
@@ -189,8 +194,8 @@ fn draw_driving_aids(edit frame: Frame, camera: Camera, day: Shift) {
     frame.put(camera.mark_column(end), camera.top_of(bus.lane) + 2, "◆", style)
   }
 
-  if day.wanted_lane != bus.lane and day.ticks / signal_blink_ticks % 2 == 0 {
-    arrow = if day.wanted_lane == :kerb { "▲" } else { "▼" }
+  if shift.wanted_lane != bus.lane and shift.ticks / signal_blink_ticks % 2 == 0 {
+    arrow = if shift.wanted_lane == :kerb { "▲" } else { "▼" }
     frame.put(camera.column + 1, camera.top_of(bus.lane) + 1, arrow, bold(turn_signal, tarmac))
   }
 }

@@ -14,14 +14,14 @@ const min_columns = 80
 const min_rows = 24
 
 // This runs again after every key or timer, so the state is changed only inside a handler.
-pub fn show(edit game: App) {
+pub fn show(edit app: App) {
   ui.with_size((columns, rows) => {
     if columns < min_columns or rows < min_rows { return ask_for_room() }
-    match game.phase {
-      :briefing => show_briefing(edit game)
-      :driving => show_driving(edit game)
-      :paused => show_paused(edit game)
-      :report => show_report(edit game)
+    match app.phase {
+      :briefing => show_briefing(edit app)
+      :driving => show_driving(edit app)
+      :paused => show_paused(edit app)
+      :report => show_report(edit app)
     }
   })
 }
@@ -32,60 +32,60 @@ fn ask_for_room() {
   if is_letter_pressed('q') { ui.quit() }
 }
 
-fn show_briefing(edit game: App) {
+fn show_briefing(edit app: App) {
   ui.canvas((edit frame) => briefing.draw(edit frame))
-  if ui.is_pressed(:enter) or ui.is_pressed(:char(' ')) { game.phase = :driving }
+  if ui.is_pressed(:enter) or ui.is_pressed(:char(' ')) { app.phase = :driving }
   if is_letter_pressed('q') { ui.quit() }
 }
 
-fn show_driving(edit game: App) {
-  if ui.every("tick", tick_time) { game.tick() }
-  driving_keys(edit game.day)
+fn show_driving(edit app: App) {
+  if ui.every("tick", tick_time) { app.tick() }
+  driving_keys(edit app.shift)
 
   // Q is next to the driving keys, so a slip mustn't end the shift.
   if is_letter_pressed('p') or is_letter_pressed('q') or ui.is_pressed(:escape) {
-    game.phase = :paused
+    app.phase = :paused
   }
 
-  draw_shift(game.day)
+  draw_shift(app.shift)
 }
 
-fn show_paused(edit game: App) {
-  draw_shift(game.day)
+fn show_paused(edit app: App) {
+  draw_shift(app.shift)
   ui.dialog("paused", "Paused", () => {
     for line in ["P  drive on", "F  finish the shift now", "Q  quit"] { ui.label(line) }
     if is_letter_pressed('p') or ui.is_pressed(:enter) or ui.is_pressed(:escape) {
-      game.phase = :driving
+      app.phase = :driving
     }
 
-    if is_letter_pressed('f') { game.phase = :report }
+    if is_letter_pressed('f') { app.phase = :report }
     if is_letter_pressed('q') { ui.quit() }
   })
 }
 
 // None of the driving keys does anything here, since the player may still be pressing them.
-fn show_report(edit game: App) {
-  ui.canvas((edit frame) => report.draw(edit frame, game.day, game.seed))
-  if is_letter_pressed('n') { game = App.new(game.seed + 1, :driving) }
-  if is_letter_pressed('r') { game = App.new(game.seed, :driving) }
+fn show_report(edit app: App) {
+  ui.canvas((edit frame) => report.draw(edit frame, app.shift, app.seed))
+  if is_letter_pressed('n') { app = App.new(app.seed + 1, :driving) }
+  if is_letter_pressed('r') { app = App.new(app.seed, :driving) }
   if is_letter_pressed('q') { ui.quit() }
 }
 
-fn draw_shift(day: Shift) {
-  ui.canvas(height: :fixed(1), (edit frame) => dashboard.draw_header(edit frame, day))
-  ui.canvas(height: :fixed(route_map.height), (edit frame) => route_map.draw(edit frame, day))
-  ui.canvas((edit frame) => street.draw(edit frame, day))
-  ui.canvas(height: :fixed(dashboard.height), (edit frame) => dashboard.draw(edit frame, day))
+fn draw_shift(shift: Shift) {
+  ui.canvas(height: :fixed(1), (edit frame) => dashboard.draw_header(edit frame, shift))
+  ui.canvas(height: :fixed(route_map.height), (edit frame) => route_map.draw(edit frame, shift))
+  ui.canvas((edit frame) => street.draw(edit frame, shift))
+  ui.canvas(height: :fixed(dashboard.height), (edit frame) => dashboard.draw(edit frame, shift))
 }
 
 // A terminal doesn't say when a key is released, so the pace and the lane stay as they were set.
-fn driving_keys(edit day: Shift) {
-  if ui.is_pressed(:right) or is_letter_pressed('d') { day.speed_up() }
-  if ui.is_pressed(:left) or is_letter_pressed('a') { day.slow_down() }
-  if ui.is_pressed(:up) or is_letter_pressed('w') { day.steer(:kerb) }
-  if ui.is_pressed(:down) or is_letter_pressed('s') { day.steer(:outer) }
-  if ui.is_pressed(:char(' ')) { day.brake() }
-  if is_letter_pressed('b') { day.back_up() }
+fn driving_keys(edit shift: Shift) {
+  if ui.is_pressed(:right) or is_letter_pressed('d') { shift.speed_up() }
+  if ui.is_pressed(:left) or is_letter_pressed('a') { shift.slow_down() }
+  if ui.is_pressed(:up) or is_letter_pressed('w') { shift.steer(:kerb) }
+  if ui.is_pressed(:down) or is_letter_pressed('s') { shift.steer(:outer) }
+  if ui.is_pressed(:char(' ')) { shift.brake() }
+  if is_letter_pressed('b') { shift.back_up() }
 }
 
 // Caps Lock makes no difference.

@@ -7,20 +7,21 @@ import ./paint
 import ./rivals { Driver }
 import ./route
 import ./scenes { Scene, wide_gap }
+import ./shift { shift_ticks }
 
 const up = "\x1b[A"
 const down = "\x1b[B"
 const right = "\x1b[C"
 const left = "\x1b[D"
 
-type Rig { game: App, session: ui.Session }
+type Rig { app: App, session: ui.Session }
 
 fn Rig.new(size: (Int, Int) = (80, 24)) -> Rig {
-  Rig { game: App.new(1, :driving), session: ui.Session.new(size) }
+  Rig { app: App.new(1, :driving), session: ui.Session.new(size) }
 }
 
 fn Rig.frame(edit self) -> Frame {
-  @session.render((edit provider) => with ui.View = edit provider { show(edit @game) })
+  @session.render((edit provider) => with ui.View = edit provider { show(edit @app) })
 }
 
 fn Rig.screen(edit self) -> Text { @frame().text() }
@@ -40,7 +41,7 @@ test "the player's bus starts at Kencom, and leaves it behind" {
   var rig = Rig.new()
   expect rig.screen().contains("MAMBO POA")
   screen = rig.press(right + right, ticks: 20)
-  expect screen.contains("MAMBO POA") and rig.game.day.vehicle(:player).travelled > 0
+  expect screen.contains("MAMBO POA") and rig.app.shift.vehicle(:player).travelled > 0
 }
 
 test "arrows and letters set the pace and the lane" {
@@ -56,13 +57,13 @@ test "arrows and letters set the pace and the lane" {
     (slower, "halt"),
   ] {
     _ = rig.press(key)
-    expect rig.game.day.pace.name == pace
+    expect rig.app.shift.pace.name == pace
   }
 
   _ = rig.press(faster + faster + " " + to_outer)
-  expect rig.game.day.pace == :halt and rig.game.day.wanted_lane == :outer
+  expect rig.app.shift.pace == :halt and rig.app.shift.wanted_lane == :outer
   _ = rig.press(to_kerb)
-  expect rig.game.day.wanted_lane == :kerb
+  expect rig.app.shift.wanted_lane == :kerb
 }
 
 test "a screen of any size can be drawn" (columns: u8, rows: u8) {
@@ -89,7 +90,7 @@ test "the dashboard shows the clock, the seats and both gaps" {
 test "a rider rings, and bangs on the roof once the bus has passed their stop" {
   var rig = Rig.new()
   _ = rig.press("", ticks: 1)
-  rider = rig.game.day.service.riders.first_where(rider => rider.place == :aboard(:player))
+  rider = rig.app.shift.service.riders.first_where(rider => rider.place == :aboard(:player))
     else panic("someone is waiting at Kencom")
 
   var screen = rig.press(right + right + down)
@@ -102,13 +103,13 @@ test "a rider rings, and bangs on the roof once the bus has passed their stop" {
 
 test "the report has each bus's total, and the chart" {
   var rig = Rig.new()
-  rig.game = App { seed: 1, day: bots.play(1, :like_a_rival), phase: :report }
+  rig.app = App { seed: 1, shift: bots.play(1, :like_a_rival), phase: :report }
   screen = rig.screen()
-  day = rig.game.day
-  expect screen.contains("You took KSh {day.total(:player).with_commas()}")
+  shift = rig.app.shift
+  expect screen.contains("You took KSh {shift.total(:player).with_commas()}")
   for bus in Bus.all {
     row = screen.lines()[3..7].first_where(line => line.contains(bus.title)) else panic("no {bus}")
-    expect row.contains(" {day.total(bus).with_commas()}  ▆")
+    expect row.contains(" {shift.total(bus).with_commas()}  ▆")
   }
 
   expect screen.contains("carried nobody past") and screen.contains("5 min")
@@ -119,8 +120,8 @@ test "the report names a rider who was carried too far" {
   var rig = Rig.new()
   _ = rig.press("", ticks: 1)
   _ = rig.press(right + right + down)
-  for _ in 0..1200 { rig.game.tick() }
-  [rider] = rig.game.day.service.carried_too_far(:player) else panic("one rider boarded")
+  for _ in 0..1200 { rig.app.tick() }
+  [rider] = rig.app.shift.service.carried_too_far(:player) else panic("one rider boarded")
   screen = rig.press("pf")
   expect screen.contains("{rider.name} won't forget") and screen.contains("KSh 20, and came last")
 
@@ -133,42 +134,42 @@ test "from the report, R drives the same shift again and N drives the next" {
   _ = rig.press(right, ticks: 5)
   expect rig.press("pf" + right + " ").contains("came joint first")
   _ = rig.press("r")
-  expect rig.game.seed == 1 and rig.game.day.service.riders == Shift.new(1).service.riders
+  expect rig.app.seed == 1 and rig.app.shift.service.riders == Shift.new(1).service.riders
   _ = rig.press("pfn")
-  expect rig.game.seed == 2 and rig.game.day.ticks == 0 and not rig.session.has_quit()
+  expect rig.app.seed == 2 and rig.app.shift.ticks == 0 and not rig.session.has_quit()
 }
 
 test "the clock waits for Enter at the briefing" {
   var rig = Rig.new()
-  rig.game.phase = :briefing
-  expect rig.press("", ticks: 5).contains("Press Enter") and rig.game.day.ticks == 0
-  expect rig.press("\r", ticks: 5).contains("5:00 left") and rig.game.day.ticks == 5
+  rig.app.phase = :briefing
+  expect rig.press("", ticks: 5).contains("Press Enter") and rig.app.shift.ticks == 0
+  expect rig.press("\r", ticks: 5).contains("5:00 left") and rig.app.shift.ticks == 5
 }
 
 test "Space starts the shift, as Enter does" {
   var rig = Rig.new()
-  rig.game.phase = :briefing
-  expect rig.press(" ", ticks: 5).contains("5:00 left") and rig.game.day.ticks == 5
+  rig.app.phase = :briefing
+  expect rig.press(" ", ticks: 5).contains("5:00 left") and rig.app.shift.ticks == 5
 }
 
 test "Enter drives on from a pause, as P does" {
   var rig = Rig.new()
-  expect rig.press("p", ticks: 5).contains("Paused") and rig.game.day.ticks == 0
-  expect not rig.press("\r", ticks: 5).contains("Paused") and rig.game.day.ticks == 5
+  expect rig.press("p", ticks: 5).contains("Paused") and rig.app.shift.ticks == 0
+  expect not rig.press("\r", ticks: 5).contains("Paused") and rig.app.shift.ticks == 5
 }
 
 test "a pause stops the clock and the driving keys" {
   var rig = Rig.new()
   expect rig.press(each("p", "q") + right, ticks: 5).contains("Paused")
-  expect rig.game.day.ticks == 0 and rig.game.day.pace == :halt and not rig.session.has_quit()
-  expect not rig.press("p", ticks: 5).contains("Paused") and rig.game.day.ticks == 5
+  expect rig.app.shift.ticks == 0 and rig.app.shift.pace == :halt and not rig.session.has_quit()
+  expect not rig.press("p", ticks: 5).contains("Paused") and rig.app.shift.ticks == 5
 }
 
 test "a window that's too small holds the shift until it's enlarged" {
   var rig = Rig.new(each((79, 24), (80, 23)))
-  expect rig.press("", ticks: 5).contains("at least 80 by 24") and rig.game.day.ticks == 0
+  expect rig.press("", ticks: 5).contains("at least 80 by 24") and rig.app.shift.ticks == 0
   rig.session.resize((80, 24))
-  expect rig.press("", ticks: 5).contains("KENCOM") and rig.game.day.ticks == 5
+  expect rig.press("", ticks: 5).contains("KENCOM") and rig.app.shift.ticks == 5
 }
 
 test "Q quits at once from a window that's too small" {
@@ -179,7 +180,7 @@ test "Q quits at once from a window that's too small" {
 
 test "a pause in the last moment of a shift still leads to the report" {
   var rig = Rig.new()
-  for _ in 1..shift.shift_ticks { rig.game.tick() }
+  for _ in 1..shift_ticks { rig.app.tick() }
   _ = rig.screen()
   rig.session.advance(tick_time)
   expect rig.press("pp", ticks: 3).contains("SHIFT OVER")
@@ -188,7 +189,7 @@ test "a pause in the last moment of a shift still leads to the report" {
 test "every screen can be drawn in any window that's large enough" (wider: u8, taller: u8) {
   set_time_limit(120s)
   var rig = Rig.new((min_columns + wider, min_rows + taller))
-  rig.game.phase = :briefing
+  rig.app.phase = :briefing
   expect rig.screen().contains("Press Enter")
   expect rig.press("\r", ticks: 1).contains("KENCOM")
   expect rig.press("p").contains("Paused")
@@ -197,16 +198,16 @@ test "every screen can be drawn in any window that's large enough" (wider: u8, t
 
 test "the player's bus and the dashboard are on the screen all through a shift" {
   var rig = Rig.new(), driver = Driver.new(:player)
-  while not rig.game.day.is_over() {
-    if rig.game.day.ticks % 23 == 0 {
+  while not rig.app.shift.is_over() {
+    if rig.app.shift.ticks % 23 == 0 {
       screen = rig.screen()
       expect screen.contains("MAMBO POA")
-      expect screen.contains(" {rig.game.day.service.load(:player)}/14 ")
-      expect screen.contains("KSh {rig.game.day.total(:player).with_commas()} ")
+      expect screen.contains(" {rig.app.shift.service.load(:player)}/14 ")
+      expect screen.contains("KSh {rig.app.shift.total(:player).with_commas()} ")
     }
 
-    bots.take_turn(edit rig.game.day, edit driver, :like_a_rival)
-    rig.game.tick()
+    bots.take_turn(edit rig.app.shift, edit driver, :like_a_rival)
+    rig.app.tick()
   }
 }
 
@@ -220,7 +221,7 @@ test "the top bar has the bonus at once, and a pause doesn't use up the verdict'
   var scene = Scene.new(:kenyatta, 20_000, 16_000), rig = Rig.new()
   for to in [route.Stop.prestige, :adams, :yaya] { scene.take_on("Amina", to) }
   scene.leave_bay()
-  rig.game.day = scene.day
+  rig.app.shift = scene.shift
   expect rig.screen().lines()[0].contains(" KSh 60 ")
 
   _ = rig.press("p", ticks: 100)
@@ -231,14 +232,14 @@ test "the top bar has the bonus at once, and a pause doesn't use up the verdict'
 test "a pass that's unfinished when the player ends the shift earns nothing, and isn't counted" {
   var scene = Scene.new(:kencom), rig = Rig.new()
   for (boarders, ahead) in [(2, wide_gap), (1, 10_000), (1, wide_gap)] {
-    next = route.coming_stop(scene.day.vehicle(:player).nose).after(1)
+    next = route.coming_stop(scene.shift.vehicle(:player).nose).after(1)
     scene.hold_gaps(ahead, wide_gap)
     for _ in 0..boarders { scene.take_on("Amina", next) }
     scene.stop_at(next)
   }
 
   for _ in 0..4 { scene.take_on("Kibet", :yaya) }
-  rig.game.day = scene.day
+  rig.app.shift = scene.shift
   expect rig.screen().contains("would pay KSh 80 now")
 
   lines = rig.press("pf").lines()
@@ -251,7 +252,7 @@ test "the opening screen and the row of keys list B" {
   expect rig.screen().lines()[23].trim()
     == "→ faster   ← slower   Space brake   B back up   ↑↓ lane   P pause"
 
-  rig.game.phase = :briefing
+  rig.app.phase = :briefing
   expect rig.screen().contains("B       back up into a missed bay")
 }
 
@@ -259,7 +260,7 @@ test "B backs into a missed bay, and the report has its rider under both Paid an
   var scene = Scene.new(:kencom), rig = Rig.new()
   scene.take_on("Amina", :kenyatta)
   scene.overshoot(:kenyatta, 300)
-  rig.game.day = scene.day
+  rig.app.shift = scene.shift
   expect rig.screen().contains("Press B to back up.")
   expect rig.press(each("b", "B")).contains("Rudi, rudi!")
 
@@ -277,7 +278,7 @@ test "B backs into a missed bay, and the report has its rider under both Paid an
 
 test "the bus keeps backing through ↓, B and a pause, and then pulls away in the kerb lane" {
   var rig = Rig.new()
-  rig.game.day = Scene.past_bay(400).day
+  rig.app.shift = Scene.past_bay(400).shift
   _ = rig.press("b", ticks: 20)
   expect rig.press(down + "bp", ticks: 50).contains("Paused")
   expect not rig.press("p", ticks: 19).contains("At Kenyatta")
@@ -285,14 +286,14 @@ test "the bus keeps backing through ↓, B and a pause, and then pulls away in t
   expect rig.press("", ticks: 1).contains("DOOR OPEN")
 
   _ = rig.press(right, ticks: 60)
-  expect rig.game.day.vehicle(:player).speed > 0 and rig.game.day.vehicle(:player).lane == :kerb
+  expect rig.app.shift.vehicle(:player).speed > 0 and rig.app.shift.vehicle(:player).lane == :kerb
 }
 
-fn Rig.on_shift(seed: Int) -> Rig { Rig { ..Rig.new(), game: App.new(seed, :driving) } }
+fn Rig.on_shift(seed: Int) -> Rig { Rig { ..Rig.new(), app: App.new(seed, :driving) } }
 
 // Plays on with no keys until this far into the shift, and returns the text on the screen.
 fn Rig.wait_until(edit self, time: Duration) -> Text {
-  while tick_time * @game.day.ticks < time { @game.tick() }
+  while tick_time * @app.shift.ticks < time { @app.tick() }
   @screen()
 }
 
@@ -308,7 +309,7 @@ fn about_to_be_held_up() -> Rig {
 
 test "a bus that's held up in a bay stays there while its riders get off, and afterward" {
   var rig = about_to_be_held_up()
-  nose = rig.game.day.vehicle(:player).nose
+  nose = rig.app.shift.vehicle(:player).nose
   for (time, words) in [
     (50.4s, "Mwangi: \"I said"),
     (52.4s, "Kemunto: \"I said"),
@@ -318,7 +319,7 @@ test "a bus that's held up in a bay stays there while its riders get off, and af
   ] {
     screen = rig.wait_until(time)
     expect screen.contains(words) and screen.contains("At Kenyatta")
-    expect screen.contains("[halt]") and rig.game.day.vehicle(:player).nose == nose
+    expect screen.contains("[halt]") and rig.app.shift.vehicle(:player).nose == nose
   }
 
   screen = rig.press("pf")
@@ -336,16 +337,16 @@ test "→ still leaves early from a bay where the bus was held up" {
   screen = rig.wait_until(54.35s)
   expect screen.contains("[slow]") and screen.contains("Kemunto: \"I said")
 
-  expect rig.wait_until(54.4s).contains("[slow]") and rig.game.day.vehicle(:player).speed > 0
-  expect rig.game.day.ringing(:player).map(rider => rider.name) == ["Nyambura", "Njoroge"]
+  expect rig.wait_until(54.4s).contains("[slow]") and rig.app.shift.vehicle(:player).speed > 0
+  expect rig.app.shift.ringing(:player).map(rider => rider.name) == ["Nyambura", "Njoroge"]
 }
 
 test "no other key moves a bus whose door has opened for the bell" {
   var rig = about_to_be_held_up()
   _ = rig.wait_until(50.4s)
-  stopped = rig.game.day.vehicle(:player)
+  stopped = rig.app.shift.vehicle(:player)
   _ = rig.press(each(left + "a", up + "w", down + "s", " ", "b", "pp"))
-  expect rig.wait_until(65s).contains("[halt]") and rig.game.day.vehicle(:player) == stopped
+  expect rig.wait_until(65s).contains("[halt]") and rig.app.shift.vehicle(:player) == stopped
 }
 
 const backing_call = "Rudi, rudi!"
@@ -409,26 +410,26 @@ test "a ▼ blinks beside a bus that's signaling to pull out, until it has" {
     expect rig.press("", ticks: 1).contains("▼") == is_lit and (rig.beside_nose() == '▼') == is_lit
   }
 
-  expect rig.game.day.service.load(:player) == 1
-  expect rig.wait_until(10s).contains("DOOR OPEN") and rig.game.day.service.load(:player) > 1
-  expect rig.game.day.vehicle(:player).lane == :kerb
+  expect rig.app.shift.service.load(:player) == 1
+  expect rig.wait_until(10s).contains("DOOR OPEN") and rig.app.shift.service.load(:player) > 1
+  expect rig.app.shift.vehicle(:player).lane == :kerb
 
   // A ▼ would be lit in this tick.
   _ = rig.press(right)
-  expect not rig.wait_until(10.5s).contains("▼") and rig.game.day.vehicle(:player).lane == :outer
+  expect not rig.wait_until(10.5s).contains("▼") and rig.app.shift.vehicle(:player).lane == :outer
 }
 
 test "a ▲ blinks beside a bus that's waiting for room at the kerb" {
   // The player pulls out from behind Simba, which has a crowd to board, and halts alongside it.
   var rig = Rig.new()
-  rig.game.day = fixtures.behind_simba(14)
+  rig.app.shift = fixtures.behind_simba(14)
   _ = rig.press(down + right, ticks: 30)
   _ = rig.press(" ", ticks: 20)
   _ = rig.press(up)
   for tick in 1..=10 {
     _ = rig.press("", ticks: 1)
     expect (rig.beside_nose() == '▲') == (tick <= 4 or tick == 10)
-    expect rig.game.day.vehicle(:player).lane == :outer
+    expect rig.app.shift.vehicle(:player).lane == :outer
   }
 }
 
@@ -442,7 +443,7 @@ test "the conductor sends a full bus on past the queue, and calls the next stop 
 
   _ = rig.press(right)
   screen = rig.wait_until(270.5s)
-  expect screen.contains("At Kencom") and rig.game.day.vehicle(:player).speed > 0
+  expect screen.contains("At Kencom") and rig.app.shift.vehicle(:player).speed > 0
   expect screen.contains("We're full, and nobody's ringing. Drive on.")
 
   screen = rig.wait_until(270.7s)
@@ -458,7 +459,7 @@ test "a rival with room is taking our riders from under 130 m ahead, even if nob
     (16.7s, "Simba 129 m ahead", "Simba is taking our riders! Overtake, or hang back."),
   ] {
     screen = rig.wait_until(time)
-    expect screen.contains(" 0/14 ") and rig.game.day.service.has_room(:simba)
+    expect screen.contains(" 0/14 ") and rig.app.shift.service.has_room(:simba)
     expect screen.contains(gap) and screen.contains(" 0 waiting") and screen.contains(call)
   }
 }
