@@ -1,60 +1,10 @@
-// Players for tests, who use only the controls that a person has.
+// Players for tests, who use only the keys that a person has.
 import random { Rng }
 import ./fleet
 import ./rivals { Driver }
-import ./road
-import ./route { Stop, meter }
+import ./road { Lane }
+import ./route { Spot, Stop, meter }
 import ./shift { Shift }
-
-// A follower never overtakes another matatu.
-pub type Style = like_a_rival | follower
-
-pub fn take_turn(edit shift: Shift, edit driver: Driver, style: Style) {
-  shift.brake()
-  if shift.doorway(:player) is some(doorway) and doorway.ticks_left > 1 { return }
-
-  bus = shift.vehicle(:player)
-  controls = driver.controls(shift.road, shift.service)
-  is_close_behind = fleet.rivals.any(rival => {
-    route.distance(bus.nose, shift.vehicle(rival).nose) < 50 * meter
-  })
-
-  shift.steer(controls.lane)
-  if controls.speed > bus.speed and not (style == :follower and is_close_behind) {
-    shift.speed_up()
-    shift.speed_up()
-  }
-}
-
-pub fn play(seed: Int, style: Style) -> Shift {
-  var shift = Shift.new(seed), driver = Driver.new(:player)
-  while not shift.is_over() {
-    take_turn(edit shift, edit driver, style)
-    shift.tick()
-  }
-
-  shift
-}
-
-// A player who drives well, with fits of mashing the keys.
-pub type Erratic { driver: Driver, rng: Rng, is_mashing: Bool = false }
-
-pub fn Erratic.new(seed: Int) -> Erratic {
-  Erratic { driver: Driver.new(:player), rng: random.new(seed) }
-}
-
-pub fn Erratic.take_turn(edit self, edit shift: Shift) {
-  if @rng.below(200) == 0 { @is_mashing = not @is_mashing }
-  if not @is_mashing { return take_turn(edit shift, edit @driver, :like_a_rival) }
-  match @rng.below(60) {
-    0..=3 => shift.speed_up()
-    4 => shift.slow_down()
-    5 => shift.brake()
-    6 => shift.steer(:kerb)
-    7 => shift.steer(:outer)
-    else => {}
-  }
-}
 
 pub type Key = faster | slower | brake | to_kerb | to_outer | back_up
 
@@ -69,38 +19,121 @@ pub fn press(edit shift: Shift, key: Key) {
   }
 }
 
-// A player who brakes too late for every bay, and backs in. Now and then they hit any key at all.
-pub type LateBraker { rng: Rng, last_stop: Stop? = none }
-
-pub fn LateBraker.new(seed: Int) -> LateBraker { LateBraker { rng: random.new(seed) } }
-
-// Returns the key that was pressed.
-pub fn LateBraker.take_turn(edit self, edit shift: Shift) -> Key? {
-  key = try @choose(shift)
-  press(edit shift, key)
-  key
+table key_for(lane: Lane) -> Key {
+  :kerb  => :to_kerb
+  :outer => :to_outer
 }
 
-fn LateBraker.choose(edit self, shift: Shift) -> Key? {
-  if @rng.below(60) == 0 { return Key.all[@rng.below(Key.all.size)] }
+pub type Style =
+  | like_a_rival
+  // Drives like a rival, but never overtakes another matatu.
+  | follower
+  // Drives like a rival, with fits of mashing every key but B.
+  | erratic
+  // Brakes too late for every bay, and backs in. Now and then they hit any key at all.
+  | late_braker
+  // Keeps to the kerb at slow or fast, and never brakes, even for the bell.
+  | heedless
+  // Drives slowly in this lane, and halts for good once past this spot.
+  | parks(Lane, Spot)
+
+pub type Player {
+  style: Style,
+  rng: Rng,
+  driver: Driver = Driver.new(:player),
+  is_mashing: Bool = false,
+  last_stop: Stop? = none,
+}
+
+pub fn Player.new(style: Style, seed: Int) -> Player { Player { style, rng: random.new(seed) } }
+
+// Presses the keys for one tick, and returns them.
+pub fn Player.take_turn(edit self, edit shift: Shift) -> List<Key> {
+  keys = match @style {
+    :like_a_rival | :follower => @rival_keys(shift)
+    :erratic => @erratic_keys(shift)
+    :late_braker => @late_keys(shift)
+    :heedless => @heedless_keys(shift)
+    :parks(lane, spot) => parking_keys(shift, lane, spot)
+  }
+
+  for key in keys { press(edit shift, key) }
+  keys
+}
+
+fn Player.rival_keys(edit self, shift: Shift) -> List<Key> {
+  if shift.doorway(:player) is some(doorway) and doorway.ticks_left > 1 { return [:brake] }
+
+  bus = shift.vehicle(:player)
+  controls = @driver.controls(shift.road, shift.service)
+  hangs_back = @style == :follower
+    and fleet.rivals.any(rival => route.distance(bus.nose, shift.vehicle(rival).nose) < 50 * meter)
+
+  if controls.speed > bus.speed and not hangs_back {
+    [key_for(controls.lane), :faster, :faster]
+  } else {
+    [key_for(controls.lane), :brake]
+  }
+}
+
+fn Player.erratic_keys(edit self, shift: Shift) -> List<Key> {
+  if @rng.below(200) == 0 { @is_mashing = not @is_mashing }
+  if not @is_mashing { return @rival_keys(shift) }
+  match @rng.below(60) {
+    0..=3 => [:faster]
+    4 => [:slower]
+    5 => [:brake]
+    6 => [:to_kerb]
+    7 => [:to_outer]
+    else => []
+  }
+}
+
+fn Player.late_keys(edit self, shift: Shift) -> List<Key> {
+  if @rng.below(60) == 0 { return [Key.all[@rng.below(Key.all.size)]] }
   if shift.service.standing_at(:player) is some(stop) {
     @last_stop = stop
-    return if shift.doorway(:player) is none { :faster } else { none }
+    return if shift.doorway(:player) is none { [:faster] } else { [] }
   }
 
   if shift.is_halted() {
-    return if shift.can_back_up() { :back_up } else { :faster }
+    return if shift.can_back_up() { [:back_up] } else { [:faster] }
   }
 
-  if shift.pace is :back | :halt { return none }
+  if shift.pace is :back | :halt { return [] }
 
   // They sometimes go back to a stop that they've just left.
   bus = shift.vehicle(:player)
   end = route.spot_at(bus.nose + road.stopping_distance(bus.speed))
   odds = if Stop.all[end / route.stop_spacing] == @last_stop { 50 } else { 4 }
   if route.overshoot(end) is some(past) and past < 12 * meter and @rng.below(odds) == 0 {
-    return :brake
+    return [:brake]
   }
 
-  if shift.pace == :slow { :faster } else { :to_kerb }
+  if shift.pace == :slow { [:faster] } else { [:to_kerb] }
+}
+
+fn Player.heedless_keys(edit self, shift: Shift) -> List<Key> {
+  speeds_up = @rng.below(60) == 0
+  will_be_fast = shift.pace == :fast or (speeds_up and shift.pace == :slow)
+  if @rng.below(200) == 0 and will_be_fast {
+    return if speeds_up { [:faster, :slower] } else { [:slower] }
+  }
+
+  if speeds_up { [:faster] } else { [] }
+}
+
+fn parking_keys(shift: Shift, lane: Lane, spot: Spot) -> List<Key> {
+  if shift.ticks == 0 { return [key_for(lane), :faster] }
+  if shift.vehicle(:player).nose >= spot { [:brake] } else { [] }
+}
+
+pub fn play(seed: Int, style: Style) -> Shift {
+  var shift = Shift.new(seed), player = Player.new(style, seed)
+  while not shift.is_over() {
+    _ = player.take_turn(edit shift)
+    shift.tick()
+  }
+
+  shift
 }

@@ -2,16 +2,15 @@ import ./bots
 import ./fixtures
 import ./model { Model }
 import ./riders
-import ./rivals { Driver }
 import ./road { Lane }
 import ./scenes { Scene, wide_gap }
 
 test "over a shift, the conductor covers each situation, and fits the narrowest screen" {
   var said = Set<Text>()
-  for style in bots.Style.all {
-    var shift = Shift.new(3), driver = Driver.new(:player)
+  for style in [bots.Style.like_a_rival, :follower] {
+    var shift = Shift.new(3), player = bots.Player.new(style, 3)
     while not shift.is_over() {
-      bots.take_turn(edit shift, edit driver, style)
+      _ = player.take_turn(edit shift)
       shift.tick()
       text = call(shift).text
       said.add(text)
@@ -63,9 +62,11 @@ test "all through a shift, whatever he says of the queue is true" {
   set_time_limit(120s)
   var heard = Set<Text>()
   for seed in 0..8 {
-    var shift = Shift.new(seed), driver = Driver.new(:player), model = Model.new(shift)
+    var shift = Shift.new(seed)
+    var player = bots.Player.new(:like_a_rival, 0)
+    var model = Model.new(shift)
     while not shift.is_over() {
-      bots.take_turn(edit shift, edit driver, :like_a_rival)
+      _ = player.take_turn(edit shift)
       model.tick(edit shift)
       (text, has_queue) = (call(shift).text, not model.queue(model.next_stop(:player)).is_empty())
       for (words, needs_queue) in calls_about_queues {
@@ -97,10 +98,10 @@ test "the conductor says to keep the door open exactly when that would get us a 
   set_time_limit(120s)
   var seen = Set<Bool?>()
   for seed in 0..20 {
-    var shift = Shift.new(seed), driver = Driver.new(:player)
+    var shift = Shift.new(seed), player = bots.Player.new(:like_a_rival, 0)
     while not shift.is_over() {
       seen.add(check_advice(shift))
-      bots.take_turn(edit shift, edit driver, :like_a_rival)
+      _ = player.take_turn(edit shift)
       shift.tick()
     }
   }
@@ -167,9 +168,9 @@ test "all through a shift, he mentions the marshal just when the model says" {
   set_time_limit(120s)
   var suggestions = 0
   for seed in 0..4 {
-    var shift = Shift.new(seed), player = bots.Erratic.new(seed), model = Model.new(shift)
+    var shift = Shift.new(seed), player = bots.Player.new(:erratic, seed), model = Model.new(shift)
     while not shift.is_over() {
-      player.take_turn(edit shift)
+      _ = player.take_turn(edit shift)
       model.tick(edit shift)
       is_worth_waiting = model.stopped.any(standing => standing.0 == :player)
         and model.boarders.get(:player) is some(tickets)
@@ -226,7 +227,7 @@ test "all through a shift, he says that something's behind just when it keeps th
   set_time_limit(120s)
   var seen = Set<Bool?>()
   for seed in 0..8 {
-    var shift = Shift.new(seed), player = bots.LateBraker.new(seed)
+    var shift = Shift.new(seed), player = bots.Player.new(:late_braker, seed)
     while not shift.is_over() {
       _ = player.take_turn(edit shift)
       seen.add(check_backing_call(shift))

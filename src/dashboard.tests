@@ -87,9 +87,9 @@ test "the totals, clock, gaps, seats, bonus and the fare that's called are right
   set_time_limit(120s)
   var errands = Set<(Bus, Errand)>()
   for seed in 0..3 {
-    var shift = Shift.new(seed), player = bots.Erratic.new(seed), model = Model.new(shift)
+    var shift = Shift.new(seed), player = bots.Player.new(:erratic, seed), model = Model.new(shift)
     while not shift.is_over() {
-      player.take_turn(edit shift)
+      _ = player.take_turn(edit shift)
       model.tick(edit shift)
 
       // Nobody is in a doorway for less than 8 ticks.
@@ -107,7 +107,9 @@ test "the totals, clock, gaps, seats, bonus and the fare that's called are right
 test "the top bar and the instruments are right for a player who keeps backing in" {
   set_time_limit(120s)
   seed = each(0..3)
-  var shift = Shift.new(seed), player = bots.LateBraker.new(seed), model = Model.new(shift)
+  var shift = Shift.new(seed)
+  var player = bots.Player.new(:late_braker, seed)
+  var model = Model.new(shift)
   while not shift.is_over() {
     _ = player.take_turn(edit shift)
     model.tick(edit shift)

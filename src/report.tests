@@ -96,10 +96,10 @@ fn expect_passes(lines: [Text], model: Model) {
 test "the figures in the report are right, whenever the shift is finished" {
   set_time_limit(120s)
   seed = each(0..4)
-  var shift = Shift.new(seed), player = bots.Erratic.new(seed), model = Model.new(shift)
+  var shift = Shift.new(seed), player = bots.Player.new(:erratic, seed), model = Model.new(shift)
   expect_report(shift, model)
   while not shift.is_over() {
-    player.take_turn(edit shift)
+    _ = player.take_turn(edit shift)
     model.tick(edit shift)
     if shift.ticks % 200 == 0 { expect_report(shift, model) }
   }
@@ -111,7 +111,9 @@ test "the report names the right riders all through a shift of backing in" {
   set_time_limit(120s)
   var seen = Set<Int?>()
   for seed in 0..4 {
-    var shift = Shift.new(seed), player = bots.LateBraker.new(seed), model = Model.new(shift)
+    var shift = Shift.new(seed)
+    var player = bots.Player.new(:late_braker, seed)
+    var model = Model.new(shift)
     while not shift.is_over() {
       _ = player.take_turn(edit shift)
       model.tick(edit shift)

@@ -6,10 +6,9 @@ import ./shift { Shift }
 test "rivals aren't stuck for long, wherever the player parks" {
   offset = each(-30, -16, -4, 2, 10, 18, 26, 34, 46) * meter
   var shift = Shift.new(offset), last_busy = fleet.rivals.map(_ => 0)
-  shift.steer(each(:kerb, :outer))
-  shift.speed_up()
+  var player = bots.Player.new(:parks(each(Lane.all), Stop.community.bay_start() + offset), offset)
   while not shift.is_over() {
-    if shift.vehicle(:player).nose >= Stop.community.bay_start() + offset { shift.brake() }
+    _ = player.take_turn(edit shift)
     shift.tick()
     for at, bus in fleet.rivals {
       if shift.vehicle(bus).speed > 0 or shift.doorway(bus) is not none {
@@ -179,9 +178,9 @@ test "a rival that has stopped doesn't leave while staying would get it a rider"
   set_time_limit(120s)
   var waits = 0
   for seed in 0..20 {
-    var shift = Shift.new(seed), player = bots.Erratic.new(seed)
+    var shift = Shift.new(seed), player = bots.Player.new(:erratic, seed)
     while not shift.is_over() {
-      player.take_turn(edit shift)
+      _ = player.take_turn(edit shift)
       idle = fleet.rivals.filter(bus => {
         shift.service.standing_at(bus) is not none and shift.doorway(bus) is none
       })

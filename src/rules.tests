@@ -81,10 +81,10 @@ fn Watcher.watch_leaving(edit self, rider: Rider, bus: Bus, stop: Stop) {
 test "the rules hold for a player who drives well, with fits of mashing the keys" {
   set_time_limit(120s)
   seed = each(0..8)
-  var shift = Shift.new(seed), player = bots.Erratic.new(seed)
+  var shift = Shift.new(seed), player = bots.Player.new(:erratic, seed)
   var watcher = Watcher { stopped: stopped_buses(shift) }
   while not shift.is_over() {
-    player.take_turn(edit shift)
+    _ = player.take_turn(edit shift)
     before = shift
     shift.tick()
     watcher.watch(before, shift)
@@ -104,9 +104,9 @@ test "riders travel one, two or three stops, from every stop" {
 test "no vehicle ever has to stop faster than its brakes allow" {
   set_time_limit(120s)
   seed = each(0..20)
-  var shift = Shift.new(seed), player = bots.Erratic.new(seed)
+  var shift = Shift.new(seed), player = bots.Player.new(:erratic, seed)
   while not shift.is_over() {
-    player.take_turn(edit shift)
+    _ = player.take_turn(edit shift)
     before = shift.road.vehicles
     shift.tick()
     for at, vehicle in shift.road.vehicles { expect -4 <= vehicle.speed - before[at].speed <= 3 }
@@ -162,11 +162,13 @@ test "the rules and the model hold for a player who keeps backing in, and only B
   set_time_limit(120s)
   var arrivals = 0, waits = 0
   for seed in 0..8 {
-    var shift = Shift.new(seed), player = bots.LateBraker.new(seed), model = Model.new(shift)
+    var shift = Shift.new(seed)
+    var player = bots.Player.new(:late_braker, seed)
+    var model = Model.new(shift)
     var watcher = Watcher { stopped: stopped_buses(shift) }, backing = Backing {}
     while not shift.is_over() {
       before = shift
-      if player.take_turn(edit shift) is some(key) { backing.watch_key(before, key) }
+      for key in player.take_turn(edit shift) { backing.watch_key(before, key) }
       model.tick(edit shift)
       watcher.watch(before, shift)
       backing.watch(before, shift)
@@ -190,9 +192,9 @@ test "the same seed and keys give the same driving, riders and fares as they alw
     (3, 225, [348_420, 320_601, 288_000, 288_000], [570, 1910, 2350, 2160]),
   )
 
-  var shift = Shift.new(seed), player = bots.Erratic.new(seed)
+  var shift = Shift.new(seed), player = bots.Player.new(:erratic, seed)
   while not shift.is_over() {
-    player.take_turn(edit shift)
+    _ = player.take_turn(edit shift)
     shift.tick()
   }
 

@@ -160,9 +160,9 @@ test "a rider with a grudge holds up the bus that earned it, and no other" {
 test "riders get on and off, and marshals pay, just when the model says, over whole shifts" {
   set_time_limit(120s)
   seed = each(0..8)
-  var shift = Shift.new(seed), player = bots.Erratic.new(seed), model = Model.new(shift)
+  var shift = Shift.new(seed), player = bots.Player.new(:erratic, seed), model = Model.new(shift)
   while not shift.is_over() {
-    player.take_turn(edit shift)
+    _ = player.take_turn(edit shift)
     model.tick(edit shift)
   }
 
@@ -178,10 +178,9 @@ test "the model agrees for a player who doesn't brake for the bell, and is held 
   set_time_limit(120s)
   var halts = Set<Pace>()
   for seed in 0..8 {
-    var shift = Shift.new(seed), rng = random.new(seed), model = Model.new(shift)
+    var shift = Shift.new(seed), player = bots.Player.new(:heedless, seed), model = Model.new(shift)
     while not shift.is_over() {
-      if rng.below(60) == 0 { shift.speed_up() }
-      if rng.below(200) == 0 and shift.pace == :fast { shift.slow_down() }
+      _ = player.take_turn(edit shift)
       pace = shift.pace
       model.tick(edit shift)
       if shift.pace != pace { halts.add(pace) }
@@ -194,7 +193,7 @@ test "the model agrees for a player who doesn't brake for the bell, and is held 
 // An ordinary shift seldom fills a bus.
 test "the model agrees in a rush hour, when every bus fills up" {
   set_time_limit(120s)
-  var shift = Shift.new(each(0..4)), driver = Driver.new(:player), filled = Set<Bus>()
+  var shift = Shift.new(each(0..4)), player = bots.Player.new(:like_a_rival, 0), filled = Set<Bus>()
   for stop in Stop.all {
     for place in 0..24 {
       shift.service.arrive("Juma", stop, stop.after(1 + place % 3))
@@ -203,7 +202,7 @@ test "the model agrees in a rush hour, when every bus fills up" {
 
   var model = Model.new(shift)
   while shift.ticks < 120 * ticks_per_second {
-    bots.take_turn(edit shift, edit driver, :like_a_rival)
+    _ = player.take_turn(edit shift)
     model.tick(edit shift)
     if shift.ticks > 30 * ticks_per_second {
       filled.extend(Bus.all.filter(bus => model.load(bus) == 14))

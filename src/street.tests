@@ -20,9 +20,9 @@ test "a rider at any bus's door shows what they really pay" {
   set_time_limit(120s)
   var seen = Set<(Bool, Errand)>()
   for seed in 0..3 {
-    var shift = Shift.new(seed), player = bots.Erratic.new(seed), model = Model.new(shift)
+    var shift = Shift.new(seed), player = bots.Player.new(:erratic, seed), model = Model.new(shift)
     while not shift.is_over() {
-      player.take_turn(edit shift)
+      _ = player.take_turn(edit shift)
       model.tick(edit shift)
 
       // Nobody is in a doorway for less than 8 ticks.
@@ -104,9 +104,9 @@ test "a rival's windows show its own riders, and its door is open just when it's
   set_time_limit(120s)
   var seen = Set<Bool>()
   for seed in 0..4 {
-    var shift = Shift.new(seed), player = bots.Erratic.new(seed), model = Model.new(shift)
+    var shift = Shift.new(seed), player = bots.Player.new(:erratic, seed), model = Model.new(shift)
     while not shift.is_over() {
-      player.take_turn(edit shift)
+      _ = player.take_turn(edit shift)
       model.tick(edit shift)
       if shift.ticks % 7 != 0 { continue }
       for bus in fleet.rivals {

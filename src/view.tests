@@ -4,7 +4,6 @@ import ./bots
 import ./fixtures
 import ./fleet { Bus }
 import ./paint
-import ./rivals { Driver }
 import ./route
 import ./scenes { Scene, wide_gap }
 import ./shift { shift_ticks }
@@ -197,7 +196,7 @@ test "every screen can be drawn in any window that's large enough" (wider: u8, t
 }
 
 test "the player's bus and the dashboard are on the screen all through a shift" {
-  var rig = Rig.new(), driver = Driver.new(:player)
+  var rig = Rig.new(), player = bots.Player.new(:like_a_rival, 0)
   while not rig.app.shift.is_over() {
     if rig.app.shift.ticks % 23 == 0 {
       screen = rig.screen()
@@ -206,7 +205,7 @@ test "the player's bus and the dashboard are on the screen all through a shift" 
       expect screen.contains("KSh {rig.app.shift.total(:player).with_commas()} ")
     }
 
-    bots.take_turn(edit rig.app.shift, edit driver, :like_a_rival)
+    _ = player.take_turn(edit rig.app.shift)
     rig.app.tick()
   }
 }
