@@ -127,13 +127,3 @@ fn parking_keys(shift: Shift, lane: Lane, spot: Spot) -> List<Key> {
   if shift.ticks == 0 { return [key_for(lane), :faster] }
   if shift.vehicle(:player).nose >= spot { [:brake] } else { [] }
 }
-
-pub fn play(seed: Int, style: Style) -> Shift {
-  var shift = Shift.new(seed), player = Player.new(style, seed)
-  while not shift.is_over() {
-    _ = player.take_turn(edit shift)
-    shift.tick()
-  }
-
-  shift
-}

@@ -1,23 +1,20 @@
 import ./bots
 import ./fixtures
-import ./model { Model }
 import ./riders
 import ./road { Lane }
 import ./scenes { Scene, wide_gap }
+import ./whole_shifts
 
 test "over a shift, the conductor covers each situation, and fits the narrowest screen" {
   var said = Set<Text>()
   for style in [bots.Style.like_a_rival, :follower] {
-    var shift = Shift.new(3), player = bots.Player.new(style, 3)
-    while not shift.is_over() {
-      _ = player.take_turn(edit shift)
-      shift.tick()
+    _ = whole_shifts.watch(3, style, shift => {
       text = call(shift).text
       said.add(text)
       for bus in fleet.rivals {
         expect shift.service.has_room(bus) or not text.contains("{bus.title} is taking")
       }
-    }
+    })
   }
 
   expect said.all(text => text.char_count() < 80)
@@ -62,12 +59,7 @@ test "all through a shift, whatever he says of the queue is true" {
   set_time_limit(120s)
   var heard = Set<Text>()
   for seed in 0..8 {
-    var shift = Shift.new(seed)
-    var player = bots.Player.new(:like_a_rival, 0)
-    var model = Model.new(shift)
-    while not shift.is_over() {
-      _ = player.take_turn(edit shift)
-      model.tick(edit shift)
+    _ = whole_shifts.watch_with_model(seed, :like_a_rival, (shift, model) => {
       (text, has_queue) = (call(shift).text, not model.queue(model.next_stop(:player)).is_empty())
       for (words, needs_queue) in calls_about_queues {
         if not text.contains(words) { continue }
@@ -77,7 +69,7 @@ test "all through a shift, whatever he says of the queue is true" {
 
       // With nobody waiting, it makes no difference who stopped first.
       if not has_queue { expect text == call(fixtures.with_player_first(shift)).text }
-    }
+    })
   }
 
   expect heard.size == calls_about_queues.size
@@ -98,12 +90,7 @@ test "the conductor says to keep the door open exactly when that would get us a 
   set_time_limit(120s)
   var seen = Set<Bool?>()
   for seed in 0..20 {
-    var shift = Shift.new(seed), player = bots.Player.new(:like_a_rival, 0)
-    while not shift.is_over() {
-      seen.add(check_advice(shift))
-      _ = player.take_turn(edit shift)
-      shift.tick()
-    }
+    _ = whole_shifts.watch(seed, :like_a_rival, shift => { seen.add(check_advice(shift)) })
   }
 
   expect seen.has(true) and seen.has(false)
@@ -168,10 +155,7 @@ test "all through a shift, he mentions the marshal just when the model says" {
   set_time_limit(120s)
   var suggestions = 0
   for seed in 0..4 {
-    var shift = Shift.new(seed), player = bots.Player.new(:erratic, seed), model = Model.new(shift)
-    while not shift.is_over() {
-      _ = player.take_turn(edit shift)
-      model.tick(edit shift)
+    _ = whole_shifts.watch_with_model(seed, :erratic, (shift, model) => {
       is_worth_waiting = model.stopped.any(standing => standing.0 == :player)
         and model.boarders.get(:player) is some(tickets)
         and tickets.all(ticket => model.riders[ticket].grudge != :player)
@@ -181,7 +165,7 @@ test "all through a shift, he mentions the marshal just when the model says" {
       expect call(shift).text.contains("marshal")
         == (is_worth_waiting and check_advice(shift) == false)
       if suggests_waiting(shift) { suggestions += 1 }
-    }
+    })
   }
 
   expect suggestions > 0
@@ -201,18 +185,16 @@ test "he says to press B just where it would work" {
     == "The door only opens in a yellow bay. {advice}"
 }
 
-// Returns whether the bus would stand still in reverse for the next tick, or none if it isn't in
-// reverse.
-fn check_backing_call(shift: Shift) -> Bool? {
-  text = call(shift).text
-  if shift.pace != :back {
+// Checks the call that comes before a tick. Returns whether the bus stood still in reverse for that
+// tick, or none if it wasn't in reverse.
+fn check_backing_call(before: Shift, after: Shift) -> Bool? {
+  text = call(before).text
+  if before.pace != :back {
     expect not text.contains("Rudi") and not text.contains("behind")
     return none
   }
 
-  var next = copy shift
-  next.tick()
-  is_stuck = next.pace == :back and next.vehicle(:player).nose == shift.vehicle(:player).nose
+  is_stuck = after.pace == :back and after.vehicle(:player).nose == before.vehicle(:player).nose
   expect text
     == if is_stuck {
       "Ngoja! Something's behind us. Wait, or press → to go on."
@@ -227,12 +209,9 @@ test "all through a shift, he says that something's behind just when it keeps th
   set_time_limit(120s)
   var seen = Set<Bool?>()
   for seed in 0..8 {
-    var shift = Shift.new(seed), player = bots.Player.new(:late_braker, seed)
-    while not shift.is_over() {
-      _ = player.take_turn(edit shift)
-      seen.add(check_backing_call(shift))
-      shift.tick()
-    }
+    _ = whole_shifts.watch_each_tick(seed, :late_braker, (before, after) => {
+      seen.add(check_backing_call(before, after))
+    })
   }
 
   expect seen.has(true) and seen.has(false)
@@ -243,8 +222,9 @@ test "a rival behind is in the way only if it leaves too little room to reach th
   var shift = fixtures.ahead_of_simba(2 * meter, room), seen = Set<Bool?>()
   shift.back_up()
   while shift.pace == :back {
-    seen.add(check_backing_call(shift))
+    before = shift
     shift.tick()
+    seen.add(check_backing_call(before, shift))
   }
 
   expect seen.has(true) == is_in_the_way

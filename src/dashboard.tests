@@ -1,8 +1,8 @@
 // The figures that these tests expect are the model's, and not the shift's.
-import ./bots
 import ./model { Model, fare }
 import ./scenes { Scene, wide_gap }
 import ./shift { Errand }
+import ./whole_shifts { doorway_stride }
 
 // The words on a row, with one space between them.
 fn words_on(frame: Frame, row: Int) -> Text { frame.text().lines()[row].words().list().join(" ") }
@@ -83,21 +83,16 @@ fn expect_instruments(shift: Shift, model: Model) {
   }
 }
 
+fn expect_dashboard(shift: Shift, model: Model) {
+  expect_header(shift, model)
+  expect_instruments(shift, model)
+}
+
 test "the totals, clock, gaps, seats, bonus and the fare that's called are right all through a shift" {
   set_time_limit(120s)
   var errands = Set<(Bus, Errand)>()
   for seed in 0..3 {
-    var shift = Shift.new(seed), player = bots.Player.new(:erratic, seed), model = Model.new(shift)
-    while not shift.is_over() {
-      _ = player.take_turn(edit shift)
-      model.tick(edit shift)
-
-      // Nobody is in a doorway for less than 8 ticks.
-      if shift.ticks % 7 != 0 { continue }
-      expect_header(shift, model)
-      expect_instruments(shift, model)
-    }
-
+    model = whole_shifts.watch_with_model(seed, :erratic, stride: doorway_stride, expect_dashboard)
     errands.extend(model.errands)
   }
 
@@ -106,17 +101,12 @@ test "the totals, clock, gaps, seats, bonus and the fare that's called are right
 
 test "the top bar and the instruments are right for a player who keeps backing in" {
   set_time_limit(120s)
-  seed = each(0..3)
-  var shift = Shift.new(seed)
-  var player = bots.Player.new(:late_braker, seed)
-  var model = Model.new(shift)
-  while not shift.is_over() {
-    _ = player.take_turn(edit shift)
-    model.tick(edit shift)
-    if shift.ticks % 7 != 0 { continue }
-    expect_header(shift, model)
-    expect_instruments(shift, model)
-  }
+  _ = whole_shifts.watch_with_model(
+    each(0..3),
+    :late_braker,
+    stride: doorway_stride,
+    expect_dashboard,
+  )
 }
 
 fn shown(shift: Shift, row: Int) -> Text {

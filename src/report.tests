@@ -1,9 +1,9 @@
 // The figures that these tests expect are the model's, and not the shift's.
-import ./bots
 import ./fixtures
 import ./model { Model }
 import ./riders { Rider }
 import ./scenes { Scene }
+import ./whole_shifts
 
 fn carried_too_far(model: Model, bus: Bus) -> List<Rider> {
   model.riders.filter(rider => match rider.place {
@@ -95,15 +95,7 @@ fn expect_passes(lines: [Text], model: Model) {
 
 test "the figures in the report are right, whenever the shift is finished" {
   set_time_limit(120s)
-  seed = each(0..4)
-  var shift = Shift.new(seed), player = bots.Player.new(:erratic, seed), model = Model.new(shift)
-  expect_report(shift, model)
-  while not shift.is_over() {
-    _ = player.take_turn(edit shift)
-    model.tick(edit shift)
-    if shift.ticks % 200 == 0 { expect_report(shift, model) }
-  }
-
+  model = whole_shifts.watch_with_model(each(0..4), :erratic, stride: 200, expect_report)
   expect model.errands.has((:player, :paying)) and model.errands.has((:player, :storming_off))
 }
 
@@ -111,14 +103,9 @@ test "the report names the right riders all through a shift of backing in" {
   set_time_limit(120s)
   var seen = Set<Int?>()
   for seed in 0..4 {
-    var shift = Shift.new(seed)
-    var player = bots.Player.new(:late_braker, seed)
-    var model = Model.new(shift)
-    while not shift.is_over() {
-      _ = player.take_turn(edit shift)
-      model.tick(edit shift)
-      if shift.ticks % 50 == 0 { seen.add(check_carried_too_far(shift, model)) }
-    }
+    _ = whole_shifts.watch_with_model(seed, :late_braker, stride: 50, (shift, model) => {
+      seen.add(check_carried_too_far(shift, model))
+    })
   }
 
   expect seen.has(none) and seen.has(0) and seen.has(1) and seen.has(5)

@@ -1,15 +1,13 @@
 // These tests run whole shifts, since the rivals' driving only shows against each other and the
 // player.
 import ./bots
-import ./shift { Shift }
+import ./whole_shifts
 
 test "rivals aren't stuck for long, wherever the player parks" {
   offset = each(-30, -16, -4, 2, 10, 18, 26, 34, 46) * meter
-  var shift = Shift.new(offset), last_busy = fleet.rivals.map(_ => 0)
-  var player = bots.Player.new(:parks(each(Lane.all), Stop.community.bay_start() + offset), offset)
-  while not shift.is_over() {
-    _ = player.take_turn(edit shift)
-    shift.tick()
+  style: bots.Style = :parks(each(Lane.all), Stop.community.bay_start() + offset)
+  var last_busy = fleet.rivals.map(_ => 0)
+  ended = whole_shifts.watch(offset, style, shift => {
     for at, bus in fleet.rivals {
       if shift.vehicle(bus).speed > 0 or shift.doorway(bus) is not none {
         last_busy[at] = shift.ticks
@@ -17,13 +15,13 @@ test "rivals aren't stuck for long, wherever the player parks" {
 
       expect shift.ticks - last_busy[at] < 40 * ticks_per_second
     }
-  }
+  })
 
-  expect fleet.rivals.all(bus => shift.service.takings(bus) > 500)
+  expect fleet.rivals.all(bus => ended.service.takings(bus) > 500)
 }
 
 test "on a working route, rivals let everyone off at the right stop" {
-  shift = bots.play(each(0..10), :like_a_rival)
+  shift = whole_shifts.play(each(0..10), :like_a_rival)
   expect shift.service.riders.all(rider => not rider.was_carried_past)
 }
 
@@ -32,8 +30,8 @@ test "the bus in front gets the riders, so on average it pays to overtake" {
   set_time_limit(120s)
   var followed = 0, overtook = 0
   for seed in 0..40 {
-    followed += bots.play(seed, :follower).service.takings(:player)
-    overtook += bots.play(seed, :like_a_rival).service.takings(:player)
+    followed += whole_shifts.play(seed, :follower).service.takings(:player)
+    overtook += whole_shifts.play(seed, :like_a_rival).service.takings(:player)
   }
 
   expect followed * 100 < overtook * 85
@@ -55,7 +53,8 @@ test "buses that start evenly spaced bunch, until a gap has doubled, and on aver
   set_time_limit(120s)
   var total = 0
   for seed in 0..40 {
-    gaps = bots.play(seed, :like_a_rival).history.map(spacing => spacing.widest_gap().length)
+    gaps =
+      whole_shifts.play(seed, :like_a_rival).history.map(spacing => spacing.widest_gap().length)
     widest = gaps.max() else panic("a shift has a history")
     expect gaps[0] == route.loop_length / 4 and widest >= route.loop_length / 2
     total += widest
@@ -178,18 +177,14 @@ test "a rival that has stopped doesn't leave while staying would get it a rider"
   set_time_limit(120s)
   var waits = 0
   for seed in 0..20 {
-    var shift = Shift.new(seed), player = bots.Player.new(:erratic, seed)
-    while not shift.is_over() {
-      _ = player.take_turn(edit shift)
-      idle = fleet.rivals.filter(bus => {
-        shift.service.standing_at(bus) is not none and shift.doorway(bus) is none
-      })
-
-      due = idle.filter(bus => riders.played_out(shift.service).load(bus) > shift.service.load(bus))
-      shift.tick()
-      for bus in due { expect shift.service.standing_at(bus) is not none }
+    _ = whole_shifts.watch_each_tick(seed, :erratic, (before, after) => {
+      idle = fleet.rivals.filter(bus => before.is_door_open(bus) and before.doorway(bus) is none)
+      due = idle.filter(
+        bus => riders.played_out(before.service).load(bus) > before.service.load(bus)
+      )
+      for bus in due { expect after.is_door_open(bus) }
       waits += due.size
-    }
+    })
   }
 
   expect waits > 100

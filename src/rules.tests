@@ -6,6 +6,7 @@ import ./model { Model }
 import ./riders { Rider }
 import ./route { Stop }
 import ./shift { Shift }
+import ./whole_shifts
 
 // `stopped` is in the order that the buses stopped.
 type Watcher {
@@ -81,21 +82,16 @@ fn Watcher.watch_leaving(edit self, rider: Rider, bus: Bus, stop: Stop) {
 test "the rules hold for a player who drives well, with fits of mashing the keys" {
   set_time_limit(120s)
   seed = each(0..8)
-  var shift = Shift.new(seed), player = bots.Player.new(:erratic, seed)
-  var watcher = Watcher { stopped: stopped_buses(shift) }
-  while not shift.is_over() {
-    _ = player.take_turn(edit shift)
-    before = shift
-    shift.tick()
-    watcher.watch(before, shift)
-  }
+  var watcher = Watcher { stopped: stopped_buses(Shift.new(seed)) }
+  shift =
+    whole_shifts.watch_each_tick(seed, :erratic, (before, after) => watcher.watch(before, after))
 
   // The shift had both kinds of ending for the watcher to see.
   expect shift.service.takings(:player) > 0 and not watcher.carried_past.is_empty()
 }
 
 test "riders travel one, two or three stops, from every stop" {
-  riders = bots.play(1, :like_a_rival).service.riders
+  riders = whole_shifts.play(1, :like_a_rival).service.riders
   trips = Set.of(riders.map(rider => (Int(rider.to) - Int(rider.from) + 8) % 8))
   expect trips == Set.of([1, 2, 3]) and Set.of(riders.map(rider => rider.from)).size == 8
 }
@@ -103,14 +99,11 @@ test "riders travel one, two or three stops, from every stop" {
 // The road would stop a vehicle dead sooner than let it crash, which no proof would notice.
 test "no vehicle ever has to stop faster than its brakes allow" {
   set_time_limit(120s)
-  seed = each(0..20)
-  var shift = Shift.new(seed), player = bots.Player.new(:erratic, seed)
-  while not shift.is_over() {
-    _ = player.take_turn(edit shift)
-    before = shift.road.vehicles
-    shift.tick()
-    for at, vehicle in shift.road.vehicles { expect -4 <= vehicle.speed - before[at].speed <= 3 }
-  }
+  _ = whole_shifts.watch_each_tick(each(0..20), :erratic, (before, after) => {
+    for at, vehicle in after.road.vehicles {
+      expect -4 <= vehicle.speed - before.road.vehicles[at].speed <= 3
+    }
+  })
 }
 
 // Follows one press of B, from the keys and from where the vehicles are.
@@ -162,17 +155,16 @@ test "the rules and the model hold for a player who keeps backing in, and only B
   set_time_limit(120s)
   var arrivals = 0, waits = 0
   for seed in 0..8 {
-    var shift = Shift.new(seed)
-    var player = bots.Player.new(:late_braker, seed)
-    var model = Model.new(shift)
-    var watcher = Watcher { stopped: stopped_buses(shift) }, backing = Backing {}
-    while not shift.is_over() {
-      before = shift
-      for key in player.take_turn(edit shift) { backing.watch_key(before, key) }
+    var played = Shift.new(seed), model = Model.new(played), before = copy played
+    var watcher = Watcher { stopped: stopped_buses(played) }, backing = Backing {}
+    whole_shifts.play_on(edit played, bots.Player.new(:late_braker, seed), (edit shift, keys) => {
+      // `before` is from before the keys, since B is judged by the pace that it found.
+      for key in keys { backing.watch_key(before, key) }
       model.tick(edit shift)
       watcher.watch(before, shift)
       backing.watch(before, shift)
-    }
+      before = shift
+    })
 
     arrivals += backing.arrivals
     waits += backing.waits
@@ -192,12 +184,7 @@ test "the same seed and keys give the same driving, riders and fares as they alw
     (3, 225, [348_420, 320_601, 288_000, 288_000], [570, 1910, 2350, 2160]),
   )
 
-  var shift = Shift.new(seed), player = bots.Player.new(:erratic, seed)
-  while not shift.is_over() {
-    _ = player.take_turn(edit shift)
-    shift.tick()
-  }
-
+  shift = whole_shifts.play(seed, :erratic)
   expect shift.service.riders.size == riders
   for at, bus in Bus.all {
     expect shift.vehicle(bus).travelled == travelled[at] and shift.service.takings(bus) == fares[at]

@@ -2,6 +2,7 @@ import ./bots
 import ./fixtures { ahead_of_simba, empty_road, with_noses, with_player_and_simba, with_queue }
 import ./model { Model }
 import ./scenes { Scene, wide_gap }
+import ./whole_shifts
 
 // Only this file may write a shift's fields, so it has the ways for other tests to stage one.
 
@@ -159,13 +160,7 @@ test "a rider with a grudge holds up the bus that earned it, and no other" {
 
 test "riders get on and off, and marshals pay, just when the model says, over whole shifts" {
   set_time_limit(120s)
-  seed = each(0..8)
-  var shift = Shift.new(seed), player = bots.Player.new(:erratic, seed), model = Model.new(shift)
-  while not shift.is_over() {
-    _ = player.take_turn(edit shift)
-    model.tick(edit shift)
-  }
-
+  model = whole_shifts.watch_with_model(each(0..8), :erratic, (_, _) => {})
   expect [Errand.boarding, :paying, :storming_off].all(errand => {
     model.errands.has((:player, errand))
   })
@@ -178,13 +173,12 @@ test "the model agrees for a player who doesn't brake for the bell, and is held 
   set_time_limit(120s)
   var halts = Set<Pace>()
   for seed in 0..8 {
-    var shift = Shift.new(seed), player = bots.Player.new(:heedless, seed), model = Model.new(shift)
-    while not shift.is_over() {
-      _ = player.take_turn(edit shift)
+    var played = Shift.new(seed), model = Model.new(played)
+    whole_shifts.play_on(edit played, bots.Player.new(:heedless, seed), (edit shift, _) => {
       pace = shift.pace
       model.tick(edit shift)
       if shift.pace != pace { halts.add(pace) }
-    }
+    })
   }
 
   expect halts == Set.of([Pace.slow, :fast])
@@ -193,21 +187,22 @@ test "the model agrees for a player who doesn't brake for the bell, and is held 
 // An ordinary shift seldom fills a bus.
 test "the model agrees in a rush hour, when every bus fills up" {
   set_time_limit(120s)
-  var shift = Shift.new(each(0..4)), player = bots.Player.new(:like_a_rival, 0), filled = Set<Bus>()
+  seed = each(0..4)
+  var crowded = Shift.new(seed), filled = Set<Bus>()
   for stop in Stop.all {
     for place in 0..24 {
-      shift.service.arrive("Juma", stop, stop.after(1 + place % 3))
+      add_rider(edit crowded, "Juma", stop, stop.after(1 + place % 3))
     }
   }
 
-  var model = Model.new(shift)
-  while shift.ticks < 120 * ticks_per_second {
-    _ = player.take_turn(edit shift)
+  var model = Model.new(crowded)
+  player = bots.Player.new(:like_a_rival, seed)
+  whole_shifts.play_on(edit crowded, player, until: 120 * ticks_per_second, (edit shift, _) => {
     model.tick(edit shift)
     if shift.ticks > 30 * ticks_per_second {
       filled.extend(Bus.all.filter(bus => model.load(bus) == 14))
     }
-  }
+  })
 
   expect filled.size == 4
 }

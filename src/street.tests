@@ -1,8 +1,8 @@
-import ./bots
 import ./fixtures
 import ./model { Model, fare }
 import ./scenes { Scene }
 import ./shift { Errand, add_rider }
+import ./whole_shifts { doorway_stride }
 
 const nose_column = 30
 const kerb_row = 7
@@ -20,13 +20,7 @@ test "a rider at any bus's door shows what they really pay" {
   set_time_limit(120s)
   var seen = Set<(Bool, Errand)>()
   for seed in 0..3 {
-    var shift = Shift.new(seed), player = bots.Player.new(:erratic, seed), model = Model.new(shift)
-    while not shift.is_over() {
-      _ = player.take_turn(edit shift)
-      model.tick(edit shift)
-
-      // Nobody is in a doorway for less than 8 ticks.
-      if shift.ticks % 7 != 0 { continue }
+    _ = whole_shifts.watch_with_model(seed, :erratic, stride: doorway_stride, (shift, model) => {
       for bus, door in model.doors {
         ahead = route.distance(model.vehicles[0].nose, model.vehicles[Int(bus)].nose)
         if 40 * meter < ahead < loop_length - 16 * meter { continue }
@@ -40,7 +34,7 @@ test "a rider at any bus's door shows what they really pay" {
         expect row_of(drawn(shift), kerb_row - 4).contains(bubble)
         seen.add((bus == :player, door.errand))
       }
-    }
+    })
   }
 
   expect seen.has((false, :paying))
@@ -104,11 +98,7 @@ test "a rival's windows show its own riders, and its door is open just when it's
   set_time_limit(120s)
   var seen = Set<Bool>()
   for seed in 0..4 {
-    var shift = Shift.new(seed), player = bots.Player.new(:erratic, seed), model = Model.new(shift)
-    while not shift.is_over() {
-      _ = player.take_turn(edit shift)
-      model.tick(edit shift)
-      if shift.ticks % 7 != 0 { continue }
+    _ = whole_shifts.watch_with_model(seed, :erratic, stride: doorway_stride, (shift, model) => {
       for bus in fleet.rivals {
         // Any closer, and the braking mark could be drawn over it.
         ahead = route.distance(model.vehicles[0].nose, model.vehicles[Int(bus)].nose)
@@ -117,7 +107,7 @@ test "a rival's windows show its own riders, and its door is open just when it's
         expect check_windows(shift, model, bus) == is_at_stop
         seen.add(is_at_stop)
       }
-    }
+    })
   }
 
   expect seen.size == 2

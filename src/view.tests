@@ -1,12 +1,12 @@
 // A Session runs the view with no terminal.
 import extra/tui { Frame }
-import ./bots
 import ./fixtures
 import ./fleet { Bus }
 import ./paint
 import ./route
 import ./scenes { Scene, wide_gap }
 import ./shift { shift_ticks }
+import ./whole_shifts
 
 const up = "\x1b[A"
 const down = "\x1b[B"
@@ -102,7 +102,7 @@ test "a rider rings, and bangs on the roof once the bus has passed their stop" {
 
 test "the report has each bus's total, and the chart" {
   var rig = Rig.new()
-  rig.app = App { seed: 1, shift: bots.play(1, :like_a_rival), phase: :report }
+  rig.app = App { seed: 1, shift: whole_shifts.play(1, :like_a_rival), phase: :report }
   screen = rig.screen()
   shift = rig.app.shift
   expect screen.contains("You took KSh {shift.total(:player).with_commas()}")
@@ -196,18 +196,14 @@ test "every screen can be drawn in any window that's large enough" (wider: u8, t
 }
 
 test "the player's bus and the dashboard are on the screen all through a shift" {
-  var rig = Rig.new(), player = bots.Player.new(:like_a_rival, 0)
-  while not rig.app.shift.is_over() {
-    if rig.app.shift.ticks % 23 == 0 {
-      screen = rig.screen()
-      expect screen.contains("MAMBO POA")
-      expect screen.contains(" {rig.app.shift.service.load(:player)}/14 ")
-      expect screen.contains("KSh {rig.app.shift.total(:player).with_commas()} ")
-    }
-
-    _ = player.take_turn(edit rig.app.shift)
-    rig.app.tick()
-  }
+  var rig = Rig.new()
+  _ = whole_shifts.watch(1, :like_a_rival, stride: 23, shift => {
+    rig.app.shift = shift
+    screen = rig.screen()
+    expect screen.contains("MAMBO POA")
+    expect screen.contains(" {shift.service.load(:player)}/14 ")
+    expect screen.contains("KSh {shift.total(:player).with_commas()} ")
+  })
 }
 
 test "Esc pauses, and drives on" {
