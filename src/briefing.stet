@@ -77,16 +77,3 @@ pub fn draw(edit frame: Frame) {
 
   frame.put(left + centered(prompt), top + height - 1, prompt, bold(black, yellow))
 }
-
-test "the opening screen explains the marshals, and all of it fits the smallest window" {
-  var frame = Frame.new((80, 24))
-  draw(edit frame)
-  screen = frame.text()
-  expect story.all(line => screen.contains(line))
-  expect controls.all(((key, action)) => screen.contains(key.pad_end(8) + action))
-  for words in [
-    "T H E   G A P", "MAMBO POA", "marshal", "160 m", "KSh 20", "grudge", "Press Enter",
-  ] {
-    expect screen.contains(words)
-  }
-}

@@ -1,18 +1,21 @@
 // The figures that these tests expect are the model's, and not the shift's.
 import ./model { Model, fare }
 import ./scenes { Scene, wide_gap }
+import ./screens { drawn, words_on }
 import ./shift { Errand }
 import ./whole_shifts { doorway_stride }
 
-// The words on a row, with one space between them.
-fn words_on(frame: Frame, row: Int) -> Text { frame.text().lines()[row].words().list().join(" ") }
+fn instruments(shift: Shift) -> Frame {
+  drawn((80, height), (edit frame) => draw(edit frame, shift))
+}
+
+fn shown(shift: Shift, row: Int) -> Text { words_on(instruments(shift), row) }
 
 fn expect_header(shift: Shift, model: Model) {
-  var frame = Frame.new((80, 1))
-  draw_header(edit frame, shift)
+  header = drawn((80, 1), (edit frame) => draw_header(edit frame, shift))
   seconds = (300_000 - model.now_ms).ceil_div(1000)
   totals = Bus.all.map(bus => model.total(bus).with_commas())
-  expect words_on(frame, 0)
+  expect words_on(header, 0)
     == "{seconds / 60}:{(seconds % 60).zero_pad(2)} left KSh {totals[0]} "
       + "Simba {totals[1]} Moxie {totals[2]} Baraka {totals[3]}"
 }
@@ -46,8 +49,7 @@ fn marshal_text(model: Model) -> Text {
 }
 
 fn expect_instruments(shift: Shift, model: Model) {
-  var frame = Frame.new((80, height))
-  draw(edit frame, shift)
+  frame = instruments(shift)
   (ringing, load) = (model.ringing(:player), model.load(:player))
   angry = ringing.count(rider => rider.was_carried_past)
   marks = "!".repeat(angry) + "♪".repeat(ringing.size - angry) + "●".repeat(load - ringing.size)
@@ -107,12 +109,6 @@ test "the top bar and the instruments are right for a player who keeps backing i
     stride: doorway_stride,
     expect_dashboard,
   )
-}
-
-fn shown(shift: Shift, row: Int) -> Text {
-  var frame = Frame.new((80, height))
-  draw(edit frame, shift)
-  words_on(frame, row)
 }
 
 test "a gap is marked while it's under 160 m" {

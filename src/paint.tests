@@ -6,6 +6,7 @@ import ./dashboard
 import ./report
 import ./route { meter }
 import ./route_map
+import ./screens { drawn }
 import ./shift { Shift }
 import ./street
 
@@ -13,10 +14,8 @@ type Place = opening_screen | top_bar | map | street | report_table | chart_name
 
 // The rows that a terminal with these colors shows for a drawing.
 fn shown(palette: ColorSupport, draw: fn(edit Frame)) -> List<List<tui.Run>> {
-  var frame = Frame.new((80, 24))
-  draw(edit frame)
   var display = tui.Display.new(tui.Modes { palette }), screen = tui.Pane.new(80, 24, 0)
-  _ = screen.push(display.draw(frame))
+  _ = screen.push(display.draw(drawn(draw)))
   screen.frame(0).runs()
 }
 

@@ -3,6 +3,7 @@ import ./fixtures
 import ./model { Model }
 import ./riders { Rider }
 import ./scenes { Scene }
+import ./screens { drawn, words_on }
 import ./whole_shifts
 
 fn carried_too_far(model: Model, bus: Bus) -> List<Rider> {
@@ -12,25 +13,17 @@ fn carried_too_far(model: Model, bus: Bus) -> List<Rider> {
   })
 }
 
-fn in_smallest_window(shift: Shift) -> Frame {
-  var frame = Frame.new((80, 24))
-  draw(edit frame, shift, 1)
-  frame
-}
-
-// The report's lines, with one space between words.
-fn drawn(shift: Shift) -> List<Text> {
-  in_smallest_window(shift).text().lines().map(line => line.words().list().join(" "))
-}
+fn report_on(shift: Shift) -> Frame { drawn((edit frame) => draw(edit frame, shift, 1)) }
 
 fn expect_report(shift: Shift, model: Model) {
-  lines = drawn(shift)
+  frame = report_on(shift)
   own = model.total(:player)
   place = ["first", "second", "third", "last"][Bus.all.count(bus => model.total(bus) > own)]
   joint = if Bus.all.count(bus => model.total(bus) == own) > 1 { "joint " } else { "" }
-  expect lines[0] == "SHIFT OVER You took KSh {own.with_commas()}, and came {joint}{place}."
+  expect words_on(frame, 0)
+    == "SHIFT OVER You took KSh {own.with_commas()}, and came {joint}{place}."
 
-  expect lines[2] == "Matatu Paid Too far Aboard Fares Bonus Total (KSh)"
+  expect words_on(frame, 2) == "Matatu Paid Too far Aboard Fares Bonus Total (KSh)"
   ranking = Bus.all.sorted_by(bus => -model.total(bus))
   for row, bus in ranking {
     total = model.total(bus)
@@ -40,11 +33,11 @@ fn expect_report(shift: Shift, model: Model) {
     money = [model.takings(bus), model.bonus(bus), total].map(amount => amount.with_commas())
     cells = "{bus.title} {paid} {too_far} {model.load(bus)} {money.join(" ")}"
     bar = if total > 0 { " " + "▆".repeat(bar_length) } else { "" }
-    expect lines[3 + row] == cells + bar + if bus == :player { " ◀ you" } else { "" }
+    expect words_on(frame, 3 + row) == cells + bar + if bus == :player { " ◀ you" } else { "" }
   }
 
   _ = check_carried_too_far(shift, model)
-  expect_passes(lines, model)
+  expect_passes(frame, model)
   noses = model.vehicles[..4].map(vehicle => vehicle.nose).sorted()
   gaps = [
     noses[1] - noses[0],
@@ -52,7 +45,7 @@ fn expect_report(shift: Shift, model: Model) {
     noses[3] - noses[2],
     noses[0] + 128_000 - noses[3],
   ]
-  expect lines[22].ends_with(" began at 320 m, and ended at {gaps.sorted()[3] / 100} m.")
+  expect words_on(frame, 22).ends_with(" began at 320 m, and ended at {gaps.sorted()[3] / 100} m.")
 }
 
 // Returns how many riders won't forget, or none if the player carried nobody too far.
@@ -63,7 +56,7 @@ fn check_carried_too_far(shift: Shift, model: Model) -> Int? {
     else => some(rider.name)
   })
 
-  line = in_smallest_window(shift).runs()[7].first_where(run => not run.text.is_blank())
+  line = report_on(shift).runs()[7].first_where(run => not run.text.is_blank())
     else panic("the report always has this line")
   expect (line.style.color == :numbered(red)) == not names.is_empty()
   expect line.text
@@ -78,17 +71,18 @@ fn check_carried_too_far(shift: Shift, model: Model) -> Int? {
   if too_far.is_empty() { none } else { names.size }
 }
 
-fn expect_passes(lines: [Text], model: Model) {
+fn expect_passes(frame: Frame, model: Model) {
   judgments = model.judgments.filter(judgment => judgment.bus == :player)
   paid = judgments.filter(judgment => judgment.amount > 0)
   if judgments.is_empty() {
-    expect lines[8] == ""
+    expect words_on(frame, 8) == ""
   } else {
-    expect lines[8].starts_with("Your passes with boarders: {paid.size} of {judgments.size} paid.")
+    expect words_on(frame, 8)
+      .starts_with("Your passes with boarders: {paid.size} of {judgments.size} paid.")
   }
 
   // The axis has 60 cells, from the start of the shift to the end of its last second.
-  axis = lines[20].char_list()
+  axis = words_on(frame, 20).char_list()
   marked = List.filled_by(60, cell => cell).filter(cell => axis[cell] == '▲')
   expect marked == paid.map(judgment => 59 * judgment.at_ms / model.now_ms.round_up(1000))
 }
@@ -112,12 +106,12 @@ test "the report names the right riders all through a shift of backing in" {
 }
 
 test "the headline, places, ties and bars go by fares and bonuses together" {
-  lines = drawn(fixtures.with_money([(1500, 400), (1800, 100), (1850, 0), (900, 60)]))
-  expect lines[0] == "SHIFT OVER You took KSh 1,900, and came joint first."
-  expect lines[3] == "Mambo Poa 30 0 0 1,500 400 1,900 {"▆".repeat(18)} ◀ you"
-  expect lines[4] == "Simba 36 0 0 1,800 100 1,900 {"▆".repeat(18)}"
-  expect lines[5] == "Moxie 37 0 0 1,850 0 1,850 {"▆".repeat(18)}"
-  expect lines[6] == "Baraka 18 0 0 900 60 960 {"▆".repeat(10)}"
+  frame = report_on(fixtures.with_money([(1500, 400), (1800, 100), (1850, 0), (900, 60)]))
+  expect words_on(frame, 0) == "SHIFT OVER You took KSh 1,900, and came joint first."
+  expect words_on(frame, 3) == "Mambo Poa 30 0 0 1,500 400 1,900 {"▆".repeat(18)} ◀ you"
+  expect words_on(frame, 4) == "Simba 36 0 0 1,800 100 1,900 {"▆".repeat(18)}"
+  expect words_on(frame, 5) == "Moxie 37 0 0 1,850 0 1,850 {"▆".repeat(18)}"
+  expect words_on(frame, 6) == "Baraka 18 0 0 900 60 960 {"▆".repeat(10)}"
 }
 
 // These riders have been carried past Kenyatta's bay. The bus has backed in, and its door is about
@@ -132,16 +126,17 @@ fn backed_in_with(trips: [(Str, route.Stop)]) -> Scene {
 
 test "a rider who was carried too far is named until they pay" {
   var scene = backed_in_with([("Amina", :kenyatta)])
-  expect drawn(scene.shift)[7] == "Amina won't forget being carried too far."
+  expect words_on(report_on(scene.shift), 7) == "Amina won't forget being carried too far."
   scene.tick()
-  expect drawn(scene.shift)[7] == "Everyone you carried too far got off at their own stop."
+  expect words_on(report_on(scene.shift), 7)
+    == "Everyone you carried too far got off at their own stop."
 }
 
 test "a rider who stormed off is named and one who paid isn't, though both count as too far" {
   var scene = backed_in_with([("Juma", :community), ("Amina", :kenyatta)])
   scene.tick()
   scene.wait_for_door()
-  lines = drawn(scene.shift)
-  expect lines[3].starts_with("Mambo Poa 1 2 0 40 ")
-  expect lines[7] == "Juma won't forget being carried too far."
+  frame = report_on(scene.shift)
+  expect words_on(frame, 3).starts_with("Mambo Poa 1 2 0 40 ")
+  expect words_on(frame, 7) == "Juma won't forget being carried too far."
 }

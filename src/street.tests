@@ -1,6 +1,7 @@
 import ./fixtures
 import ./model { Model, fare }
 import ./scenes { Scene }
+import ./screens { drawn, row_of, run_with }
 import ./shift { Errand, add_rider }
 import ./whole_shifts { doorway_stride }
 
@@ -8,13 +9,7 @@ const nose_column = 30
 const kerb_row = 7
 
 // The street as it is in the smallest window.
-fn drawn(shift: Shift) -> Frame {
-  var frame = Frame.new((80, 15))
-  draw(edit frame, shift)
-  frame
-}
-
-fn row_of(frame: Frame, row: Int) -> Text { frame.text().lines()[row].pad_end(80) }
+fn street_in(shift: Shift) -> Frame { drawn((80, 15), (edit frame) => draw(edit frame, shift)) }
 
 test "a rider at any bus's door shows what they really pay" {
   set_time_limit(120s)
@@ -31,7 +26,7 @@ test "a rider at any bus's door shows what they really pay" {
           :storming_off => " #@!% "
         }
 
-        expect row_of(drawn(shift), kerb_row - 4).contains(bubble)
+        expect row_of(street_in(shift), kerb_row - 4).contains(bubble)
         seen.add((bus == :player, door.errand))
       }
     })
@@ -48,7 +43,7 @@ test "a ! marks the riders whom the player carried too far, and no others" {
     add_rider(edit shift, "Juma", :kencom, :adams, grudge: grudge)
   }
 
-  frame = drawn(shift)
+  frame = street_in(shift)
   (marks, heads) =
     (row_of(frame, kerb_row - 3).char_list(), row_of(frame, kerb_row - 2).char_list())
 
@@ -70,11 +65,9 @@ test "the bay is painted where the door opens, and the ◆ is green when braking
     opens = braked.service.standing_at(:player) is not none
     if opens { openings += 1 }
 
-    mark = drawn(shift).runs()[kerb_row + 2].first_where(run => run.text.contains("◆"))
-      else panic("a moving bus has a braking mark")
-
+    mark = run_with(street_in(shift), kerb_row + 2, "◆")
     expect (mark.style.background == :numbered(green)) == opens
-    expect (row_of(drawn(braked), kerb_row).char_list()[nose_column] == '▀') == opens
+    expect (row_of(street_in(braked), kerb_row).char_list()[nose_column] == '▀') == opens
     shift.tick()
   }
 
@@ -83,7 +76,7 @@ test "the bay is painted where the door opens, and the ◆ is green when braking
 
 // Expects the rival's windows to show its riders, and returns whether its door is drawn open.
 fn check_windows(shift: Shift, model: Model, bus: Bus) -> Bool {
-  (frame, top) = (drawn(shift), kerb_row + 4 * Int(model.vehicles[Int(bus)].lane))
+  (frame, top) = (street_in(shift), kerb_row + 4 * Int(model.vehicles[Int(bus)].lane))
   (before_name, some(_)) =
     row_of(frame, top + 2).cut_text(bus.title.upper_ascii()) else panic("{bus} is in view")
 
@@ -115,7 +108,7 @@ test "a rival's windows show its own riders, and its door is open just when it's
 
 // Whether the ◆ is drawn in a painted bay, and whether braking now would open the door.
 fn mark_and_outcome(shift: Shift) -> (Bool, Bool) {
-  frame = drawn(shift)
+  frame = street_in(shift)
   column = row_of(frame, kerb_row + 2).char_list().find('◆') else panic("the bus is moving")
 
   var braked = copy shift
@@ -166,7 +159,7 @@ test "at any speed, the ◆ is in a painted bay exactly when braking would open 
 test "a marshal stands at the far end of each bay, and no queue hides him" {
   crowded = fixtures.with_queue(20, grudge: :player)
   for shift in [crowded] + Stop.all.map(stop => Scene.new(stop).shift) {
-    frame = drawn(shift)
+    frame = street_in(shift)
     end = row_of(frame, kerb_row).char_list().find_last_where(char => char == '▀')
     expect end is not none and row_of(frame, kerb_row - 2).char_list().find('☻') == end
     expect row_of(frame, kerb_row - 3).contains(" MARSHAL ")

@@ -5,6 +5,7 @@ import ./fleet { Bus }
 import ./paint
 import ./route
 import ./scenes { Scene, wide_gap }
+import ./screens { row_of, run_with }
 import ./shift { shift_ticks }
 import ./whole_shifts
 
@@ -380,21 +381,20 @@ test "the clock turns from white to red with 30 s left" {
     (270s, "0:30 left", paint.red),
   ] {
     _ = rig.wait_until(time)
-    clock = rig.frame().runs()[0].first_where(run => run.text.contains("left"))
-      else panic("the clock is in the top bar")
-
+    clock = run_with(rig.frame(), 0, "left")
     expect clock.text == words and clock.style.color == :numbered(color)
   }
 }
 
 // What's drawn just in front of the player's windscreen.
 fn Rig.beside_nose(edit self) -> Char {
-  lines = @screen().lines().map(line => line.pad_end(min_columns))
-  row = lines.find_where(line => line.contains("MAMBO POA")) else panic("the bus is in view")
+  frame = @frame()
+  row = frame.text().lines().find_where(line => line.contains("MAMBO POA"))
+    else panic("the bus is in view")
 
   // The name begins in the third of the bus's 14 columns, and the windows are above it.
-  tail = lines[row].cut_text("MAMBO POA").0.char_count() - 2
-  lines[row - 1].char_list()[tail + 14]
+  tail = row_of(frame, row).cut_text("MAMBO POA").0.char_count() - 2
+  row_of(frame, row - 1).char_list()[tail + 14]
 }
 
 test "a ▼ blinks beside a bus that's signaling to pull out, until it has" {
