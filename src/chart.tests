@@ -1,4 +1,6 @@
+import ./scenes { Scene }
 import ./screens { drawn }
+import ./shift { Shift }
 
 fn chart_lines(
   history: [Spacing],
@@ -54,4 +56,15 @@ test "bonuses that come close together get a mark each, until the axis is full" 
   (bonuses, marks) = each((59, 59), (60, 60), (61, 60))
   expect chart_lines(history, (80, 12), List.filled_by(bonuses, at => 40 * (at + 1)))[10].count("▲")
     == marks
+}
+
+test "the chart's history has where each bus was at the start of each second" {
+  var scene = Scene.of(Shift.new(1)), expected = List<List<Int>>()
+  scene.go()
+  for _ in 0..30 {
+    expected.push(scene.shift.road.vehicles[..4].map(vehicle => Int(vehicle.nose)))
+    scene.run(20)
+  }
+
+  expect scene.shift.history.map(spacing => spacing.noses.map(nose => Int(nose))) == expected
 }

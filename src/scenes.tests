@@ -155,3 +155,8 @@ pub fn Scene.back_in(edit self) -> Int {
   while route.bay_at(@shift.vehicle(:player).nose) is none { @tick() }
   @shift.ticks - start
 }
+
+// The bus's fares, bonus and total.
+pub fn Scene.money(self) -> (Int, Int, Int) {
+  (@shift.service.takings(@bus), @shift.marshals.bonus(@bus), @shift.total(@bus))
+}
