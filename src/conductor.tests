@@ -5,7 +5,7 @@ import ./road { Lane }
 import ./scenes { Scene, wide_gap }
 import ./whole_shifts
 
-test "over a shift, the conductor covers each situation, and fits the narrowest screen" {
+test "over a shift, the conductor makes his usual calls, and each fits the narrowest screen" {
   var said = Set<Text>()
   for style in [bots.Style.like_a_rival, :follower] {
     _ = whole_shifts.watch(3, style, shift => {

@@ -1,4 +1,4 @@
-// The figures that these tests expect are the model's, and not the shift's.
+// Over whole shifts, the figures that these tests expect are the model's, and not the shift's.
 import ./model { Model, fare }
 import ./scenes { Scene, wide_gap }
 import ./screens { drawn, words_on }

@@ -10,7 +10,7 @@ const arrival_odds = 850
 
 const longest_trip = 3
 
-// How long it takes a rider who was carried too far to walk back, and need a matatu again.
+// How long it takes a rider who stormed off to walk back, and need a matatu again.
 pub const walk_back_ticks = 40 * ticks_per_second
 
 const names = [

@@ -72,7 +72,7 @@ pub fn Marshals.judge(edit self, bus: Bus, riders: [Rider], spacing: Spacing, ti
   if @preview(bus, riders, spacing, tick) is some(pass) { @passes.push(pass) }
 }
 
-// Nobody gets off in the bay where they got on, so a pass's boarders are just the riders aboard
+// Nobody gets off during the pass when they got on, so its boarders are just the riders aboard
 // whom no marshal has counted yet.
 fn Marshals.boarders(self, bus: Bus, riders: [Rider]) -> List<Size> {
   claim lists_boarders(result, @passes, riders, bus)

@@ -1,6 +1,6 @@
-// A plain model of the riders and the marshals, written from SPEC.md and NOTES.md. It's told only
-// where the vehicles are, which new riders turn up and what pace the keys have set. It works out
-// everything else that must happen, and when, with none of the game's rules or numbers.
+// A plain model of the riders and the marshals, written from SPEC.md, README.md and NOTES.md. It's
+// told only where the vehicles are, which new riders turn up and what pace the keys have set. It
+// works out everything else that must happen, and when, with none of the game's rules or numbers.
 import ./fleet { Bus }
 import ./marshals { Verdict }
 import ./riders { Rider }

@@ -1,4 +1,4 @@
-// The figures that these tests expect are the model's, and not the shift's.
+// Over whole shifts, the figures that these tests expect are the model's, and not the shift's.
 import ./fixtures
 import ./model { Model }
 import ./riders { Rider }

@@ -11,7 +11,7 @@ pub data Rider {
   to: Stop,
   place: Place = :waiting,
   was_carried_past: Bool = false,
-  // The bus that carried them too far on an earlier trip.
+  // The bus that they stormed off on their last trip.
   grudge: Bus? = none,
 }
 

@@ -69,7 +69,7 @@ test "a fare is earned at the requested stop, and only once" {
   expect service.takings(:simba) == 0 and service.load(:player) == 0
 }
 
-test "a rider who is carried too far gets off at the next chance, and pays nothing" {
+test "a rider who is carried too far gets off at the next chance, and pays nothing at another stop" {
   var service = with_one_aboard()
   service.carry_past(:player, :valley_road)
   service.pull_in(:player, :serena)
@@ -84,7 +84,7 @@ test "a rider who is carried all the way round to their own stop still pays" {
   expect service.let_off(:player) == 0 and service.takings(:player) == 40
 }
 
-test "another bus passing a stop carries nobody too far" {
+test "another bus driving past a stop carries nobody too far" {
   var service = with_one_aboard()
   service.carry_past(:simba, :valley_road)
   expect not service.riders[0].was_carried_past

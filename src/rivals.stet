@@ -20,7 +20,7 @@ const crawl = 30
 const longest_double_parking = 25 * ticks_per_second
 
 // How many ticks a driver lingers at a stop once there's nobody to let off or pick up. Being kept
-// from the kerb on the way in uses up the same patience.
+// from the kerb on the way in uses up the same patience. Only tests give the player's bus a driver.
 table patience(bus: Bus) -> Int {
   :simba  => 4
   :moxie  => 16

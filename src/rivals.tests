@@ -1,5 +1,5 @@
-// These tests run whole shifts, since the rivals' driving only shows against each other and the
-// player.
+// Some of these tests run whole shifts, since much of the rivals' driving only shows against each
+// other and the player. The rest ask a driver for one decision at a time.
 import ./bots
 import ./whole_shifts
 

@@ -15,7 +15,7 @@ test "a vehicle that brakes stops exactly where it was said to" {
   expect road.vehicles[0].speed == 0 and road.vehicles[0].nose == stopping_distance(speed)
 }
 
-test "a vehicle takes two seconds to reach top speed" {
+test "a vehicle is one step short of top speed after 1.8 s" {
   var road = road_with([matatu(:kerb, 0, 0)])
   for _ in 0..36 { road.drive(0, Controls { lane: :kerb, speed: top_speed }) }
   expect road.vehicles[0].speed == 108

@@ -173,9 +173,15 @@ test "the rules and the model hold for a player who keeps backing in, and only B
   expect arrivals > 50 and waits > 100
 }
 
-// These figures are from the game as it was before there were marshals. Each has the number of
-// riders, how far each bus drove, and each bus's fares.
-test "the same seed and keys give the same driving, riders and fares as they always have" {
+// A seed is a shift's name, so it has to go on giving the same shift. The other tests would allow a
+// small change to the driving or to the order of the random draws, and this one notices it. Each
+// row has the number of riders, how far each bus drove, and each bus's fares.
+//
+// The figures were recorded from the game. Record them again only for a change that's meant to
+// alter who turns up, how anything drives, the doorways or the fares, or the keys that the erratic
+// player presses, and say so in its commit. A change to the screens, the marshals or backing, or
+// one that only tidies, must leave them as they are.
+test "four recorded shifts replay with the same driving, riders and fares" {
   set_time_limit(120s)
   (seed, riders, travelled, fares) = each(
     (0, 232, [288_004, 354_202, 323_707, 288_000], [940, 1320, 1810, 1940]),

@@ -493,7 +493,7 @@ fn Shift.occupy_doorway(edit self, bus: Bus, ticket: Size, errand: Errand) {
   @doorways[Int(bus)] = Doorway { ticket, errand, ticks_left: errand.ticks }
 }
 
-// Riders ring from when the bus leaves the stop before theirs, until they're let off.
+// Riders ring while theirs is the coming stop, and from when they've been carried too far.
 pub fn Shift.ringing(self, bus: Bus) -> List<Rider> {
   stop = route.coming_stop(@vehicle(bus).nose)
   @service.riders.filter(rider => rider.place == :aboard(bus) and rider.wants_off_at(stop))

@@ -120,7 +120,7 @@ test "a rider who is driven all the way round pays at their own stop, and doesn'
   expect shift.service.takings(:player) == 30
 }
 
-test "a rider who was carried too far walks back, and remembers the bus" {
+test "a rider who stormed off walks back, and remembers the bus" {
   var scene = Scene.of(with_queue(1, :community))
   scene.tick()
   scene.brake_into(:kenyatta)

@@ -36,7 +36,7 @@ test "a rider at any bus's door shows what they really pay" {
   expect [Errand.paying, :scolding, :storming_off].all(errand => seen.has((true, errand)))
 }
 
-test "a ! marks the riders whom the player carried too far, and no others" {
+test "a ! marks the riders who have a grudge against the player, and no others" {
   grudges: List<Bus?> = [none, :simba, :player, :moxie, :baraka, :player, none]
   var shift = fixtures.empty_road()
   for grudge in grudges {

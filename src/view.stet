@@ -78,7 +78,7 @@ fn draw_shift(shift: Shift) {
   ui.canvas(height: :fixed(dashboard.height), (edit frame) => dashboard.draw(edit frame, shift))
 }
 
-// A terminal doesn't say when a key is released, so the pace and the lane stay as they were set.
+// A terminal doesn't say when a key is released, so one press sets the pace or the lane.
 fn driving_keys(edit shift: Shift) {
   if ui.is_pressed(:right) or is_letter_pressed('d') { shift.speed_up() }
   if ui.is_pressed(:left) or is_letter_pressed('a') { shift.slow_down() }

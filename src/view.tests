@@ -37,6 +37,14 @@ fn Rig.press(edit self, keys: Str, ticks: Int = 0) -> Text {
   @screen()
 }
 
+fn Rig.on_shift(seed: Int) -> Rig { Rig { ..Rig.new(), app: App.new(seed, :driving) } }
+
+// Plays on with no keys until this far into the shift, and returns the text on the screen.
+fn Rig.wait_until(edit self, time: Duration) -> Text {
+  while tick_time * @app.shift.ticks < time { @app.tick() }
+  @screen()
+}
+
 test "the player's bus starts at Kencom, and leaves it behind" {
   var rig = Rig.new()
   expect rig.screen().contains("MAMBO POA")
@@ -283,14 +291,6 @@ test "the bus keeps backing through ↓, B and a pause, and then pulls away in t
 
   _ = rig.press(right, ticks: 60)
   expect rig.app.shift.vehicle(:player).speed > 0 and rig.app.shift.vehicle(:player).lane == :kerb
-}
-
-fn Rig.on_shift(seed: Int) -> Rig { Rig { ..Rig.new(), app: App.new(seed, :driving) } }
-
-// Plays on with no keys until this far into the shift, and returns the text on the screen.
-fn Rig.wait_until(edit self, time: Duration) -> Text {
-  while tick_time * @app.shift.ticks < time { @app.tick() }
-  @screen()
 }
 
 // In the next tick, Baraka will hold the bus up in Kenyatta's bay, with four riders ringing.
