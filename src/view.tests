@@ -458,3 +458,27 @@ test "a rival with room is taking our riders from under 130 m ahead, even if nob
     expect screen.contains(gap) and screen.contains(" 0 waiting") and screen.contains(call)
   }
 }
+
+fn Rig.is_mark_green(edit self) -> Bool {
+  @frame().runs().any(row => {
+    row.any(run => run.text.contains("◆") and run.style.background == :numbered(paint.green))
+  })
+}
+
+test "README.md's first fare plays as it's shown, for a player who is quick or slow with the keys" {
+  (ticks_to_go, ticks_to_brake) = (each(0, 10, 20, 40, 100), each(0, 5, 10))
+  var rig = Rig.on_shift(7)
+  rig.app.phase = :briefing
+  _ = rig.press("\r")
+  screen = rig.wait_until(5s)
+  expect screen.contains("Seats ●●●●·········· 4/14    At Kencom           0 waiting     DOOR OPEN")
+  expect screen.contains("Nobody's waiting. Twende! Press → to go.")
+
+  _ = rig.press("", ticks: ticks_to_go)
+  _ = rig.press(right + right)
+  while not (rig.press("", ticks: 1).contains("Kemunto rings") and rig.is_mark_green()) {}
+  _ = rig.press("", ticks: ticks_to_brake)
+  _ = rig.press(" ")
+  while rig.app.shift.vehicle(:player).speed > 0 { rig.app.tick() }
+  expect rig.screen().contains("Asante! Kemunto pays 30 bob.")
+}
