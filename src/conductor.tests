@@ -64,7 +64,9 @@ test "all through a shift, whatever he says of the queue is true" {
       for (words, needs_queue) in calls_about_queues {
         if not text.contains(words) { continue }
         expect has_queue == needs_queue
-        heard.add(words)
+
+        // Each call has to come up in play, and not just as a shift begins.
+        if shift.ticks > 0 { heard.add(words) }
       }
 
       // With nobody waiting, it makes no difference who stopped first.
