@@ -2,9 +2,9 @@
 // road. Riders turn up as usual once it ticks.
 import ./fleet { Bus }
 import ./marshals { Marshals }
+import ./riders { Service }
 import ./road { Road, Vehicle }
 import ./route { Spot, Stop, meter }
-import ./riders { Service }
 import ./shift { Shift, add_rider, edit_service, set_marshals, set_road, set_service, skip_to }
 
 // The buses are at these spots, and in the outer lane if there's no room at the kerb. Those that

@@ -9,7 +9,7 @@ import ./demand { Demand }
 import ./fleet { Bus }
 import ./marshals { Marshals, Pass, awarded, is_counted }
 import ./pace { Pace, forward_speed, next_pace }
-import ./riders { StoppedBus, Rider, Service, earned, is_full, keeps_totals }
+import ./riders { Rider, Service, StoppedBus, earned, is_full, keeps_totals }
 import ./rivals { Driver }
 import ./road { Controls, Lane, Road, Speed, Vehicle, ticks_per_second }
 import ./route { Spot, Stop, meter }
